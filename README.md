@@ -1,0 +1,3 @@
+# softcursor
+
+Floats pointers and drag images over a framebuffer that has no hardware cursor.

@@ -1,0 +1,3 @@
+// Floats pointers and drag images over a framebuffer that has no hardware cursor.
+
+pub module
