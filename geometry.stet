@@ -1,0 +1,91 @@
+// Points and rectangles. A caller's Rect can hold any numbers, so it's clipped once, where it comes
+// in, to an Area. The rest of the package works on Areas.
+
+must not panic
+
+// The origin is the top left pixel, and y grows downward.
+pub data Point { x: Int, y: Int }
+
+// A Rect may reach off the screen. It's empty if its width or height is zero or less.
+pub data Rect { x: Int, y: Int, width: Int, height: Int }
+
+pub spec fn Rect.has(self, x: Int, y: Int) -> Bool {
+  @x <= x < @x + @width and @y <= y < @y + @height
+}
+
+// Some of the screen's pixels. The right column and the bottom row are just outside it.
+pub data Area { left: Size, top: Size, right: Size, bottom: Size }
+  where left <= right and top <= bottom
+
+pub const nowhere = Area { left: 0, top: 0, right: 0, bottom: 0 }
+
+pub spec fn Area.has(self, x: Int, y: Int) -> Bool { @left <= x < @right and @top <= y < @bottom }
+
+pub fn Area.width(self) -> Size { @right - @left }
+
+pub fn Area.height(self) -> Size { @bottom - @top }
+
+pub fn Area.is_empty(self) -> Bool { @left == @right or @top == @bottom }
+
+pub fn Area.has_row(self, y: Int) -> Bool { @top <= y < @bottom }
+
+// Returns the part of this area that's inside a caller's rectangle.
+pub fn Area.clip(self, rect: Rect) -> Area {
+  claim every x: Int, y: Int { result.has(x, y) == (@has(x, y) and rect.has(x, y)) }
+
+  left = i128(rect.x)
+  top = i128(rect.y)
+  @within(left, top, left + rect.width, top + rect.height)
+}
+
+// The edges are i128s because a position plus a size may not fit in an Int.
+pub fn Area.within(self, left: i128, top: i128, right: i128, bottom: i128) -> Area {
+  claim every x: Int, y: Int {
+    result.has(x, y) == (@has(x, y) and left <= x < right and top <= y < bottom)
+  }
+
+  inner_left = max(left, @left)
+  inner_top = max(top, @top)
+  inner_right = min(right, @right)
+  inner_bottom = min(bottom, @bottom)
+  if inner_left >= inner_right or inner_top >= inner_bottom { return nowhere }
+  Area {
+    left: Int(inner_left),
+    top: Int(inner_top),
+    right: Int(inner_right),
+    bottom: Int(inner_bottom),
+  }
+}
+
+pub fn Area.overlap(self, other: Area) -> Area {
+  claim every x: Int, y: Int { result.has(x, y) == (@has(x, y) and other.has(x, y)) }
+
+  @within(other.left, other.top, other.right, other.bottom)
+}
+
+pub fn Area.touches(self, other: Area) -> Bool {
+  claim result == any x: Int, y: Int { @has(x, y) and other.has(x, y) }
+
+  left = max(@left, other.left)
+  top = max(@top, other.top)
+  is_shared = left < min(@right, other.right) and top < min(@bottom, other.bottom)
+  prove if is_shared { @has(left, top) and other.has(left, top) }
+  is_shared
+}
+
+// Returns what's left around a hole, in four pieces, any of which may be empty.
+pub fn Area.without(self, hole: Area) -> [Area; 4] {
+  // Each pixel that's left is in exactly one piece, so none is missed or handled twice.
+  claim every x: Int, y: Int {
+    result.count(piece => piece.has(x, y)) == Int(@has(x, y) and not hole.has(x, y))
+  }
+
+  cut = @overlap(hole)
+  if cut.is_empty() { return [self, nowhere, nowhere, nowhere] }
+  [
+    Area { ..self, bottom: cut.top },
+    Area { ..cut, left: @left, right: cut.left },
+    Area { ..cut, left: cut.right, right: @right },
+    Area { ..self, top: cut.bottom },
+  ]
+}
