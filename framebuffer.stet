@@ -1,0 +1,74 @@
+// What the package needs of a display, and a picture in memory that can stand in for one.
+
+// A color as 0xRRGGBB. The top byte is the application's, and pointers never change it.
+pub type Pixel = u32
+
+// Every run that a Screen reads or writes is inside the framebuffer, in one row, and not empty.
+pub trait Framebuffer: Owned {
+  // The size mustn't change while a Screen has the framebuffer.
+  width(self) -> Size
+  height(self) -> Size
+
+  // Fills `pixels` with what was last written from (x, y) rightward.
+  read_run(self, x: Size, y: Size, edit pixels: [Pixel])
+
+  write_run(edit self, x: Size, y: Size, pixels: [Pixel])
+}
+
+// The pixels are in rows, from the top.
+pub type Bitmap {
+  pub readonly width: Size,
+  pub readonly height: Size,
+  pub readonly pixels: List<Pixel>,
+} where pixels.size == width * height
+
+pub Bitmap is Equal
+
+pub data WrongSize { width: Size, height: Size, pixel_count: Size }
+
+WrongSize is Shown {
+  fn text(self) -> Text {
+    "{@pixel_count} pixels don't make a picture of {@width} by {@height}"
+  }
+}
+
+pub fn Bitmap.filled(width: Size, height: Size, color: Pixel) -> Bitmap {
+  Bitmap { width, height, pixels: List.filled(width * height, color) }
+}
+
+pub fn Bitmap.from_pixels(width: Size, height: Size, take pixels: List<Pixel>) -> Bitmap
+    fails WrongSize {
+  claim fails == (old pixels.size != width * height)
+
+  if pixels.size != i128(width) * height {
+    fail WrongSize { width, height, pixel_count: pixels.size }
+  }
+
+  Bitmap { width, height, pixels }
+}
+
+pub fn Bitmap.pixel(self, x: Int, y: Int) -> Pixel? {
+  if 0 <= x < @width and 0 <= y < @height { @pixels[y * @width + x] } else { none }
+}
+
+// Returns `count` pixels from (x, y) rightward.
+pub fn Bitmap.run(self, x: Size, y: Size, count: Size) -> edit [Pixel] {
+  require x + count <= @width, y < @height
+
+  start = y * @width + x
+  @pixels[start..start + count]
+}
+
+pub Bitmap is Framebuffer {
+  fn width(self) -> Size { @width }
+
+  fn height(self) -> Size { @height }
+
+  fn read_run(self, x: Size, y: Size, edit pixels: [Pixel]) {
+    pixels.copy_from(@run(x, y, pixels.size))
+  }
+
+  fn write_run(edit self, x: Size, y: Size, pixels: [Pixel]) {
+    @run(x, y, pixels.size).copy_from(pixels)
+  }
+}
