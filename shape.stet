@@ -1,0 +1,73 @@
+// The look of a pointer or a drag image.
+import ./framebuffer { Bitmap }
+import ./geometry { Point }
+import ./ink { Ink, PackedInk }
+
+// The hotspot is the pixel of the shape that sits at a pointer's position, such as an arrow's tip.
+// Copies of a Shape share their pixels, so it's cheap to give one to many pointers.
+pub type Shape { pub readonly hotspot: Point, inks: Frozen<Bitmap> }
+
+// The line and the column count from 1.
+pub data UnknownSymbol { line: Int, column: Int }
+
+UnknownSymbol is Shown {
+  fn text(self) -> Text {
+    "line {@line}, column {@column} of the art isn't one of # o x . or a space"
+  }
+}
+
+const top_left = Point { x: 0, y: 0 }
+
+// Makes a shape by asking for the ink at each x and y.
+pub fn Shape.new(
+  width: Size,
+  height: Size,
+  hotspot: Point,
+  ink_at: fn(Size, Size) -> Ink,
+) -> Shape {
+  var inks = Bitmap.filled(width, height, 0)
+  for y in 0..height {
+    edit row = inks.run(0, y, width)
+    for x in 0..width { row[x] = ink_at(x, y).pack() }
+  }
+
+  Shape { hotspot, inks: Frozen.of(inks) }
+}
+
+// Makes a shape from lines of text, in which # is black, o is white and x inverts. A dot or a space
+// is clear, as is the rest of a short line.
+pub fn Shape.from_art(art: Str, hotspot: Point = top_left) -> Shape fails UnknownSymbol {
+  var rows = List<List<Ink>>(), width = 0
+  for y, line in art.lines() {
+    var row = List<Ink>()
+    for x, symbol in line.bytes {
+      row.push(ink_for(symbol) else fail UnknownSymbol { line: y + 1, column: x + 1 })
+    }
+
+    width = max(width, row.size)
+    rows.push(row)
+  }
+
+  Shape.new(width, rows.size, hotspot, (x, y) => if x < rows[y].size { rows[y][x] } else { :clear })
+}
+
+table ink_for(symbol: u8) -> Ink? {
+  '#'        => :solid(0x00_0000)
+  'o'        => :solid(0xff_ffff)
+  'x'        => :invert
+  '.' or ' ' => :clear
+  else       => none
+}
+
+// Makes a drag image from a picture. An opacity of 255 hides what's beneath.
+pub fn Shape.from_bitmap(picture: Bitmap, opacity: u8 = 255, hotspot: Point = top_left) -> Shape {
+  Shape.new(picture.width, picture.height, hotspot, (x, y) => {
+    :translucent(picture.pixels[y * picture.width + x], opacity)
+  })
+}
+
+pub fn Shape.width(self) -> Size { @inks.width }
+
+pub fn Shape.height(self) -> Size { @inks.height }
+
+internal fn Shape.run(self, x: Size, y: Size, count: Size) -> [PackedInk] { @inks.run(x, y, count) }
