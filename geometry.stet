@@ -73,6 +73,18 @@ pub fn Area.touches(self, other: Area) -> Bool {
   is_shared
 }
 
+// Returns the columns that this area shares with a run of `count` pixels from (x, y) rightward.
+pub fn Area.crossing(self, x: Size, y: Size, count: Size) -> (Size, Size)? {
+  claim every column: Int {
+    (result is some((start, end)) and start <= column < end)
+      == (@has(column, y) and x <= column < x + count)
+  }
+
+  left = max(@left, x)
+  right = min(@right, x + count)
+  if @has_row(y) and left < right { (left, right) } else { none }
+}
+
 // Returns what's left around a hole, in four pieces, any of which may be empty.
 pub fn Area.without(self, hole: Area) -> [Area; 4] {
   // Each pixel that's left is in exactly one piece, so none is missed or handled twice.

@@ -1,3 +1,25 @@
 // Floats pointers and drag images over a framebuffer that has no hardware cursor.
 
 pub module
+
+import ./framebuffer
+import ./geometry
+import ./ink
+import ./screen
+import ./shape
+
+pub type Screen<F: Framebuffer> = screen.Screen<F>
+pub type PointerId = screen.PointerId
+pub type UnknownPointer = screen.UnknownPointer
+
+pub type Shape = shape.Shape
+pub type Ink = ink.Ink
+pub type UnknownSymbol = shape.UnknownSymbol
+
+pub trait Framebuffer = framebuffer.Framebuffer
+pub type Bitmap = framebuffer.Bitmap
+pub type Pixel = framebuffer.Pixel
+pub type WrongSize = framebuffer.WrongSize
+
+pub type Point = geometry.Point
+pub type Rect = geometry.Rect

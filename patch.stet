@@ -1,0 +1,39 @@
+// The application's picture beneath one pointer.
+//
+// A patch never holds another pointer's pixels. Where pointers overlap, each has its own copy of
+// the same clean picture, so any of them can leave without the others being lifted first.
+import ./framebuffer { Pixel }
+import ./geometry { Area, nowhere }
+
+// `pixels` has the area's rows, and may have room to spare after them.
+pub type Patch { pub readonly area: Area = nowhere, pixels: List<Pixel> = [] }
+
+pub fn Patch.empty() -> Patch { Patch {} }
+
+// Reuses the patch's memory for another area, whose pixels the caller then has to set.
+pub fn Patch.reset(edit self, area: Area) {
+  @area = area
+  @pixels.grow_to(area.width() * area.height(), 0)
+}
+
+// Returns `count` pixels from the screen's (x, y) rightward.
+pub fn Patch.run(self, x: Size, y: Size, count: Size) -> edit [Pixel] {
+  require @area.has_row(y), @area.left <= x, x + count <= @area.right
+
+  start = (y - @area.top) * @area.width() + x - @area.left
+  @pixels[start..start + count]
+}
+
+// Puts the saved pixels back into a run that starts at (x, y), where the two cross.
+pub fn Patch.restore(self, x: Size, y: Size, edit pixels: [Pixel]) {
+  (left, right) = @area.crossing(x, y, pixels.size) else return
+  pixels[left - x..right - x].copy_from(@run(left, y, right - left))
+}
+
+// Takes the pixels that another patch has of this one's area.
+pub fn Patch.copy_overlap(edit self, other: Patch) {
+  both = @area.overlap(other.area)
+  for y in both.top..both.bottom {
+    @run(both.left, y, both.width()).copy_from(other.run(both.left, y, both.width()))
+  }
+}

@@ -1,0 +1,48 @@
+// A shape at a place on the screen.
+import ./framebuffer { Pixel }
+import ./geometry { Area, Point, nowhere }
+import ./ink { paint_run }
+import ./shape { Shape }
+
+// `area` is the part of the screen that it covers, which is empty while it's hidden. The skipped
+// columns and rows of the shape are those that hang off the screen's left and top.
+pub type Sprite {
+  pub readonly shape: Shape,
+  pub readonly position: Point,
+  pub readonly is_visible: Bool,
+  pub readonly area: Area = nowhere,
+  skipped_columns: Size = 0,
+  skipped_rows: Size = 0,
+}
+
+pub fn Sprite.new(take shape: Shape, position: Point, is_visible: Bool, screen: Area) -> Sprite {
+  claim every x: Int, y: Int {
+    result.area.has(x, y) == (is_visible and screen.has(x, y) and result.covers(x, y))
+  }
+
+  left = i128(position.x) - shape.hotspot.x
+  top = i128(position.y) - shape.hotspot.y
+  area = screen.within(left, top, left + shape.width(), top + shape.height())
+  if not is_visible or area.is_empty() { return Sprite { shape, position, is_visible } }
+  Sprite {
+    shape,
+    position,
+    is_visible,
+    area,
+    skipped_columns: Int(area.left - left),
+    skipped_rows: Int(area.top - top),
+  }
+}
+
+pub spec fn Sprite.covers(self, x: Int, y: Int) -> Bool {
+  0 <= x - @position.x + @shape.hotspot.x < @shape.width()
+    and 0 <= y - @position.y + @shape.hotspot.y < @shape.height()
+}
+
+// Paints whatever part of the sprite crosses a run of pixels that starts at (x, y).
+pub fn Sprite.paint(self, x: Size, y: Size, edit pixels: [Pixel]) {
+  (left, right) = @area.crossing(x, y, pixels.size) else return
+  column = left - @area.left + @skipped_columns
+  row = y - @area.top + @skipped_rows
+  paint_run(edit pixels[left - x..right - x], @shape.run(column, row, right - left))
+}

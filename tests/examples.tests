@@ -1,0 +1,87 @@
+// Small scenes, through the package's public names. A picture is written as rows between slashes,
+// where # is black, o is white, a digit is that pixel value, and - is an inverted 1.
+import softcursor { Bitmap, Point, Screen, Shape, UnknownPointer }
+
+fn screen_of(rows: Str) -> Screen<Bitmap> {
+  digits = rows.bytes.filter_map(symbol => symbol.to_digit(10)).map(digit => u32(digit))
+  height = rows.count("/") + 1
+  Screen.new(Bitmap.from_pixels(digits.size / height, height, digits))
+}
+
+fn text_of(bitmap: Bitmap) -> Text {
+  var text = ""
+  for at, pixel in bitmap.pixels {
+    if at > 0 and at % bitmap.width == 0 { text.add("/") }
+    text.add(match pixel {
+      0 => "#"
+      0xff_ffff => "o"
+      0xff_fffe => "-"
+      else => "{pixel}"
+    })
+  }
+
+  text
+}
+
+fn shown(screen: Screen<Bitmap>) -> Text { text_of(screen.framebuffer()) }
+
+fn at(x: Int, y: Int) -> Point { Point { x, y } }
+
+test "a pointer leaves no trail" {
+  var screen = screen_of("1234/5678/1234")
+  pointer = screen.add(Shape.from_art("#\n#o"), at(0, 0))
+  expect shown(screen) == "#234/#o78/1234"
+  screen.move(pointer, at(1, 1))
+  expect shown(screen) == "1234/5#78/1#o4"
+  screen.remove(pointer)
+  expect shown(screen) == "1234/5678/1234"
+}
+
+test "the hotspot is at the position, and the rest may hang off the screen" {
+  var screen = screen_of("123/456")
+  pointer = screen.add(Shape.from_art("###\n#o#\n###", at(1, 1)), at(0, 0))
+  expect shown(screen) == "o#3/##6"
+  screen.move(pointer, at(3, 2))
+  expect shown(screen) == "123/45#"
+}
+
+test "the lower of two pointers can leave first" {
+  var screen = screen_of("1234")
+  lower = screen.add(Shape.from_art("###"), at(0, 0))
+  upper = screen.add(Shape.from_art("ooo"), at(1, 0))
+  screen.hide(lower)
+  expect shown(screen) == "1ooo"
+  screen.show(lower)
+  expect shown(screen) == "#ooo"
+  screen.hide(upper)
+  expect shown(screen) == "###4"
+  expect text_of(screen.close()) == "1234"
+}
+
+test "an inverting pointer inverts the pointers beneath it too" {
+  var screen = screen_of("1111")
+  _ = screen.add(Shape.from_art("#x"), at(0, 0))
+  _ = screen.add(Shape.from_art("xxx"), at(0, 0))
+  expect shown(screen) == "o1-1"
+}
+
+test "a hidden pointer can be moved, and stays hidden" {
+  var screen = screen_of("123")
+  pointer = screen.add(Shape.from_art("#"), at(0, 0))
+  screen.hide(pointer)
+  screen.move(pointer, at(2, 0))
+  expect shown(screen) == "123"
+  expect screen.position(pointer) == at(2, 0) and not screen.is_visible(pointer)
+  screen.show(pointer)
+  expect shown(screen) == "12#"
+}
+
+test "a removed pointer's id doesn't reach the next pointer" {
+  var screen = screen_of("123")
+  removed = screen.add(Shape.from_art("#"), at(0, 0))
+  screen.remove(removed)
+  _ = screen.add(Shape.from_art("o"), at(1, 0))
+  expect screen.move(removed, at(2, 0)) fails UnknownPointer {}
+  expect screen.remove(removed) fails UnknownPointer {}
+  expect shown(screen) == "1o3"
+}
