@@ -18,3 +18,35 @@ pub fn plain_paint(beneath: u32, ink: Ink) -> u32 {
 
   u32(pixel)
 }
+
+pub data PlainShape { rows: List<List<Ink>>, width: Size, hotspot_x: Int, hotspot_y: Int }
+
+pub data PlainPointer { key: Int, shape: PlainShape, x: Int, y: Int, is_visible: Bool = true }
+
+// The pointers are never drawn into the picture. They're in order from the bottom up.
+pub data PlainScreen {
+  width: Size,
+  height: Size,
+  picture: List<u32>,
+  pointers: List<PlainPointer> = [],
+}
+
+pub fn PlainScreen.display(self) -> List<u32> {
+  var pixels = copy @picture
+  for pointer in @pointers {
+    if not pointer.is_visible { continue }
+    for row, inks in pointer.shape.rows {
+      for column, ink in inks {
+        x = i128(pointer.x) - pointer.shape.hotspot_x + column
+        y = i128(pointer.y) - pointer.shape.hotspot_y + row
+        if @index(x, y) is some(at) { pixels[at] = plain_paint(pixels[at], ink) }
+      }
+    }
+  }
+
+  pixels
+}
+
+pub fn PlainScreen.index(self, x: i128, y: i128) -> Int? {
+  if 0 <= x < @width and 0 <= y < @height { Int(y * @width + x) } else { none }
+}

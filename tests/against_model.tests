@@ -1,0 +1,178 @@
+// Makes the same random calls on a Screen and on the plain version, and checks the rules in
+// NOTES.md after each one.
+import random { Rng }
+import softcursor { Bitmap, Framebuffer, Ink, Pixel, Point, PointerId, Screen, Shape }
+import ../model { PlainPointer, PlainScreen, PlainShape }
+
+// A framebuffer that lists the index of each pixel that's written, and refuses a run that the trait
+// rules out.
+type Spy { width: Size, height: Size, pixels: List<Pixel>, written: List<Int> = [] }
+
+fn Spy.start_of_run(self, x: Size, y: Size, count: Size) -> Int {
+  if count == 0 or x + count > @width or y >= @height { panic("a run is empty or out of bounds") }
+  y * @width + x
+}
+
+Spy is Framebuffer {
+  fn width(self) -> Size { @width }
+
+  fn height(self) -> Size { @height }
+
+  fn read_run(self, x: Size, y: Size, edit pixels: [Pixel]) {
+    start = @start_of_run(x, y, pixels.size)
+    pixels.copy_from(@pixels[start..start + pixels.size])
+  }
+
+  fn write_run(edit self, x: Size, y: Size, pixels: [Pixel]) {
+    start = @start_of_run(x, y, pixels.size)
+    for i, pixel in pixels {
+      @pixels[start + i] = pixel
+      @written.push(start + i)
+    }
+  }
+}
+
+type PointerCall = add | remove | nudge | jump | hide | show
+
+// A plain pointer's key is the index of its id in `ids`.
+type Trial { screen: Screen<Spy>, plain: PlainScreen, ids: List<PointerId> = [], rng: Rng }
+
+fn Trial.new(width: Size, height: Size, seed: u64) -> Trial {
+  var rng = random.new(seed)
+  picture = List.filled_by(width * height, _ => any_color(edit rng))
+  screen = Screen.new(Spy { width, height, pixels: picture })
+  Trial { screen, plain: PlainScreen { width, height, picture }, rng }
+}
+
+// Half of the colors are black or white, so that a pointer often matches what's beneath it.
+fn any_color(edit rng: Rng) -> Pixel {
+  match rng.below(4) {
+    0 => 0
+    1 => 0xff_ffff
+    else => u32.wrap(rng.next())
+  }
+}
+
+fn any_ink(edit rng: Rng) -> Ink {
+  match rng.below(4) {
+    0 => :clear
+    1 => :invert
+    2 => :solid(any_color(edit rng))
+    else => :translucent(any_color(edit rng), u8.wrap(rng.next()))
+  }
+}
+
+// Returns a number from a little below 0 to a little above `limit`, or now and then an extreme one.
+fn any_number(edit rng: Rng, limit: Size) -> Int {
+  match rng.below(40) {
+    0 => Int.min_value() + rng.below(3)
+    1 => Int.max_value() - rng.below(3)
+    else => rng.below(limit + 5) - 2
+  }
+}
+
+fn Trial.any_point(edit self) -> Point {
+  Point { x: any_number(edit @rng, @plain.width), y: any_number(edit @rng, @plain.height) }
+}
+
+fn Trial.any_shape(edit self) -> PlainShape {
+  width = @rng.below(@plain.width + 3)
+  height = @rng.below(@plain.height + 3)
+  rows = List.filled_by(height, _ => List.filled_by(width, _ => any_ink(edit @rng)))
+  hotspot_x = any_number(edit @rng, width)
+  PlainShape { rows, width, hotspot_x, hotspot_y: any_number(edit @rng, height) }
+}
+
+fn real_shape(shape: PlainShape) -> Shape {
+  hotspot = Point { x: shape.hotspot_x, y: shape.hotspot_y }
+  Shape.new(shape.width, shape.rows.size, hotspot, (x, y) => shape.rows[y][x])
+}
+
+fn Trial.add_pointer(edit self) {
+  shape = @any_shape()
+  point = @any_point()
+  @plain.pointers.push(PlainPointer { key: @ids.size, shape, x: point.x, y: point.y })
+  @ids.push(@screen.add(real_shape(shape), point))
+}
+
+fn Trial.move_pointer(edit self, index: Size, to: Point) {
+  edit pointer = @plain.pointers[index]
+  pointer.x = to.x
+  pointer.y = to.y
+  @screen.move(@ids[pointer.key], to)
+}
+
+fn Trial.change_pointer(edit self, call: PointerCall) {
+  if @plain.pointers.is_empty() { return @add_pointer() }
+  index = @rng.below(@plain.pointers.size)
+  id = @ids[@plain.pointers[index].key]
+  match call {
+    :add => @add_pointer()
+    :remove => {
+      @screen.remove(id)
+      _ = @plain.pointers.remove(index)
+    }
+    :nudge => {
+      x = @plain.pointers[index].x +% (@rng.below(5) - 2)
+      y = @plain.pointers[index].y +% (@rng.below(5) - 2)
+      @move_pointer(index, Point { x, y })
+    }
+    :jump => @move_pointer(index, @any_point())
+    :hide => {
+      @screen.hide(id)
+      @plain.pointers[index].is_visible = false
+    }
+    :show => {
+      @screen.show(id)
+      @plain.pointers[index].is_visible = true
+    }
+  }
+}
+
+// Returns the pixels that a call should write, in order.
+fn Trial.call(edit self, call: PointerCall) -> List<Int> {
+  before = copy @screen.framebuffer().pixels
+  @change_pointer(call)
+  after = @screen.framebuffer().pixels
+  List.filled_by(before.size, at => at).filter(at => before[at] != after[at])
+}
+
+fn run_trial(width: Size, height: Size, seed: u64, calls: [PointerCall]) {
+  var trial = Trial.new(width, height, seed)
+  for call in calls {
+    writes_before = trial.screen.framebuffer().written.size
+    to_write = trial.call(call)
+    spy = trial.screen.framebuffer()
+    expect spy.pixels == trial.plain.display()
+    expect spy.written[writes_before..].sorted() == to_write
+  }
+
+  for pointer in trial.plain.pointers { trial.screen.hide(trial.ids[pointer.key]) }
+  expect trial.screen.framebuffer().pixels == trial.plain.picture
+}
+
+fn any_calls(seed: u64, count: Size) -> List<PointerCall> {
+  var rng = random.stream(seed, 1)
+  List.filled_by(count, _ => PointerCall.all[rng.below(PointerCall.all.size)])
+}
+
+type Side = Int where 0 <= it <= 9
+
+test "any calls on a small screen" (
+  width: Side,
+  height: Side,
+  seed: u64,
+  calls: List<PointerCall>,
+) {
+  run_trial(width, height, seed, calls)
+}
+
+test "a long session with many pointers on top of each other" {
+  seed = u64(each(0..8))
+  run_trial(10, 8, seed, List.filled(8, PointerCall.add) + any_calls(seed, 400))
+}
+
+test "rows that are wider than the processor's vectors" {
+  seed = u64(each(0..8))
+  run_trial(150, 3, seed, List.filled(4, PointerCall.add) + any_calls(seed, 100))
+}
