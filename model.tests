@@ -1,5 +1,6 @@
 // The plain version of the package, which the tests compare it with. It's written from SPEC.md and
 // README.md, and must share no logic with the real code.
+import ./geometry { Rect }
 import ./ink { Ink }
 
 pub fn plain_paint(beneath: u32, ink: Ink) -> u32 {
@@ -49,4 +50,17 @@ pub fn PlainScreen.display(self) -> List<u32> {
 
 pub fn PlainScreen.index(self, x: i128, y: i128) -> Int? {
   if 0 <= x < @width and 0 <= y < @height { Int(y * @width + x) } else { none }
+}
+
+// Returns none if any pixel of the rectangle is off the screen.
+pub fn PlainScreen.pixels_in(self, rect: Rect) -> List<u32>? {
+  var pixels = List<u32>()
+  if rect.width <= 0 { return pixels }
+  for row in 0..rect.height {
+    for column in 0..rect.width {
+      pixels.push(@picture[try @index(i128(rect.x) + column, i128(rect.y) + row)])
+    }
+  }
+
+  pixels
 }

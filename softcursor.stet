@@ -11,6 +11,7 @@ import ./shape
 pub type Screen<F: Framebuffer> = screen.Screen<F>
 pub type PointerId = screen.PointerId
 pub type UnknownPointer = screen.UnknownPointer
+pub type OffScreen = screen.OffScreen
 
 pub type Shape = shape.Shape
 pub type Ink = ink.Ink

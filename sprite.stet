@@ -34,6 +34,10 @@ pub fn Sprite.new(take shape: Shape, position: Point, is_visible: Bool, screen: 
   }
 }
 
+pub fn Sprite.hidden(self) -> Sprite {
+  Sprite { shape: @shape, position: @position, is_visible: false }
+}
+
 pub spec fn Sprite.covers(self, x: Int, y: Int) -> Bool {
   0 <= x - @position.x + @shape.hotspot.x < @shape.width()
     and 0 <= y - @position.y + @shape.hotspot.y < @shape.height()

@@ -1,7 +1,9 @@
 // Makes the same random calls on a Screen and on the plain version, and checks the rules in
 // NOTES.md after each one.
 import random { Rng }
-import softcursor { Bitmap, Framebuffer, Ink, Pixel, Point, PointerId, Screen, Shape }
+import softcursor {
+  Bitmap, Framebuffer, Ink, OffScreen, Pixel, Point, PointerId, Rect, Screen, Shape,
+}
 import ../model { PlainPointer, PlainScreen, PlainShape }
 
 // A framebuffer that lists the index of each pixel that's written, and refuses a run that the trait
@@ -75,6 +77,12 @@ fn Trial.any_point(edit self) -> Point {
   Point { x: any_number(edit @rng, @plain.width), y: any_number(edit @rng, @plain.height) }
 }
 
+fn Trial.any_rect(edit self) -> Rect {
+  corner = @any_point()
+  size = @any_point()
+  Rect { x: corner.x, y: corner.y, width: size.x, height: size.y }
+}
+
 fn Trial.any_shape(edit self) -> PlainShape {
   width = @rng.below(@plain.width + 3)
   height = @rng.below(@plain.height + 3)
@@ -145,6 +153,13 @@ fn run_trial(width: Size, height: Size, seed: u64, calls: [PointerCall]) {
     spy = trial.screen.framebuffer()
     expect spy.pixels == trial.plain.display()
     expect spy.written[writes_before..].sorted() == to_write
+    expect trial.screen.read_rect(trial.screen.rect()).pixels == trial.plain.picture
+
+    rect = trial.any_rect()
+    match trial.plain.pixels_in(rect) {
+      some(pixels) => expect trial.screen.read_rect(rect).pixels == pixels
+      none => expect trial.screen.read_rect(rect) fails OffScreen { .. }
+    }
   }
 
   for pointer in trial.plain.pointers { trial.screen.hide(trial.ids[pointer.key]) }

@@ -1,6 +1,6 @@
 // Small scenes, through the package's public names. A picture is written as rows between slashes,
 // where # is black, o is white, a digit is that pixel value, and - is an inverted 1.
-import softcursor { Bitmap, Point, Screen, Shape, UnknownPointer }
+import softcursor { Bitmap, OffScreen, Point, Rect, Screen, Shape, UnknownPointer }
 
 fn screen_of(rows: Str) -> Screen<Bitmap> {
   digits = rows.bytes.filter_map(symbol => symbol.to_digit(10)).map(digit => u32(digit))
@@ -26,6 +26,8 @@ fn text_of(bitmap: Bitmap) -> Text {
 fn shown(screen: Screen<Bitmap>) -> Text { text_of(screen.framebuffer()) }
 
 fn at(x: Int, y: Int) -> Point { Point { x, y } }
+
+fn rect(x: Int, y: Int, width: Int, height: Int) -> Rect { Rect { x, y, width, height } }
 
 test "a pointer leaves no trail" {
   var screen = screen_of("1234/5678/1234")
@@ -84,4 +86,20 @@ test "a removed pointer's id doesn't reach the next pointer" {
   expect screen.move(removed, at(2, 0)) fails UnknownPointer {}
   expect screen.remove(removed) fails UnknownPointer {}
   expect shown(screen) == "1o3"
+}
+
+test "a read sees through the pointers" {
+  var screen = screen_of("1234/5678")
+  _ = screen.add(Shape.from_art("##\n##"), at(1, 0))
+  _ = screen.add(Shape.from_art("xx"), at(2, 1))
+  expect text_of(screen.read_rect(screen.rect())) == "1234/5678"
+  expect text_of(screen.read_rect(rect(2, 1, 2, 1))) == "78"
+}
+
+test "a read doesn't make up pixels that the screen lacks" {
+  screen = screen_of("12/34")
+  expect screen.read_rect(rect(1, 1, 2, 1)) fails OffScreen { .. }
+  expect screen.read_rect(rect(0, -1, 1, 2)) fails OffScreen { .. }
+  expect screen.read_rect(rect(1, 1, Int.max_value(), Int.max_value())) fails OffScreen { .. }
+  expect screen.read_rect(rect(9, 9, 0, 5)) == Bitmap.filled(0, 0, 0)
 }

@@ -1,0 +1,90 @@
+// Keeps a framebuffer and the patches beneath its pointers in step.
+//
+// Between calls, each pointer's patch holds the application's picture for the pointer's area, and
+// the framebuffer holds that picture with the sprites painted on it from the bottom up.
+import ./framebuffer { Framebuffer, Pixel }
+import ./geometry { Area }
+import ./patch { Patch }
+import ./repair { Change, Repairer }
+import ./sprite { Sprite }
+
+pub type Pointer { pub readonly number: Int, pub readonly sprite: Sprite, beneath: Patch }
+
+pub type Surface<F: Framebuffer> {
+  pub readonly frame: F,
+  pub readonly pointers: List<Pointer> = [],  // These are in order from the bottom up.
+  spare: Patch,                               // A pointer that moves swaps its patch for this one.
+  repairer: Repairer,
+}
+
+pub fn Surface.new(take frame: F) -> Surface<F> {
+  width = frame.width()
+  Surface { frame, spare: Patch.empty(), repairer: Repairer.new(width) }
+}
+
+pub fn Surface.close(take self) -> F {
+  var surface = take self
+  for index in reverse 0..surface.pointers.size { surface.remove(index) }
+  take surface.frame
+}
+
+pub fn Surface.insert(edit self, index: Size, number: Int, take sprite: Sprite) {
+  @pointers.insert(index, Pointer { number, sprite: sprite.hidden(), beneath: Patch.empty() })
+  @replace_sprite(index, sprite)
+}
+
+pub fn Surface.remove(edit self, index: Size) {
+  @replace_sprite(index, @pointers[index].sprite.hidden())
+  _ = @pointers.remove(index)
+}
+
+// Goes straight from the old look to the new one, so the pointer is never missing in between.
+pub fn Surface.replace_sprite(edit self, index: Size, take sprite: Sprite) {
+  from = @pointers[index].sprite.area
+  to = sprite.area
+
+  // Only the part that's newly covered has to be read from the framebuffer.
+  var patch = replace(edit @spare, Patch.empty())
+  patch.reset(to)
+  patch.copy_overlap(@pointers[index].beneath)
+  for piece in to.without(from) {
+    if piece.is_empty() { continue }
+    in_the_way = @pointers_touching(piece)
+    for y in piece.top..piece.bottom {
+      @read_clean(in_the_way, piece.left, y, edit patch.run(piece.left, y, piece.width()))
+    }
+  }
+
+  before = @sprites_touching(from, to)
+  @pointers[index].sprite = sprite
+  change = Change { before, after: @sprites_touching(from, to) }
+  @repairer.repair(edit @frame, to, patch, change)
+  for piece in from.without(to) {
+    @repairer.repair(edit @frame, piece, @pointers[index].beneath, change)
+  }
+
+  @spare = replace(edit @pointers[index].beneath, patch)
+}
+
+fn Surface.sprites_touching(self, a: Area, b: Area) -> List<Sprite> {
+  @pointers.filter_map(pointer => {
+    area = pointer.sprite.area
+    if area.touches(a) or area.touches(b) { pointer.sprite } else { none }
+  })
+}
+
+// Returns their indexes, from the bottom up.
+pub fn Surface.pointers_touching(self, area: Area) -> List<Size> {
+  var indexes = List<Size>()
+  for index, pointer in @pointers {
+    if pointer.sprite.area.touches(area) { indexes.push(index) }
+  }
+
+  indexes
+}
+
+// Reads a run of the application's picture. `in_the_way` has to list each pointer that crosses it.
+pub fn Surface.read_clean(self, in_the_way: [Size], x: Size, y: Size, edit pixels: [Pixel]) {
+  @frame.read_run(x, y, edit pixels)
+  for index in in_the_way { @pointers[index].beneath.restore(x, y, edit pixels) }
+}
