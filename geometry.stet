@@ -29,9 +29,10 @@ pub fn Area.is_empty(self) -> Bool { @left == @right or @top == @bottom }
 
 pub fn Area.has_row(self, y: Int) -> Bool { @top <= y < @bottom }
 
-// Returns the part of this area that's inside a caller's rectangle.
+// Returns the part of this area that's inside a caller's rectangle, or `nowhere` if none is.
 pub fn Area.clip(self, rect: Rect) -> Area {
   claim every x: Int, y: Int { result.has(x, y) == (@has(x, y) and rect.has(x, y)) }
+  claim if result.is_empty() { result == nowhere }
 
   left = i128(rect.x)
   top = i128(rect.y)

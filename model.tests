@@ -64,3 +64,22 @@ pub fn PlainScreen.pixels_in(self, rect: Rect) -> List<u32>? {
 
   pixels
 }
+
+// Gives each pixel of the rectangle that's on the screen a new color, and returns their indexes.
+pub fn PlainScreen.draw(edit self, rect: Rect, color_at: fn(Int, Int, u32) -> u32) -> List<Int> {
+  var drawn = List<Int>()
+  for at in 0..@picture.size {
+    x = at % @width
+    y = at / @width
+    if is_inside(rect, x, y) {
+      @picture[at] = color_at(x, y, @picture[at])
+      drawn.push(at)
+    }
+  }
+
+  drawn
+}
+
+fn is_inside(rect: Rect, x: i128, y: i128) -> Bool {
+  0 <= x - rect.x < rect.width and 0 <= y - rect.y < rect.height
+}

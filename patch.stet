@@ -30,6 +30,12 @@ pub fn Patch.restore(self, x: Size, y: Size, edit pixels: [Pixel]) {
   pixels[left - x..right - x].copy_from(@run(left, y, right - left))
 }
 
+// Saves the part of a run that's inside the patch.
+pub fn Patch.save(edit self, x: Size, y: Size, pixels: [Pixel]) {
+  (left, right) = @area.crossing(x, y, pixels.size) else return
+  @run(left, y, right - left).copy_from(pixels[left - x..right - x])
+}
+
 // Takes the pixels that another patch has of this one's area.
 pub fn Patch.copy_overlap(edit self, other: Patch) {
   both = @area.overlap(other.area)

@@ -1,6 +1,6 @@
 // A framebuffer with pointers floating over it. This module takes the application's calls, looks up
 // their ids and clips their rectangles, and leaves the pixels to a Surface.
-import ./framebuffer { Bitmap, Framebuffer }
+import ./framebuffer { Bitmap, Framebuffer, Pixel }
 import ./geometry { Area, Point, Rect }
 import ./shape { Shape }
 import ./sprite { Sprite }
@@ -28,12 +28,17 @@ OffScreen is Shown {
 }
 
 // It's unique because a copy would go on drawing to the same display with its own stale patches.
-pub unique type Screen<F: Framebuffer> { surface: Surface<F>, bounds: Area, ids_issued: Int = 0 }
+pub unique type Screen<F: Framebuffer> {
+  surface: Surface<F>,
+  bounds: Area,
+  ids_issued: Int = 0,
+  row: List<Pixel>,  // This is working space for drawing.
+}
 
 // Whatever the framebuffer holds becomes the application's picture.
 pub fn Screen.new(take frame: F) -> Screen<F> {
   bounds = Area { left: 0, top: 0, right: frame.width(), bottom: frame.height() }
-  Screen { surface: Surface.new(frame), bounds }
+  Screen { surface: Surface.new(frame), bounds, row: List.filled(bounds.width(), 0) }
 }
 
 // Returns the rectangle of the whole screen.
@@ -106,4 +111,41 @@ pub fn Screen.read_rect(self, rect: Rect) -> Bitmap fails OffScreen {
   }
 
   picture
+}
+
+// Fills the part of a rectangle that's on the screen.
+pub fn Screen.fill_rect(edit self, rect: Rect, color: Pixel) {
+  @fill_area(@bounds.clip(rect), color)
+}
+
+fn Screen.fill_area(edit self, area: Area, color: Pixel) {
+  if area.is_empty() { return }
+  in_the_way = @surface.pointers_touching(area)
+  edit row = @row[..area.width()]
+  row.fill(color)
+  for y in area.top..area.bottom { @surface.write_clean(in_the_way, area.left, y, row) }
+}
+
+// Draws a picture with its top left corner at `corner`, leaving out what's off the screen.
+pub fn Screen.draw_bitmap(edit self, picture: Bitmap, corner: Point) {
+  area =
+    @bounds.clip(Rect { x: corner.x, y: corner.y, width: picture.width, height: picture.height })
+  in_the_way = @surface.pointers_touching(area)
+  for y in area.top..area.bottom {
+    row = picture.run(area.left - corner.x, y - corner.y, area.width())
+    @surface.write_clean(in_the_way, area.left, y, row)
+  }
+}
+
+// For drawing that depends on what's there, such as smooth text. It lets `change` edit each row of
+// the part of `rect` that's on the screen, from the top down, and tells it where the row starts.
+pub fn Screen.edit_rect(edit self, rect: Rect, change: fn(Point, edit [Pixel])) {
+  area = @bounds.clip(rect)
+  in_the_way = @surface.pointers_touching(area)
+  edit row = @row[..area.width()]
+  for y in area.top..area.bottom {
+    @surface.read_clean(in_the_way, area.left, y, edit row)
+    change(Point { x: area.left, y }, edit row)
+    @surface.write_clean(in_the_way, area.left, y, row)
+  }
 }

@@ -15,11 +15,17 @@ pub type Surface<F: Framebuffer> {
   pub readonly pointers: List<Pointer> = [],  // These are in order from the bottom up.
   spare: Patch,                               // A pointer that moves swaps its patch for this one.
   repairer: Repairer,
+  painted_row: List<Pixel>,  // This is working space for write_clean.
 }
 
 pub fn Surface.new(take frame: F) -> Surface<F> {
   width = frame.width()
-  Surface { frame, spare: Patch.empty(), repairer: Repairer.new(width) }
+  Surface {
+    frame,
+    spare: Patch.empty(),
+    repairer: Repairer.new(width),
+    painted_row: List.filled(width, 0),
+  }
 }
 
 pub fn Surface.close(take self) -> F {
@@ -87,4 +93,22 @@ pub fn Surface.pointers_touching(self, area: Area) -> List<Size> {
 pub fn Surface.read_clean(self, in_the_way: [Size], x: Size, y: Size, edit pixels: [Pixel]) {
   @frame.read_run(x, y, edit pixels)
   for index in in_the_way { @pointers[index].beneath.restore(x, y, edit pixels) }
+}
+
+// Writes a run of the application's picture. `in_the_way` has to list each pointer that crosses it.
+// Those are painted onto the run before it's written, so they never leave the display.
+pub fn Surface.write_clean(edit self, in_the_way: [Size], x: Size, y: Size, pixels: [Pixel]) {
+  if not in_the_way.any(index => @pointers[index].sprite.area.has_row(y)) {
+    return @frame.write_run(x, y, pixels)
+  }
+
+  edit painted = @painted_row[..pixels.size]
+  painted.copy_from(pixels)
+  for index in in_the_way {
+    edit pointer = @pointers[index]
+    pointer.beneath.save(x, y, pixels)
+    pointer.sprite.paint(x, y, edit painted)
+  }
+
+  @frame.write_run(x, y, painted)
 }

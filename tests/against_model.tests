@@ -35,6 +35,8 @@ Spy is Framebuffer {
 }
 
 type PointerCall = add | remove | nudge | jump | hide | show
+type DrawingCall = fill | draw_bitmap | edit_rect
+type Call = pointer(PointerCall) | drawing(DrawingCall)
 
 // A plain pointer's key is the index of its id in `ids`.
 type Trial { screen: Screen<Spy>, plain: PlainScreen, ids: List<PointerId> = [], rng: Rng }
@@ -137,15 +139,51 @@ fn Trial.change_pointer(edit self, call: PointerCall) {
   }
 }
 
-// Returns the pixels that a call should write, in order.
-fn Trial.call(edit self, call: PointerCall) -> List<Int> {
-  before = copy @screen.framebuffer().pixels
-  @change_pointer(call)
-  after = @screen.framebuffer().pixels
-  List.filled_by(before.size, at => at).filter(at => before[at] != after[at])
+// Returns the pixels that the plain version drew.
+fn Trial.draw(edit self, call: DrawingCall) -> List<Int> {
+  rect = @any_rect()
+  corner = Point { x: rect.x, y: rect.y }
+  color = any_color(edit @rng)
+  match call {
+    :fill => {
+      @screen.fill_rect(rect, color)
+      @plain.draw(rect, (_, _, _) => color)
+    }
+    :draw_bitmap => {
+      width = @rng.below(@plain.width + 3)
+      height = @rng.below(@plain.height + 3)
+      pixels = List.filled_by(width * height, _ => any_color(edit @rng))
+      @screen.draw_bitmap(Bitmap.from_pixels(width, height, pixels), corner)
+      @plain.draw(
+        Rect { ..rect, width, height },
+        (x, y, _) => pixels[(y - rect.y) * width + x - rect.x],
+      )
+    }
+    :edit_rect => {
+      @screen.edit_rect(rect, (start, edit row) => {
+        for i in 0..row.size { row[i] ^= u32((start.x + i) * 100 + start.y) }
+      })
+
+      @plain.draw(rect, (x, y, pixel) => pixel ^ u32(x * 100 + y))
+    }
+  }
 }
 
-fn run_trial(width: Size, height: Size, seed: u64, calls: [PointerCall]) {
+// Returns the pixels that the call should write, in order. For a pointer those are the ones that
+// change, and for drawing they're the ones that were drawn. So no other pointer is redrawn.
+fn Trial.call(edit self, call: Call) -> List<Int> {
+  match call {
+    :drawing(drawing) => @draw(drawing)
+    :pointer(change) => {
+      before = copy @screen.framebuffer().pixels
+      @change_pointer(change)
+      after = @screen.framebuffer().pixels
+      List.filled_by(before.size, at => at).filter(at => before[at] != after[at])
+    }
+  }
+}
+
+fn run_trial(width: Size, height: Size, seed: u64, calls: [Call]) {
   var trial = Trial.new(width, height, seed)
   for call in calls {
     writes_before = trial.screen.framebuffer().written.size
@@ -166,28 +204,25 @@ fn run_trial(width: Size, height: Size, seed: u64, calls: [PointerCall]) {
   expect trial.screen.framebuffer().pixels == trial.plain.picture
 }
 
-fn any_calls(seed: u64, count: Size) -> List<PointerCall> {
+fn any_calls(seed: u64, count: Size) -> List<Call> {
   var rng = random.stream(seed, 1)
-  List.filled_by(count, _ => PointerCall.all[rng.below(PointerCall.all.size)])
+  kinds = PointerCall.all.map(call => Call.pointer(call))
+    + DrawingCall.all.map(call => Call.drawing(call))
+  List.filled_by(count, _ => kinds[rng.below(kinds.size)])
 }
 
 type Side = Int where 0 <= it <= 9
 
-test "any calls on a small screen" (
-  width: Side,
-  height: Side,
-  seed: u64,
-  calls: List<PointerCall>,
-) {
+test "any calls on a small screen" (width: Side, height: Side, seed: u64, calls: List<Call>) {
   run_trial(width, height, seed, calls)
 }
 
 test "a long session with many pointers on top of each other" {
   seed = u64(each(0..8))
-  run_trial(10, 8, seed, List.filled(8, PointerCall.add) + any_calls(seed, 400))
+  run_trial(10, 8, seed, List.filled(8, Call.pointer(:add)) + any_calls(seed, 400))
 }
 
 test "rows that are wider than the processor's vectors" {
   seed = u64(each(0..8))
-  run_trial(150, 3, seed, List.filled(4, PointerCall.add) + any_calls(seed, 100))
+  run_trial(150, 3, seed, List.filled(4, Call.pointer(:add)) + any_calls(seed, 100))
 }

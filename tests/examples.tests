@@ -103,3 +103,24 @@ test "a read doesn't make up pixels that the screen lacks" {
   expect screen.read_rect(rect(1, 1, Int.max_value(), Int.max_value())) fails OffScreen { .. }
   expect screen.read_rect(rect(9, 9, 0, 5)) == Bitmap.filled(0, 0, 0)
 }
+
+test "drawing goes beneath the pointers" {
+  var screen = screen_of("2222/2222")
+  pointer = screen.add(Shape.from_art("#x\n#"), at(1, 0))
+  screen.fill_rect(rect(-5, 0, 8, 1), 1)
+  screen.draw_bitmap(Bitmap.from_pixels(3, 2, [3, 4, 5, 6, 7, 8]), at(-1, 1))
+  expect shown(screen) == "1#-2/4#22"
+  screen.hide(pointer)
+  expect shown(screen) == "1112/4522"
+}
+
+test "an edit sees the picture and not the pointers" {
+  var screen = screen_of("123/456")
+  _ = screen.add(Shape.from_art("#"), at(1, 1))
+  screen.edit_rect(rect(1, -1, 9, 9), (start, edit row) => {
+    for edit pixel in row { pixel += u32(start.x + start.y) }
+  })
+
+  expect shown(screen) == "134/4#8"
+  expect text_of(screen.close()) == "134/478"
+}
