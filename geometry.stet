@@ -102,3 +102,22 @@ pub fn Area.without(self, hole: Area) -> [Area; 4] {
     Area { ..self, top: cut.bottom },
   ]
 }
+
+// The distance between two Ints.
+pub type Offset = i128 where -(1 << 64) <= it <= 1 << 64
+
+// The source and the destination of a copy, which have the same size.
+pub data Transfer { from: Area, to: Area }
+
+// Plans a copy of `source` to dx pixels right and dy down, leaving out what lands outside `limit`.
+pub fn plan_copy(source: Area, dx: Offset, dy: Offset, limit: Area) -> Transfer {
+  claim every x: Int, y: Int {
+    result.to.has(x, y) == (limit.has(x, y) and source.has(x - dx, y - dy))
+  }
+
+  claim every x: Int, y: Int { result.from.has(x, y) == result.to.has(x + dx, y + dy) }
+
+  to = limit.within(source.left + dx, source.top + dy, source.right + dx, source.bottom + dy)
+  from = source.within(limit.left - dx, limit.top - dy, limit.right - dx, limit.bottom - dy)
+  Transfer { from, to }
+}

@@ -83,3 +83,32 @@ pub fn PlainScreen.draw(edit self, rect: Rect, color_at: fn(Int, Int, u32) -> u3
 fn is_inside(rect: Rect, x: i128, y: i128) -> Bool {
   0 <= x - rect.x < rect.width and 0 <= y - rect.y < rect.height
 }
+
+pub fn PlainScreen.copy_rect(edit self, source: Rect, to_x: Int, to_y: Int) -> List<Int> {
+  before = copy self
+  var drawn = List<Int>()
+  for at in 0..@picture.size {
+    x = i128(at % @width) - to_x + source.x
+    y = i128(at / @width) - to_y + source.y
+    if is_inside(source, x, y) and before.index(x, y) is some(from) {
+      @picture[at] = before.picture[from]
+      drawn.push(at)
+    }
+  }
+
+  drawn
+}
+
+pub fn PlainScreen.scroll_rect(
+  edit self,
+  rect: Rect,
+  dx: Int,
+  dy: Int,
+  background: u32,
+) -> List<Int> {
+  before = copy self
+  @draw(rect, (x, y, _) => {
+    from = before.index(i128(x) - dx, i128(y) - dy) else return background
+    if is_inside(rect, i128(x) - dx, i128(y) - dy) { before.picture[from] } else { background }
+  })
+}

@@ -1,7 +1,7 @@
 // A framebuffer with pointers floating over it. This module takes the application's calls, looks up
 // their ids and clips their rectangles, and leaves the pixels to a Surface.
 import ./framebuffer { Bitmap, Framebuffer, Pixel }
-import ./geometry { Area, Point, Rect }
+import ./geometry { Area, Point, Rect, Transfer, plan_copy }
 import ./shape { Shape }
 import ./sprite { Sprite }
 import ./surface { Surface }
@@ -147,5 +147,35 @@ pub fn Screen.edit_rect(edit self, rect: Rect, change: fn(Point, edit [Pixel])) 
     @surface.read_clean(in_the_way, area.left, y, edit row)
     change(Point { x: area.left, y }, edit row)
     @surface.write_clean(in_the_way, area.left, y, row)
+  }
+}
+
+// Copies a rectangle so that its top left corner lands on `corner`. The two places may overlap.
+// A pixel whose source is off the screen is left as it is.
+pub fn Screen.copy_rect(edit self, source: Rect, corner: Point) {
+  dx = i128(corner.x) - source.x
+  dy = i128(corner.y) - source.y
+  @copy_area(plan_copy(@bounds.clip(source), dx, dy, @bounds))
+}
+
+// Slides what's inside a rectangle dx pixels right and dy down, and fills the gap that it leaves.
+// Nothing outside the rectangle changes.
+pub fn Screen.scroll_rect(edit self, rect: Rect, dx: Int, dy: Int, background: Pixel) {
+  area = @bounds.clip(rect)
+  transfer = plan_copy(area, dx, dy, area)
+  @copy_area(transfer)
+  for gap in area.without(transfer.to) { @fill_area(gap, background) }
+}
+
+fn Screen.copy_area(edit self, transfer: Transfer) {
+  Transfer { from, to } = transfer
+  over_source = @surface.pointers_touching(from)
+  over_destination = @surface.pointers_touching(to)
+  edit row = @row[..to.width()]
+  for step in 0..to.height() {
+    // A copy downward starts at the bottom, so that each row is read before it's overwritten.
+    y = if to.top > from.top { to.height() - 1 - step } else { step }
+    @surface.read_clean(over_source, from.left, from.top + y, edit row)
+    @surface.write_clean(over_destination, to.left, to.top + y, row)
   }
 }

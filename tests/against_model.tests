@@ -35,7 +35,7 @@ Spy is Framebuffer {
 }
 
 type PointerCall = add | remove | nudge | jump | hide | show
-type DrawingCall = fill | draw_bitmap | edit_rect
+type DrawingCall = fill | draw_bitmap | edit_rect | copy_rect | scroll
 type Call = pointer(PointerCall) | drawing(DrawingCall)
 
 // A plain pointer's key is the index of its id in `ids`.
@@ -80,6 +80,7 @@ fn Trial.any_point(edit self) -> Point {
 }
 
 fn Trial.any_rect(edit self) -> Rect {
+  if @rng.below(4) == 0 { return @screen.rect() }
   corner = @any_point()
   size = @any_point()
   Rect { x: corner.x, y: corner.y, width: size.x, height: size.y }
@@ -165,6 +166,17 @@ fn Trial.draw(edit self, call: DrawingCall) -> List<Int> {
       })
 
       @plain.draw(rect, (x, y, pixel) => pixel ^ u32(x * 100 + y))
+    }
+    :copy_rect => {
+      to = @any_point()
+      @screen.copy_rect(rect, to)
+      @plain.copy_rect(rect, to.x, to.y)
+    }
+    :scroll => {
+      dx = any_number(edit @rng, 0)
+      dy = any_number(edit @rng, 0)
+      @screen.scroll_rect(rect, dx, dy, color)
+      @plain.scroll_rect(rect, dx, dy, color)
     }
   }
 }

@@ -124,3 +124,25 @@ test "an edit sees the picture and not the pointers" {
   expect shown(screen) == "134/4#8"
   expect text_of(screen.close()) == "134/478"
 }
+
+test "a copy takes the picture and leaves the pointer" {
+  var screen = screen_of("1234/5678")
+  _ = screen.add(Shape.from_art("#"), at(0, 0))
+  screen.copy_rect(rect(0, 0, 3, 2), at(1, 0))
+  expect shown(screen) == "#123/5567"
+}
+
+test "a copy from off the screen leaves its destination alone" {
+  var screen = screen_of("1234")
+  screen.copy_rect(rect(-1, 0, 2, 1), at(2, 0))
+  expect shown(screen) == "1231"
+}
+
+test "the picture scrolls beneath a pointer that stays put" {
+  var screen = screen_of("12/34/56/78")
+  _ = screen.add(Shape.from_art("#"), at(0, 1))
+  screen.scroll_rect(screen.rect(), 0, -1, 9)
+  expect shown(screen) == "34/#6/78/99"
+  screen.scroll_rect(rect(0, 1, 2, 3), 1, 1, 1)
+  expect shown(screen) == "34/#1/15/17"
+}
