@@ -22,9 +22,17 @@ pub fn plain_paint(beneath: u32, ink: Ink) -> u32 {
 
 pub data PlainShape { rows: List<List<Ink>>, width: Size, hotspot_x: Int, hotspot_y: Int }
 
-pub data PlainPointer { key: Int, shape: PlainShape, x: Int, y: Int, is_visible: Bool = true }
+pub data PlainPointer {
+  key: Int,
+  shape: PlainShape,
+  x: Int,
+  y: Int,
+  is_drag_image: Bool,
+  is_visible: Bool = true,
+}
 
-// The pointers are never drawn into the picture. They're in order from the bottom up.
+// The pointers are never drawn into the picture. They're in the order that they were added or
+// raised.
 pub data PlainScreen {
   width: Size,
   height: Size,
@@ -34,7 +42,8 @@ pub data PlainScreen {
 
 pub fn PlainScreen.display(self) -> List<u32> {
   var pixels = copy @picture
-  for pointer in @pointers {
+  drag_images = @pointers.filter(pointer => pointer.is_drag_image)
+  for pointer in drag_images + @pointers.filter(pointer => not pointer.is_drag_image) {
     if not pointer.is_visible { continue }
     for row, inks in pointer.shape.rows {
       for column, ink in inks {

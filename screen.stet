@@ -4,7 +4,7 @@ import ./framebuffer { Bitmap, Framebuffer, Pixel }
 import ./geometry { Area, Point, Rect, Transfer, plan_copy }
 import ./shape { Shape }
 import ./sprite { Sprite }
-import ./surface { Surface }
+import ./surface { Layer, Surface }
 
 // Names a pointer or a drag image on the Screen that made it. A Screen never reuses one.
 pub type PointerId { number: Int }
@@ -52,11 +52,16 @@ pub fn Screen.framebuffer(self) -> read F { @surface.frame }
 // Takes every pointer off, and gives the framebuffer back.
 pub fn Screen.close(take self) -> F { @surface.close() }
 
-// Shows a new pointer above the others, with its hotspot at `position`.
-pub fn Screen.add(edit self, take shape: Shape, position: Point) -> PointerId {
+// Shows a new pointer or drag image at the top of its layer, with its hotspot at `position`.
+pub fn Screen.add(
+  edit self,
+  take shape: Shape,
+  position: Point,
+  layer: Layer = :pointer,
+) -> PointerId {
   number = @ids_issued
   @ids_issued += 1
-  @surface.insert(@surface.pointers.size, number, Sprite.new(shape, position, true, @bounds))
+  @surface.insert(@end_of(layer), number, layer, Sprite.new(shape, position, true, @bounds))
   PointerId { number }
 }
 
@@ -71,6 +76,21 @@ pub fn Screen.move(edit self, id: PointerId, position: Point) fails UnknownPoint
   if position == sprite.position { return }
   moved = Sprite.new(sprite.shape, position, sprite.is_visible, @bounds)
   @surface.replace_sprite(index, moved)
+}
+
+// Changes a pointer's look. The new shape's hotspot goes where the old one's was.
+pub fn Screen.set_shape(edit self, id: PointerId, take shape: Shape) fails UnknownPointer {
+  index = @index_of(id)
+  sprite = @surface.pointers[index].sprite
+  reshaped = Sprite.new(shape, sprite.position, sprite.is_visible, @bounds)
+  @surface.replace_sprite(index, reshaped)
+}
+
+// Brings a pointer or a drag image to the top of its layer.
+pub fn Screen.raise(edit self, id: PointerId) fails UnknownPointer {
+  index = @index_of(id)
+  top = @end_of(@surface.pointers[index].layer) - 1
+  if index != top { @surface.restack(index, top) }
 }
 
 pub fn Screen.hide(edit self, id: PointerId) fails UnknownPointer { @set_visible(id, false) }
@@ -95,6 +115,14 @@ pub fn Screen.is_visible(self, id: PointerId) -> Bool fails UnknownPointer {
 
 fn Screen.index_of(self, id: PointerId) -> Size {
   @surface.pointers.find_where(pointer => pointer.number == id.number) else fail UnknownPointer {}
+}
+
+// Returns the index just above a layer's top pointer.
+fn Screen.end_of(self, layer: Layer) -> Size {
+  match layer {
+    :drag_image => @surface.pointers.count(pointer => pointer.layer == :drag_image)
+    :pointer => @surface.pointers.size
+  }
 }
 
 // Returns part of the application's picture, with no pointers in it. The display isn't touched.

@@ -7,9 +7,11 @@ import ./geometry
 import ./ink
 import ./screen
 import ./shape
+import ./surface
 
 pub type Screen<F: Framebuffer> = screen.Screen<F>
 pub type PointerId = screen.PointerId
+pub type Layer = surface.Layer
 pub type UnknownPointer = screen.UnknownPointer
 pub type OffScreen = screen.OffScreen
 

@@ -8,7 +8,15 @@ import ./patch { Patch }
 import ./repair { Change, Repairer }
 import ./sprite { Sprite }
 
-pub type Pointer { pub readonly number: Int, pub readonly sprite: Sprite, beneath: Patch }
+// Every pointer floats above every drag image.
+pub type Layer = drag_image | pointer
+
+pub type Pointer {
+  pub readonly number: Int,
+  pub readonly layer: Layer,
+  pub readonly sprite: Sprite,
+  beneath: Patch,
+}
 
 pub type Surface<F: Framebuffer> {
   pub readonly frame: F,
@@ -34,8 +42,14 @@ pub fn Surface.close(take self) -> F {
   take surface.frame
 }
 
-pub fn Surface.insert(edit self, index: Size, number: Int, take sprite: Sprite) {
-  @pointers.insert(index, Pointer { number, sprite: sprite.hidden(), beneath: Patch.empty() })
+pub fn Surface.insert(edit self, index: Size, number: Int, layer: Layer, take sprite: Sprite) {
+  @pointers.insert(index, Pointer {
+    number,
+    layer,
+    sprite: sprite.hidden(),
+    beneath: Patch.empty(),
+  })
+
   @replace_sprite(index, sprite)
 }
 
@@ -70,6 +84,16 @@ pub fn Surface.replace_sprite(edit self, index: Size, take sprite: Sprite) {
   }
 
   @spare = replace(edit @pointers[index].beneath, patch)
+}
+
+// Moves a pointer to another place in the order.
+pub fn Surface.restack(edit self, from_index: Size, to_index: Size) {
+  area = @pointers[from_index].sprite.area
+  before = @sprites_touching(area, area)
+  pointer = @pointers.remove(from_index)
+  @pointers.insert(to_index, pointer)
+  change = Change { before, after: @sprites_touching(area, area) }
+  @repairer.repair(edit @frame, area, @pointers[to_index].beneath, change)
 }
 
 fn Surface.sprites_touching(self, a: Area, b: Area) -> List<Sprite> {

@@ -34,7 +34,7 @@ Spy is Framebuffer {
   }
 }
 
-type PointerCall = add | remove | nudge | jump | hide | show
+type PointerCall = add | remove | nudge | jump | hide | show | set_shape | raise
 type DrawingCall = fill | draw_bitmap | edit_rect | copy_rect | scroll
 type Call = pointer(PointerCall) | drawing(DrawingCall)
 
@@ -102,8 +102,18 @@ fn real_shape(shape: PlainShape) -> Shape {
 fn Trial.add_pointer(edit self) {
   shape = @any_shape()
   point = @any_point()
-  @plain.pointers.push(PlainPointer { key: @ids.size, shape, x: point.x, y: point.y })
-  @ids.push(@screen.add(real_shape(shape), point))
+  is_drag_image = @rng.below(2) == 0
+  @plain.pointers.push(PlainPointer {
+    key: @ids.size,
+    shape,
+    x: point.x,
+    y: point.y,
+    is_drag_image,
+  })
+
+  @ids.push(
+    @screen.add(real_shape(shape), point, if is_drag_image { :drag_image } else { :pointer })
+  )
 }
 
 fn Trial.move_pointer(edit self, index: Size, to: Point) {
@@ -136,6 +146,16 @@ fn Trial.change_pointer(edit self, call: PointerCall) {
     :show => {
       @screen.show(id)
       @plain.pointers[index].is_visible = true
+    }
+    :set_shape => {
+      shape = @any_shape()
+      @screen.set_shape(id, real_shape(shape))
+      @plain.pointers[index].shape = shape
+    }
+    :raise => {
+      @screen.raise(id)
+      pointer = @plain.pointers.remove(index)
+      @plain.pointers.push(pointer)
     }
   }
 }

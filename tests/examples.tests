@@ -146,3 +146,20 @@ test "the picture scrolls beneath a pointer that stays put" {
   screen.scroll_rect(rect(0, 1, 2, 3), 1, 1, 1)
   expect shown(screen) == "34/#1/15/17"
 }
+
+test "a drag image stays beneath the pointers, even when it's raised" {
+  var screen = screen_of("1111")
+  _ = screen.add(Shape.from_art("o"), at(1, 0))
+  first = screen.add(Shape.from_bitmap(Bitmap.filled(3, 1, 7)), at(0, 0), :drag_image)
+  _ = screen.add(Shape.from_bitmap(Bitmap.filled(3, 1, 8)), at(1, 0), :drag_image)
+  expect shown(screen) == "7o88"
+  screen.raise(first)
+  expect shown(screen) == "7o78"
+}
+
+test "a new shape keeps the pointer's position" {
+  var screen = screen_of("1234")
+  pointer = screen.add(Shape.from_art("##"), at(2, 0))
+  screen.set_shape(pointer, Shape.from_art("oo", at(1, 0)))
+  expect shown(screen) == "1oo4"
+}
