@@ -1,0 +1,97 @@
+// Counts what crosses the bus to a display that's reached through a port, as a real one would be.
+import softcursor { Bitmap, Framebuffer, Pixel, Point, Rect, Screen, Shape }
+
+port Bus {
+  carry(direction: Direction, pixel_count: Size)
+}
+
+type Direction = from_display | to_display
+data Traffic { reads: Int = 0, writes: Int = 0 }
+shared type Meter { traffic: Traffic = Traffic {} }
+
+fn Meter.reset(edit self) -> Traffic { replace(edit @traffic, Traffic {}) }
+
+Meter is Bus {
+  fn carry(edit self, direction: Direction, pixel_count: Size) {
+    match direction {
+      :from_display => @traffic.reads += pixel_count
+      :to_display => @traffic.writes += pixel_count
+    }
+  }
+}
+
+with Bus = Meter {}
+
+// Returns the traffic since it was last called.
+fn traffic() -> Traffic { Bus.reset() }
+
+type Display { memory: Bitmap }
+
+Display is Framebuffer {
+  fn width(self) -> Size { @memory.width }
+
+  fn height(self) -> Size { @memory.height }
+
+  fn read_run(self, x: Size, y: Size, edit pixels: [Pixel]) {
+    Bus.carry(:from_display, pixels.size)
+    @memory.read_run(x, y, edit pixels)
+  }
+
+  fn write_run(edit self, x: Size, y: Size, pixels: [Pixel]) {
+    Bus.carry(:to_display, pixels.size)
+    @memory.write_run(x, y, pixels)
+  }
+}
+
+fn gray_screen() -> Screen<Display> {
+  Screen.new(Display { memory: Bitmap.filled(200, 200, 0x40_4040) })
+}
+
+fn square(side: Size) -> Shape { Shape.from_bitmap(Bitmap.filled(side, side, 0xff_0000), 200) }
+
+test "a step of one pixel writes two edges of a plain drag image, and reads one" {
+  var screen = gray_screen()
+  image = screen.add(square(100), Point { x: 10, y: 10 }, :drag_image)
+  _ = traffic()
+  screen.move(image, Point { x: 11, y: 10 })
+  expect traffic() == Traffic { reads: 100, writes: 200 }
+}
+
+test "a pointer that crosses a drag image doesn't redraw the image" {
+  var screen = gray_screen()
+  _ = screen.add(square(100), Point { x: 10, y: 10 }, :drag_image)
+  pointer = screen.add(Shape.from_art("xx\nxx"), Point { x: 50, y: 50 })
+  _ = traffic()
+  screen.move(pointer, Point { x: 50, y: 51 })
+  expect traffic() == Traffic { reads: 2, writes: 4 }
+}
+
+test "drawing costs only the pixels that are drawn, beside a pointer or beneath one" {
+  var screen = gray_screen()
+  _ = screen.add(square(100), Point { x: 10, y: 10 })
+  _ = traffic()
+  screen.fill_rect(Rect { x: each(0, 7, 50, 110), y: 50, width: 5, height: 2 }, 0)
+  expect traffic() == Traffic { reads: 0, writes: 10 }
+}
+
+test "a read writes nothing, and nor does a copy at its source" {
+  var screen = gray_screen()
+  _ = screen.add(square(100), Point { x: 10, y: 10 })
+  _ = traffic()
+  beneath = Rect { x: 20, y: 20, width: 5, height: 2 }
+  _ = screen.read_rect(beneath)
+  expect traffic().writes == 0
+  screen.copy_rect(beneath, Point { x: 150, y: 150 })
+  expect traffic().writes == 10
+}
+
+test "a call that changes nothing costs nothing" {
+  var screen = gray_screen()
+  pointer = screen.add(square(100), Point { x: 10, y: 10 })
+  _ = traffic()
+  screen.move(pointer, Point { x: 10, y: 10 })
+  screen.show(pointer)
+  screen.raise(pointer)
+  screen.set_shape(pointer, square(100))
+  expect traffic() == Traffic {}
+}
