@@ -1,0 +1,93 @@
+// Times the package on a 1920 by 1080 framebuffer in memory.
+import random
+import softcursor { Bitmap, Point, Rect, Screen, Shape }
+
+const width = 1920
+const height = 1080
+
+fn noise(columns: Size, rows: Size, seed: Int) -> Bitmap {
+  var rng = random.new(seed)
+  Bitmap.from_pixels(columns, rows, List.filled_by(columns * rows, _ => u32.wrap(rng.next())))
+}
+
+// Prints the time of one call, from the best of several rounds.
+fn report<E>(name: Str, calls: Int, call: fn(Int) fails E) fails E {
+  var best = 1h
+  for _ in 0..7 {
+    start = Clock.monotonic()
+    for step in 0..calls { call(step) }
+    best = min(best, Clock.monotonic() - start)
+  }
+
+  microseconds = best.float_seconds() * 1e6 / F64(calls)
+  Console.print("{name.pad_end(52)}{microseconds.to_fixed(2).pad_start(9)} us")
+}
+
+fn time_moves(name: Str, calls: Int, take backdrop: Bitmap, shape: Shape) {
+  var screen = Screen.new(backdrop)
+  pointer = screen.add(shape, Point { x: 0, y: 0 })
+  report(name, calls, step => {
+    distance = (step % 400 - 200).abs()
+    screen.move(pointer, Point { x: 300 + distance * 2, y: 200 + distance })
+  })
+}
+
+fn time_drawing(pointer_count: Int, shape: Shape) {
+  var screen = Screen.new(noise(width, height, 1)), rng = random.new(2)
+  for _ in 0..pointer_count {
+    _ = screen.add(shape, Point { x: rng.below(width), y: rng.below(height) })
+  }
+
+  whole = screen.rect()
+  under = "under {pointer_count} pointers"
+  report("fill 8x16 {under}", 100_000, step => {
+    screen.fill_rect(Rect { x: step % 240 * 8, y: step / 240 % 67 * 16, width: 8, height: 16 }, 0)
+  })
+
+  report("fill the screen {under}", 50, step => screen.fill_rect(whole, u32(step)))
+  report("scroll the screen {under}", 50, _ => screen.scroll_rect(whole, 0, -16, 0))
+  report("read the screen {under}", 50, _ => { _ = screen.read_rect(whole) })
+}
+
+// This is the least that a fill or a scroll could cost.
+fn time_bare_memory() {
+  var pixels = copy noise(width, height, 1).pixels
+  report("fill bare memory", 50, step => pixels.fill(u32(step)))
+  report("scroll bare memory", 50, _ => pixels.copy_items(16 * width, 0, pixels.size - 16 * width))
+  if pixels[0] != pixels[1] { panic("the fill was lost") }
+}
+
+fn main() {
+  arrow = Shape.new(32, 32, Point { x: 0, y: 0 }, (x, y) => {
+    if x > y or x + 2 * y > 62 {
+      :clear
+    } else if x == 0 or x == y {
+      :solid(0)
+    } else {
+      :solid(0xff_ffff)
+    }
+  })
+
+  plain = Bitmap.filled(width, height, 0x33_6699)
+  time_moves("move a 32x32 arrow", 20_000, plain, arrow)
+  time_moves(
+    "move a plain 256x256 image",
+    400,
+    plain,
+    Shape.from_bitmap(Bitmap.filled(256, 256, 0), 128),
+  )
+  time_moves(
+    "move a 256x256 photo over a photo",
+    400,
+    noise(width, height, 1),
+    Shape.from_bitmap(noise(256, 256, 3), 128),
+  )
+  time_moves(
+    "move a 1280x720 photo over a photo",
+    40,
+    noise(width, height, 1),
+    Shape.from_bitmap(noise(1280, 720, 3), 128),
+  )
+  for pointer_count in [0, 8, 100] { time_drawing(pointer_count, arrow) }
+  time_bare_memory()
+}
