@@ -41,9 +41,31 @@ pub simd fn paint_run(edit pixels: [Pixel], inks: [PackedInk]) {
   for i in 0..pixels.size { pixels[i] = painted(pixels[i], inks[i]) }
 }
 
+pub fn is_translucent(ink: PackedInk) -> Bool { 0 < ink >> 24 < 255 }
+
+// Most pointers have no translucent ink, and can be painted without multiplying.
+pub simd fn paint_crisp_run(edit pixels: [Pixel], inks: [PackedInk]) {
+  require pixels.size == inks.size
+
+  for i in 0..pixels.size { pixels[i] = painted_crisply(pixels[i], inks[i]) }
+}
+
+inline fn painted_crisply(beneath: Pixel, ink: PackedInk) -> Pixel {
+  kept = if ink >> 24 == 0 { beneath } else { beneath & ~color_bits }
+  kept ^ (ink & color_bits)
+}
+
 pub proof fn inks_do_what_they_say(beneath: Pixel, color: Pixel) {
   claim painted(beneath, Ink.clear.pack()) == beneath by bits
   claim painted(beneath, Ink.invert.pack()) == beneath ^ 0xff_ffff by bits
   claim painted(beneath, Ink.solid(color).pack())
     == (beneath & 0xff00_0000) | (color & 0xff_ffff) by bits
+}
+
+// These are all the inks that aren't translucent.
+pub proof fn crisp_painting_agrees(beneath: Pixel, color: Pixel) {
+  spec flipping = color & color_bits
+  spec solid = color | 0xff00_0000
+  claim painted_crisply(beneath, flipping) == painted(beneath, flipping) by bits
+  claim painted_crisply(beneath, solid) == painted(beneath, solid) by bits
 }

@@ -1,11 +1,11 @@
 // The look of a pointer or a drag image.
-import ./framebuffer { Bitmap }
+import ./framebuffer { Bitmap, Pixel }
 import ./geometry { Point }
-import ./ink { Ink, PackedInk }
+import ./ink { Ink, is_translucent, paint_crisp_run, paint_run }
 
 // The hotspot is the pixel of the shape that sits at a pointer's position, such as an arrow's tip.
 // Copies of a Shape share their pixels, so it's cheap to give one to many pointers.
-pub type Shape { pub readonly hotspot: Point, inks: Frozen<Bitmap> }
+pub type Shape { pub readonly hotspot: Point, inks: Frozen<Bitmap>, is_crisp: Bool }
 
 // The line and the column count from 1.
 pub data UnknownSymbol { line: Int, column: Int }
@@ -31,7 +31,8 @@ pub fn Shape.new(
     for x in 0..width { row[x] = ink_at(x, y).pack() }
   }
 
-  Shape { hotspot, inks: Frozen.of(inks) }
+  is_crisp = not inks.pixels.any(is_translucent)
+  Shape { hotspot, inks: Frozen.of(inks), is_crisp }
 }
 
 // Makes a shape from lines of text, in which # is black, o is white and x inverts. A dot or a space
@@ -70,4 +71,8 @@ pub fn Shape.width(self) -> Size { @inks.width }
 
 pub fn Shape.height(self) -> Size { @inks.height }
 
-internal fn Shape.run(self, x: Size, y: Size, count: Size) -> [PackedInk] { @inks.run(x, y, count) }
+// Paints pixels with the shape's inks from (x, y) rightward.
+internal fn Shape.paint(self, x: Size, y: Size, edit pixels: [Pixel]) {
+  inks = @inks.run(x, y, pixels.size)
+  if @is_crisp { paint_crisp_run(edit pixels, inks) } else { paint_run(edit pixels, inks) }
+}

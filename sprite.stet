@@ -1,7 +1,6 @@
 // A shape at a place on the screen.
 import ./framebuffer { Pixel }
 import ./geometry { Area, Point, nowhere }
-import ./ink { paint_run }
 import ./shape { Shape }
 
 // `area` is the part of the screen that it covers, which is empty while it's hidden. The skipped
@@ -48,5 +47,5 @@ pub fn Sprite.paint(self, x: Size, y: Size, edit pixels: [Pixel]) {
   (left, right) = @area.crossing(x, y, pixels.size) else return
   column = left - @area.left + @skipped_columns
   row = y - @area.top + @skipped_rows
-  paint_run(edit pixels[left - x..right - x], @shape.run(column, row, right - left))
+  @shape.paint(column, row, edit pixels[left - x..right - x])
 }

@@ -71,19 +71,19 @@ fn main() {
   plain = Bitmap.filled(width, height, 0x33_6699)
   time_moves("move a 32x32 arrow", 20_000, plain, arrow)
   time_moves(
-    "move a plain 256x256 image",
+    "move a solid 256x256 image",
     400,
     plain,
-    Shape.from_bitmap(Bitmap.filled(256, 256, 0), 128),
+    Shape.from_bitmap(Bitmap.filled(256, 256, 0)),
   )
   time_moves(
-    "move a 256x256 photo over a photo",
+    "move a 256x256 translucent photo",
     400,
     noise(width, height, 1),
     Shape.from_bitmap(noise(256, 256, 3), 128),
   )
   time_moves(
-    "move a 1280x720 photo over a photo",
+    "move a 1280x720 translucent photo",
     40,
     noise(width, height, 1),
     Shape.from_bitmap(noise(1280, 720, 3), 128),

@@ -57,8 +57,8 @@ fn any_color(edit rng: Rng) -> Pixel {
   }
 }
 
-fn any_ink(edit rng: Rng) -> Ink {
-  match rng.below(4) {
+fn any_ink(edit rng: Rng, is_crisp: Bool) -> Ink {
+  match rng.below(if is_crisp { 3 } else { 4 }) {
     0 => :clear
     1 => :invert
     2 => :solid(any_color(edit rng))
@@ -89,7 +89,8 @@ fn Trial.any_rect(edit self) -> Rect {
 fn Trial.any_shape(edit self) -> PlainShape {
   width = @rng.below(@plain.width + 3)
   height = @rng.below(@plain.height + 3)
-  rows = List.filled_by(height, _ => List.filled_by(width, _ => any_ink(edit @rng)))
+  is_crisp = @rng.below(2) == 0  // A shape with no translucent ink is painted by other code.
+  rows = List.filled_by(height, _ => List.filled_by(width, _ => any_ink(edit @rng, is_crisp)))
   hotspot_x = any_number(edit @rng, width)
   PlainShape { rows, width, hotspot_x, hotspot_y: any_number(edit @rng, height) }
 }
