@@ -167,7 +167,12 @@ pub fn Screen.draw_bitmap(edit self, picture: Bitmap, corner: Point) {
 
 // For drawing that depends on what's there, such as smooth text. It lets `change` edit each row of
 // the part of `rect` that's on the screen, from the top down, and tells it where the row starts.
-pub fn Screen.edit_rect(edit self, rect: Rect, change: fn(Point, edit [Pixel])) {
+// If `change` fails, the rows above stay drawn and the rest are left as they were.
+pub fn Screen.edit_rect<F: Framebuffer, E>(
+  edit self,
+  rect: Rect,
+  change: fn(Point, edit [Pixel]) fails E,
+) fails E {
   area = @bounds.clip(rect)
   in_the_way = @surface.pointers_touching(area)
   edit row = @row[..area.width()]

@@ -163,3 +163,17 @@ test "a new shape keeps the pointer's position" {
   screen.set_shape(pointer, Shape.from_art("oo", at(1, 0)))
   expect shown(screen) == "1oo4"
 }
+
+data OutOfInk {}
+
+test "an edit that fails keeps just the rows that it finished" {
+  var screen = screen_of("12/34/56")
+  _ = screen.add(Shape.from_art("#\n#\n#"), at(0, 0))
+  expect screen.edit_rect(screen.rect(), (start, edit row) => {
+    row.fill(9)
+    if start.y == 1 { fail OutOfInk {} }
+  }) fails OutOfInk {}
+
+  expect shown(screen) == "#9/#4/#6"
+  expect text_of(screen.close()) == "99/34/56"
+}
