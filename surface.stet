@@ -36,9 +36,24 @@ pub fn Surface.new(take frame: F) -> Surface<F> {
   }
 }
 
+// Takes all the pointers off together, so that a pixel beneath several is written only once.
 pub fn Surface.close(take self) -> F {
   var surface = take self
-  for index in reverse 0..surface.pointers.size { surface.remove(index) }
+  for index, pointer in surface.pointers {
+    area = pointer.sprite.area
+    change = Change { before: surface.sprites_touching(area, area), after: [] }
+    var pieces: List<Area> = [area]
+    for done in surface.pointers[..index] {
+      pieces = pieces.flat_map(
+        piece => piece.without(done.sprite.area).filter(rest => not rest.is_empty())
+      )
+    }
+
+    for piece in pieces {
+      surface.repairer.repair(edit surface.frame, piece, pointer.beneath, change)
+    }
+  }
+
   take surface.frame
 }
 

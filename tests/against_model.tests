@@ -210,8 +210,7 @@ fn Trial.call(edit self, call: Call) -> List<Int> {
     :pointer(change) => {
       before = copy @screen.framebuffer().pixels
       @change_pointer(change)
-      after = @screen.framebuffer().pixels
-      List.filled_by(before.size, at => at).filter(at => before[at] != after[at])
+      differences(before, @screen.framebuffer().pixels)
     }
   }
 }
@@ -233,8 +232,20 @@ fn run_trial(width: Size, height: Size, seed: u64, calls: [Call]) {
     }
   }
 
-  for pointer in trial.plain.pointers { trial.screen.hide(trial.ids[pointer.key]) }
-  expect trial.screen.framebuffer().pixels == trial.plain.picture
+  // Half of the trials hide each pointer, and the rest leave that to `close`.
+  if seed % 2 == 0 {
+    for pointer in trial.plain.pointers { trial.screen.hide(trial.ids[pointer.key]) }
+    expect trial.screen.framebuffer().pixels == trial.plain.picture
+  }
+
+  before = copy trial.screen.framebuffer()
+  closed = (take trial.screen).close()
+  expect closed.pixels == trial.plain.picture
+  expect closed.written[before.written.size..].sorted() == differences(before.pixels, closed.pixels)
+}
+
+fn differences(a: [Pixel], b: [Pixel]) -> List<Int> {
+  List.filled_by(a.size, at => at).filter(at => a[at] != b[at])
 }
 
 fn any_calls(seed: u64, count: Size) -> List<Call> {

@@ -95,3 +95,11 @@ test "a call that changes nothing costs nothing" {
   screen.set_shape(pointer, square(100))
   expect traffic() == Traffic {}
 }
+
+test "closing writes a pixel once, however many pointers are over it" {
+  var screen = gray_screen()
+  for x in [0, 0, 5] { _ = screen.add(square(10), Point { x, y: 0 }) }
+  _ = traffic()
+  _ = screen.close()
+  expect traffic() == Traffic { reads: 0, writes: 150 }
+}
