@@ -103,3 +103,13 @@ test "closing writes a pixel once, however many pointers are over it" {
   _ = screen.close()
   expect traffic() == Traffic { reads: 0, writes: 150 }
 }
+
+test "a run of changes may end on either side of a 64-pixel block, or of the screen's edge" {
+  width = each(63, 64, 65, 127, 128, 129)
+  x = each(0, 1)
+  var screen = Screen.new(Display { memory: Bitmap.filled(width + each(0, 1, 2), 1, 1) })
+  _ = screen.add(Shape.from_bitmap(Bitmap.filled(width, 1, 2)), Point { x, y: 0 })
+  shown = screen.framebuffer().memory.pixels
+  expect shown == List.filled_by(shown.size, at => if x <= at < x + width { u32(2) } else { 1 })
+  expect traffic().writes == shown.count(pixel => pixel == 2)
+}
