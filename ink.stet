@@ -11,7 +11,7 @@ pub type PackedInk = u32
 const color_bits: u32 = 0xff_ffff
 const red_and_blue: u32 = 0xff_00ff
 
-pub fn Ink.pack(self) -> PackedInk {
+internal fn Ink.pack(self) -> PackedInk {
   match self {
     :clear | :translucent(_, 0) => 0
     :invert => color_bits
