@@ -16,24 +16,19 @@ pub type Pointer {
   pub readonly layer: Layer,
   pub readonly sprite: Sprite,
   beneath: Patch,
+  spare: Patch,  // A move fills this one, and then the two change places.
 }
 
 pub type Surface<F: Framebuffer> {
   pub readonly frame: F,
   pub readonly pointers: List<Pointer> = [],  // These are in order from the bottom up.
-  spare: Patch,                               // A pointer that moves swaps its patch for this one.
   repairer: Repairer,
   painted_row: List<Pixel>,  // This is working space for write_clean.
 }
 
 pub fn Surface.new(take frame: F) -> Surface<F> {
   width = frame.width()
-  Surface {
-    frame,
-    spare: Patch.empty(),
-    repairer: Repairer.new(width),
-    painted_row: List.filled(width, 0),
-  }
+  Surface { frame, repairer: Repairer.new(width), painted_row: List.filled(width, 0) }
 }
 
 // Takes all the pointers off together, so that a pixel beneath several is written only once.
@@ -63,6 +58,7 @@ pub fn Surface.insert(edit self, index: Size, number: Int, layer: Layer, take sp
     layer,
     sprite: sprite.hidden(),
     beneath: Patch.empty(),
+    spare: Patch.empty(),
   })
 
   @replace_sprite(index, sprite)
@@ -79,7 +75,7 @@ pub fn Surface.replace_sprite(edit self, index: Size, take sprite: Sprite) {
   to = sprite.area
 
   // Only the part that's newly covered has to be read from the framebuffer.
-  var patch = replace(edit @spare, Patch.empty())
+  var patch = replace(edit @pointers[index].spare, Patch.empty())
   patch.reset(to)
   patch.copy_overlap(@pointers[index].beneath)
   for piece in to.without(from) {
@@ -98,7 +94,8 @@ pub fn Surface.replace_sprite(edit self, index: Size, take sprite: Sprite) {
     @repairer.repair(edit @frame, piece, @pointers[index].beneath, change)
   }
 
-  @spare = replace(edit @pointers[index].beneath, patch)
+  edit pointer = @pointers[index]
+  pointer.spare = replace(edit pointer.beneath, patch)
 }
 
 // Moves a pointer to another place in the order.
