@@ -15,6 +15,7 @@ pub type Sprite {
 }
 
 pub fn Sprite.new(take shape: Shape, position: Point, is_visible: Bool, screen: Area) -> Sprite {
+  claim result.position == position and identical(result.shape, old shape)
   claim every x: Int, y: Int {
     result.area.has(x, y) == (is_visible and screen.has(x, y) and result.covers(x, y))
   }
