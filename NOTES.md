@@ -5,6 +5,8 @@
   32-bit pixels in a row. A display with another pixel format has to convert in those two calls.
 - SPEC.md doesn't say what two inverting pointers do where they overlap. Here each inverts all that
   is beneath it, other pointers included, so the two cancel out.
+- SPEC.md speaks of lifting a pointer when drawing gets in the way. Here that happens in a working
+  row and never on the display, so there's no call that lends out the bare framebuffer for drawing.
 
 ## Rules that must always hold
 1. When I hide every pointer, I get exactly the picture that I'd have had if none had been shown.
@@ -13,4 +15,16 @@
 4. A pointer is redrawn only when it changes or something touches its rectangle.
 5. A small movement is cheap: only the pixels whose color changes are written.
 6. Nothing flickers: a call writes a pixel at most once, and with its final color.
-7. No position or size, however wild, reaches outside the framebuffer or crashes my program.
+7. No position or rectangle, however wild, reaches outside the framebuffer or crashes my program.
+
+## Other rules
+- Within a layer, the pointer that was added or raised last is on top. Hiding and showing keep its
+  place, and they don't nest: one `show` undoes any number of `hide`s.
+- An id means something only to the Screen that made it.
+- A pointer never changes a pixel's top byte, and the top byte of an ink's color is ignored.
+- A translucent pixel is mixed channel by channel to the nearest level, with no gamma correction.
+- A rectangle whose width or height is zero or less is empty. Reading one gives a bitmap of 0 by 0.
+- Where a copy's source is off the screen, its destination is left alone. A scroll fills such pixels
+  with the background.
+- Drawing writes every pixel that it covers, even one that already has the right color.
+- Making a Bitmap or a Shape of a negative size, or too large for memory, is a panic.

@@ -1,3 +1,95 @@
 # softcursor
 
-Floats pointers and drag images over a framebuffer that has no hardware cursor.
+Floats pointers and drag images over a framebuffer that has no hardware cursor. They may overlap,
+invert the screen or be translucent. You fill, copy and read through a `Screen`, and it behaves as
+if they weren't there.
+
+Add it to a program with `stet add PATH_TO_THIS_FOLDER local/softcursor`.
+
+```stet
+import local/softcursor { Bitmap, Point, Rect, Screen, Shape }
+
+fn main() {
+  var screen = Screen.new(Bitmap.filled(640, 480, 0x33_6699))
+
+  // # is black, o is white, x inverts, and a dot is clear.
+  arrow = screen.add(Shape.from_art("#\n##\n#o#\n####"), Point { x: 10, y: 10 })
+  screen.move(arrow, Point { x: 12, y: 11 })
+
+  window = Rect { x: 0, y: 0, width: 100, height: 100 }
+  screen.fill_rect(window, 0xff_ffff)
+  screen.scroll_rect(window, 0, -8, 0xff_ffff)
+
+  // The display has the arrow, and what you read doesn't. This prints "000000 ffffff".
+  shown = screen.framebuffer().run(12, 11, 1)[0]
+  beneath = screen.read_rect(Rect { x: 12, y: 11, width: 1, height: 1 }).pixels[0]
+  Console.print("{shown.hex(6)} {beneath.hex(6)}")
+}
+```
+
+demo/main.stet drags a folder across a scrolling window, and saves four snapshots in demo.bmp. Build
+and run it with `stet build demo/main.stet -o tmp/demo && tmp/demo`.
+
+## The calls
+
+| Pointers | |
+|-|-|
+| `add(shape, position)` | Shows a pointer and returns its id. With a third argument of `:drag_image`, it stays beneath all pointers. |
+| `move`, `set_shape`, `raise`, `hide`, `show`, `remove` | Change one, by its id. They fail if it has been removed. |
+| `position(id)`, `is_visible(id)` | Say where it is, and whether it's shown. |
+| `close()` | Takes them all off, and gives the framebuffer back. |
+
+| The picture | |
+|-|-|
+| `fill_rect(rect, color)`, `draw_bitmap(picture, corner)` | Draw beneath the pointers. |
+| `edit_rect(rect, (start, edit row) => …)` | Lets you change each row in place, as for smooth text. |
+| `copy_rect(source, corner)` | Copies pixels. The two places may overlap. |
+| `scroll_rect(rect, dx, dy, background)` | Slides a rectangle's contents, and fills the gap. |
+| `read_rect(rect)` | Returns a `Bitmap` with no pointers in it. It fails if part of `rect` is off the screen. |
+
+Drawing is clipped to the screen, and a pointer may be partly or wholly off it. A shape comes from
+text (`Shape.from_art`), from a picture and an opacity (`Shape.from_bitmap`), or from a function
+that gives each pixel's `Ink` (`Shape.new`). Pixels are `0xRRGGBB` in a u32.
+
+**Your own display** takes the place of the `Bitmap` if it meets the trait `Framebuffer`, which has
+`width`, `height`, `read_run` and `write_run`. The demo has one. The Screen owns it, since drawing
+that went around the Screen would make the saved patches stale.
+
+## How it works
+
+Each pointer saves the clean picture beneath its rectangle, never another pointer's pixels, so
+overlapping pointers come and go in any order.
+
+- A move works out the old look and the new one from those patches, and writes only the pixels that
+  differ. It reads only what it newly covers. A plain 100 by 100 image that steps one pixel across a
+  plain background costs 200 writes.
+- Drawing lifts a pointer only where it's in the way, and only in a working row in memory. The row
+  reaches the display with the pointer already back on it, so nothing flickers.
+- A read takes the covered pixels from the patches, and writes nothing.
+
+These times are from bench/main.stet, for 1920 by 1080 pixels in memory, on one core of a Xeon.
+
+| Call | Time |
+|-|-:|
+| Move a 32 by 32 arrow | 4 µs |
+| Move a 256 by 256 image, solid or translucent | 64 or 137 µs |
+| Fill 8 by 16 pixels, with 8 pointers shown | 0.1 µs |
+| Fill or scroll the whole screen, with 8 pointers shown | 0.5 or 0.6 ms |
+| The same on bare memory, with no Screen | 0.5 ms |
+
+## What's proved, and what's tested
+
+Proved, for every input:
+- Clipping a rectangle keeps exactly its pixels that are on the screen, and can't overflow.
+- A pointer's area is exactly the part of its rectangle that's on the screen, or none if it's hidden.
+- Cutting one area out of another, as a move or a scroll does, leaves each remaining pixel in
+  exactly one piece.
+- The two areas that are planned for a copy match pixel for pixel, and leave out only what would
+  land outside the screen or the scrolled rectangle.
+- On one pixel, clear ink changes nothing, inverting ink flips the color and solid ink replaces it.
+
+The code that saves, restores and writes pixels is only tested, and its indexes are checked at run
+time. That includes the main promises, which NOTES.md lists: hiding every pointer leaves the exact
+picture, reads and scrolls never pick up a pointer, and only changed or drawn pixels are written,
+once each. tests/against_model.tests checks them after each of many random calls, against a plain
+version that repaints the whole screen. The mixing of translucent ink is also only tested.
