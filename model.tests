@@ -61,6 +61,30 @@ pub fn PlainScreen.index(self, x: i128, y: i128) -> Int? {
   if 0 <= x < @width and 0 <= y < @height { Int(y * @width + x) } else { none }
 }
 
+pub fn PlainScreen.indexes_in(self, rect: Rect) -> List<Int> {
+  List.filled_by(@picture.size, at => at).filter(at => is_inside(rect, at % @width, at / @width))
+}
+
+// Moves some pixels' indexes right and down, and leaves out those that go off the screen.
+pub fn PlainScreen.shifted(self, indexes: [Int], dx: i128, dy: i128) -> List<Int> {
+  indexes.filter_map(at => @index(dx + at % @width, dy + at / @width))
+}
+
+// Returns the indexes in a pointer's rectangle. It has none if it's hidden or has been removed.
+pub fn PlainScreen.covered_by(self, key: Int) -> List<Int> {
+  pointer = @pointers.first_where(each => each.key == key and each.is_visible) else return []
+  var indexes = List<Int>()
+  for row in 0..pointer.shape.rows.size {
+    for column in 0..pointer.shape.width {
+      x = i128(pointer.x) - pointer.shape.hotspot_x + column
+      y = i128(pointer.y) - pointer.shape.hotspot_y + row
+      if @index(x, y) is some(at) { indexes.push(at) }
+    }
+  }
+
+  indexes
+}
+
 // Returns none if any pixel of the rectangle is off the screen.
 pub fn PlainScreen.pixels_in(self, rect: Rect) -> List<u32>? {
   var pixels = List<u32>()

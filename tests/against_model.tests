@@ -6,9 +6,28 @@ import softcursor {
 }
 import ../model { PlainPointer, PlainScreen, PlainShape }
 
-// A framebuffer that lists the index of each pixel that's written, and refuses a run that the trait
-// rules out.
-type Spy { width: Size, height: Size, pixels: List<Pixel>, written: List<Int> = [] }
+// A read can't change its framebuffer, so the calls that one gets are listed through a port.
+port Bus {
+  carry(is_write: Bool, run: Run)
+}
+
+// A run is the index of its first pixel, and the index after its last.
+type Run = (Int, Int)
+data Traffic { reads: List<Run> = [], writes: List<Run> = [] }
+shared type Recorder { traffic: Traffic = Traffic {} }
+
+fn Recorder.reset(edit self) -> Traffic { replace(edit @traffic, Traffic {}) }
+
+Recorder is Bus {
+  fn carry(edit self, is_write: Bool, run: Run) {
+    if is_write { @traffic.writes.push(run) } else { @traffic.reads.push(run) }
+  }
+}
+
+with Bus = Recorder {}
+
+// A framebuffer that reports each call, and refuses a run that the trait rules out.
+type Spy { width: Size, height: Size, pixels: List<Pixel> }
 
 fn Spy.start_of_run(self, x: Size, y: Size, count: Size) -> Int {
   if count == 0 or x + count > @width or y >= @height { panic("a run is empty or out of bounds") }
@@ -22,14 +41,34 @@ Spy is Framebuffer {
 
   fn read_run(self, x: Size, y: Size, edit pixels: [Pixel]) {
     start = @start_of_run(x, y, pixels.size)
+    Bus.carry(false, (start, start + pixels.size))
     pixels.copy_from(@pixels[start..start + pixels.size])
   }
 
   fn write_run(edit self, x: Size, y: Size, pixels: [Pixel]) {
     start = @start_of_run(x, y, pixels.size)
-    for i, pixel in pixels {
-      @pixels[start + i] = pixel
-      @written.push(start + i)
+    Bus.carry(true, (start, start + pixels.size))
+    @pixels[start..start + pixels.size].copy_from(pixels)
+  }
+}
+
+// The indexes of the pixels that a call should read and write, in order. Neighbors in a row have to
+// share a run, though a write may stop at the edge of one of the `parts`.
+data Cost { reads: List<Int> = [], writes: List<Int> = [], parts: List<List<Int>> = [] }
+
+// Checks all that has crossed the bus since the last check.
+fn expect_cost(cost: Cost, width: Size) {
+  traffic = Bus.reset()
+  expect_runs(traffic.reads.sorted(), cost.reads, [], width)
+  expect_runs(traffic.writes.sorted(), cost.writes, cost.parts, width)
+}
+
+fn expect_runs(runs: [Run], pixels: [Int], parts: [List<Int>], width: Size) {
+  expect runs.flat_map(((start, end)) => List.filled_by(end - start, i => start + i)) == pixels
+  for i in 1..runs.size {
+    start = runs[i].0
+    if start == runs[i - 1].1 and start % width != 0 {
+      expect parts.any(part => part.has(start - 1) != part.has(start))
     }
   }
 }
@@ -100,7 +139,8 @@ fn real_shape(shape: PlainShape) -> Shape {
   Shape.new(shape.width, shape.rows.size, hotspot, (x, y) => shape.rows[y][x])
 }
 
-fn Trial.add_pointer(edit self) {
+// Returns its key.
+fn Trial.add_pointer(edit self) -> Int {
   shape = @any_shape()
   point = @any_point()
   is_drag_image = @rng.below(2) == 0
@@ -115,6 +155,7 @@ fn Trial.add_pointer(edit self) {
   @ids.push(
     @screen.add(real_shape(shape), point, if is_drag_image { :drag_image } else { :pointer })
   )
+  @ids.size - 1
 }
 
 fn Trial.move_pointer(edit self, index: Size, to: Point) {
@@ -124,12 +165,14 @@ fn Trial.move_pointer(edit self, index: Size, to: Point) {
   @screen.move(@ids[pointer.key], to)
 }
 
-fn Trial.change_pointer(edit self, call: PointerCall) {
+// Returns the key of the pointer that it changed.
+fn Trial.change_pointer(edit self, call: PointerCall) -> Int {
   if @plain.pointers.is_empty() { return @add_pointer() }
   index = @rng.below(@plain.pointers.size)
-  id = @ids[@plain.pointers[index].key]
+  key = @plain.pointers[index].key
+  id = @ids[key]
   match call {
-    :add => @add_pointer()
+    :add => return @add_pointer()
     :remove => {
       @screen.remove(id)
       _ = @plain.pointers.remove(index)
@@ -159,58 +202,86 @@ fn Trial.change_pointer(edit self, call: PointerCall) {
       @plain.pointers.push(pointer)
     }
   }
+
+  key
 }
 
-// Returns the pixels that the plain version drew.
-fn Trial.draw(edit self, call: DrawingCall) -> List<Int> {
+// Drawing writes the pixels that the plain version drew, and reads only those that it needs.
+fn Trial.draw(edit self, call: DrawingCall) -> Cost {
   rect = @any_rect()
   corner = Point { x: rect.x, y: rect.y }
   color = any_color(edit @rng)
   match call {
     :fill => {
       @screen.fill_rect(rect, color)
-      @plain.draw(rect, (_, _, _) => color)
+      Cost { writes: @plain.draw(rect, (_, _, _) => color) }
     }
     :draw_bitmap => {
       width = @rng.below(@plain.width + 3)
       height = @rng.below(@plain.height + 3)
       pixels = List.filled_by(width * height, _ => any_color(edit @rng))
       @screen.draw_bitmap(Bitmap.from_pixels(width, height, pixels), corner)
-      @plain.draw(
+      drawn = @plain.draw(
         Rect { ..rect, width, height },
         (x, y, _) => pixels[(y - rect.y) * width + x - rect.x],
       )
+      Cost { writes: drawn }
     }
     :edit_rect => {
       @screen.edit_rect(rect, (start, edit row) => {
         for i in 0..row.size { row[i] ^= u32((start.x + i) * 100 + start.y) }
       })
 
-      @plain.draw(rect, (x, y, pixel) => pixel ^ u32(x * 100 + y))
+      drawn = @plain.draw(rect, (x, y, pixel) => pixel ^ u32(x * 100 + y))
+      Cost { reads: drawn, writes: drawn }
     }
     :copy_rect => {
       to = @any_point()
       @screen.copy_rect(rect, to)
-      @plain.copy_rect(rect, to.x, to.y)
+      drawn = @plain.copy_rect(rect, to.x, to.y)
+      sources = @plain.shifted(drawn, i128(rect.x) - to.x, i128(rect.y) - to.y)
+      Cost { reads: sources, writes: drawn }
     }
     :scroll => {
       dx = any_number(edit @rng, 0)
       dy = any_number(edit @rng, 0)
       @screen.scroll_rect(rect, dx, dy, color)
-      @plain.scroll_rect(rect, dx, dy, color)
+      drawn = @plain.scroll_rect(rect, dx, dy, color)
+      moved = @plain.shifted(drawn, dx, dy).filter(at => drawn.has(at))
+      Cost { reads: @plain.shifted(moved, -i128(dx), -i128(dy)), writes: drawn, parts: [moved] }
     }
   }
 }
 
-// Returns the pixels that the call should write, in order. For a pointer those are the ones that
-// change, and for drawing they're the ones that were drawn. So no other pointer is redrawn.
-fn Trial.call(edit self, call: Call) -> List<Int> {
+// A change to a pointer writes only the pixels that change, so no other pointer is redrawn. It
+// reads only the pixels that the pointer newly covers.
+fn Trial.call(edit self, call: Call) -> Cost {
   match call {
     :drawing(drawing) => @draw(drawing)
     :pointer(change) => {
-      before = copy @screen.framebuffer().pixels
-      @change_pointer(change)
-      differences(before, @screen.framebuffer().pixels)
+      before = copy @plain
+      shown_before = copy @screen.framebuffer().pixels
+      key = @change_pointer(change)
+      was_covered = before.covered_by(key)
+      covered = @plain.covered_by(key)
+      Cost {
+        reads: covered.filter(at => not was_covered.has(at)),
+        writes: differences(shown_before, @screen.framebuffer().pixels),
+        parts: [covered],
+      }
+    }
+  }
+}
+
+fn Trial.check_read(self, rect: Rect) {
+  match @plain.pixels_in(rect) {
+    some(pixels) => {
+      expect @screen.read_rect(rect).pixels == pixels
+      expect_cost(Cost { reads: @plain.indexes_in(rect) }, @plain.width)
+    }
+    none => {
+      expect @screen.read_rect(rect) fails OffScreen { .. }
+      expect_cost(Cost {}, @plain.width)
     }
   }
 }
@@ -218,30 +289,26 @@ fn Trial.call(edit self, call: Call) -> List<Int> {
 fn run_trial(width: Size, height: Size, seed: u64, calls: [Call]) {
   var trial = Trial.new(width, height, seed)
   for call in calls {
-    writes_before = trial.screen.framebuffer().written.size
-    to_write = trial.call(call)
-    spy = trial.screen.framebuffer()
-    expect spy.pixels == trial.plain.display()
-    expect spy.written[writes_before..].sorted() == to_write
-    expect trial.screen.read_rect(trial.screen.rect()).pixels == trial.plain.picture
-
+    cost = trial.call(call)
+    expect trial.screen.framebuffer().pixels == trial.plain.display()
+    expect_cost(cost, width)
+    trial.check_read(trial.screen.rect())
     rect = trial.any_rect()
-    match trial.plain.pixels_in(rect) {
-      some(pixels) => expect trial.screen.read_rect(rect).pixels == pixels
-      none => expect trial.screen.read_rect(rect) fails OffScreen { .. }
-    }
+    trial.check_read(rect)
   }
 
   // Half of the trials hide each pointer, and the rest leave that to `close`.
   if seed % 2 == 0 {
     for pointer in trial.plain.pointers { trial.screen.hide(trial.ids[pointer.key]) }
     expect trial.screen.framebuffer().pixels == trial.plain.picture
+    _ = Bus.reset()
   }
 
-  before = copy trial.screen.framebuffer()
+  before = copy trial.screen.framebuffer().pixels
   closed = (take trial.screen).close()
   expect closed.pixels == trial.plain.picture
-  expect closed.written[before.written.size..].sorted() == differences(before.pixels, closed.pixels)
+  parts = trial.plain.pointers.map(pointer => trial.plain.covered_by(pointer.key))
+  expect_cost(Cost { writes: differences(before, closed.pixels), parts }, width)
 }
 
 fn differences(a: [Pixel], b: [Pixel]) -> List<Int> {
