@@ -2,13 +2,16 @@
 
 ## Open questions
 - SPEC.md doesn't say what the framebuffer is. Here it's anything that can read and write a run of
-  32-bit pixels in a row. A display with another pixel format has to convert in those two calls.
+  32-bit pixels in a row, and that gives back exactly the 32 bits that were written. A display that
+  keeps fewer, such as one with 5, 6 and 5 bits, isn't supported. Should it be?
 - SPEC.md doesn't say what two inverting pointers do where they overlap. Here each inverts all that
   is beneath it, other pointers included, so the two cancel out.
 - SPEC.md speaks of lifting a pointer when drawing gets in the way. Here that happens in a working
   row and never on the display, so there's no call that lends out the bare framebuffer for drawing.
 
 ## Rules that must always hold
+They rest on the display giving back exactly what was written, and on nothing else drawing on it.
+
 1. When I hide every pointer, I get exactly the picture that I'd have had if none had been shown.
 2. When I read, copy or scroll the screen, I never pick up a pointer's pixels.
 3. After every call, the display shows my picture with each visible pointer on top, in order.

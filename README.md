@@ -55,6 +55,12 @@ that gives each pixel's `Ink` (`Shape.new`). Pixels are `0xRRGGBB` in a u32.
 `width`, `height`, `read_run` and `write_run`. The demo has one. The Screen owns it, since drawing
 that went around the Screen would make the saved patches stale.
 
+**The display has to give back exactly the 32 bits that were written,** top byte included. It may
+store them in another order, but it can't drop any. Every promise here rests on that, and nothing
+checks it as your program runs. On a display that keeps 5, 6 and 5 bits, a fill with `0x171717`
+reads back as `0x171717` beneath a pointer and as `0x101410` beside it. So what you read, and what
+you draw from that, depends on where the pointers were. Such a display isn't supported.
+
 ## How it works
 
 Each pointer saves the clean picture beneath its rectangle, never another pointer's pixels, so
