@@ -20,6 +20,11 @@ internal fn Ink.pack(self) -> PackedInk {
   }
 }
 
+// The level is less than half a step from the exact mix.
+pub spec fn is_nearest_mix(level: Int, beneath: Int, color: Int, opacity: Int) -> Bool {
+  -127 <= 255 * level - (color * opacity + beneath * (255 - opacity)) <= 127
+}
+
 pub inline fn painted(beneath: Pixel, ink: PackedInk) -> Pixel {
   opacity = ink >> 24
   flip = if opacity == 0 { ink } else { 0 }
@@ -31,12 +36,36 @@ pub inline fn painted(beneath: Pixel, ink: PackedInk) -> Pixel {
 // Mixes two channels at once, in bytes 0 and 2, to the nearest level. The difference may borrow
 // across the halves, but each half of the sum fits in 16 bits, so the wrapping cancels out.
 inline fn mix_pair(beneath: u32, color: u32, opacity: u32) -> u32 {
+  proved require beneath & red_and_blue == beneath, color & red_and_blue == color, opacity <= 255
+  claim result & red_and_blue == result
+  claim is_nearest_mix(result & 0xff, beneath & 0xff, color & 0xff, opacity)
+  claim is_nearest_mix(result >> 16, beneath >> 16, color >> 16, opacity)
+
+  spec low = (color & 0xff) * opacity + (beneath & 0xff) * (255 - opacity)
+  spec high = (color >> 16) * opacity + (beneath >> 16) * (255 - opacity)
+  prove 0 <= low <= 255 * 255 and 0 <= high <= 255 * 255
+  prove beneath == (beneath >> 16) * 0x1_0000 + (beneath & 0xff)
+  prove color == (color >> 16) * 0x1_0000 + (color & 0xff)
+  prove beneath * 255 + (color - beneath) * opacity == high * 0x1_0000 + low
   sum = beneath *% 255 +% (color -% beneath) *% opacity +% 0x80_0080
-  ((sum +% ((sum >> 8) & red_and_blue)) >> 8) & red_and_blue  // This divides each half by 255.
+  prove sum == (high + 128) * 0x1_0000 + low + 128
+  prove sum >> 16 == high + 128 and sum & 0xffff == low + 128
+  divide_halves(sum)
+}
+
+// Divides each 16-bit half by 255, after taking one from it.
+inline fn divide_halves(sum: u32) -> u32 {
+  proved require 128 <= sum & 0xffff <= 255 * 255 + 128, 128 <= sum >> 16 <= 255 * 255 + 128
+  claim result & red_and_blue == result by bits
+  claim 255 * (result & 0xff) < sum & 0xffff <= 255 * (result & 0xff) + 255 by bits
+  claim 255 * (result >> 16) < sum >> 16 <= 255 * (result >> 16) + 255 by bits
+
+  ((sum +% ((sum >> 8) & red_and_blue)) >> 8) & red_and_blue
 }
 
 pub simd fn paint_run(edit pixels: [Pixel], inks: [PackedInk]) {
   require pixels.size == inks.size
+  claim every i in 0..pixels.size { pixels[i] == painted((old pixels)[i], inks[i]) }
 
   for i in 0..pixels.size { pixels[i] = painted(pixels[i], inks[i]) }
 }
@@ -46,8 +75,13 @@ pub fn is_translucent(ink: PackedInk) -> Bool { 0 < ink >> 24 < 255 }
 // Most pointers have no translucent ink, and can be painted without multiplying.
 pub simd fn paint_crisp_run(edit pixels: [Pixel], inks: [PackedInk]) {
   require pixels.size == inks.size
+  proved require every ink in inks { not is_translucent(ink) }
+  claim every i in 0..pixels.size { pixels[i] == painted((old pixels)[i], inks[i]) }
 
-  for i in 0..pixels.size { pixels[i] = painted_crisply(pixels[i], inks[i]) }
+  for i in 0..pixels.size {
+    proof crisp_painting_agrees(pixels[i], inks[i])
+    pixels[i] = painted_crisply(pixels[i], inks[i])
+  }
 }
 
 inline fn painted_crisply(beneath: Pixel, ink: PackedInk) -> Pixel {
@@ -62,10 +96,41 @@ pub proof fn inks_do_what_they_say(beneath: Pixel, color: Pixel) {
     == (beneath & 0xff00_0000) | (color & 0xff_ffff) by bits
 }
 
-// These are all the inks that aren't translucent.
-pub proof fn crisp_painting_agrees(beneath: Pixel, color: Pixel) {
-  spec flipping = color & color_bits
-  spec solid = color | 0xff00_0000
-  claim painted_crisply(beneath, flipping) == painted(beneath, flipping) by bits
-  claim painted_crisply(beneath, solid) == painted(beneath, solid) by bits
+// Each channel is mixed to the nearest level, and the top byte is left alone.
+pub proof fn translucent_ink_is_mixed(beneath: Pixel, color: Pixel, opacity: u8) {
+  spec shown = painted(beneath, Ink.translucent(color, opacity).pack())
+  claim shown >> 24 == beneath >> 24
+  claim is_nearest_mix(shown & 0xff, beneath & 0xff, color & 0xff, opacity)
+  claim is_nearest_mix((shown >> 8) & 0xff, (beneath >> 8) & 0xff, (color >> 8) & 0xff, opacity)
+  claim is_nearest_mix((shown >> 16) & 0xff, (beneath >> 16) & 0xff, (color >> 16) & 0xff, opacity)
+
+  inks_do_what_they_say(beneath, color)
+  if opacity == 0 { return }
+  ink = Ink.translucent(color, opacity).pack()
+  prove ink >> 24 == opacity and ink & color_bits == color & color_bits
+  outer = mix_pair(beneath & red_and_blue, ink & red_and_blue, ink >> 24)
+  green = mix_pair((beneath >> 8) & 0xff, (ink >> 8) & 0xff, ink >> 24)
+  prove shown == (beneath & ~color_bits) | outer | (green <<% 8)
+  prove green >> 16 == 0
+  prove shown >> 24 == beneath >> 24
+  prove shown & 0xff == outer & 0xff
+  prove (shown >> 8) & 0xff == green & 0xff
+  prove (shown >> 16) & 0xff == outer >> 16
+  prove (beneath & red_and_blue) & 0xff == beneath & 0xff
+  prove (beneath & red_and_blue) >> 16 == (beneath >> 16) & 0xff
+  prove (ink & red_and_blue) & 0xff == color & 0xff
+  prove (ink & red_and_blue) >> 16 == (color >> 16) & 0xff
+  prove ((beneath >> 8) & 0xff) & 0xff == (beneath >> 8) & 0xff
+  prove ((ink >> 8) & 0xff) & 0xff == (color >> 8) & 0xff
+}
+
+proof fn crisp_painting_agrees(beneath: Pixel, ink: PackedInk) {
+  require not is_translucent(ink)
+  claim painted_crisply(beneath, ink) == painted(beneath, ink)
+
+  flipping = ink & color_bits
+  solid = ink | 0xff00_0000
+  prove ink == flipping or ink == solid
+  prove painted_crisply(beneath, flipping) == painted(beneath, flipping) by bits
+  prove painted_crisply(beneath, solid) == painted(beneath, solid) by bits
 }

@@ -6,6 +6,9 @@ import ./ink { Ink, is_translucent, paint_crisp_run, paint_run }
 // The hotspot is the pixel of the shape that sits at a pointer's position, such as an arrow's tip.
 // Copies of a Shape share their pixels, so it's cheap to give one to many pointers.
 pub type Shape { pub readonly hotspot: Point, inks: Frozen<Bitmap>, is_crisp: Bool }
+  claim if @is_crisp {
+    every ink in @inks.pixels { not is_translucent(ink) }
+  }
 
 // The line and the column count from 1.
 pub data UnknownSymbol { line: Int, column: Int }
