@@ -51,6 +51,11 @@ pub fn Bitmap.pixel(self, x: Int, y: Int) -> Pixel? {
   if 0 <= x < @width and 0 <= y < @height { @pixels[y * @width + x] } else { none }
 }
 
+// This is 0 outside the bitmap.
+pub spec fn Bitmap.at(self, x: Int, y: Int) -> Pixel {
+  if 0 <= x < @width and 0 <= y < @height { @pixels[y * @width + x] } else { 0 }
+}
+
 // Returns `count` pixels from (x, y) rightward.
 pub fn Bitmap.run(self, x: Size, y: Size, count: Size) -> edit [Pixel] {
   require x + count <= @width, y < @height

@@ -7,13 +7,21 @@ import ./geometry { Area, nowhere }
 
 // `pixels` has the area's rows, and may have room to spare after them.
 pub type Patch { pub readonly area: Area = nowhere, pixels: List<Pixel> = [] }
+  where area.width() * area.height() <= pixels.size
+
+// The pixel that's saved for the screen's (x, y). This is 0 outside the patch.
+pub spec fn Patch.at(self, x: Int, y: Int) -> Pixel {
+  if @area.has(x, y) { @pixels[(y - @area.top) * @area.width() + x - @area.left] } else { 0 }
+}
 
 pub fn Patch.empty() -> Patch { Patch {} }
 
 // Reuses the patch's memory for another area, whose pixels the caller then has to set.
 pub fn Patch.reset(edit self, area: Area) {
-  @area = area
+  claim @area == area
+
   @pixels.grow_to(area.width() * area.height(), 0)
+  @area = area
 }
 
 // Returns `count` pixels from the screen's (x, y) rightward.
@@ -26,20 +34,46 @@ pub fn Patch.run(self, x: Size, y: Size, count: Size) -> edit [Pixel] {
 
 // Puts the saved pixels back into a run that starts at (x, y), where the two cross.
 pub fn Patch.restore(self, x: Size, y: Size, edit pixels: [Pixel]) {
+  claim every i in 0..pixels.size {
+    pixels[i] == if @area.has(x + i, y) { @at(x + i, y) } else { (old pixels)[i] }
+  }
+
   (left, right) = @area.crossing(x, y, pixels.size) else return
   pixels[left - x..right - x].copy_from(@run(left, y, right - left))
 }
 
 // Saves the part of a run that's inside the patch.
 pub fn Patch.save(edit self, x: Size, y: Size, pixels: [Pixel]) {
+  claim @area == old @area
+  claim every column: Int, row: Int {
+    if @area.has(column, row) {
+      @at(column, row)
+        == if row == y and x <= column < x + pixels.size {
+          pixels[column - x]
+        } else {
+          (old self).at(column, row)
+        }
+    }
+  }
+
   (left, right) = @area.crossing(x, y, pixels.size) else return
   @run(left, y, right - left).copy_from(pixels[left - x..right - x])
 }
 
 // Takes the pixels that another patch has of this one's area.
 pub fn Patch.copy_overlap(edit self, other: Patch) {
+  claim @area == old @area
+  claim every x: Int, y: Int {
+    if @area.has(x, y) and other.area.has(x, y) { @at(x, y) == other.at(x, y) }
+  }
+
   both = @area.overlap(other.area)
   for y in both.top..both.bottom {
+    invariant @area == old @area
+    invariant every x: Int, row: Int {
+      if both.has(x, row) and row < y { @at(x, row) == other.at(x, row) }
+    }
+
     @run(both.left, y, both.width()).copy_from(other.run(both.left, y, both.width()))
   }
 }

@@ -1,7 +1,7 @@
 // The look of a pointer or a drag image.
 import ./framebuffer { Bitmap, Pixel }
 import ./geometry { Point }
-import ./ink { Ink, is_translucent, paint_crisp_run, paint_run }
+import ./ink { Ink, PackedInk, is_translucent, paint_crisp_run, paint_run, painted }
 
 // The hotspot is the pixel of the shape that sits at a pointer's position, such as an arrow's tip.
 // Copies of a Shape share their pixels, so it's cheap to give one to many pointers.
@@ -28,8 +28,18 @@ pub fn Shape.new(
   hotspot: Point,
   ink_at: fn(Size, Size) -> Ink,
 ) -> Shape {
+  claim result.width() == width and result.height() == height and result.hotspot == hotspot
+  claim every y in 0..height {
+    every x in 0..width { result.ink_at(x, y) == ink_at(x, y).pack() }
+  }
+
   var inks = Bitmap.filled(width, height, 0)
   for y in 0..height {
+    invariant inks.width == width and inks.height == height
+    invariant every done in 0..y {
+      every x in 0..width { inks.at(x, done) == ink_at(x, done).pack() }
+    }
+
     edit row = inks.run(0, y, width)
     for x in 0..width { row[x] = ink_at(x, y).pack() }
   }
@@ -65,6 +75,14 @@ table ink_for(symbol: u8) -> Ink? {
 
 // Makes a drag image from a picture. An opacity of 255 hides what's beneath.
 pub fn Shape.from_bitmap(picture: Bitmap, opacity: u8 = 255, hotspot: Point = top_left) -> Shape {
+  claim result.width() == picture.width and result.height() == picture.height
+  claim result.hotspot == hotspot
+  claim every y in 0..picture.height {
+    every x in 0..picture.width {
+      result.ink_at(x, y) == Ink.translucent(picture.at(x, y), opacity).pack()
+    }
+  }
+
   Shape.new(picture.width, picture.height, hotspot, (x, y) => {
     :translucent(picture.pixels[y * picture.width + x], opacity)
   })
@@ -74,8 +92,13 @@ pub fn Shape.width(self) -> Size { @inks.width }
 
 pub fn Shape.height(self) -> Size { @inks.height }
 
+internal spec fn Shape.ink_at(self, x: Int, y: Int) -> PackedInk { @inks.at(x, y) }
+
 // Paints pixels with the shape's inks from (x, y) rightward.
 internal fn Shape.paint(self, x: Size, y: Size, edit pixels: [Pixel]) {
+  require x + pixels.size <= @width(), y < @height()
+  claim every i in 0..pixels.size { pixels[i] == painted((old pixels)[i], @ink_at(x + i, y)) }
+
   inks = @inks.run(x, y, pixels.size)
   if @is_crisp { paint_crisp_run(edit pixels, inks) } else { paint_run(edit pixels, inks) }
 }

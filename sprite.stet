@@ -1,6 +1,7 @@
 // A shape at a place on the screen.
 import ./framebuffer { Pixel }
 import ./geometry { Area, Point, nowhere }
+import ./ink { painted }
 import ./shape { Shape }
 
 // `area` is the part of the screen that it covers, which is empty while it's hidden. The skipped
@@ -13,9 +14,16 @@ pub type Sprite {
   skipped_columns: Size = 0,
   skipped_rows: Size = 0,
 }
+  where area.is_empty()
+    or (skipped_columns + area.width() <= shape.width()
+      and skipped_rows + area.height() <= shape.height())
+  claim @area.is_empty()
+    or (@skipped_columns == @area.left - @position.x + @shape.hotspot.x
+      and @skipped_rows == @area.top - @position.y + @shape.hotspot.y)
 
 pub fn Sprite.new(take shape: Shape, position: Point, is_visible: Bool, screen: Area) -> Sprite {
   claim result.position == position and identical(result.shape, old shape)
+  claim result.is_visible == is_visible
   claim every x: Int, y: Int {
     result.area.has(x, y) == (is_visible and screen.has(x, y) and result.covers(x, y))
   }
@@ -43,8 +51,20 @@ pub spec fn Sprite.covers(self, x: Int, y: Int) -> Bool {
     and 0 <= y - @position.y + @shape.hotspot.y < @shape.height()
 }
 
+// The color of the screen's (x, y) with the sprite over it. The hotspot lands on the position,
+// whichever edges the shape hangs off.
+pub spec fn Sprite.over(self, x: Int, y: Int, beneath: Pixel) -> Pixel {
+  opaque
+  if not @area.has(x, y) { return beneath }
+  column = x - @position.x + @shape.hotspot.x
+  row = y - @position.y + @shape.hotspot.y
+  painted(beneath, @shape.ink_at(column, row))
+}
+
 // Paints whatever part of the sprite crosses a run of pixels that starts at (x, y).
 pub fn Sprite.paint(self, x: Size, y: Size, edit pixels: [Pixel]) {
+  claim every i in 0..pixels.size { pixels[i] == @over(x + i, y, (old pixels)[i]) }
+
   (left, right) = @area.crossing(x, y, pixels.size) else return
   column = left - @area.left + @skipped_columns
   row = y - @area.top + @skipped_rows
