@@ -7,12 +7,35 @@ pub type Pixel = u32
 pub trait Framebuffer: Owned {
   // The size mustn't change while a Screen has the framebuffer.
   width(self) -> Size
-  height(self) -> Size
+    claim if @known_pixels() is some(known) { result == known.width }
 
-  // Fills `pixels` with what was last written from (x, y) rightward.
+  height(self) -> Size
+    claim if @known_pixels() is some(known) { result == known.height }
+
+  // Fills `pixels` with exactly the 32 bits that were last written, from (x, y) rightward.
   read_run(self, x: Size, y: Size, edit pixels: [Pixel])
+    claim if @known_pixels() is some(known) {
+      every i in 0..pixels.size { pixels[i] == known.at(x + i, y) }
+    }
 
   write_run(edit self, x: Size, y: Size, pixels: [Pixel])
+    claim (@known_pixels() is none) == ((old self).known_pixels() is none)
+    claim if (old self).known_pixels() is some(before) and @known_pixels() is some(after) {
+      after.width == before.width
+        and after.height == before.height
+        and every column: Int, row: Int {
+          after.at(column, row)
+            == if row == y and x <= column < x + pixels.size {
+              pixels[column - x]
+            } else {
+              before.at(column, row)
+            }
+        }
+    }
+
+  // This is only for proofs, and can be left out. If a display says what it holds, it has to prove
+  // the claims above, and the Screen's claims about colors then cover it.
+  spec known_pixels(self) -> Bitmap? { none }
 }
 
 // The pixels are in rows, from the top.
@@ -65,6 +88,8 @@ pub fn Bitmap.run(self, x: Size, y: Size, count: Size) -> edit [Pixel] {
 }
 
 pub Bitmap is Framebuffer {
+  spec fn known_pixels(self) -> Bitmap? { self }
+
   fn width(self) -> Size { @width }
 
   fn height(self) -> Size { @height }

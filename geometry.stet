@@ -21,6 +21,17 @@ pub const nowhere = Area { left: 0, top: 0, right: 0, bottom: 0 }
 
 pub spec fn Area.has(self, x: Int, y: Int) -> Bool { @left <= x < @right and @top <= y < @bottom }
 
+// True if `count` pixels from (x, y) rightward are all in the area, and there's at least one.
+pub spec fn Area.has_run(self, x: Int, y: Int, count: Int) -> Bool {
+  count > 0 and @has(x, y) and x + count <= @right
+}
+
+// True if every pixel of `inner` is in this area. The only empty area that counts is `nowhere`.
+pub spec fn Area.holds(self, inner: Area) -> Bool {
+  inner == nowhere
+    or (@left <= inner.left < inner.right <= @right and @top <= inner.top < inner.bottom <= @bottom)
+}
+
 pub fn Area.width(self) -> Size { @right - @left }
 
 pub fn Area.height(self) -> Size { @bottom - @top }

@@ -1,72 +1,218 @@
 // Brings the framebuffer up to date after a pointer has changed.
 import masks
+import ./display { Display }
 import ./framebuffer { Framebuffer, Pixel }
 import ./geometry { Area }
 import ./patch { Patch }
-import ./sprite { Sprite }
+import ./sprite { Sprite, paint_all, stacked }
 
 const block_size = 64  // This many pixels are compared at once.
 
 // The sprites near the change, from the bottom up, as they were and as they are now.
 pub data Change { before: List<Sprite>, after: List<Sprite> }
 
+// The color that the change gives a pixel of the picture, or none if it makes no difference there.
+pub spec fn Change.new_color(self, x: Int, y: Int, beneath: Pixel) -> Pixel? {
+  after = stacked(@after, x, y, beneath)
+  if after != stacked(@before, x, y, beneath) { after } else { none }
+}
+
 // Holds two rows of working space, each a whole number of blocks.
 pub type Repairer { shown: List<Pixel>, wanted: List<Pixel> }
+  where shown.size == wanted.size and shown.size % block_size == 0
+
+pub spec fn Repairer.width(self) -> Int { @shown.size }
 
 pub fn Repairer.new(screen_width: Size) -> Repairer {
+  claim result.width() >= screen_width
+
   size = screen_width.round_up(block_size)
   Repairer { shown: List.filled(size, 0), wanted: List.filled(size, 0) }
 }
 
-// Writes the pixels of an area that the change makes different. `clean` has to cover the area.
+// Writes the pixels of an area that the change makes different.
 //
 // What the display shows now is painted again and not read back, since reading video memory is far
 // slower than painting.
-pub fn Repairer.repair(
+pub fn Repairer.repair<F: Framebuffer>(
   edit self,
-  edit frame: any Framebuffer,
+  edit display: Display<F>,
   area: Area,
   clean: Patch,
   change: Change,
 ) {
+  proved require area.is_empty() or (display.bounds.holds(area) and clean.area.holds(area))
+  proved require display.bounds.right <= @width()
+  claim display.is_like(old display) and @width() == (old self).width()
+  claim every x: Int, y: Int {
+    display.got(
+      old display,
+      x,
+      y,
+      if area.has(x, y) { change.new_color(x, y, clean.at(x, y)) } else { none },
+    )
+  }
+
   if area.is_empty() { return }
   for y in area.top..area.bottom {
+    invariant display.is_like(old display) and @width() == (old self).width()
+    invariant every x: Int, row: Int {
+      display.got(
+        old display,
+        x,
+        row,
+        if area.has(x, row) and row < y {
+          change.new_color(x, row, clean.at(x, row))
+        } else {
+          none
+        },
+      )
+    }
+
     edit shown = @shown[..area.width()]
     edit wanted = @wanted[..area.width()]
     picture = clean.run(area.left, y, area.width())
+    prove every i in 0..area.width() { picture[i] == clean.at(area.left + i, y) }
     shown.copy_from(picture)
     wanted.copy_from(picture)
-    for sprite in change.before { sprite.paint(area.left, y, edit shown) }
-    for sprite in change.after { sprite.paint(area.left, y, edit wanted) }
-    @write_differences(edit frame, area.left, y, area.width())
+    paint_all(change.before, area.left, y, edit shown)
+    paint_all(change.after, area.left, y, edit wanted)
+    prove every x in area.left..area.right {
+      @shown[x - area.left] == stacked(change.before, x, y, clean.at(x, y))
+        and @wanted[x - area.left] == stacked(change.after, x, y, clean.at(x, y))
+    }
+
+    @write_differences(edit display, area.left, y, area.width())
+  }
+}
+
+// True if pixel `i` is one of the first `count`, and has to be written.
+spec fn Repairer.differs(self, i: Int, count: Int) -> Bool {
+  0 <= i < count and i < @width() and @shown[i] != @wanted[i]
+}
+
+// Since `before`, those of the first `count` pixels that differ have been written, and no others.
+spec fn Repairer.has_written<F: Framebuffer>(
+  self,
+  display: Display<F>,
+  before: Display<F>,
+  x: Int,
+  y: Int,
+  count: Int,
+) -> Bool {
+  display.is_like(before) and every column: Int, row: Int {
+    display.got(
+      before,
+      column,
+      row,
+      if row == y and @differs(column - x, count) { @wanted[column - x] } else { none },
+    )
   }
 }
 
 // Writes each run of the first `count` wanted pixels that differs from what's shown.
-fn Repairer.write_differences(self, edit frame: any Framebuffer, x: Size, y: Size, count: Size) {
-  var run_start: Size? = none
-  for at in 0..count by block_size {
-    var differs = differences(@shown[at..at + block_size], @wanted[at..at + block_size])
-    if count - at < block_size { differs &= (u64(1) << (count - at)) - 1 }
+fn Repairer.write_differences<F: Framebuffer>(
+  self,
+  edit display: Display<F>,
+  x: Size,
+  y: Size,
+  count: Size,
+) {
+  proved require count <= @width(), display.bounds.has_run(x, y, count)
+  claim @has_written(display, old display, x, y, count)
 
-    // A bit of this is set wherever a run starts or ends.
-    var edges = differs ^ ((differs <<% 1) | u64(Int(run_start is not none)))
+  var run_start: Size? = none
+  for block in 0..count.ceil_div(block_size) {
+    invariant (run_start is not none) == @differs(block * block_size - 1, count)
+    invariant if run_start is some(start) {
+      start < block * block_size and every i in start..block * block_size { @differs(i, count) }
+    }
+
+    invariant @has_written(
+      display,
+      old display,
+      x,
+      y,
+      run_start else min(block * block_size, count),
+    )
+
+    at = block * block_size
+    var edges = @edges(at, count, run_start is not none)
+    spec var next = at
     while edges != 0 {
+      invariant at <= next <= at + block_size
+      invariant every k in 0..block_size {
+        has_bit(edges, k) == (at + k >= next and @is_edge(at + k, count))
+      }
+
+      invariant (run_start is not none) == @differs(next - 1, count)
+      invariant if run_start is some(start) {
+        start < next and every i in start..next { @differs(i, count) }
+      }
+
+      invariant @has_written(display, old display, x, y, run_start else min(next, count))
+
       edge = at + masks.first_set_bit(edges)
+      prove every i in next..edge { not has_bit(edges, i - at) and not @is_edge(i, count) }
+      proof no_edge_between(self, next, edge, count)
       edges = masks.clear_first_set_bit(edges)
       if run_start.take() is some(start) {
-        frame.write_run(x + start, y, @wanted[start..edge])
+        display.write_run(x + start, y, @wanted[start..edge])
       } else {
         run_start = edge
       }
+
+      spec next = edge + 1
     }
+
+    prove every i in next..at + block_size { not has_bit(edges, i - at) and not @is_edge(i, count) }
+    proof no_edge_between(self, next, at + block_size, count)
   }
 
-  if run_start is some(start) { frame.write_run(x + start, y, @wanted[start..count]) }
+  if run_start is some(start) { display.write_run(x + start, y, @wanted[start..count]) }
+}
+
+// True if a run of differences starts at `i`, or ends just before it.
+spec fn Repairer.is_edge(self, i: Int, count: Int) -> Bool {
+  @differs(i, count) != @differs(i - 1, count)
+}
+
+proof fn no_edge_between(rows: Repairer, start: Int, end: Int, count: Int) {
+  require every i in start..end { not rows.is_edge(i, count) }
+  claim every i in start..end { rows.differs(i, count) == rows.differs(start - 1, count) }
+}
+
+// Returns a bit for each pixel of the block at `at`, which is set wherever a run starts or ends.
+inline fn Repairer.edges(self, at: Size, count: Size, is_in_run: Bool) -> u64 {
+  proved require at < count, at + block_size <= @width(), is_in_run == @differs(at - 1, count)
+  claim every k in 0..block_size { has_bit(result, k) == @is_edge(at + k, count) }
+
+  var differs = differences(@shown[at..at + block_size], @wanted[at..at + block_size])
+  if count - at < block_size { differs = low_bits(differs, count - at) }
+  prove every k in 0..block_size { has_bit(differs, k) == @differs(at + k, count) }
+  changes(differs, is_in_run)
+}
+
+inline fn low_bits(bits: u64, count: Size) -> u64 {
+  require count < 64
+  claim every k in 0..64 { has_bit(result, k) == (has_bit(bits, k) and k < count) }
+
+  bits & ((u64(1) << count) - 1)
+}
+
+// Marks each bit that differs from the one below it. Below the lowest is `carry`.
+inline fn changes(bits: u64, carry: Bool) -> u64 {
+  claim has_bit(result, 0) == (has_bit(bits, 0) != carry)
+  claim every k in 1..64 {
+    has_bit(result, k) == (has_bit(bits, k) != has_bit(bits, k - 1))
+  }
+
+  bits ^ ((bits <<% 1) | u64(Int(carry)))
 }
 
 simd fn differences(a: [Pixel], b: [Pixel]) -> u64 {
   require a.size == block_size, b.size == block_size
+  claim every k in 0..block_size { has_bit(result, k) == (a[k] != b[k]) }
 
   masks.bitmask_x64(k => a[k] != b[k])
 }

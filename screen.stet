@@ -37,8 +37,9 @@ pub unique type Screen<F: Framebuffer> {
 
 // Whatever the framebuffer holds becomes the application's picture.
 pub fn Screen.new(take frame: F) -> Screen<F> {
-  bounds = Area { left: 0, top: 0, right: frame.width(), bottom: frame.height() }
-  Screen { surface: Surface.new(frame), bounds, row: List.filled(bounds.width(), 0) }
+  surface = Surface.new(frame)
+  bounds = surface.display.bounds
+  Screen { surface, bounds, row: List.filled(bounds.width(), 0) }
 }
 
 // Returns the rectangle of the whole screen.
@@ -47,7 +48,7 @@ pub fn Screen.rect(self) -> Rect {
 }
 
 // Returns what the display shows, pointers and all.
-pub fn Screen.framebuffer(self) -> read F { @surface.frame }
+pub fn Screen.framebuffer(self) -> read F { @surface.display.frame }
 
 // Takes every pointer off, and gives the framebuffer back.
 pub fn Screen.close(take self) -> F { @surface.close() }

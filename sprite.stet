@@ -61,6 +61,24 @@ pub spec fn Sprite.over(self, x: Int, y: Int, beneath: Pixel) -> Pixel {
   painted(beneath, @shape.ink_at(column, row))
 }
 
+// The color of the screen's (x, y) with some sprites over it, from the bottom up.
+pub spec fn stacked(sprites: [Sprite], x: Int, y: Int, beneath: Pixel) -> Pixel {
+  top = sprites.last() else return beneath
+  top.over(x, y, stacked(sprites[..sprites.size - 1], x, y, beneath))
+}
+
+pub inline fn paint_all(sprites: [Sprite], x: Size, y: Size, edit pixels: [Pixel]) {
+  claim every i in 0..pixels.size { pixels[i] == stacked(sprites, x + i, y, (old pixels)[i]) }
+
+  for done, sprite in sprites {
+    invariant every i in 0..pixels.size {
+      pixels[i] == stacked(sprites[..done], x + i, y, (old pixels)[i])
+    }
+
+    sprite.paint(x, y, edit pixels)
+  }
+}
+
 // Paints whatever part of the sprite crosses a run of pixels that starts at (x, y).
 pub fn Sprite.paint(self, x: Size, y: Size, edit pixels: [Pixel]) {
   claim every i in 0..pixels.size { pixels[i] == @over(x + i, y, (old pixels)[i]) }

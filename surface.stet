@@ -2,6 +2,7 @@
 //
 // Between calls, each pointer's patch holds the application's picture for the pointer's area, and
 // the framebuffer holds that picture with the sprites painted on it from the bottom up.
+import ./display { Display }
 import ./framebuffer { Framebuffer, Pixel }
 import ./geometry { Area }
 import ./patch { Patch }
@@ -20,15 +21,16 @@ pub type Pointer {
 }
 
 pub type Surface<F: Framebuffer> {
-  pub readonly frame: F,
+  pub readonly display: Display<F>,
   pub readonly pointers: List<Pointer> = [],  // These are in order from the bottom up.
   repairer: Repairer,
   painted_row: List<Pixel>,  // This is working space for write_clean.
 }
 
 pub fn Surface.new(take frame: F) -> Surface<F> {
-  width = frame.width()
-  Surface { frame, repairer: Repairer.new(width), painted_row: List.filled(width, 0) }
+  display = Display.new(frame)
+  width = display.bounds.width()
+  Surface { display, repairer: Repairer.new(width), painted_row: List.filled(width, 0) }
 }
 
 // Takes all the pointers off together, so that a pixel beneath several is written only once.
@@ -45,11 +47,11 @@ pub fn Surface.close(take self) -> F {
     }
 
     for piece in pieces {
-      surface.repairer.repair(edit surface.frame, piece, pointer.beneath, change)
+      surface.repairer.repair(edit surface.display, piece, pointer.beneath, change)
     }
   }
 
-  take surface.frame
+  (take surface.display).into_frame()
 }
 
 pub fn Surface.insert(edit self, index: Size, number: Int, layer: Layer, take sprite: Sprite) {
@@ -89,9 +91,9 @@ pub fn Surface.replace_sprite(edit self, index: Size, take sprite: Sprite) {
   before = @sprites_touching(from, to)
   @pointers[index].sprite = sprite
   change = Change { before, after: @sprites_touching(from, to) }
-  @repairer.repair(edit @frame, to, patch, change)
+  @repairer.repair(edit @display, to, patch, change)
   for piece in from.without(to) {
-    @repairer.repair(edit @frame, piece, @pointers[index].beneath, change)
+    @repairer.repair(edit @display, piece, @pointers[index].beneath, change)
   }
 
   edit pointer = @pointers[index]
@@ -105,7 +107,7 @@ pub fn Surface.restack(edit self, from_index: Size, to_index: Size) {
   pointer = @pointers.remove(from_index)
   @pointers.insert(to_index, pointer)
   change = Change { before, after: @sprites_touching(area, area) }
-  @repairer.repair(edit @frame, area, @pointers[to_index].beneath, change)
+  @repairer.repair(edit @display, area, @pointers[to_index].beneath, change)
 }
 
 fn Surface.sprites_touching(self, a: Area, b: Area) -> List<Sprite> {
@@ -127,7 +129,7 @@ pub fn Surface.pointers_touching(self, area: Area) -> List<Size> {
 
 // Reads a run of the application's picture. `in_the_way` has to list each pointer that crosses it.
 pub fn Surface.read_clean(self, in_the_way: [Size], x: Size, y: Size, edit pixels: [Pixel]) {
-  @frame.read_run(x, y, edit pixels)
+  @display.read_run(x, y, edit pixels)
   for index in in_the_way { @pointers[index].beneath.restore(x, y, edit pixels) }
 }
 
@@ -135,7 +137,7 @@ pub fn Surface.read_clean(self, in_the_way: [Size], x: Size, y: Size, edit pixel
 // Those are painted onto the run before it's written, so they never leave the display.
 pub fn Surface.write_clean(edit self, in_the_way: [Size], x: Size, y: Size, pixels: [Pixel]) {
   if not in_the_way.any(index => @pointers[index].sprite.area.has_row(y)) {
-    return @frame.write_run(x, y, pixels)
+    return @display.write_run(x, y, pixels)
   }
 
   edit painted = @painted_row[..pixels.size]
@@ -146,5 +148,5 @@ pub fn Surface.write_clean(edit self, in_the_way: [Size], x: Size, y: Size, pixe
     pointer.sprite.paint(x, y, edit painted)
   }
 
-  @frame.write_run(x, y, painted)
+  @display.write_run(x, y, painted)
 }

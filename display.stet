@@ -1,0 +1,71 @@
+// The only module that calls the framebuffer. So what it requires is true of every run, and what it
+// counts is every write.
+import ./framebuffer { Framebuffer, Pixel }
+import ./geometry { Area }
+
+pub type Display<F: Framebuffer> {
+  pub readonly frame: F,
+  pub readonly bounds: Area,
+  written: ProofOnly<List<Area>> = proof_only([]),
+} where bounds.left == 0 and bounds.top == 0
+  claim if @frame.known_pixels() is some(known) {
+    known.width == @bounds.right and known.height == @bounds.bottom
+  }
+
+// True if the framebuffer is proved to give back what was written. Claims about colors need that.
+pub spec fn Display.is_exact(self) -> Bool { @frame.known_pixels() is not none }
+
+pub spec fn Display.at(self, x: Int, y: Int) -> Pixel {
+  opaque
+  if @frame.known_pixels() is some(known) { known.at(x, y) } else { 0 }
+}
+
+// The number of times that a pixel has been written.
+pub spec fn Display.writes_to(self, x: Int, y: Int) -> Int {
+  opaque
+  @written.count(run => run.has(x, y))
+}
+
+pub spec fn Display.is_like(self, before: Display<F>) -> Bool {
+  @bounds == before.bounds and @is_exact() == before.is_exact()
+}
+
+// Since `before`, this pixel has been written once with `color`, or not at all if that's none.
+pub spec fn Display.got(self, before: Display<F>, x: Int, y: Int, color: Pixel?) -> Bool {
+  @writes_to(x, y) == before.writes_to(x, y) + Int(color is not none)
+    and (not @is_exact() or @at(x, y) == (color else before.at(x, y)))
+}
+
+pub fn Display.new(take frame: F) -> Display<F> {
+  claim identical(result.frame, frame)
+
+  bounds = Area { left: 0, top: 0, right: frame.width(), bottom: frame.height() }
+  Display { frame, bounds }
+}
+
+pub fn Display.into_frame(take self) -> F {
+  claim identical(result, @frame)
+
+  take @frame
+}
+
+pub inline fn Display.read_run(self, x: Size, y: Size, edit pixels: [Pixel]) {
+  proved require @bounds.has_run(x, y, pixels.size)
+  claim if @is_exact() {
+    every i in 0..pixels.size { pixels[i] == @at(x + i, y) }
+  }
+
+  @frame.read_run(x, y, edit pixels)
+}
+
+pub inline fn Display.write_run(edit self, x: Size, y: Size, pixels: [Pixel]) {
+  proved require @bounds.has_run(x, y, pixels.size)
+  claim @is_like(old self)
+  claim every column: Int, row: Int {
+    @got(old self, column, row, if row == y { pixels.get(column - x) } else { none })
+  }
+
+  @frame.write_run(x, y, pixels)
+  @written =
+    proof_only(@written + [Area { left: x, top: y, right: x + pixels.size, bottom: y + 1 }])
+}
