@@ -36,6 +36,14 @@ pub spec fn Display.got(self, before: Display<F>, x: Int, y: Int, color: Pixel?)
     and (not @is_exact() or @at(x, y) == (color else before.at(x, y)))
 }
 
+// Since `before`, the pixels that look different have been written once, and no others have.
+pub spec fn Display.has_just_changes_since(self, before: Display<F>) -> Bool {
+  @is_like(before)
+    and (not @is_exact() or every x: Int, y: Int {
+      @writes_to(x, y) == before.writes_to(x, y) + Int(@at(x, y) != before.at(x, y))
+    })
+}
+
 pub fn Display.new(take frame: F) -> Display<F> {
   claim identical(result.frame, frame)
 

@@ -56,6 +56,8 @@ pub fn Area.within(self, left: i128, top: i128, right: i128, bottom: i128) -> Ar
     result.has(x, y) == (@has(x, y) and left <= x < right and top <= y < bottom)
   }
 
+  claim @holds(result)
+
   inner_left = max(left, @left)
   inner_top = max(top, @top)
   inner_right = min(right, @right)
@@ -104,6 +106,10 @@ pub fn Area.without(self, hole: Area) -> [Area; 4] {
     result.count(piece => piece.has(x, y)) == Int(@has(x, y) and not hole.has(x, y))
   }
 
+  claim if self == nowhere or not @is_empty() {
+    every piece in result { piece.is_empty() or @holds(piece) }
+  }
+
   cut = @overlap(hole)
   if cut.is_empty() { return [self, nowhere, nowhere, nowhere] }
   [
@@ -112,6 +118,26 @@ pub fn Area.without(self, hole: Area) -> [Area; 4] {
     Area { ..cut, left: cut.right, right: @right },
     Area { ..self, top: cut.bottom },
   ]
+}
+
+// Cuts a hole out of each of some pieces, and leaves out what's then empty.
+pub fn cut_from_each(pieces: [Area], hole: Area) -> List<Area> {
+  claim every x: Int, y: Int {
+    result.count(piece => piece.has(x, y))
+      == if hole.has(x, y) { 0 } else { pieces.count(piece => piece.has(x, y)) }
+  }
+
+  var rest = List<Area>()
+  for done, whole in pieces {
+    invariant every x: Int, y: Int {
+      rest.count(piece => piece.has(x, y))
+        == if hole.has(x, y) { 0 } else { pieces[..done].count(piece => piece.has(x, y)) }
+    }
+
+    rest.append(whole.without(hole).filter(piece => not piece.is_empty()))
+  }
+
+  rest
 }
 
 // The distance between two Ints.

@@ -86,6 +86,62 @@ pub fn Repairer.repair<F: Framebuffer>(
   }
 }
 
+// Repairs some pieces of a patch's area, which don't overlap.
+pub fn Repairer.repair_all<F: Framebuffer>(
+  edit self,
+  edit display: Display<F>,
+  pieces: [Area],
+  clean: Patch,
+  change: Change,
+) {
+  proved require display.bounds.holds(clean.area), display.bounds.right <= @width()
+  proved require every x: Int, y: Int {
+    pieces.count(piece => piece.has(x, y)) <= Int(clean.area.has(x, y))
+  }
+
+  claim display.is_like(old display) and @width() == (old self).width()
+  claim every x: Int, y: Int {
+    display.got(
+      old display,
+      x,
+      y,
+      if pieces.count(piece => piece.has(x, y)) > 0 {
+        change.new_color(x, y, clean.at(x, y))
+      } else {
+        none
+      },
+    )
+  }
+
+  for done, area in pieces {
+    invariant display.is_like(old display) and @width() == (old self).width()
+    invariant every x: Int, y: Int {
+      display.got(
+        old display,
+        x,
+        y,
+        if pieces[..done].count(piece => piece.has(x, y)) > 0 {
+          change.new_color(x, y, clean.at(x, y))
+        } else {
+          none
+        },
+      )
+    }
+
+    prove every x: Int, y: Int {
+      if area.has(x, y) {
+        clean.area.has(x, y) and pieces[..done].count(piece => piece.has(x, y)) == 0
+      }
+    }
+
+    prove if not area.is_empty() {
+      area.has(area.left, area.top) and area.has(area.right - 1, area.bottom - 1)
+    }
+
+    @repair(edit display, area, clean, change)
+  }
+}
+
 // True if pixel `i` is one of the first `count`, and has to be written.
 spec fn Repairer.differs(self, i: Int, count: Int) -> Bool {
   0 <= i < count and i < @width() and @shown[i] != @wanted[i]

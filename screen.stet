@@ -51,7 +51,7 @@ pub fn Screen.rect(self) -> Rect {
 pub fn Screen.framebuffer(self) -> read F { @surface.display.frame }
 
 // Takes every pointer off, and gives the framebuffer back.
-pub fn Screen.close(take self) -> F { @surface.close() }
+pub fn Screen.close(take self) -> F { @surface.close().into_frame() }
 
 // Shows a new pointer or drag image at the top of its layer, with its hotspot at `position`.
 pub fn Screen.add(

@@ -43,6 +43,8 @@ pub fn Sprite.new(take shape: Shape, position: Point, is_visible: Bool, screen: 
 }
 
 pub fn Sprite.hidden(self) -> Sprite {
+  claim result.area == nowhere
+
   Sprite { shape: @shape, position: @position, is_visible: false }
 }
 
@@ -65,6 +67,50 @@ pub spec fn Sprite.over(self, x: Int, y: Int, beneath: Pixel) -> Pixel {
 pub spec fn stacked(sprites: [Sprite], x: Int, y: Int, beneath: Pixel) -> Pixel {
   top = sprites.last() else return beneath
   top.over(x, y, stacked(sprites[..sprites.size - 1], x, y, beneath))
+}
+
+// The sprites from `start` to `end` make no difference to a pixel that none of them covers.
+pub proof fn misses_change_nothing(
+  sprites: [Sprite],
+  start: Int,
+  end: Int,
+  x: Int,
+  y: Int,
+  beneath: Pixel,
+) {
+  require 0 <= start <= end <= sprites.size
+  require every i in start..end { not sprites[i].area.has(x, y) }
+  decreases end
+  claim stacked(sprites[..end], x, y, beneath) == stacked(sprites[..start], x, y, beneath)
+
+  if start < end {
+    misses_change_nothing(sprites, start, end - 1, x, y, beneath)
+  }
+}
+
+// Outside a sprite's area, the stack looks the same without it.
+pub proof fn same_without(sprites: [Sprite], index: Int) {
+  require 0 <= index < sprites.size
+  claim every x: Int, y: Int, beneath: Pixel {
+    if not sprites[index].area.has(x, y) {
+      stacked(sprites, x, y, beneath) == stacked(sprites.without(index), x, y, beneath)
+    }
+  } by {
+    a_miss_can_go(sprites, index, x, y, beneath)
+  }
+}
+
+proof fn a_miss_can_go(sprites: [Sprite], index: Int, x: Int, y: Int, beneath: Pixel) {
+  require 0 <= index < sprites.size, not sprites[index].area.has(x, y)
+  decreases sprites.size
+  claim stacked(sprites.without(index), x, y, beneath) == stacked(sprites, x, y, beneath)
+
+  if index < sprites.size - 1 {
+    a_miss_can_go(sprites[..sprites.size - 1], index, x, y, beneath)
+    prove sprites.without(index)[..sprites.size - 2] == sprites[..sprites.size - 1].without(index)
+  } else {
+    prove sprites.without(index) == sprites[..sprites.size - 1]
+  }
 }
 
 pub inline fn paint_all(sprites: [Sprite], x: Size, y: Size, edit pixels: [Pixel]) {

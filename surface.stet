@@ -1,13 +1,11 @@
 // Keeps a framebuffer and the patches beneath its pointers in step.
-//
-// Between calls, each pointer's patch holds the application's picture for the pointer's area, and
-// the framebuffer holds that picture with the sprites painted on it from the bottom up.
 import ./display { Display }
 import ./framebuffer { Framebuffer, Pixel }
-import ./geometry { Area }
+import ./geometry { Area, cut_from_each }
 import ./patch { Patch }
+import ./picture { Picture, Stroke }
 import ./repair { Change, Repairer }
-import ./sprite { Sprite }
+import ./sprite { Sprite, misses_change_nothing, same_without, stacked }
 
 // Every pointer floats above every drag image.
 pub type Layer = drag_image | pointer
@@ -23,38 +21,137 @@ pub type Pointer {
 pub type Surface<F: Framebuffer> {
   pub readonly display: Display<F>,
   pub readonly pointers: List<Pointer> = [],  // These are in order from the bottom up.
+  pub readonly picture: ProofOnly<Picture>,
   repairer: Repairer,
   painted_row: List<Pixel>,  // This is working space for write_clean.
 }
+  claim @repairer.width() >= @display.bounds.right and @painted_row.size == @display.bounds.right
+  claim every pointer in @pointers {
+    @display.bounds.holds(pointer.sprite.area) and pointer.beneath.area == pointer.sprite.area
+  }
+  // Each patch holds the picture, and never another pointer's pixels.
+  claim if @display.is_exact() {
+    every pointer in @pointers { is_clean(pointer.beneath, @picture) }
+  }
+  // The display shows the picture, with the sprites painted on it from the bottom up.
+  claim if @display.is_exact() { shows(@display, @picture, sprites_of(@pointers)) }
+
+pub spec fn sprites_of(pointers: [Pointer]) -> [Sprite] { pointers.map(pointer => pointer.sprite) }
+
+spec fn is_clean(patch: Patch, picture: Picture) -> Bool {
+  every x: Int, y: Int {
+    if patch.area.has(x, y) { patch.at(x, y) == picture.at(x, y) }
+  }
+}
+
+pub spec fn shows<F: Framebuffer>(
+  display: Display<F>,
+  picture: Picture,
+  sprites: [Sprite],
+) -> Bool {
+  every x: Int, y: Int {
+    if display.bounds.has(x, y) { display.at(x, y) == stacked(sprites, x, y, picture.at(x, y)) }
+  }
+}
+
+pub spec fn Surface.sprites(self) -> [Sprite] { sprites_of(@pointers) }
+
+pub spec fn Surface.labels(self) -> [(Int, Layer)] {
+  @pointers.map(pointer => (pointer.number, pointer.layer))
+}
+
+// The picture is as it was `before`. The pixels that look different have been written once, and no
+// others have.
+pub spec fn Surface.is_repaired_from(self, before: Surface<F>) -> Bool {
+  @picture == before.picture and @display.has_just_changes_since(before.display)
+}
 
 pub fn Surface.new(take frame: F) -> Surface<F> {
+  claim result.pointers.is_empty() and identical(result.display.frame, frame)
+  claim result.picture == Picture.first(frame.known_pixels())
+
   display = Display.new(frame)
   width = display.bounds.width()
-  Surface { display, repairer: Repairer.new(width), painted_row: List.filled(width, 0) }
+  picture: ProofOnly<Picture> = proof_only(Picture.first(display.frame.known_pixels()))
+  Surface { display, picture, repairer: Repairer.new(width), painted_row: List.filled(width, 0) }
 }
 
 // Takes all the pointers off together, so that a pixel beneath several is written only once.
-pub fn Surface.close(take self) -> F {
+pub fn Surface.close(take self) -> Display<F> {
+  claim result.has_just_changes_since(@display)
+  claim if result.is_exact() { shows(result, @picture, []) }
+
+  spec start = self
   var surface = take self
-  for index, pointer in surface.pointers {
-    area = pointer.sprite.area
-    change = Change { before: surface.sprites_touching(area, area), after: [] }
-    var pieces: List<Area> = [area]
-    for done in surface.pointers[..index] {
-      pieces = pieces.flat_map(
-        piece => piece.without(done.sprite.area).filter(rest => not rest.is_empty())
-      )
+  pointers = take surface.pointers
+  var display = take surface.display, repairer = take surface.repairer
+  for index, pointer in pointers {
+    invariant display.is_like(start.display) and repairer.width() >= display.bounds.right
+    invariant if display.is_exact() {
+      every x: Int, y: Int {
+        display.got(
+          start.display,
+          x,
+          y,
+          if is_covered(pointers, index, x, y)
+              and start.picture.at(x, y) != start.display.at(x, y) {
+            start.picture.at(x, y)
+          } else {
+            none
+          },
+        )
+      }
     }
 
-    for piece in pieces {
-      surface.repairer.repair(edit surface.display, piece, pointer.beneath, change)
-    }
+    area = pointer.sprite.area
+    change = Change { before: sprites_touching(pointers, area, area), after: [] }
+    repairer.repair_all(edit display, not_beneath(pointers, index), pointer.beneath, change)
   }
 
-  (take surface.display).into_frame()
+  prove every x: Int, y: Int {
+    if not is_covered(pointers, pointers.size, x, y) {
+      stacked(sprites_of(pointers), x, y, start.picture.at(x, y)) == start.picture.at(x, y)
+    }
+  } by {
+    misses_change_nothing(sprites_of(pointers), 0, pointers.size, x, y, start.picture.at(x, y))
+  }
+
+  display
+}
+
+// True if one of the lowest `count` pointers covers the pixel.
+spec fn is_covered(pointers: [Pointer], count: Int, x: Int, y: Int) -> Bool {
+  any i in 0..min(count, pointers.size) { pointers[i].sprite.area.has(x, y) }
+}
+
+// Returns the pieces of a pointer's area that no lower pointer covers.
+fn not_beneath(pointers: [Pointer], index: Size) -> List<Area> {
+  proved require index < pointers.size
+  claim every x: Int, y: Int {
+    result.count(piece => piece.has(x, y))
+      == Int(pointers[index].sprite.area.has(x, y) and not is_covered(pointers, index, x, y))
+  }
+
+  var pieces: List<Area> = [pointers[index].sprite.area]
+  for lower in 0..index {
+    invariant every x: Int, y: Int {
+      pieces.count(piece => piece.has(x, y))
+        == Int(pointers[index].sprite.area.has(x, y) and not is_covered(pointers, lower, x, y))
+    }
+
+    pieces = cut_from_each(pieces, pointers[lower].sprite.area)
+  }
+
+  pieces
 }
 
 pub fn Surface.insert(edit self, index: Size, number: Int, layer: Layer, take sprite: Sprite) {
+  proved require index <= @pointers.size, @display.bounds.holds(sprite.area)
+  spec start = old self
+  claim @is_repaired_from(start)
+  claim @sprites() == start.sprites()[..index] + [sprite] + start.sprites()[index..]
+  claim @labels() == start.labels()[..index] + [(number, layer)] + start.labels()[index..]
+
   @pointers.insert(index, Pointer {
     number,
     layer,
@@ -63,90 +160,356 @@ pub fn Surface.insert(edit self, index: Size, number: Int, layer: Layer, take sp
     spare: Patch.empty(),
   })
 
+  prove sprites_of(@pointers).without(index) == start.sprites()
+  proof same_without(sprites_of(@pointers), index)
   @replace_sprite(index, sprite)
 }
 
 pub fn Surface.remove(edit self, index: Size) {
+  proved require index < @pointers.size
+  spec start = old self
+  claim @is_repaired_from(start)
+  claim @sprites() == start.sprites().without(index) and @labels() == start.labels().without(index)
+
   @replace_sprite(index, @pointers[index].sprite.hidden())
+  spec sprites = @sprites()
+  proof same_without(sprites, index)
   _ = @pointers.remove(index)
+  prove sprites_of(@pointers) == sprites.without(index)
 }
 
 // Goes straight from the old look to the new one, so the pointer is never missing in between.
 pub fn Surface.replace_sprite(edit self, index: Size, take sprite: Sprite) {
+  proved require index < @pointers.size, @display.bounds.holds(sprite.area)
+  spec start = old self
+  claim @is_repaired_from(start)
+  claim @sprites() == start.sprites().with_item_at(index, sprite) and @labels() == start.labels()
+
   from = @pointers[index].sprite.area
   to = sprite.area
-
-  // Only the part that's newly covered has to be read from the framebuffer.
   var patch = replace(edit @pointers[index].spare, Patch.empty())
-  patch.reset(to)
-  patch.copy_overlap(@pointers[index].beneath)
-  for piece in to.without(from) {
-    if piece.is_empty() { continue }
-    in_the_way = @pointers_touching(piece)
-    for y in piece.top..piece.bottom {
-      @read_clean(in_the_way, piece.left, y, edit patch.run(piece.left, y, piece.width()))
-    }
+  prove sprites_of(@pointers) == start.sprites()
+  @fill_patch(edit patch, to, @pointers[index].beneath)
+
+  before = sprites_touching(@pointers, from, to)
+  @pointers[index].sprite = sprite
+  change = Change { before, after: sprites_touching(@pointers, from, to) }
+  spec sprites = sprites_of(@pointers)
+  prove sprites == start.sprites().with_item_at(index, old sprite)
+  prove sprites.without(index) == start.sprites().without(index)
+  proof {
+    same_without(sprites, index)
+    same_without(start.sprites(), index)
   }
 
-  before = @sprites_touching(from, to)
-  @pointers[index].sprite = sprite
-  change = Change { before, after: @sprites_touching(from, to) }
   @repairer.repair(edit @display, to, patch, change)
-  for piece in from.without(to) {
-    @repairer.repair(edit @display, piece, @pointers[index].beneath, change)
+  @repairer.repair_all(edit @display, from.without(to), @pointers[index].beneath, change)
+  prove if @display.is_exact() {
+    every x: Int, y: Int {
+      @display.got(
+        start.display,
+        x,
+        y,
+        Change { before: start.sprites(), after: sprites }.new_color(x, y, @picture.at(x, y)),
+      )
+    }
   }
 
   edit pointer = @pointers[index]
   pointer.spare = replace(edit pointer.beneath, patch)
+  prove sprites_of(@pointers) == sprites
+}
+
+// Fills a patch with the picture in an area. Only what `known` lacks is read from the framebuffer.
+fn Surface.fill_patch(self, edit patch: Patch, area: Area, known: Patch) {
+  proved require @display.bounds.holds(area), not @display.is_exact() or is_clean(known, @picture)
+  claim patch.area == area
+  claim if @display.is_exact() { is_clean(patch, @picture) }
+
+  patch.reset(area)
+  patch.copy_overlap(known)
+  pieces = area.without(known.area)
+  for done, piece in pieces {
+    invariant patch.area == area
+    invariant if @display.is_exact() {
+      every x: Int, y: Int {
+        if area.has(x, y) and pieces[done..].count(left => left.has(x, y)) == 0 {
+          patch.at(x, y) == @picture.at(x, y)
+        }
+      }
+    }
+
+    if not piece.is_empty() { @read_into(edit patch, piece) }
+  }
+}
+
+fn Surface.read_into(self, edit patch: Patch, piece: Area) {
+  proved require @display.bounds.holds(piece), patch.area.holds(piece)
+  claim patch.area == old patch.area
+  claim if @display.is_exact() {
+    every x: Int, y: Int {
+      patch.at(x, y) == if piece.has(x, y) { @picture.at(x, y) } else { (old patch).at(x, y) }
+    }
+  }
+
+  in_the_way = @pointers_touching(piece)
+  for y in piece.top..piece.bottom {
+    invariant patch.area == old patch.area
+    invariant if @display.is_exact() {
+      every x: Int, row: Int {
+        patch.at(x, row)
+          == if piece.has(x, row) and row < y {
+            @picture.at(x, row)
+          } else {
+            (old patch).at(x, row)
+          }
+      }
+    }
+
+    @read_clean(in_the_way, piece.left, y, edit patch.run(piece.left, y, piece.width()))
+  }
 }
 
 // Moves a pointer to another place in the order.
 pub fn Surface.restack(edit self, from_index: Size, to_index: Size) {
+  proved require from_index < @pointers.size, to_index < @pointers.size
+  spec start = old self
+  claim @is_repaired_from(start)
+  claim @pointers.size == start.pointers.size and @pointers[to_index] == start.pointers[from_index]
+  claim @pointers.without(to_index) == start.pointers.without(from_index)
+
   area = @pointers[from_index].sprite.area
-  before = @sprites_touching(area, area)
+  before = sprites_touching(@pointers, area, area)
   pointer = @pointers.remove(from_index)
   @pointers.insert(to_index, pointer)
-  change = Change { before, after: @sprites_touching(area, area) }
+  change = Change { before, after: sprites_touching(@pointers, area, area) }
+  spec sprites = sprites_of(@pointers)
+  prove sprites.without(to_index) == start.sprites().without(from_index)
+  proof {
+    same_without(sprites, to_index)
+    same_without(start.sprites(), from_index)
+  }
+
   @repairer.repair(edit @display, area, @pointers[to_index].beneath, change)
+  prove if @display.is_exact() {
+    every x: Int, y: Int {
+      @display.got(
+        start.display,
+        x,
+        y,
+        Change { before: start.sprites(), after: sprites }.new_color(x, y, @picture.at(x, y)),
+      )
+    }
+  }
 }
 
-fn Surface.sprites_touching(self, a: Area, b: Area) -> List<Sprite> {
-  @pointers.filter_map(pointer => {
+// Leaves out the sprites that make no difference inside either area.
+fn sprites_touching(pointers: [Pointer], a: Area, b: Area) -> List<Sprite> {
+  claim every x: Int, y: Int, beneath: Pixel {
+    if a.has(x, y) or b.has(x, y) {
+      stacked(result, x, y, beneath) == stacked(sprites_of(pointers), x, y, beneath)
+    }
+  }
+
+  var sprites = List<Sprite>()
+  for done, pointer in pointers {
+    invariant every x: Int, y: Int, beneath: Pixel {
+      if a.has(x, y) or b.has(x, y) {
+        stacked(sprites, x, y, beneath) == stacked(sprites_of(pointers)[..done], x, y, beneath)
+      }
+    }
+
     area = pointer.sprite.area
-    if area.touches(a) or area.touches(b) { pointer.sprite } else { none }
-  })
+    if area.touches(a) or area.touches(b) { sprites.push(pointer.sprite) }
+  }
+
+  sprites
 }
 
-// Returns their indexes, from the bottom up.
-pub fn Surface.pointers_touching(self, area: Area) -> List<Size> {
+// The pointers that may be in the way of drawing or reading in an area, from the bottom up.
+pub type InTheWay { indexes: List<Size>, pub readonly area: ProofOnly<Area> }
+  claim every j in 0..@indexes.size {
+    every i in 0..j { @indexes[i] < @indexes[j] }
+  }
+
+// True if it has each of these sprites that touches its area.
+pub spec fn InTheWay.is_for(self, sprites: [Sprite]) -> Bool {
+  (every index in @indexes { index < sprites.size })
+    and (every index, sprite in sprites {
+      if sprite.area.touches(@area) { @indexes.has(index) }
+    })
+}
+
+pub fn Surface.pointers_touching(self, area: Area) -> InTheWay {
+  claim result.area == area and result.is_for(@sprites())
+
   var indexes = List<Size>()
   for index, pointer in @pointers {
+    invariant every listed in indexes { listed < index }
+    invariant every j in 0..indexes.size {
+      every i in 0..j { indexes[i] < indexes[j] }
+    }
+
+    invariant every i in 0..index {
+      if @pointers[i].sprite.area.touches(area) { indexes.has(i) }
+    }
+
     if pointer.sprite.area.touches(area) { indexes.push(index) }
   }
 
-  indexes
+  InTheWay { indexes, area: proof_only(area) }
 }
 
-// Reads a run of the application's picture. `in_the_way` has to list each pointer that crosses it.
-pub fn Surface.read_clean(self, in_the_way: [Size], x: Size, y: Size, edit pixels: [Pixel]) {
+// Reads a run of the application's picture.
+pub fn Surface.read_clean(self, in_the_way: InTheWay, x: Size, y: Size, edit pixels: [Pixel]) {
+  proved require @display.bounds.has_run(x, y, pixels.size)
+  proved require in_the_way.is_for(@sprites()), in_the_way.area.has_run(x, y, pixels.size)
+  claim if @display.is_exact() {
+    every i in 0..pixels.size { pixels[i] == @picture.at(x + i, y) }
+  }
+
   @display.read_run(x, y, edit pixels)
-  for index in in_the_way { @pointers[index].beneath.restore(x, y, edit pixels) }
+  prove every column in x..x + pixels.size {
+    if every index in in_the_way.indexes { not @pointers[index].sprite.area.has(column, y) } {
+      stacked(@sprites(), column, y, @picture.at(column, y)) == @picture.at(column, y)
+    }
+  } by {
+    misses_change_nothing(@sprites(), 0, @pointers.size, column, y, @picture.at(column, y))
+  }
+
+  for done, index in in_the_way.indexes {
+    invariant if @display.is_exact() {
+      every i in 0..pixels.size {
+        pixels[i] == @picture.at(x + i, y) or any k in done..in_the_way.indexes.size {
+          @pointers[in_the_way.indexes[k]].sprite.area.has(x + i, y)
+        }
+      }
+    }
+
+    @pointers[index].beneath.restore(x, y, edit pixels)
+  }
 }
 
-// Writes a run of the application's picture. `in_the_way` has to list each pointer that crosses it.
-// Those are painted onto the run before it's written, so they never leave the display.
-pub fn Surface.write_clean(edit self, in_the_way: [Size], x: Size, y: Size, pixels: [Pixel]) {
-  if not in_the_way.any(index => @pointers[index].sprite.area.has_row(y)) {
+// Writes a run of the application's picture. The pointers in the way are painted onto the run
+// before it's written, so they never leave the display.
+pub fn Surface.write_clean(edit self, in_the_way: InTheWay, x: Size, y: Size, pixels: [Pixel]) {
+  proved require @display.bounds.has_run(x, y, pixels.size)
+  proved require in_the_way.is_for(@sprites()), in_the_way.area.has_run(x, y, pixels.size)
+  spec start = old self
+  claim @sprites() == start.sprites()
+    and @labels() == start.labels()
+    and @display.is_like(start.display)
+  claim every column: Int, row: Int {
+    spec is_drawn = row == y and x <= column < x + pixels.size
+    @picture.at(column, row)
+        == (if is_drawn { pixels[column - x] } else { start.picture.at(column, row) })
+      and @display.writes_to(column, row) == start.display.writes_to(column, row) + Int(is_drawn)
+  }
+
+  spec sprites = start.sprites()
+  @picture = proof_only(Picture.drawn(@picture, Stroke { x, y, pixels }))
+  prove every column: Int, row: Int {
+    @picture.at(column, row)
+      == if row == y and x <= column < x + pixels.size {
+        pixels[column - x]
+      } else {
+        start.picture.at(column, row)
+      }
+  }
+
+  if not in_the_way.indexes.any(index => @pointers[index].sprite.area.has_row(y)) {
+    prove every sprite in sprites {
+      every column in x..x + pixels.size { not sprite.area.has(column, y) }
+    }
+
+    prove every column in x..x + pixels.size {
+      stacked(sprites, column, y, pixels[column - x]) == pixels[column - x]
+    } by {
+      misses_change_nothing(sprites, 0, sprites.size, column, y, pixels[column - x])
+    }
+
     return @display.write_run(x, y, pixels)
   }
 
   edit painted = @painted_row[..pixels.size]
   painted.copy_from(pixels)
-  for index in in_the_way {
-    edit pointer = @pointers[index]
+  paint_and_save(edit @pointers, in_the_way, x, y, pixels, edit painted)
+  @display.write_run(x, y, painted)
+}
+
+// Saves a run in the patches that it crosses, and paints their sprites onto a copy of it.
+inline fn paint_and_save(
+  edit pointers: [Pointer],
+  in_the_way: InTheWay,
+  x: Size,
+  y: Size,
+  pixels: [Pixel],
+  edit painted: [Pixel],
+) {
+  spec before = old pointers
+  spec sprites = sprites_of(before)
+  spec indexes = in_the_way.indexes
+  proved require in_the_way.is_for(sprites),
+    in_the_way.area.has_run(x, y, pixels.size),
+    painted == pixels
+  proved require every pointer in pointers { pointer.beneath.area == pointer.sprite.area }
+  claim every i in 0..pixels.size { painted[i] == stacked(sprites, x + i, y, pixels[i]) }
+  claim every index, pointer in pointers { pointer.has_saved(before[index], x, y, pixels) }
+
+  prove every i in 0..pixels.size {
+    stacked(sprites[..in_the_way.next(0, sprites.size)], x + i, y, pixels[i]) == pixels[i]
+  } by {
+    misses_change_nothing(sprites, 0, in_the_way.next(0, sprites.size), x + i, y, pixels[i])
+  }
+
+  for done, index in in_the_way.indexes {
+    invariant every i in 0..pixels.size {
+      painted[i] == stacked(sprites[..in_the_way.next(done, sprites.size)], x + i, y, pixels[i])
+    }
+
+    invariant every k, pointer in pointers {
+      if k < in_the_way.next(done, sprites.size) {
+        pointer.has_saved(before[k], x, y, pixels)
+      } else {
+        pointer == before[k]
+      }
+    }
+
+    spec next = in_the_way.next(done + 1, sprites.size)
+    prove every k in index + 1..next {
+      not indexes.has(k) and not sprites[k].area.touches(in_the_way.area)
+    }
+
+    prove every i in 0..pixels.size {
+      stacked(sprites[..next], x + i, y, pixels[i])
+        == stacked(sprites[..index + 1], x + i, y, pixels[i])
+    } by {
+      misses_change_nothing(sprites, index + 1, next, x + i, y, pixels[i])
+    }
+
+    edit pointer = pointers[index]
     pointer.beneath.save(x, y, pixels)
     pointer.sprite.paint(x, y, edit painted)
   }
+}
 
-  @display.write_run(x, y, painted)
+// The index that comes after the first `done`, or `end` if none does.
+spec fn InTheWay.next(self, done: Int, end: Int) -> Int { @indexes.get(done) else end }
+
+// It's as it was `before`, except that its patch has its part of a run.
+spec fn Pointer.has_saved(self, before: Pointer, x: Int, y: Int, pixels: [Pixel]) -> Bool {
+  @number == before.number
+    and @layer == before.layer
+    and @sprite == before.sprite
+    and @beneath.area == before.beneath.area
+    and every column: Int, row: Int {
+      if @beneath.area.has(column, row) {
+        @beneath.at(column, row)
+          == if row == y and x <= column < x + pixels.size {
+            pixels[column - x]
+          } else {
+            before.beneath.at(column, row)
+          }
+      }
+    }
 }

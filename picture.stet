@@ -1,0 +1,19 @@
+// What the screen would hold if no pointer had ever been shown. It exists only in proofs.
+import ./framebuffer { Bitmap, Pixel }
+
+// It's what the framebuffer held at first, with each run that the application has drawn since.
+pub spec type Picture = first(Bitmap?) | drawn(Picture, Stroke)
+pub spec data Stroke { x: Int, y: Int, pixels: List<Pixel> }
+
+pub spec fn Picture.at(self, x: Int, y: Int) -> Pixel {
+  match self {
+    :first(bitmap) => if bitmap is some(known) { known.at(x, y) } else { 0 }
+    :drawn(before, stroke) => {
+      if y == stroke.y and stroke.pixels.get(x - stroke.x) is some(pixel) {
+        pixel
+      } else {
+        before.at(x, y)
+      }
+    }
+  }
+}
