@@ -44,6 +44,7 @@ pub fn Area.has_row(self, y: Int) -> Bool { @top <= y < @bottom }
 pub fn Area.clip(self, rect: Rect) -> Area {
   claim every x: Int, y: Int { result.has(x, y) == (@has(x, y) and rect.has(x, y)) }
   claim if result.is_empty() { result == nowhere }
+  claim @holds(result)
 
   left = i128(rect.x)
   top = i128(rect.y)
@@ -146,6 +147,12 @@ pub type Offset = i128 where -(1 << 64) <= it <= 1 << 64
 // The source and the destination of a copy, which have the same size.
 pub data Transfer { from: Area, to: Area }
 
+pub spec fn Transfer.is_by(self, dx: Int, dy: Int) -> Bool {
+  @from.width() == @to.width()
+    and @from.height() == @to.height()
+    and (@to == nowhere or (@to.left - @from.left == dx and @to.top - @from.top == dy))
+}
+
 // Plans a copy of `source` to dx pixels right and dy down, leaving out what lands outside `limit`.
 pub fn plan_copy(source: Area, dx: Offset, dy: Offset, limit: Area) -> Transfer {
   claim every x: Int, y: Int {
@@ -153,6 +160,7 @@ pub fn plan_copy(source: Area, dx: Offset, dy: Offset, limit: Area) -> Transfer 
   }
 
   claim every x: Int, y: Int { result.from.has(x, y) == result.to.has(x + dx, y + dy) }
+  claim source.holds(result.from) and limit.holds(result.to) and result.is_by(dx, dy)
 
   to = limit.within(source.left + dx, source.top + dy, source.right + dx, source.bottom + dy)
   from = source.within(limit.left - dx, limit.top - dy, limit.right - dx, limit.bottom - dy)

@@ -34,9 +34,44 @@ pub unique type Screen<F: Framebuffer> {
   ids_issued: Int = 0,
   row: List<Pixel>,  // This is working space for drawing.
 }
+  claim @bounds == @surface.display.bounds and @row.size == @bounds.right
+  claim every sprite in @surface.sprites() { sprite.is_placed_on(@bounds) }
+
+// True if the framebuffer is proved to give back what was written, as a Bitmap is.
+pub spec fn Screen.is_exact(self) -> Bool { @surface.display.is_exact() }
+
+pub spec fn Screen.has(self, x: Int, y: Int) -> Bool { @bounds.has(x, y) }
+
+// The color that a pixel would have if no pointer had ever been shown.
+pub spec fn Screen.picture_at(self, x: Int, y: Int) -> Pixel { @surface.picture.at(x, y) }
+
+pub spec fn Screen.writes_to(self, x: Int, y: Int) -> Int { @surface.display.writes_to(x, y) }
+
+// It has the same display and pointers as `before`.
+pub spec fn Screen.is_like(self, before: Screen<F>) -> Bool {
+  @surface.display.is_like(before.surface.display)
+    and @ids_issued == before.ids_issued
+    and @surface.sprites() == before.surface.sprites()
+    and @surface.labels() == before.surface.labels()
+}
+
+// Since `before`, this pixel has been drawn in `color` and written once. If that's none, it has
+// been left alone, so no pointer was redrawn there.
+pub spec fn Screen.drew(self, before: Screen<F>, x: Int, y: Int, color: Pixel?) -> Bool {
+  @writes_to(x, y) == before.writes_to(x, y) + Int(color is not none)
+    and (not @is_exact() or @picture_at(x, y) == (color else before.picture_at(x, y)))
+}
 
 // Whatever the framebuffer holds becomes the application's picture.
 pub fn Screen.new(take frame: F) -> Screen<F> {
+  claim result.is_exact() == (frame.known_pixels() is not none)
+  claim if frame.known_pixels() is some(known) {
+    every x: Int, y: Int {
+      result.has(x, y) == (0 <= x < known.width and 0 <= y < known.height)
+        and result.picture_at(x, y) == known.at(x, y)
+    }
+  }
+
   surface = Surface.new(frame)
   bounds = surface.display.bounds
   Screen { surface, bounds, row: List.filled(bounds.width(), 0) }
@@ -51,7 +86,16 @@ pub fn Screen.rect(self) -> Rect {
 pub fn Screen.framebuffer(self) -> read F { @surface.display.frame }
 
 // Takes every pointer off, and gives the framebuffer back.
-pub fn Screen.close(take self) -> F { @surface.close().into_frame() }
+pub fn Screen.close(take self) -> F {
+  claim if @is_exact() {
+    result.known_pixels() is some(known) and every x: Int, y: Int {
+      @has(x, y) == (0 <= x < known.width and 0 <= y < known.height)
+        and (not @has(x, y) or known.at(x, y) == @picture_at(x, y))
+    }
+  }
+
+  @surface.close().into_frame()
+}
 
 // Shows a new pointer or drag image at the top of its layer, with its hotspot at `position`.
 pub fn Screen.add(
@@ -115,6 +159,8 @@ pub fn Screen.is_visible(self, id: PointerId) -> Bool fails UnknownPointer {
 }
 
 fn Screen.index_of(self, id: PointerId) -> Size {
+  claim if succeeds { result < @surface.pointers.size }
+
   @surface.pointers.find_where(pointer => pointer.number == id.number) else fail UnknownPointer {}
 }
 
@@ -129,6 +175,20 @@ fn Screen.end_of(self, layer: Layer) -> Size {
 // Returns part of the application's picture, with no pointers in it. The display isn't touched.
 // An empty rectangle, wherever it is, gives a bitmap of 0 by 0.
 pub fn Screen.read_rect(self, rect: Rect) -> Bitmap fails OffScreen {
+  spec is_empty = rect.width <= 0 or rect.height <= 0
+  claim succeeds
+    == (is_empty
+      or (@has(rect.x, rect.y) and @has(rect.x + rect.width - 1, rect.y + rect.height - 1)))
+  claim if succeeds {
+    (result.width, result.height) == if is_empty { (0, 0) } else { (rect.width, rect.height) }
+  }
+
+  claim if succeeds and @is_exact() {
+    every x: Int, y: Int {
+      if rect.has(x, y) { result.at(x - rect.x, y - rect.y) == @picture_at(x, y) }
+    }
+  }
+
   if rect.width <= 0 or rect.height <= 0 { return Bitmap.filled(0, 0, 0) }
   area = @bounds.clip(rect)
   if area.width() != rect.width or area.height() != rect.height { fail OffScreen { rect } }
@@ -136,6 +196,15 @@ pub fn Screen.read_rect(self, rect: Rect) -> Bitmap fails OffScreen {
   var picture = Bitmap.filled(area.width(), area.height(), 0)
   in_the_way = @surface.pointers_touching(area)
   for y in area.top..area.bottom {
+    invariant picture.width == area.width() and picture.height == area.height()
+    invariant if @is_exact() {
+      every x: Int, row: Int {
+        if area.has(x, row) and row < y {
+          picture.at(x - area.left, row - area.top) == @picture_at(x, row)
+        }
+      }
+    }
+
     @surface.read_clean(in_the_way, area.left, y, edit picture.run(0, y - area.top, area.width()))
   }
 
@@ -144,23 +213,66 @@ pub fn Screen.read_rect(self, rect: Rect) -> Bitmap fails OffScreen {
 
 // Fills the part of a rectangle that's on the screen.
 pub fn Screen.fill_rect(edit self, rect: Rect, color: Pixel) {
+  claim @is_like(old self)
+  claim every x: Int, y: Int {
+    @drew(old self, x, y, if @has(x, y) and rect.has(x, y) { color } else { none })
+  }
+
   @fill_area(@bounds.clip(rect), color)
 }
 
 fn Screen.fill_area(edit self, area: Area, color: Pixel) {
+  proved require area.is_empty() or @bounds.holds(area)
+  claim @is_like(old self)
+  claim every x: Int, y: Int {
+    @drew(old self, x, y, if area.has(x, y) { color } else { none })
+  }
+
   if area.is_empty() { return }
   in_the_way = @surface.pointers_touching(area)
   edit row = @row[..area.width()]
   row.fill(color)
-  for y in area.top..area.bottom { @surface.write_clean(in_the_way, area.left, y, row) }
+  for y in area.top..area.bottom {
+    invariant @is_like(old self)
+    invariant every x: Int, line: Int {
+      @drew(old self, x, line, if area.has(x, line) and line < y { color } else { none })
+    }
+
+    @surface.write_clean(in_the_way, area.left, y, row)
+  }
 }
 
 // Draws a picture with its top left corner at `corner`, leaving out what's off the screen.
 pub fn Screen.draw_bitmap(edit self, picture: Bitmap, corner: Point) {
+  spec rect = Rect { x: corner.x, y: corner.y, width: picture.width, height: picture.height }
+  claim @is_like(old self)
+  claim every x: Int, y: Int {
+    @drew(
+      old self,
+      x,
+      y,
+      if @has(x, y) and rect.has(x, y) { picture.at(x - corner.x, y - corner.y) } else { none },
+    )
+  }
+
   area =
     @bounds.clip(Rect { x: corner.x, y: corner.y, width: picture.width, height: picture.height })
   in_the_way = @surface.pointers_touching(area)
   for y in area.top..area.bottom {
+    invariant @is_like(old self)
+    invariant every x: Int, line: Int {
+      @drew(
+        old self,
+        x,
+        line,
+        if area.has(x, line) and line < y {
+          picture.at(x - corner.x, line - corner.y)
+        } else {
+          none
+        },
+      )
+    }
+
     row = picture.run(area.left - corner.x, y - corner.y, area.width())
     @surface.write_clean(in_the_way, area.left, y, row)
   }
@@ -174,11 +286,34 @@ pub fn Screen.edit_rect<F: Framebuffer, E>(
   rect: Rect,
   change: fn(Point, edit [Pixel]) fails E,
 ) fails E {
+  claim @is_like(old self)
+  claim every x: Int, y: Int {
+    spec is_inside = @has(x, y) and rect.has(x, y)
+    (is_inside and @drew(old self, x, y, @picture_at(x, y)))
+      or ((fails or not is_inside) and @drew(old self, x, y, none))
+  }
+
   area = @bounds.clip(rect)
   in_the_way = @surface.pointers_touching(area)
   edit row = @row[..area.width()]
   for y in area.top..area.bottom {
+    invariant @is_like(old self)
+    invariant every x: Int, line: Int {
+      @drew(
+        old self,
+        x,
+        line,
+        if area.has(x, line) and line < y { @picture_at(x, line) } else { none },
+      )
+    }
+
     @surface.read_clean(in_the_way, area.left, y, edit row)
+
+    // The closure sees the picture as it was before the call, and no pointer.
+    prove if @is_exact() {
+      every i in 0..row.size { row[i] == (old self).picture_at(area.left + i, y) }
+    }
+
     change(Point { x: area.left, y }, edit row)
     @surface.write_clean(in_the_way, area.left, y, row)
   }
@@ -187,6 +322,14 @@ pub fn Screen.edit_rect<F: Framebuffer, E>(
 // Copies a rectangle so that its top left corner lands on `corner`. The two places may overlap.
 // A pixel whose source is off the screen is left as it is.
 pub fn Screen.copy_rect(edit self, source: Rect, corner: Point) {
+  claim @is_like(old self)
+  claim every x: Int, y: Int {
+    spec from_x = x - corner.x + source.x
+    spec from_y = y - corner.y + source.y
+    spec is_copied = @has(x, y) and @has(from_x, from_y) and source.has(from_x, from_y)
+    @drew(old self, x, y, if is_copied { (old self).picture_at(from_x, from_y) } else { none })
+  }
+
   dx = i128(corner.x) - source.x
   dy = i128(corner.y) - source.y
   @copy_area(plan_copy(@bounds.clip(source), dx, dy, @bounds))
@@ -195,18 +338,63 @@ pub fn Screen.copy_rect(edit self, source: Rect, corner: Point) {
 // Slides what's inside a rectangle dx pixels right and dy down, and fills the gap that it leaves.
 // Nothing outside the rectangle changes.
 pub fn Screen.scroll_rect(edit self, rect: Rect, dx: Int, dy: Int, background: Pixel) {
+  claim @is_like(old self)
+  claim every x: Int, y: Int {
+    spec is_moved = @has(x - dx, y - dy) and rect.has(x - dx, y - dy)
+    spec color = if is_moved { (old self).picture_at(x - dx, y - dy) } else { background }
+    @drew(old self, x, y, if @has(x, y) and rect.has(x, y) { color } else { none })
+  }
+
   area = @bounds.clip(rect)
   transfer = plan_copy(area, dx, dy, area)
   @copy_area(transfer)
-  for gap in area.without(transfer.to) { @fill_area(gap, background) }
+  spec copied = self
+  gaps = area.without(transfer.to)
+  for done, gap in gaps {
+    invariant @is_like(copied)
+    invariant every x: Int, y: Int {
+      @drew(
+        copied,
+        x,
+        y,
+        if gaps[..done].count(each => each.has(x, y)) > 0 { background } else { none },
+      )
+    }
+
+    @fill_area(gap, background)
+  }
 }
 
 fn Screen.copy_area(edit self, transfer: Transfer) {
+  spec dx = transfer.to.left - transfer.from.left
+  spec dy = transfer.to.top - transfer.from.top
+  proved require @bounds.holds(transfer.from), @bounds.holds(transfer.to), transfer.is_by(dx, dy)
+  claim @is_like(old self)
+  claim every x: Int, y: Int {
+    @drew(
+      old self,
+      x,
+      y,
+      if transfer.to.has(x, y) { (old self).picture_at(x - dx, y - dy) } else { none },
+    )
+  }
+
   Transfer { from, to } = transfer
   over_source = @surface.pointers_touching(from)
   over_destination = @surface.pointers_touching(to)
   edit row = @row[..to.width()]
   for step in 0..to.height() {
+    invariant @is_like(old self)
+    invariant every x: Int, line: Int {
+      spec is_done = if dy > 0 { line >= to.bottom - step } else { line < to.top + step }
+      @drew(
+        old self,
+        x,
+        line,
+        if to.has(x, line) and is_done { (old self).picture_at(x - dx, line - dy) } else { none },
+      )
+    }
+
     // A copy downward starts at the bottom, so that each row is read before it's overwritten.
     y = if to.top > from.top { to.height() - 1 - step } else { step }
     @surface.read_clean(over_source, from.left, from.top + y, edit row)

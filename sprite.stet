@@ -24,9 +24,7 @@ pub type Sprite {
 pub fn Sprite.new(take shape: Shape, position: Point, is_visible: Bool, screen: Area) -> Sprite {
   claim result.position == position and identical(result.shape, old shape)
   claim result.is_visible == is_visible
-  claim every x: Int, y: Int {
-    result.area.has(x, y) == (is_visible and screen.has(x, y) and result.covers(x, y))
-  }
+  claim result.is_placed_on(screen) and screen.holds(result.area)
 
   left = i128(position.x) - shape.hotspot.x
   top = i128(position.y) - shape.hotspot.y
@@ -46,6 +44,13 @@ pub fn Sprite.hidden(self) -> Sprite {
   claim result.area == nowhere
 
   Sprite { shape: @shape, position: @position, is_visible: false }
+}
+
+// Its area is exactly the part of its rectangle that's on the screen, or none if it's hidden.
+pub spec fn Sprite.is_placed_on(self, screen: Area) -> Bool {
+  every x: Int, y: Int {
+    @area.has(x, y) == (@is_visible and screen.has(x, y) and @covers(x, y))
+  }
 }
 
 pub spec fn Sprite.covers(self, x: Int, y: Int) -> Bool {

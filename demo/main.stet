@@ -43,6 +43,9 @@ Display is Framebuffer {
     @writes += pixels.size
     @memory.write_run(x, y, pixels)
   }
+
+  // This one is optional. With it, the package's proofs about colors cover this display too.
+  spec fn known_pixels(self) -> Bitmap? { @memory }
 }
 
 fn new_desktop() -> Screen<Display> {
