@@ -75,7 +75,7 @@ pub fn Bitmap.pixel(self, x: Int, y: Int) -> Pixel? {
 }
 
 // This is 0 outside the bitmap.
-pub spec fn Bitmap.at(self, x: Int, y: Int) -> Pixel {
+internal spec fn Bitmap.at(self, x: Int, y: Int) -> Pixel {
   if 0 <= x < @width and 0 <= y < @height { @pixels[y * @width + x] } else { 0 }
 }
 

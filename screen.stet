@@ -36,19 +36,64 @@ pub unique type Screen<F: Framebuffer> {
 }
   claim @bounds == @surface.display.bounds and @row.size == @bounds.right
   claim every sprite in @surface.sprites() { sprite.is_placed_on(@bounds) }
+  // No two pointers have the same id, and no drag image is above a pointer.
+  claim every j, upper in @surface.pointers {
+    upper.number < @ids_issued and every i in 0..j {
+      spec lower = @surface.pointers[i]
+      lower.number != upper.number and (lower.layer == :drag_image or upper.layer == :pointer)
+    }
+  }
+  // Only drawing changes the picture. Any other call writes just the pixels that it makes look
+  // different, once each.
+  claim every pub method except [fill_rect, draw_bitmap, edit_rect, copy_rect, scroll_rect] {
+    @surface.is_repaired_from((old self).surface)
+  }
+
+// All that the application has said about a pointer.
+internal spec data Floating {
+  number: Int,
+  layer: Layer,
+  shape: Shape,
+  position: Point,
+  is_visible: Bool,
+}
+
+// The pointers, from the bottom up.
+internal spec fn Screen.stack(self) -> [Floating] {
+  @surface.pointers.map(pointer => Floating {
+    number: pointer.number,
+    layer: pointer.layer,
+    shape: pointer.sprite.shape,
+    position: pointer.sprite.position,
+    is_visible: pointer.sprite.is_visible,
+  })
+}
+
+internal spec fn Screen.place_of(self, id: PointerId) -> Int? {
+  @surface.pointers.find_where(pointer => pointer.number == id.number)
+}
+
+// True if `floating` has been put into `before`, above all the others in its layer.
+internal spec fn Screen.has_on_top(self, floating: Floating, before: [Floating]) -> Bool {
+  any at in 0..@stack().size {
+    @stack()[at] == floating
+      and @stack().without(at) == before
+      and every above in @stack()[at + 1..] { above.layer != floating.layer }
+  }
+}
 
 // True if the framebuffer is proved to give back what was written, as a Bitmap is.
-pub spec fn Screen.is_exact(self) -> Bool { @surface.display.is_exact() }
+internal spec fn Screen.is_exact(self) -> Bool { @surface.display.is_exact() }
 
-pub spec fn Screen.has(self, x: Int, y: Int) -> Bool { @bounds.has(x, y) }
+internal spec fn Screen.has(self, x: Int, y: Int) -> Bool { @bounds.has(x, y) }
 
 // The color that a pixel would have if no pointer had ever been shown.
-pub spec fn Screen.picture_at(self, x: Int, y: Int) -> Pixel { @surface.picture.at(x, y) }
+internal spec fn Screen.picture_at(self, x: Int, y: Int) -> Pixel { @surface.picture.at(x, y) }
 
-pub spec fn Screen.writes_to(self, x: Int, y: Int) -> Int { @surface.display.writes_to(x, y) }
+internal spec fn Screen.writes_to(self, x: Int, y: Int) -> Int { @surface.display.writes_to(x, y) }
 
 // It has the same display and pointers as `before`.
-pub spec fn Screen.is_like(self, before: Screen<F>) -> Bool {
+internal spec fn Screen.is_like(self, before: Screen<F>) -> Bool {
   @surface.display.is_like(before.surface.display)
     and @ids_issued == before.ids_issued
     and @surface.sprites() == before.surface.sprites()
@@ -57,13 +102,14 @@ pub spec fn Screen.is_like(self, before: Screen<F>) -> Bool {
 
 // Since `before`, this pixel has been drawn in `color` and written once. If that's none, it has
 // been left alone, so no pointer was redrawn there.
-pub spec fn Screen.drew(self, before: Screen<F>, x: Int, y: Int, color: Pixel?) -> Bool {
+internal spec fn Screen.drew(self, before: Screen<F>, x: Int, y: Int, color: Pixel?) -> Bool {
   @writes_to(x, y) == before.writes_to(x, y) + Int(color is not none)
     and (not @is_exact() or @picture_at(x, y) == (color else before.picture_at(x, y)))
 }
 
 // Whatever the framebuffer holds becomes the application's picture.
 pub fn Screen.new(take frame: F) -> Screen<F> {
+  claim result.stack().is_empty()
   claim result.is_exact() == (frame.known_pixels() is not none)
   claim if frame.known_pixels() is some(known) {
     every x: Int, y: Int {
@@ -104,18 +150,40 @@ pub fn Screen.add(
   position: Point,
   layer: Layer = :pointer,
 ) -> PointerId {
+  claim result.number == old @ids_issued and @ids_issued == result.number + 1
+  claim @has_on_top(
+    Floating { number: result.number, layer, shape, position, is_visible: true },
+    (old self).stack(),
+  )
+
   number = @ids_issued
   @ids_issued += 1
-  @surface.insert(@end_of(layer), number, layer, Sprite.new(shape, position, true, @bounds))
+  index = @end_of(layer)
+  @surface.insert(index, number, layer, Sprite.new(shape, position, true, @bounds))
+  prove @stack().without(index) == (old self).stack()
+  prove @stack()[index] == Floating { number, layer, shape: old shape, position, is_visible: true }
   PointerId { number }
 }
 
 pub fn Screen.remove(edit self, id: PointerId) fails UnknownPointer {
+  spec before = (old self).stack()
+  claim match (old self).place_of(id) {
+    some(at) => succeeds and @stack() == before.without(at)
+    none => fails and @stack() == before
+  }
+
   @surface.remove(@index_of(id))
 }
 
 // Puts a pointer's hotspot at `position`, which may be off the screen. A hidden one stays hidden.
 pub fn Screen.move(edit self, id: PointerId, position: Point) fails UnknownPointer {
+  spec before = (old self).stack()
+  claim match (old self).place_of(id) {
+    some(at) =>
+      succeeds and @stack() == before.with_item_at(at, Floating { ..before[at], position })
+    none => fails and @stack() == before
+  }
+
   index = @index_of(id)
   sprite = @surface.pointers[index].sprite
   if position == sprite.position { return }
@@ -125,6 +193,12 @@ pub fn Screen.move(edit self, id: PointerId, position: Point) fails UnknownPoint
 
 // Changes a pointer's look. The new shape's hotspot goes where the old one's was.
 pub fn Screen.set_shape(edit self, id: PointerId, take shape: Shape) fails UnknownPointer {
+  spec before = (old self).stack()
+  claim match (old self).place_of(id) {
+    some(at) => succeeds and @stack() == before.with_item_at(at, Floating { ..before[at], shape })
+    none => fails and @stack() == before
+  }
+
   index = @index_of(id)
   sprite = @surface.pointers[index].sprite
   reshaped = Sprite.new(shape, sprite.position, sprite.is_visible, @bounds)
@@ -133,16 +207,50 @@ pub fn Screen.set_shape(edit self, id: PointerId, take shape: Shape) fails Unkno
 
 // Brings a pointer or a drag image to the top of its layer.
 pub fn Screen.raise(edit self, id: PointerId) fails UnknownPointer {
+  spec before = (old self).stack()
+  claim match (old self).place_of(id) {
+    some(at) => succeeds and @has_on_top(before[at], before.without(at))
+    none => fails and @stack() == before
+  }
+
   index = @index_of(id)
   top = @end_of(@surface.pointers[index].layer) - 1
   if index != top { @surface.restack(index, top) }
+  prove @stack()[top] == (old self).stack()[index]
+    and @stack().without(top) == (old self).stack().without(index)
 }
 
-pub fn Screen.hide(edit self, id: PointerId) fails UnknownPointer { @set_visible(id, false) }
+pub fn Screen.hide(edit self, id: PointerId) fails UnknownPointer {
+  spec before = (old self).stack()
+  claim match (old self).place_of(id) {
+    some(at) =>
+      succeeds and @stack() == before.with_item_at(at, Floating { ..before[at], is_visible: false })
+    none => fails and @stack() == before
+  }
 
-pub fn Screen.show(edit self, id: PointerId) fails UnknownPointer { @set_visible(id, true) }
+  @set_visible(id, false)
+}
+
+pub fn Screen.show(edit self, id: PointerId) fails UnknownPointer {
+  spec before = (old self).stack()
+  claim match (old self).place_of(id) {
+    some(at) =>
+      succeeds and @stack() == before.with_item_at(at, Floating { ..before[at], is_visible: true })
+    none => fails and @stack() == before
+  }
+
+  @set_visible(id, true)
+}
 
 fn Screen.set_visible(edit self, id: PointerId, is_visible: Bool) {
+  claim @surface.is_repaired_from((old self).surface)
+  spec before = (old self).stack()
+  claim match (old self).place_of(id) {
+    some(at) =>
+      succeeds and @stack() == before.with_item_at(at, Floating { ..before[at], is_visible })
+    none => fails and @stack() == before
+  }
+
   index = @index_of(id)
   sprite = @surface.pointers[index].sprite
   if is_visible == sprite.is_visible { return }
@@ -159,6 +267,7 @@ pub fn Screen.is_visible(self, id: PointerId) -> Bool fails UnknownPointer {
 }
 
 fn Screen.index_of(self, id: PointerId) -> Size {
+  claim if @place_of(id) is some(at) { succeeds and result == at } else { fails }
   claim if succeeds { result < @surface.pointers.size }
 
   @surface.pointers.find_where(pointer => pointer.number == id.number) else fail UnknownPointer {}
@@ -166,6 +275,11 @@ fn Screen.index_of(self, id: PointerId) -> Size {
 
 // Returns the index just above a layer's top pointer.
 fn Screen.end_of(self, layer: Layer) -> Size {
+  claim result <= @surface.pointers.size
+  claim every index, pointer in @surface.pointers {
+    (index < result) == (layer == :pointer or pointer.layer == :drag_image)
+  }
+
   match layer {
     :drag_image => @surface.pointers.count(pointer => pointer.layer == :drag_image)
     :pointer => @surface.pointers.size
