@@ -56,7 +56,8 @@ WrongSize is Shown {
 }
 
 pub fn Bitmap.filled(width: Size, height: Size, color: Pixel) -> Bitmap {
-  Bitmap { width, height, pixels: List.filled(width * height, color) }
+  pixel_count = width.checked_mul(height) else panic("the bitmap is too large for memory")
+  Bitmap { width, height, pixels: List.filled(pixel_count, color) }
 }
 
 pub fn Bitmap.from_pixels(width: Size, height: Size, take pixels: List<Pixel>) -> Bitmap
@@ -95,10 +96,29 @@ pub Bitmap is Framebuffer {
   fn height(self) -> Size { @height }
 
   fn read_run(self, x: Size, y: Size, edit pixels: [Pixel]) {
+    @check_run(x, y, pixels.size)
     pixels.copy_from(@run(x, y, pixels.size))
   }
 
   fn write_run(edit self, x: Size, y: Size, pixels: [Pixel]) {
+    @check_run(x, y, pixels.size)
+    proof rows_are_apart(@width, y)  // A program that adds the package needs this step.
     @run(x, y, pixels.size).copy_from(pixels)
   }
+}
+
+// When pixels are kept in rows, each other row's are before row `y` or after it.
+pub proof fn rows_are_apart(width: Size, y: Int) {
+  claim every row: Int {
+    (row >= y or row * width + width <= y * width)
+      and (row <= y or row * width >= y * width + width)
+  } by {
+    if row < y { mul_monotonic(row + 1, y, width) }
+    if row > y { mul_monotonic(y + 1, row, width) }
+  }
+}
+
+// A Screen is proved never to ask for such a run, but your own code can.
+inline fn Bitmap.check_run(self, x: Size, y: Size, count: Size) {
+  if x + count > @width or y >= @height { panic("the run isn't inside the bitmap") }
 }

@@ -32,6 +32,9 @@ pub spec fn Area.holds(self, inner: Area) -> Bool {
     or (@left <= inner.left < inner.right <= @right and @top <= inner.top < inner.bottom <= @bottom)
 }
 
+// True if a list can have an item for each of its pixels.
+pub spec fn Area.fits_in_memory(self) -> Bool { @width() * @height() <= 1 << 48 }
+
 pub fn Area.width(self) -> Size { @right - @left }
 
 pub fn Area.height(self) -> Size { @bottom - @top }

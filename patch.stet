@@ -18,6 +18,7 @@ pub fn Patch.empty() -> Patch { Patch {} }
 
 // Reuses the patch's memory for another area, whose pixels the caller then has to set.
 pub fn Patch.reset(edit self, area: Area) {
+  proved require area.fits_in_memory()
   claim @area == area
 
   @pixels.grow_to(area.width() * area.height(), 0)

@@ -33,8 +33,8 @@ pub unique type Screen<F: Framebuffer> {
   bounds: Area,
   ids_issued: Int = 0,
   row: List<Pixel>,  // This is working space for drawing.
-}
-  claim @bounds == @surface.display.bounds and @row.size == @bounds.right
+} where row.size == bounds.right
+  claim @bounds == @surface.display.bounds
   claim every sprite in @surface.sprites() { sprite.is_placed_on(@bounds) }
   // No two pointers have the same id, and no drag image is above a pointer.
   claim every j, upper in @surface.pointers {
@@ -157,13 +157,15 @@ pub fn Screen.add(
   )
 
   number = @ids_issued
-  @ids_issued += 1
+  @ids_issued = number.checked_add(1) else ids_ran_out()
   index = @end_of(layer)
   @surface.insert(index, number, layer, Sprite.new(shape, position, true, @bounds))
   prove @stack().without(index) == (old self).stack()
   prove @stack()[index] == Floating { number, layer, shape: old shape, position, is_visible: true }
   PointerId { number }
 }
+
+internal fn ids_ran_out() -> never { panic("the screen has used all of its ids") }
 
 pub fn Screen.remove(edit self, id: PointerId) fails UnknownPointer {
   spec before = (old self).stack()

@@ -58,6 +58,15 @@ pub spec fn Sprite.covers(self, x: Int, y: Int) -> Bool {
     and 0 <= y - @position.y + @shape.hotspot.y < @shape.height()
 }
 
+// The area has no more pixels than the shape does.
+pub proof fn area_fits_in_memory(sprite: Sprite) {
+  claim sprite.area.fits_in_memory()
+
+  if sprite.area.is_empty() { return }
+  mul_monotonic(sprite.area.width(), sprite.shape.width(), sprite.area.height())
+  mul_monotonic(sprite.area.height(), sprite.shape.height(), sprite.shape.width())
+}
+
 // The color of the screen's (x, y) with the sprite over it. The hotspot lands on the position,
 // whichever edges the shape hangs off.
 pub spec fn Sprite.over(self, x: Int, y: Int, beneath: Pixel) -> Pixel {

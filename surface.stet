@@ -5,7 +5,7 @@ import ./geometry { Area, cut_from_each }
 import ./patch { Patch }
 import ./picture { Picture, Stroke }
 import ./repair { Change, Repairer }
-import ./sprite { Sprite, misses_change_nothing, same_without, stacked }
+import ./sprite { Sprite, area_fits_in_memory, misses_change_nothing, same_without, stacked }
 
 // Every pointer floats above every drag image.
 pub type Layer = drag_image | pointer
@@ -189,6 +189,7 @@ pub fn Surface.replace_sprite(edit self, index: Size, take sprite: Sprite) {
   to = sprite.area
   var patch = replace(edit @pointers[index].spare, Patch.empty())
   prove sprites_of(@pointers) == start.sprites()
+  proof area_fits_in_memory(sprite)
   @fill_patch(edit patch, to, @pointers[index].beneath)
 
   before = sprites_touching(@pointers, from, to)
@@ -222,7 +223,8 @@ pub fn Surface.replace_sprite(edit self, index: Size, take sprite: Sprite) {
 
 // Fills a patch with the picture in an area. Only what `known` lacks is read from the framebuffer.
 fn Surface.fill_patch(self, edit patch: Patch, area: Area, known: Patch) {
-  proved require @display.bounds.holds(area), not @display.is_exact() or is_clean(known, @picture)
+  proved require @display.bounds.holds(area), area.fits_in_memory()
+  proved require not @display.is_exact() or is_clean(known, @picture)
   claim patch.area == area
   claim if @display.is_exact() { is_clean(patch, @picture) }
 
@@ -417,7 +419,7 @@ pub fn Surface.write_clean(edit self, in_the_way: InTheWay, x: Size, y: Size, pi
       }
   }
 
-  if not in_the_way.indexes.any(index => @pointers[index].sprite.area.has_row(y)) {
+  if not in_the_way.crosses_row(@pointers, y) {
     prove every sprite in sprites {
       every column in x..x + pixels.size { not sprite.area.has(column, y) }
     }
@@ -435,6 +437,17 @@ pub fn Surface.write_clean(edit self, in_the_way: InTheWay, x: Size, y: Size, pi
   painted.copy_from(pixels)
   paint_and_save(edit @pointers, in_the_way, x, y, pixels, edit painted)
   @display.write_run(x, y, painted)
+}
+
+inline fn InTheWay.crosses_row(self, pointers: [Pointer], y: Size) -> Bool {
+  proved require every index in @indexes { index < pointers.size }
+  claim result == any index in @indexes { pointers[index].sprite.area.has_row(y) }
+
+  for index in @indexes {
+    if pointers[index].sprite.area.has_row(y) { return true }
+  }
+
+  false
 }
 
 // Saves a run in the patches that it crosses, and paints their sprites onto a copy of it.

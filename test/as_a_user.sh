@@ -1,0 +1,60 @@
+#!/bin/sh
+# Adds the package to a new program, as a user would. That program proves some of the package's
+# claims again for its own display, so a proof that only passes here could stop its release.
+set -eu
+package=$(pwd)
+work=$(mktemp -d)
+trap 'rm -rf "$work"' EXIT
+cd "$work"
+
+stet new . tool empty >/dev/null
+stet add "$package" local/softcursor >added.txt 2>&1
+if grep 'unproved guard' added.txt; then exit 1; fi
+
+cat >src/main.stet <<'END'
+import local/softcursor { Bitmap, Framebuffer, Pixel, Point, Rect, Screen, Shape }
+
+// It has only the four methods that a display needs, and it uses a port.
+type Panel { memory: Bitmap }
+
+Panel is Framebuffer {
+  fn width(self) -> Size { @memory.width }
+
+  fn height(self) -> Size { @memory.height }
+
+  fn read_run(self, x: Size, y: Size, edit pixels: [Pixel]) {
+    Log.line("read")
+    @memory.read_run(x, y, edit pixels)
+  }
+
+  fn write_run(edit self, x: Size, y: Size, pixels: [Pixel]) { @memory.write_run(x, y, pixels) }
+}
+
+fn use_every_call(take frame: any Framebuffer) {
+  var screen = Screen.new(frame)
+  corner = Point { x: 1, y: 1 }
+  arrow = screen.add(Shape.from_art("#x"), corner)
+  image = screen.add(Shape.from_bitmap(Bitmap.filled(2, 2, 5), 99), corner, :drag_image)
+  screen.move(arrow, Point { x: 0, y: 0 })
+  screen.set_shape(arrow, Shape.new(2, 2, corner, (_, _) => :invert))
+  screen.raise(image)
+  screen.hide(image)
+  screen.show(image)
+  screen.fill_rect(screen.rect(), 1)
+  screen.draw_bitmap(Bitmap.filled(1, 1, 2), corner)
+  screen.edit_rect(screen.rect(), (_, edit row) => row.reverse())
+  screen.copy_rect(Rect { x: 0, y: 1, width: 1, height: 1 }, corner)
+  screen.scroll_rect(screen.rect(), 0, -1, 3)
+  screen.remove(image)
+  Console.print("{screen.read_rect(screen.rect()).pixels}")
+  _ = screen.close()
+}
+
+fn main() {
+  use_every_call(Bitmap.filled(2, 2, 0))
+  use_every_call(Panel { memory: Bitmap.filled(2, 2, 0) })
+}
+END
+
+stet prove
+test "$(stet run src/main.stet)" = "$(printf '[2, 2, 3, 3]\n[2, 2, 3, 3]')"
