@@ -56,6 +56,9 @@ WrongSize is Shown {
 }
 
 pub fn Bitmap.filled(width: Size, height: Size, color: Pixel) -> Bitmap {
+  claim result.width == width and result.height == height
+  claim every pixel in result.pixels { pixel == color }
+
   pixel_count = width.checked_mul(height) else panic("the bitmap is too large for memory")
   Bitmap { width, height, pixels: List.filled(pixel_count, color) }
 }

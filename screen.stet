@@ -3,7 +3,7 @@
 import ./framebuffer { Bitmap, Framebuffer, Pixel }
 import ./geometry { Area, Point, Rect, Transfer, plan_copy }
 import ./shape { Shape }
-import ./sprite { Sprite }
+import ./sprite { Sprite, misses_change_nothing, stacked }
 import ./surface { Layer, Surface }
 
 // Names a pointer or a drag image on the Screen that made it. A Screen never reuses one.
@@ -107,12 +107,31 @@ internal spec fn Screen.drew(self, before: Screen<F>, x: Int, y: Int, color: Pix
     and (not @is_exact() or @picture_at(x, y) == (color else before.picture_at(x, y)))
 }
 
+// With every pointer hidden, the display holds exactly the picture.
+internal proof fn hiding_leaves_the_picture<F: Framebuffer>(screen: Screen<F>) {
+  claim if screen.framebuffer().known_pixels() is some(known)
+      and screen.stack().all(pointer => not pointer.is_visible) {
+    every x: Int, y: Int {
+      known.at(x, y) == if screen.has(x, y) { screen.picture_at(x, y) } else { 0 }
+    }
+  }
+
+  sprites = screen.surface.sprites()
+  if screen.stack().all(pointer => not pointer.is_visible) {
+    prove every i in 0..sprites.size { sprites[i].is_visible == screen.stack()[i].is_visible }
+    prove every x: Int, y: Int {
+      stacked(sprites, x, y, screen.picture_at(x, y)) == screen.picture_at(x, y)
+    } by {
+      misses_change_nothing(sprites, 0, sprites.size, x, y, screen.picture_at(x, y))
+    }
+  }
+}
+
 // Whatever the framebuffer holds becomes the application's picture.
 pub fn Screen.new(take frame: F) -> Screen<F> {
   claim result.stack().is_empty()
-  claim result.is_exact() == (frame.known_pixels() is not none)
   claim if frame.known_pixels() is some(known) {
-    every x: Int, y: Int {
+    result.is_exact() and every x: Int, y: Int {
       result.has(x, y) == (0 <= x < known.width and 0 <= y < known.height)
         and result.picture_at(x, y) == known.at(x, y)
     }
@@ -125,6 +144,8 @@ pub fn Screen.new(take frame: F) -> Screen<F> {
 
 // Returns the rectangle of the whole screen.
 pub fn Screen.rect(self) -> Rect {
+  claim every x: Int, y: Int { result.has(x, y) == @has(x, y) }
+
   Rect { x: 0, y: 0, width: @bounds.right, height: @bounds.bottom }
 }
 
@@ -261,10 +282,18 @@ fn Screen.set_visible(edit self, id: PointerId, is_visible: Bool) {
 }
 
 pub fn Screen.position(self, id: PointerId) -> Point fails UnknownPointer {
+  claim if @place_of(id) is some(at) { succeeds and result == @stack()[at].position } else { fails }
+
   @surface.pointers[@index_of(id)].sprite.position
 }
 
 pub fn Screen.is_visible(self, id: PointerId) -> Bool fails UnknownPointer {
+  claim if @place_of(id) is some(at) {
+    succeeds and result == @stack()[at].is_visible
+  } else {
+    fails
+  }
+
   @surface.pointers[@index_of(id)].sprite.is_visible
 }
 
@@ -308,6 +337,12 @@ pub fn Screen.read_rect(self, rect: Rect) -> Bitmap fails OffScreen {
   if rect.width <= 0 or rect.height <= 0 { return Bitmap.filled(0, 0, 0) }
   area = @bounds.clip(rect)
   if area.width() != rect.width or area.height() != rect.height { fail OffScreen { rect } }
+
+  // If the display is in memory, this part of it can't be too large for a Bitmap.
+  prove if @framebuffer().known_pixels() is not none { area.fits_in_memory() } by {
+    mul_monotonic(area.width(), @bounds.right, area.height())
+    mul_monotonic(area.height(), @bounds.bottom, @bounds.right)
+  }
 
   var picture = Bitmap.filled(area.width(), area.height(), 0)
   in_the_way = @surface.pointers_touching(area)
