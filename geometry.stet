@@ -132,12 +132,7 @@ pub fn cut_from_each(pieces: [Area], hole: Area) -> List<Area> {
   }
 
   var rest = List<Area>()
-  for done, whole in pieces {
-    invariant every x: Int, y: Int {
-      rest.count(piece => piece.has(x, y))
-        == if hole.has(x, y) { 0 } else { pieces[..done].count(piece => piece.has(x, y)) }
-    }
-
+  for whole in pieces {
     rest.append(whole.without(hole).filter(piece => not piece.is_empty()))
   }
 

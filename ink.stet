@@ -46,10 +46,7 @@ inline fn mix_pair(beneath: u32, color: u32, opacity: u32) -> u32 {
   prove 0 <= low <= 255 * 255 and 0 <= high <= 255 * 255
   prove beneath == (beneath >> 16) * 0x1_0000 + (beneath & 0xff)
   prove color == (color >> 16) * 0x1_0000 + (color & 0xff)
-  prove beneath * 255 + (color - beneath) * opacity == high * 0x1_0000 + low
   sum = beneath *% 255 +% (color -% beneath) *% opacity +% 0x80_0080
-  prove sum == (high + 128) * 0x1_0000 + low + 128
-  prove sum >> 16 == high + 128 and sum & 0xffff == low + 128
   divide_halves(sum)
 }
 
@@ -112,7 +109,6 @@ pub proof fn translucent_ink_is_mixed(beneath: Pixel, color: Pixel, opacity: u8)
   green = mix_pair((beneath >> 8) & 0xff, (ink >> 8) & 0xff, ink >> 24)
   prove shown == (beneath & ~color_bits) | outer | (green <<% 8)
   prove green >> 16 == 0
-  prove shown >> 24 == beneath >> 24
   prove shown & 0xff == outer & 0xff
   prove (shown >> 8) & 0xff == green & 0xff
   prove (shown >> 16) & 0xff == outer >> 16
@@ -120,8 +116,6 @@ pub proof fn translucent_ink_is_mixed(beneath: Pixel, color: Pixel, opacity: u8)
   prove (beneath & red_and_blue) >> 16 == (beneath >> 16) & 0xff
   prove (ink & red_and_blue) & 0xff == color & 0xff
   prove (ink & red_and_blue) >> 16 == (color >> 16) & 0xff
-  prove ((beneath >> 8) & 0xff) & 0xff == (beneath >> 8) & 0xff
-  prove ((ink >> 8) & 0xff) & 0xff == (color >> 8) & 0xff
 }
 
 proof fn crisp_painting_agrees(beneath: Pixel, ink: PackedInk) {
@@ -130,7 +124,6 @@ proof fn crisp_painting_agrees(beneath: Pixel, ink: PackedInk) {
 
   flipping = ink & color_bits
   solid = ink | 0xff00_0000
-  prove ink == flipping or ink == solid
   prove painted_crisply(beneath, flipping) == painted(beneath, flipping) by bits
   prove painted_crisply(beneath, solid) == painted(beneath, solid) by bits
 }

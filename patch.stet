@@ -70,7 +70,6 @@ pub fn Patch.copy_overlap(edit self, other: Patch) {
 
   both = @area.overlap(other.area)
   for y in both.top..both.bottom {
-    invariant @area == old @area
     invariant every x: Int, row: Int {
       if both.has(x, row) and row < y { @at(x, row) == other.at(x, row) }
     }

@@ -53,6 +53,7 @@ pub fn with_and_without_pointers<F: Framebuffer>(
     }
   }
 
+  // Each display holds its picture, and the two pictures are the same.
   proof {
     hiding_leaves_the_picture(busy)
     hiding_leaves_the_picture(quiet)

@@ -55,7 +55,6 @@ pub fn Repairer.repair<F: Framebuffer>(
 
   if area.is_empty() { return }
   for y in area.top..area.bottom {
-    invariant display.is_like(old display) and @width() == (old self).width()
     invariant every x: Int, row: Int {
       display.got(
         old display,
@@ -72,15 +71,10 @@ pub fn Repairer.repair<F: Framebuffer>(
     edit shown = @shown[..area.width()]
     edit wanted = @wanted[..area.width()]
     picture = clean.run(area.left, y, area.width())
-    prove every i in 0..area.width() { picture[i] == clean.at(area.left + i, y) }
     shown.copy_from(picture)
     wanted.copy_from(picture)
     paint_all(change.before, area.left, y, edit shown)
     paint_all(change.after, area.left, y, edit wanted)
-    prove every x in area.left..area.right {
-      @shown[x - area.left] == stacked(change.before, x, y, clean.at(x, y))
-        and @wanted[x - area.left] == stacked(change.after, x, y, clean.at(x, y))
-    }
 
     @write_differences(edit display, area.left, y, area.width())
   }
@@ -114,20 +108,6 @@ pub fn Repairer.repair_all<F: Framebuffer>(
   }
 
   for done, area in pieces {
-    invariant display.is_like(old display) and @width() == (old self).width()
-    invariant every x: Int, y: Int {
-      display.got(
-        old display,
-        x,
-        y,
-        if pieces[..done].count(piece => piece.has(x, y)) > 0 {
-          change.new_color(x, y, clean.at(x, y))
-        } else {
-          none
-        },
-      )
-    }
-
     prove every x: Int, y: Int {
       if area.has(x, y) {
         clean.area.has(x, y) and pieces[..done].count(piece => piece.has(x, y)) == 0
@@ -179,6 +159,7 @@ fn Repairer.write_differences<F: Framebuffer>(
 
   var run_start: Size? = none
   for block in 0..count.ceil_div(block_size) {
+    // A run that reaches the end of a block stays open, and all before it has been written.
     invariant (run_start is not none) == @differs(block * block_size - 1, count)
     invariant if run_start is some(start) {
       start < block * block_size and every i in start..block * block_size { @differs(i, count) }
@@ -209,7 +190,6 @@ fn Repairer.write_differences<F: Framebuffer>(
       invariant @has_written(display, old display, x, y, run_start else min(next, count))
 
       edge = at + masks.first_set_bit(edges)
-      prove every i in next..edge { not has_bit(edges, i - at) and not @is_edge(i, count) }
       proof no_edge_between(self, next, edge, count)
       edges = masks.clear_first_set_bit(edges)
       if run_start.take() is some(start) {
@@ -221,7 +201,6 @@ fn Repairer.write_differences<F: Framebuffer>(
       spec next = edge + 1
     }
 
-    prove every i in next..at + block_size { not has_bit(edges, i - at) and not @is_edge(i, count) }
     proof no_edge_between(self, next, at + block_size, count)
   }
 
@@ -245,7 +224,6 @@ inline fn Repairer.edges(self, at: Size, count: Size, is_in_run: Bool) -> u64 {
 
   var differs = differences(@shown[at..at + block_size], @wanted[at..at + block_size])
   if count - at < block_size { differs = low_bits(differs, count - at) }
-  prove every k in 0..block_size { has_bit(differs, k) == @differs(at + k, count) }
   changes(differs, is_in_run)
 }
 

@@ -118,7 +118,6 @@ internal proof fn hiding_leaves_the_picture<F: Framebuffer>(screen: Screen<F>) {
 
   sprites = screen.surface.sprites()
   if screen.stack().all(pointer => not pointer.is_visible) {
-    prove every i in 0..sprites.size { sprites[i].is_visible == screen.stack()[i].is_visible }
     prove every x: Int, y: Int {
       stacked(sprites, x, y, screen.picture_at(x, y)) == screen.picture_at(x, y)
     } by {
@@ -341,13 +340,11 @@ pub fn Screen.read_rect(self, rect: Rect) -> Bitmap fails OffScreen {
   // If the display is in memory, this part of it can't be too large for a Bitmap.
   prove if @framebuffer().known_pixels() is not none { area.fits_in_memory() } by {
     mul_monotonic(area.width(), @bounds.right, area.height())
-    mul_monotonic(area.height(), @bounds.bottom, @bounds.right)
   }
 
   var picture = Bitmap.filled(area.width(), area.height(), 0)
   in_the_way = @surface.pointers_touching(area)
   for y in area.top..area.bottom {
-    invariant picture.width == area.width() and picture.height == area.height()
     invariant if @is_exact() {
       every x: Int, row: Int {
         if area.has(x, row) and row < y {
@@ -384,7 +381,6 @@ fn Screen.fill_area(edit self, area: Area, color: Pixel) {
   edit row = @row[..area.width()]
   row.fill(color)
   for y in area.top..area.bottom {
-    invariant @is_like(old self)
     invariant every x: Int, line: Int {
       @drew(old self, x, line, if area.has(x, line) and line < y { color } else { none })
     }
@@ -502,7 +498,6 @@ pub fn Screen.scroll_rect(edit self, rect: Rect, dx: Int, dy: Int, background: P
   spec copied = self
   gaps = area.without(transfer.to)
   for done, gap in gaps {
-    invariant @is_like(copied)
     invariant every x: Int, y: Int {
       @drew(
         copied,
@@ -535,7 +530,6 @@ fn Screen.copy_area(edit self, transfer: Transfer) {
   over_destination = @surface.pointers_touching(to)
   edit row = @row[..to.width()]
   for step in 0..to.height() {
-    invariant @is_like(old self)
     invariant every x: Int, line: Int {
       spec is_done = if dy > 0 { line >= to.bottom - step } else { line < to.top + step }
       @drew(

@@ -35,11 +35,6 @@ pub fn Shape.new(
 
   var inks = Bitmap.filled(width, height, 0)
   for y in 0..height {
-    invariant inks.width == width and inks.height == height
-    invariant every done in 0..y {
-      every x in 0..width { inks.at(x, done) == ink_at(x, done).pack() }
-    }
-
     edit row = inks.run(0, y, width)
     for x in 0..width { row[x] = ink_at(x, y).pack() }
   }

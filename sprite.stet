@@ -63,8 +63,6 @@ pub proof fn area_fits_in_memory(sprite: Sprite) {
   claim sprite.area.fits_in_memory()
 
   if sprite.area.is_empty() { return }
-  mul_monotonic(sprite.area.width(), sprite.shape.width(), sprite.area.height())
-  mul_monotonic(sprite.area.height(), sprite.shape.height(), sprite.shape.width())
 }
 
 // The color of the screen's (x, y) with the sprite over it. The hotspot lands on the position,
@@ -109,34 +107,13 @@ pub proof fn same_without(sprites: [Sprite], index: Int) {
     if not sprites[index].area.has(x, y) {
       stacked(sprites, x, y, beneath) == stacked(sprites.without(index), x, y, beneath)
     }
-  } by {
-    a_miss_can_go(sprites, index, x, y, beneath)
-  }
-}
-
-proof fn a_miss_can_go(sprites: [Sprite], index: Int, x: Int, y: Int, beneath: Pixel) {
-  require 0 <= index < sprites.size, not sprites[index].area.has(x, y)
-  decreases sprites.size
-  claim stacked(sprites.without(index), x, y, beneath) == stacked(sprites, x, y, beneath)
-
-  if index < sprites.size - 1 {
-    a_miss_can_go(sprites[..sprites.size - 1], index, x, y, beneath)
-    prove sprites.without(index)[..sprites.size - 2] == sprites[..sprites.size - 1].without(index)
-  } else {
-    prove sprites.without(index) == sprites[..sprites.size - 1]
   }
 }
 
 pub inline fn paint_all(sprites: [Sprite], x: Size, y: Size, edit pixels: [Pixel]) {
   claim every i in 0..pixels.size { pixels[i] == stacked(sprites, x + i, y, (old pixels)[i]) }
 
-  for done, sprite in sprites {
-    invariant every i in 0..pixels.size {
-      pixels[i] == stacked(sprites[..done], x + i, y, (old pixels)[i])
-    }
-
-    sprite.paint(x, y, edit pixels)
-  }
+  for sprite in sprites { sprite.paint(x, y, edit pixels) }
 }
 
 // Paints whatever part of the sprite crosses a run of pixels that starts at (x, y).

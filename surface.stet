@@ -232,7 +232,6 @@ fn Surface.fill_patch(self, edit patch: Patch, area: Area, known: Patch) {
   patch.copy_overlap(known)
   pieces = area.without(known.area)
   for done, piece in pieces {
-    invariant patch.area == area
     invariant if @display.is_exact() {
       every x: Int, y: Int {
         if area.has(x, y) and pieces[done..].count(left => left.has(x, y)) == 0 {
@@ -256,7 +255,6 @@ fn Surface.read_into(self, edit patch: Patch, piece: Area) {
 
   in_the_way = @pointers_touching(piece)
   for y in piece.top..piece.bottom {
-    invariant patch.area == old patch.area
     invariant if @display.is_exact() {
       every x: Int, row: Int {
         patch.at(x, row)
@@ -350,10 +348,6 @@ pub fn Surface.pointers_touching(self, area: Area) -> InTheWay {
     invariant every listed in indexes { listed < index }
     invariant every j in 0..indexes.size {
       every i in 0..j { indexes[i] < indexes[j] }
-    }
-
-    invariant every i in 0..index {
-      if @pointers[i].sprite.area.touches(area) { indexes.has(i) }
     }
 
     if pointer.sprite.area.touches(area) { indexes.push(index) }
