@@ -50,7 +50,7 @@ inline fn mix_pair(beneath: u32, color: u32, opacity: u32) -> u32 {
   divide_halves(sum)
 }
 
-// Divides each 16-bit half by 255, after taking one from it.
+// Divides each 16-bit half by 255. Each has had 128 added, so that it rounds to the nearest level.
 inline fn divide_halves(sum: u32) -> u32 {
   proved require 128 <= sum & 0xffff <= 255 * 255 + 128, 128 <= sum >> 16 <= 255 * 255 + 128
   claim result & red_and_blue == result by bits

@@ -43,6 +43,8 @@ pub unique type Screen<F: Framebuffer> {
       lower.number != upper.number and (lower.layer == :drag_image or upper.layer == :pointer)
     }
   }
+  // An id is never used again, even after its pointer is removed.
+  claim every pub method { @ids_issued >= old @ids_issued }
   // Only drawing changes the picture. Any other call writes just the pixels that it makes look
   // different, once each.
   claim every pub method except [fill_rect, draw_bitmap, edit_rect, copy_rect, scroll_rect] {
