@@ -41,6 +41,10 @@ pub fn Area.height(self) -> Size { @bottom - @top }
 
 pub fn Area.is_empty(self) -> Bool { @left == @right or @top == @bottom }
 
+pub fn Area.is_within(self, outer: Area) -> Bool {
+  outer.left <= @left and @right <= outer.right and outer.top <= @top and @bottom <= outer.bottom
+}
+
 pub fn Area.has_row(self, y: Int) -> Bool { @top <= y < @bottom }
 
 // Returns the part of this area that's inside a caller's rectangle, or `nowhere` if none is.
@@ -114,6 +118,8 @@ pub fn Area.without(self, hole: Area) -> [Area; 4] {
     every piece in result { piece.is_empty() or @holds(piece) }
   }
 
+  claim result.all(piece => piece.is_empty() or piece.is_within(self))
+
   cut = @overlap(hole)
   if cut.is_empty() { return [self, nowhere, nowhere, nowhere] }
   [
@@ -144,11 +150,10 @@ pub type Offset = i128 where -(1 << 64) <= it <= 1 << 64
 
 // The source and the destination of a copy, which have the same size.
 pub data Transfer { from: Area, to: Area }
+  where from.width() == to.width() and from.height() == to.height()
 
 pub spec fn Transfer.is_by(self, dx: Int, dy: Int) -> Bool {
-  @from.width() == @to.width()
-    and @from.height() == @to.height()
-    and (@to == nowhere or (@to.left - @from.left == dx and @to.top - @from.top == dy))
+  @to == nowhere or (@to.left - @from.left == dx and @to.top - @from.top == dy)
 }
 
 // Plans a copy of `source` to dx pixels right and dy down, leaving out what lands outside `limit`.

@@ -68,16 +68,27 @@ pub fn Repairer.repair<F: Framebuffer>(
       )
     }
 
-    edit shown = @shown[..area.width()]
-    edit wanted = @wanted[..area.width()]
-    picture = clean.run(area.left, y, area.width())
-    shown.copy_from(picture)
-    wanted.copy_from(picture)
-    paint_all(change.before, area.left, y, edit shown)
-    paint_all(change.after, area.left, y, edit wanted)
-
+    @paint_rows(clean, change, area.left, y, area.width())
     @write_differences(edit display, area.left, y, area.width())
   }
+}
+
+// Fills the working rows with a run of the picture, as it looks before the change and after it.
+fn Repairer.paint_rows(edit self, clean: Patch, change: Change, x: Size, y: Size, count: Size) {
+  proved require count <= @width(), clean.area.has_run(x, y, count)
+  claim @width() == (old self).width()
+  claim every i in 0..count {
+    @shown[i] == stacked(change.before, x + i, y, clean.at(x + i, y))
+      and @wanted[i] == stacked(change.after, x + i, y, clean.at(x + i, y))
+  }
+
+  edit shown = @shown[..count]
+  edit wanted = @wanted[..count]
+  picture = clean.run(x, y, count)
+  shown.copy_from(picture)
+  wanted.copy_from(picture)
+  paint_all(change.before, x, y, edit shown)
+  paint_all(change.after, x, y, edit wanted)
 }
 
 // Repairs some pieces of a patch's area, which don't overlap.
@@ -193,7 +204,8 @@ fn Repairer.write_differences<F: Framebuffer>(
       proof no_edge_between(self, next, edge, count)
       edges = masks.clear_first_set_bit(edges)
       if run_start.take() is some(start) {
-        display.write_run(x + start, y, @wanted[start..edge])
+        (left, pixels) = @wanted_run(x, start, edge)
+        display.write_run(left, y, pixels)
       } else {
         run_start = edge
       }
@@ -204,7 +216,17 @@ fn Repairer.write_differences<F: Framebuffer>(
     proof no_edge_between(self, next, at + block_size, count)
   }
 
-  if run_start is some(start) { display.write_run(x + start, y, @wanted[start..count]) }
+  if run_start is some(start) {
+    (left, pixels) = @wanted_run(x, start, count)
+    display.write_run(left, y, pixels)
+  }
+}
+
+// Returns a part of the wanted row and its column on the screen, where the row starts at `x`.
+fn Repairer.wanted_run(self, x: Size, start: Size, end: Int) -> (Size, [Pixel]) {
+  proved require start <= end <= @width(), x + start <= 1 << 56
+
+  (x + start, @wanted[start..end])
 }
 
 // True if a run of differences starts at `i`, or ends just before it.
@@ -218,7 +240,7 @@ proof fn no_edge_between(rows: Repairer, start: Int, end: Int, count: Int) {
 }
 
 // Returns a bit for each pixel of the block at `at`, which is set wherever a run starts or ends.
-inline fn Repairer.edges(self, at: Size, count: Size, is_in_run: Bool) -> u64 {
+fn Repairer.edges(self, at: Size, count: Size, is_in_run: Bool) -> u64 {
   proved require at < count, at + block_size <= @width(), is_in_run == @differs(at - 1, count)
   claim every k in 0..block_size { has_bit(result, k) == @is_edge(at + k, count) }
 

@@ -32,8 +32,8 @@ pub unique type Screen<F: Framebuffer> {
   surface: Surface<F>,
   bounds: Area,
   ids_issued: Int = 0,
-  row: List<Pixel>,  // This is working space for drawing.
-} where row.size == bounds.right
+  row: List<Pixel> = [],  // This is working space for drawing.
+}
   claim @bounds == @surface.display.bounds
   claim every sprite in @surface.sprites() { sprite.is_placed_on(@bounds) }
   // No two pointers have the same id, and no drag image is above a pointer.
@@ -140,7 +140,7 @@ pub fn Screen.new(take frame: F) -> Screen<F> {
 
   surface = Surface.new(frame)
   bounds = surface.display.bounds
-  Screen { surface, bounds, row: List.filled(bounds.width(), 0) }
+  Screen { surface, bounds }
 }
 
 // Returns the rectangle of the whole screen.
@@ -239,7 +239,7 @@ pub fn Screen.raise(edit self, id: PointerId) fails UnknownPointer {
 
   index = @index_of(id)
   top = @end_of(@surface.pointers[index].layer) - 1
-  if index != top { @surface.restack(index, top) }
+  if index < top { @surface.restack(index, top) }
   prove @stack()[top] == (old self).stack()[index]
     and @stack().without(top) == (old self).stack().without(index)
 }
@@ -341,7 +341,9 @@ pub fn Screen.read_rect(self, rect: Rect) -> Bitmap fails OffScreen {
 
   // If the display is in memory, this part of it can't be too large for a Bitmap.
   prove if @framebuffer().known_pixels() is not none { area.fits_in_memory() } by {
+    // It's no wider and no taller than the display.
     mul_monotonic(area.width(), @bounds.right, area.height())
+    mul_monotonic(area.height(), @bounds.bottom, @bounds.right)
   }
 
   var picture = Bitmap.filled(area.width(), area.height(), 0)
@@ -380,7 +382,7 @@ fn Screen.fill_area(edit self, area: Area, color: Pixel) {
 
   if area.is_empty() { return }
   in_the_way = @surface.pointers_touching(area)
-  edit row = @row[..area.width()]
+  edit row = resized(edit @row, area.width())
   row.fill(color)
   for y in area.top..area.bottom {
     invariant every x: Int, line: Int {
@@ -444,7 +446,7 @@ pub fn Screen.edit_rect<F: Framebuffer, E>(
 
   area = @bounds.clip(rect)
   in_the_way = @surface.pointers_touching(area)
-  edit row = @row[..area.width()]
+  edit row = resized(edit @row, area.width())
   for y in area.top..area.bottom {
     invariant @is_like(old self)
     invariant every x: Int, line: Int {
@@ -530,7 +532,7 @@ fn Screen.copy_area(edit self, transfer: Transfer) {
   Transfer { from, to } = transfer
   over_source = @surface.pointers_touching(from)
   over_destination = @surface.pointers_touching(to)
-  edit row = @row[..to.width()]
+  edit row = resized(edit @row, to.width())
   for step in 0..to.height() {
     invariant every x: Int, line: Int {
       spec is_done = if dy > 0 { line >= to.bottom - step } else { line < to.top + step }
@@ -547,4 +549,10 @@ fn Screen.copy_area(edit self, transfer: Transfer) {
     @surface.read_clean(over_source, from.left, from.top + y, edit row)
     @surface.write_clean(over_destination, to.left, to.top + y, row)
   }
+}
+
+// Reuses a list's memory for `size` pixels, which the caller then has to set.
+fn resized(edit row: List<Pixel>, size: Size) -> edit [Pixel] {
+  row.grow_to(size, 0)
+  row[..size]
 }

@@ -23,9 +23,9 @@ pub type Surface<F: Framebuffer> {
   pub readonly pointers: List<Pointer> = [],  // These are in order from the bottom up.
   pub readonly picture: ProofOnly<Picture>,
   repairer: Repairer,
-  painted_row: List<Pixel>,  // This is working space for write_clean.
+  painted_row: List<Pixel> = [],  // This is working space for write_clean.
 }
-  claim @repairer.width() >= @display.bounds.right and @painted_row.size == @display.bounds.right
+  claim @repairer.width() >= @display.bounds.right
   claim every pointer in @pointers {
     @display.bounds.holds(pointer.sprite.area) and pointer.beneath.area == pointer.sprite.area
   }
@@ -71,9 +71,9 @@ pub fn Surface.new(take frame: F) -> Surface<F> {
   claim result.picture == Picture.first(frame.known_pixels())
 
   display = Display.new(frame)
-  width = display.bounds.width()
+  repairer = Repairer.new(display.bounds.width())
   picture: ProofOnly<Picture> = proof_only(Picture.first(display.frame.known_pixels()))
-  Surface { display, picture, repairer: Repairer.new(width), painted_row: List.filled(width, 0) }
+  Surface { display, picture, repairer }
 }
 
 // Takes all the pointers off together, so that a pixel beneath several is written only once.
@@ -146,7 +146,8 @@ fn not_beneath(pointers: [Pointer], index: Size) -> List<Area> {
 }
 
 pub fn Surface.insert(edit self, index: Size, number: Int, layer: Layer, take sprite: Sprite) {
-  proved require index <= @pointers.size, @display.bounds.holds(sprite.area)
+  require index <= @pointers.size
+  proved require @display.bounds.holds(sprite.area)
   spec start = old self
   claim @is_repaired_from(start)
   claim @sprites() == start.sprites()[..index] + [sprite] + start.sprites()[index..]
@@ -166,7 +167,7 @@ pub fn Surface.insert(edit self, index: Size, number: Int, layer: Layer, take sp
 }
 
 pub fn Surface.remove(edit self, index: Size) {
-  proved require index < @pointers.size
+  require index < @pointers.size
   spec start = old self
   claim @is_repaired_from(start)
   claim @sprites() == start.sprites().without(index) and @labels() == start.labels().without(index)
@@ -180,7 +181,8 @@ pub fn Surface.remove(edit self, index: Size) {
 
 // Goes straight from the old look to the new one, so the pointer is never missing in between.
 pub fn Surface.replace_sprite(edit self, index: Size, take sprite: Sprite) {
-  proved require index < @pointers.size, @display.bounds.holds(sprite.area)
+  require index < @pointers.size
+  proved require @display.bounds.holds(sprite.area)
   spec start = old self
   claim @is_repaired_from(start)
   claim @sprites() == start.sprites().with_item_at(index, sprite) and @labels() == start.labels()
@@ -245,7 +247,8 @@ fn Surface.fill_patch(self, edit patch: Patch, area: Area, known: Patch) {
 }
 
 fn Surface.read_into(self, edit patch: Patch, piece: Area) {
-  proved require @display.bounds.holds(piece), patch.area.holds(piece)
+  require piece.is_within(patch.area)
+  proved require @display.bounds.holds(piece)
   claim patch.area == old patch.area
   claim if @display.is_exact() {
     every x: Int, y: Int {
@@ -272,7 +275,7 @@ fn Surface.read_into(self, edit patch: Patch, piece: Area) {
 
 // Moves a pointer to another place in the order.
 pub fn Surface.restack(edit self, from_index: Size, to_index: Size) {
-  proved require from_index < @pointers.size, to_index < @pointers.size
+  require from_index < @pointers.size, to_index < @pointers.size
   spec start = old self
   claim @is_repaired_from(start)
   claim @pointers.size == start.pointers.size and @pointers[to_index] == start.pointers[from_index]
@@ -373,17 +376,33 @@ pub fn Surface.read_clean(self, in_the_way: InTheWay, x: Size, y: Size, edit pix
     misses_change_nothing(@sprites(), 0, @pointers.size, column, y, @picture.at(column, y))
   }
 
+  restore_all(@pointers, in_the_way, x, y, edit pixels)
+}
+
+// Puts back into a run what each of the pointers in the way has saved of it.
+fn restore_all(pointers: [Pointer], in_the_way: InTheWay, x: Size, y: Size, edit pixels: [Pixel]) {
+  spec indexes = in_the_way.indexes
+  proved require every index in indexes { index < pointers.size }
+  claim every i in 0..pixels.size {
+    (any index in indexes { pointers[index].has_color(x + i, y, pixels[i]) })
+      or (pixels[i] == (old pixels)[i]
+        and every index in indexes { not pointers[index].beneath.area.has(x + i, y) })
+  }
+
   for done, index in in_the_way.indexes {
-    invariant if @display.is_exact() {
-      every i in 0..pixels.size {
-        pixels[i] == @picture.at(x + i, y) or any k in done..in_the_way.indexes.size {
-          @pointers[in_the_way.indexes[k]].sprite.area.has(x + i, y)
-        }
-      }
+    invariant every i in 0..pixels.size {
+      (any k in 0..done { pointers[indexes[k]].has_color(x + i, y, pixels[i]) })
+        or (pixels[i] == (old pixels)[i]
+          and every k in 0..done { not pointers[indexes[k]].beneath.area.has(x + i, y) })
     }
 
-    @pointers[index].beneath.restore(x, y, edit pixels)
+    pointers[index].beneath.restore(x, y, edit pixels)
   }
+}
+
+// True if its patch covers the pixel, and has this color there.
+spec fn Pointer.has_color(self, x: Int, y: Int, color: Pixel) -> Bool {
+  @beneath.area.has(x, y) and @beneath.at(x, y) == color
 }
 
 // Writes a run of the application's picture. The pointers in the way are painted onto the run
@@ -427,13 +446,13 @@ pub fn Surface.write_clean(edit self, in_the_way: InTheWay, x: Size, y: Size, pi
     return @display.write_run(x, y, pixels)
   }
 
-  edit painted = @painted_row[..pixels.size]
-  painted.copy_from(pixels)
-  paint_and_save(edit @pointers, in_the_way, x, y, pixels, edit painted)
-  @display.write_run(x, y, painted)
+  @painted_row.clear()
+  @painted_row.extend(pixels)
+  paint_and_save(edit @pointers, in_the_way, x, y, pixels, edit @painted_row)
+  @display.write_run(x, y, @painted_row)
 }
 
-inline fn InTheWay.crosses_row(self, pointers: [Pointer], y: Size) -> Bool {
+fn InTheWay.crosses_row(self, pointers: [Pointer], y: Size) -> Bool {
   proved require every index in @indexes { index < pointers.size }
   claim result == any index in @indexes { pointers[index].sprite.area.has_row(y) }
 
@@ -445,7 +464,7 @@ inline fn InTheWay.crosses_row(self, pointers: [Pointer], y: Size) -> Bool {
 }
 
 // Saves a run in the patches that it crosses, and paints their sprites onto a copy of it.
-inline fn paint_and_save(
+fn paint_and_save(
   edit pointers: [Pointer],
   in_the_way: InTheWay,
   x: Size,

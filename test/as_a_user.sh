@@ -1,6 +1,6 @@
 #!/bin/sh
-# Adds the package to a new program, as a user would. That program proves some of the package's
-# claims again for its own display, so a proof that only passes here could stop its release.
+# Adds the package to a new program and releases that, as a user would. Such a release proves some
+# of the package's claims and guards again for its own display, and can fail where ours passes.
 set -eu
 package=$(pwd)
 work=$(mktemp -d)
@@ -56,5 +56,5 @@ fn main() {
 }
 END
 
-stet prove
-test "$(stet run src/main.stet)" = "$(printf '[2, 2, 3, 3]\n[2, 2, 3, 3]')"
+stet release
+test "$(out/main)" = "$(printf '[2, 2, 3, 3]\n[2, 2, 3, 3]')"
