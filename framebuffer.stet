@@ -116,8 +116,10 @@ pub proof fn rows_are_apart(width: Size, y: Int) {
     (row >= y or row * width + width <= y * width)
       and (row <= y or row * width >= y * width + width)
   } by {
-    // Without these, a program that adds the package would have to search for them.
+    // The rows above end before it starts.
     if row < y { mul_monotonic(row + 1, y, width) }
+
+    // The rows below start after it ends.
     if row > y { mul_monotonic(y + 1, row, width) }
   }
 }

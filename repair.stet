@@ -170,12 +170,15 @@ fn Repairer.write_differences<F: Framebuffer>(
 
   var run_start: Size? = none
   for block in 0..count.ceil_div(block_size) {
-    // A run that reaches the end of a block stays open, and all before it has been written.
+    // A run that reaches the end of a block stays open.
     invariant (run_start is not none) == @differs(block * block_size - 1, count)
+
+    // Every pixel of the open run differs.
     invariant if run_start is some(start) {
       start < block * block_size and every i in start..block * block_size { @differs(i, count) }
     }
 
+    // All that comes before it has been written.
     invariant @has_written(
       display,
       old display,

@@ -349,9 +349,6 @@ pub fn Surface.pointers_touching(self, area: Area) -> InTheWay {
   var indexes = List<Size>()
   for index, pointer in @pointers {
     invariant every listed in indexes { listed < index }
-    invariant every j in 0..indexes.size {
-      every i in 0..j { indexes[i] < indexes[j] }
-    }
 
     if pointer.sprite.area.touches(area) { indexes.push(index) }
   }
@@ -389,15 +386,7 @@ fn restore_all(pointers: [Pointer], in_the_way: InTheWay, x: Size, y: Size, edit
         and every index in indexes { not pointers[index].beneath.area.has(x + i, y) })
   }
 
-  for done, index in in_the_way.indexes {
-    invariant every i in 0..pixels.size {
-      (any k in 0..done { pointers[indexes[k]].has_color(x + i, y, pixels[i]) })
-        or (pixels[i] == (old pixels)[i]
-          and every k in 0..done { not pointers[indexes[k]].beneath.area.has(x + i, y) })
-    }
-
-    pointers[index].beneath.restore(x, y, edit pixels)
-  }
+  for index in in_the_way.indexes { pointers[index].beneath.restore(x, y, edit pixels) }
 }
 
 // True if its patch covers the pixel, and has this color there.
