@@ -30,4 +30,7 @@ They rest on the display giving back exactly what was written, and on nothing el
 - Where a copy's source is off the screen, its destination is left alone. A scroll fills such pixels
   with the background.
 - Drawing writes every pixel that it covers, even one that already has the right color.
-- Making a Bitmap or a Shape of a negative size, or too large for memory, is a panic.
+- Neighbors in a row are read or written in one call of the display. A write may be split only at
+  the edge of a pointer's rectangle, or of a scroll's gap.
+- Making a Bitmap or a Shape of a negative size, or too large for memory, is a panic. So is asking a
+  Bitmap yourself for a run that's outside it.

@@ -85,17 +85,51 @@ These times are from bench/main.stet, for 1920 by 1080 pixels in memory, on one 
 
 ## What's proved, and what's tested
 
-Proved, for every input:
-- Clipping a rectangle keeps exactly its pixels that are on the screen, and can't overflow.
-- A pointer's area is exactly the part of its rectangle that's on the screen, or none if it's hidden.
-- Cutting one area out of another, as a move or a scroll does, leaves each remaining pixel in
-  exactly one piece.
-- The two areas that are planned for a copy match pixel for pixel, and leave out only what would
-  land outside the screen or the scrolled rectangle.
-- On one pixel, clear ink changes nothing, inverting ink flips the color and solid ink replaces it.
+"The picture" below is what the screen would hold if no pointer had ever been shown.
 
-The code that saves, restores and writes pixels is only tested, and its indexes are checked at run
-time. That includes the main promises, which NOTES.md lists: hiding every pointer leaves the exact
-picture, reads and scrolls never pick up a pointer, and only changed or drawn pixels are written,
-once each. tests/against_model.tests checks them after each of many random calls, against a plain
-version that repaints the whole screen. The mixing of translucent ink is also only tested.
+**Proved for a `Bitmap`, and for any display that proves it gives back what was written:**
+- After every call, the display shows the picture with each visible pointer on top, in order. A
+  shape's hotspot lands on its position, whichever edges it hangs off.
+- Hiding every pointer, or closing the screen, leaves exactly the picture. After any series of
+  fills, draws, copies and scrolls, that's what a screen with no pointers holds (proved.stet).
+- A read returns the picture, and an edit's closure is given the picture. A fill, a draw, a copy or
+  a scroll changes it just as the tables above say, even where a copy overlaps its source.
+- Only drawing changes the picture. Any other call writes the pixels that it makes look different,
+  once each, and no others. So nothing flickers, and no pointer is redrawn without need.
+
+Your own display is covered if you add `spec fn known_pixels`, as the demo does. `stet prove` then
+checks it against the claims on `Framebuffer`. Without that, as on real hardware, it's up to you to
+see that it gives back what was written.
+
+**Proved for every display:**
+- Each run that's read or written is inside the framebuffer, and isn't empty.
+- Drawing writes each pixel that it covers once, and no other. An edit that fails may write fewer.
+- Each call on a pointer changes just that pointer, and fails just when its id is unknown. Ids
+  aren't used again, and drag images stay beneath pointers.
+- A read fails just when its rectangle isn't empty and part of it is off the screen.
+- Clear ink changes nothing, inverting ink flips the color, solid ink replaces it, and translucent
+  ink mixes each channel to the nearest level. None changes the top byte. The short cut for shapes
+  with no translucent ink gives the same colors. `Shape.new` and `Shape.from_bitmap` put each ink
+  where you asked.
+- No index or sum in the package can fail. It can still run out of memory, and it has three panics:
+  making a Bitmap or a Shape whose pixels an Int can't count (as a read of so large a display
+  would), calling a Bitmap's `read_run` or `write_run` yourself with a run that's outside it, and
+  running out of ids after 2^63 of them. A Screen on a `Bitmap` can reach only the last. Your
+  display's methods and your closures can have panics of their own.
+
+**Checked as it runs:** the sizes that you give a Bitmap or a Shape can't be negative, and a run
+that you ask of a Bitmap has to be inside it.
+
+**Only tested:**
+- Which pixels a call reads, and that neighbors in a row share one call of the display. A run may be
+  split only at the edge of a pointer's rectangle, or of a scroll's gap.
+- That `edit_rect` tells its closure where each row starts, draws what the closure left, and keeps
+  just the rows above a failure.
+- Reading a shape from text, with `Shape.from_art`.
+
+tests/against_model.tests makes many random calls, and compares the colors, the reads, the writes
+and the runs of each with a plain version that repaints the whole screen. The times above are
+measured by hand, and the package hasn't been run on a real display.
+
+Your program's first `stet prove` or release proves about 40 of the package's claims again for your
+display, which takes some seconds. test/as_a_user.sh checks that a new program can be released.
