@@ -23,10 +23,15 @@ pub type Repairer { shown: List<Pixel>, wanted: List<Pixel> }
 
 pub spec fn Repairer.width(self) -> Int { @shown.size }
 
-pub fn Repairer.new(screen_width: Size) -> Repairer {
-  claim result.width() >= screen_width
+// True if it has room for each of the screen's rows.
+pub spec fn Repairer.fits(self, screen: Area) -> Bool {
+  screen.is_empty() or screen.right <= @width()
+}
 
-  size = screen_width.round_up(block_size)
+pub fn Repairer.new(screen: Area) -> Repairer {
+  claim result.fits(screen)
+
+  size = if screen.is_empty() { 0 } else { screen.right.round_up(block_size) }
   Repairer { shown: List.filled(size, 0), wanted: List.filled(size, 0) }
 }
 
@@ -42,7 +47,7 @@ pub fn Repairer.repair<F: Framebuffer>(
   change: Change,
 ) {
   proved require area.is_empty() or (display.bounds.holds(area) and clean.area.holds(area))
-  proved require display.bounds.right <= @width()
+  proved require @fits(display.bounds)
   claim display.is_like(old display) and @width() == (old self).width()
   claim every x: Int, y: Int {
     display.got(
@@ -99,7 +104,7 @@ pub fn Repairer.repair_all<F: Framebuffer>(
   clean: Patch,
   change: Change,
 ) {
-  proved require display.bounds.holds(clean.area), display.bounds.right <= @width()
+  proved require display.bounds.holds(clean.area), @fits(display.bounds)
   proved require every x: Int, y: Int {
     pieces.count(piece => piece.has(x, y)) <= Int(clean.area.has(x, y))
   }

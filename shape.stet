@@ -35,6 +35,7 @@ pub fn Shape.new(
 
   var inks = Bitmap.filled(width, height, 0)
   for y in 0..height {
+    if width == 0 { break }  // Empty rows take no memory, so there may be any number of them.
     edit row = inks.run(0, y, width)
     for x in 0..width { row[x] = ink_at(x, y).pack() }
   }

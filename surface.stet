@@ -25,7 +25,7 @@ pub type Surface<F: Framebuffer> {
   repairer: Repairer,
   painted_row: List<Pixel> = [],  // This is working space for write_clean.
 }
-  claim @repairer.width() >= @display.bounds.right
+  claim @repairer.fits(@display.bounds)
   claim every pointer in @pointers {
     @display.bounds.holds(pointer.sprite.area) and pointer.beneath.area == pointer.sprite.area
   }
@@ -71,7 +71,7 @@ pub fn Surface.new(take frame: F) -> Surface<F> {
   claim result.picture == Picture.first(frame.known_pixels())
 
   display = Display.new(frame)
-  repairer = Repairer.new(display.bounds.width())
+  repairer = Repairer.new(display.bounds)
   picture: ProofOnly<Picture> = proof_only(Picture.first(display.frame.known_pixels()))
   Surface { display, picture, repairer }
 }
@@ -86,7 +86,7 @@ pub fn Surface.close(take self) -> Display<F> {
   pointers = take surface.pointers
   var display = take surface.display, repairer = take surface.repairer
   for index, pointer in pointers {
-    invariant display.is_like(start.display) and repairer.width() >= display.bounds.right
+    invariant display.is_like(start.display) and repairer.fits(display.bounds)
     invariant if display.is_exact() {
       every x: Int, y: Int {
         display.got(
