@@ -127,6 +127,18 @@ pub fn make_every_call<F: Framebuffer>(
   screen.close()
 }
 
+// A function is also proved just for the closures that it's given. This one may do anything to a
+// row, and may fail.
+pub fn edit_with_any_closure<F: Framebuffer>(
+  edit screen: Screen<F>,
+  rect: Rect,
+  change: fn(Point, edit [Pixel]) fails GaveUp,
+) fails GaveUp {
+  screen.edit_rect(rect, change)
+}
+
+pub data GaveUp {}
+
 // On a Bitmap, no position or rectangle is a panic.
 pub fn nothing_crashes(first: Bitmap, calls: [Call], rect: Rect, id: PointerId) -> Bitmap {
   claim never panics except [ids_ran_out]

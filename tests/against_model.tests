@@ -77,6 +77,8 @@ type PointerCall = add | remove | nudge | jump | hide | show | set_shape | raise
 type DrawingCall = fill | draw_bitmap | edit_rect | copy_rect | scroll
 type Call = pointer(PointerCall) | drawing(DrawingCall)
 
+data GaveUp {}
+
 // A plain pointer's key is the index of its id in `ids`.
 type Trial { screen: Screen<Spy>, plain: PlainScreen, ids: List<PointerId> = [], rng: Rng }
 
@@ -228,12 +230,26 @@ fn Trial.draw(edit self, call: DrawingCall) -> Cost {
       Cost { writes: drawn }
     }
     :edit_rect => {
+      // Most edits end before they reach this row.
+      failing_row = rect.y.clamp(0, @plain.height) + @rng.below(2 * @plain.height + 1)
+      var has_failed = false
       @screen.edit_rect(rect, (start, edit row) => {
         for i in 0..row.size { row[i] ^= u32((start.x + i) * 100 + start.y) }
+        if start.y == failing_row { fail GaveUp {} }
+      }) catch _ {
+        has_failed = true
+      }
+
+      inside = @plain.draw(rect, (x, y, pixel) => {
+        if y < failing_row { pixel ^ u32(x * 100 + y) } else { pixel }
       })
 
-      drawn = @plain.draw(rect, (x, y, pixel) => pixel ^ u32(x * 100 + y))
-      Cost { reads: drawn, writes: drawn }
+      width = @plain.width
+      expect has_failed == inside.any(at => at / width == failing_row)
+      Cost {
+        reads: inside.filter(at => at / width <= failing_row),
+        writes: inside.filter(at => at / width < failing_row),
+      }
     }
     :copy_rect => {
       to = @any_point()
