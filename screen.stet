@@ -162,7 +162,12 @@ pub fn Screen.close(take self) -> F {
     }
   }
 
-  @surface.close().into_frame()
+  display = @surface.close()
+
+  // It writes just the pixels that change, once each. This can't be one of the claims, since the
+  // count of writes ends with the Display.
+  prove display.has_just_changes_since((old self).surface.display)
+  display.into_frame()
 }
 
 // Shows a new pointer or drag image at the top of its layer, with its hotspot at `position`.
