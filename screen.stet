@@ -464,15 +464,22 @@ pub fn Screen.edit_rect<F: Framebuffer, E>(
     }
 
     @surface.read_clean(in_the_way, area.left, y, edit row)
-
-    // The closure sees the picture as it was before the call, and no pointer.
-    prove if @is_exact() {
-      every i in 0..row.size { row[i] == (old self).picture_at(area.left + i, y) }
-    }
-
-    change(Point { x: area.left, y }, edit row)
+    lend_row(@surface, Point { x: area.left, y }, edit row, change)
     @surface.write_clean(in_the_way, area.left, y, row)
   }
+}
+
+// Calls an edit's closure, which has to be given the picture from `start` on, and no pointer.
+fn lend_row<F: Framebuffer, E>(
+  surface: Surface<F>,
+  start: Point,
+  edit row: [Pixel],
+  change: fn(Point, edit [Pixel]) fails E,
+) fails E {
+  proved require not surface.display.is_exact()
+    or every i in 0..row.size { row[i] == surface.picture.at(start.x + i, start.y) }
+
+  change(start, edit row)
 }
 
 // Copies a rectangle so that its top left corner lands on `corner`. The two places may overlap.
