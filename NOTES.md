@@ -3,7 +3,11 @@
 ## Open questions
 - SPEC.md doesn't say what the framebuffer is. Here it's anything that can read and write a run of
   32-bit pixels in a row, and that gives back exactly the 32 bits that were written. A display that
-  keeps fewer, such as one with 5, 6 and 5 bits, isn't supported. Should it be?
+  keeps fewer, such as one with 5, 6 and 5 bits, isn't supported, and there an edit beneath a
+  pointer can leave a lasting mark. Should it be? The display would have to say how it rounds a color.
+- An id means something only to the Screen that made it, but each Screen counts from 0. So with two
+  displays, a mixed-up id moves or removes the wrong pointer, and doesn't fail. Should it fail? Each
+  Screen would need a name from its caller, or the package would need a port for random numbers.
 - SPEC.md doesn't say what two inverting pointers do where they overlap. Here each inverts all that
   is beneath it, other pointers included, so the two cancel out.
 - SPEC.md speaks of lifting a pointer when drawing gets in the way. Here that happens in a working
@@ -23,7 +27,6 @@ They rest on the display giving back exactly what was written, and on nothing el
 ## Other rules
 - Within a layer, the pointer that was added or raised last is on top. Hiding and showing keep its
   place, and they don't nest: one `show` undoes any number of `hide`s.
-- An id means something only to the Screen that made it.
 - A pointer never changes a pixel's top byte, and the top byte of an ink's color is ignored.
 - A translucent pixel is mixed channel by channel to the nearest level, with no gamma correction.
 - A rectangle whose width or height is zero or less is empty. Reading one gives a bitmap of 0 by 0.

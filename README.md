@@ -51,6 +51,9 @@ Drawing is clipped to the screen, and a pointer may be partly or wholly off it. 
 text (`Shape.from_art`), from a picture and an opacity (`Shape.from_bitmap`), or from a function
 that gives each pixel's `Ink` (`Shape.new`). Pixels are `0xRRGGBB` in a u32.
 
+**Use an id only with the Screen that made it.** Nothing checks this, and another Screen may take it
+for one of its own pointers.
+
 **Your own display** takes the place of the `Bitmap` if it meets the trait `Framebuffer`, which has
 `width`, `height`, `read_run` and `write_run`. The demo has one. The Screen owns it, since drawing
 that went around the Screen would make the saved patches stale.

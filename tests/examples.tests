@@ -88,6 +88,15 @@ test "a removed pointer's id doesn't reach the next pointer" {
   expect shown(screen) == "1o3"
 }
 
+// This shows a limit that README.md gives.
+test "an id from another screen can name the wrong pointer" {
+  var left = screen_of("12"), right = screen_of("34")
+  on_left = left.add(Shape.from_art("#"), at(0, 0))
+  _ = right.add(Shape.from_art("o"), at(0, 0))
+  right.remove(on_left)
+  expect shown(left) == "#2" and shown(right) == "34"
+}
+
 test "a read sees through the pointers" {
   var screen = screen_of("1234/5678")
   _ = screen.add(Shape.from_art("##\n##"), at(1, 0))

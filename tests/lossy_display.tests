@@ -22,3 +22,14 @@ test "on a display that loses bits, a read shows where a pointer is" {
   screen.fill_rect(screen.rect(), 0x17_1717)
   expect screen.read_rect(screen.rect()).pixels == [0x17_1717, 0x10_1410]
 }
+
+test "on a display that loses bits, an edit leaves a mark where a pointer was" {
+  var screen = Screen.new(Display565 { memory: Bitmap.filled(2, 1, 0) })
+  _ = screen.add(Shape.from_art("#"), Point { x: 0, y: 0 })
+  screen.fill_rect(screen.rect(), 0x17_1717)
+  screen.edit_rect(screen.rect(), (_, edit row) => {
+    for edit pixel in row { pixel += 0x01_0101 }
+  })
+
+  expect screen.close().memory.pixels == [0x18_1818, 0x10_1410]
+}
