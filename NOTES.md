@@ -4,7 +4,7 @@
 - SPEC.md doesn't say what the framebuffer is. Here it's anything that can read and write a run of
   32-bit pixels in a row, and that gives back exactly the 32 bits that were written. A display that
   keeps fewer, such as one with 5, 6 and 5 bits, isn't supported, and there an edit beneath a
-  pointer can leave a lasting mark. Should it be? The display would have to say how it rounds a color.
+  pointer can leave a lasting mark. Should it be supported? It would have to say how it rounds.
 - An id means something only to the Screen that made it, but each Screen counts from 0. So with two
   displays, a mixed-up id moves or removes the wrong pointer, and doesn't fail. Should it fail? Each
   Screen would need a name from its caller, or the package would need a port for random numbers.
@@ -35,5 +35,5 @@ They rest on the display giving back exactly what was written, and on nothing el
 - Drawing writes every pixel that it covers, even one that already has the right color.
 - Neighbors in a row are read or written in one call of the display. A write may be split only at
   the edge of a pointer's rectangle, or of a scroll's gap.
-- Making a Bitmap or a Shape of a negative size, or too large for memory, is a panic. So is asking a
-  Bitmap yourself for a run that's outside it.
+- Making a Bitmap or a Shape of a negative size is a panic, and so is asking a Bitmap yourself for a
+  run that's outside it. Sizes have no limit but memory, so check any that come from outside.

@@ -95,8 +95,9 @@ These times are from bench/main.stet, for 1920 by 1080 pixels in memory, on one 
   shape's hotspot lands on its position, whichever edges it hangs off.
 - Hiding every pointer, or closing the screen, leaves exactly the picture. After any series of
   fills, draws, copies and scrolls, that's what a screen with no pointers holds (proved.stet).
-- A read returns the picture, and an edit's closure is given the picture. A fill, a draw, a copy or
-  a scroll changes it just as the tables above say, even where a copy overlaps its source.
+- A read returns the picture. An edit's closure is given the picture, from the start that it's told.
+- A fill, a draw, a copy or a scroll changes the picture just as the tables above say, even where a
+  copy overlaps its source.
 - Only drawing changes the picture. Any other call writes the pixels that it makes look different,
   once each, and no others. So nothing flickers, and no pointer is redrawn without need.
 
@@ -113,7 +114,7 @@ see that it gives back what was written.
 - Clear ink changes nothing, inverting ink flips the color, solid ink replaces it, and translucent
   ink mixes each channel to the nearest level. None changes the top byte. The short cut for shapes
   with no translucent ink gives the same colors. `Shape.new` and `Shape.from_bitmap` put each ink
-  where you asked.
+  where you asked, though that isn't proved for a closure that edits something or uses a port.
 - No index or sum in the package can fail. It can still run out of memory, and it has three panics:
   making a Bitmap or a Shape whose pixels an Int can't count (as a read of so large a display
   would), calling a Bitmap's `read_run` or `write_run` yourself with a run that's outside it, and
@@ -126,9 +127,12 @@ that you ask of a Bitmap has to be inside it.
 **Only tested:**
 - Which pixels a call reads, and that neighbors in a row share one call of the display. A run may be
   split only at the edge of a pointer's rectangle, or of a scroll's gap.
-- That `edit_rect` tells its closure where each row starts, draws what the closure left, and keeps
-  just the rows above a failure.
-- Reading a shape from text, with `Shape.from_art`.
+- That your display gets no extra calls. The proofs cover the reads and writes that go through
+  display.stet, and trust it to pass each one on just once.
+- That `edit_rect` draws what its closure left, passes on its failure, and keeps just the rows above.
+- Reading a shape from text with `Shape.from_art`, and that `Bitmap.from_pixels` and `Bitmap.pixel`
+  keep each pixel in its place.
+- That a shape, a rectangle or a screen with no pixels is cheap, however long its other side is.
 
 tests/against_model.tests makes many random calls, and compares the colors, the reads, the writes
 and the runs of each with a plain version that repaints the whole screen. The times above are
