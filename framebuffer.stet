@@ -33,6 +33,11 @@ pub trait Framebuffer: Owned {
         }
     }
 
+  // Returns what the display gives back once `color` is written. That depends on the color alone,
+  // never changes, and leaves alone any color that the display gives back. A display that keeps all
+  // 32 bits can leave this out.
+  rounded_color(self, color: Pixel) -> Pixel uses nothing { color }
+
   // This is only for proofs, and can be left out. If a display says what it holds, it has to prove
   // the claims above, and the Screen's claims about colors then cover it.
   spec known_pixels(self) -> Bitmap? { none }

@@ -20,6 +20,22 @@ pub fn plain_paint(beneath: u32, ink: Ink) -> u32 {
   u32(pixel)
 }
 
+// The ways in which the tests' displays round.
+pub type Rounding = all_bits | masked | stretched | no_top_byte | opaque_gray | black_and_white
+
+pub fn Rounding.apply(self, color: u32) -> u32 {
+  kept = color & 0xf8_fcf8  // 5 bits of red, 6 of green and 5 of blue
+  brightness = ((color >> 16) & 0xff) + ((color >> 8) & 0xff) + (color & 0xff)
+  match self {
+    :all_bits => color
+    :masked => kept
+    :stretched => kept | ((kept >> 5) & 0x07_0007) | ((kept >> 6) & 0x00_0300)
+    :no_top_byte => color & 0xff_ffff
+    :opaque_gray => 0xff00_0000 + brightness / 3 * 0x01_0101
+    :black_and_white => if brightness >= 384 { 0xff_ffff } else { 0 }
+  }
+}
+
 pub data PlainShape { rows: List<List<Ink>>, width: Size, hotspot_x: Int, hotspot_y: Int }
 
 pub data PlainPointer {
