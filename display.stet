@@ -12,13 +12,16 @@ pub type Display<F: Framebuffer> {
     known.width == @bounds.right and known.height == @bounds.bottom
   }
 
-// True if the framebuffer is proved to give back what was written. Claims about colors need that.
+// True if the framebuffer is proved to give back what was written, rounded exactly as it says.
+// Claims about colors need that.
 pub spec fn Display.is_exact(self) -> Bool { @frame.known_pixels() is not none }
 
 pub spec fn Display.at(self, x: Int, y: Int) -> Pixel {
   opaque
   if @frame.known_pixels() is some(known) { known.at(x, y) } else { 0 }
 }
+
+pub spec fn Display.rounded(self, color: Pixel) -> Pixel { @frame.rounded_color(color) }
 
 // The number of times that a pixel has been written.
 pub spec fn Display.writes_to(self, x: Int, y: Int) -> Int {
@@ -27,13 +30,16 @@ pub spec fn Display.writes_to(self, x: Int, y: Int) -> Int {
 }
 
 pub spec fn Display.is_like(self, before: Display<F>) -> Bool {
-  @bounds == before.bounds and @is_exact() == before.is_exact()
+  @bounds == before.bounds
+    and @is_exact() == before.is_exact()
+    and (not @is_exact() or every color: Pixel { @rounded(color) == before.rounded(color) })
 }
 
 // Since `before`, this pixel has been written once with `color`, or not at all if that's none.
 pub spec fn Display.got(self, before: Display<F>, x: Int, y: Int, color: Pixel?) -> Bool {
   @writes_to(x, y) == before.writes_to(x, y) + Int(color is not none)
-    and (not @is_exact() or @at(x, y) == (color else before.at(x, y)))
+    and (not @is_exact()
+      or @at(x, y) == if color is some(given) { before.rounded(given) } else { before.at(x, y) })
 }
 
 // Since `before`, the pixels that look different have been written once, and no others have.

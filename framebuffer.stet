@@ -12,7 +12,7 @@ pub trait Framebuffer: Owned {
   height(self) -> Size
     claim if @known_pixels() is some(known) { result == known.height }
 
-  // Fills `pixels` with exactly the 32 bits that were last written, from (x, y) rightward.
+  // Fills `pixels` with the rounded colors that were last written, from (x, y) rightward.
   read_run(self, x: Size, y: Size, edit pixels: [Pixel])
     claim if @known_pixels() is some(known) {
       every i in 0..pixels.size { pixels[i] == known.at(x + i, y) }
@@ -26,11 +26,14 @@ pub trait Framebuffer: Owned {
         and every column: Int, row: Int {
           after.at(column, row)
             == if row == y and x <= column < x + pixels.size {
-              pixels[column - x]
+              @rounded_color(pixels[column - x])
             } else {
               before.at(column, row)
             }
         }
+    }
+    claim if @known_pixels() is not none {
+      every color: Pixel { @rounded_color(color) == (old self).rounded_color(color) }
     }
 
   // Returns what the display gives back once `color` is written. That depends on the color alone,
@@ -40,7 +43,16 @@ pub trait Framebuffer: Owned {
 
   // This is only for proofs, and can be left out. If a display says what it holds, it has to prove
   // the claims above, and the Screen's claims about colors then cover it.
-  spec known_pixels(self) -> Bitmap? { none }
+  spec known_pixels(self) -> Bitmap? {
+    // Rounding leaves alone what the display holds now, and whatever it may come to hold.
+    claim if result is some(known) {
+      (every pixel in known.pixels { @rounded_color(pixel) == pixel }) and every color: Pixel {
+        @rounded_color(@rounded_color(color)) == @rounded_color(color)
+      }
+    }
+
+    none
+  }
 }
 
 // The pixels are in rows, from the top.

@@ -52,6 +52,7 @@ pub data PlainPointer {
 pub data PlainScreen {
   width: Size,
   height: Size,
+  rounding: Rounding,
   picture: List<u32>,
   pointers: List<PlainPointer> = [],
 }
@@ -70,7 +71,7 @@ pub fn PlainScreen.display(self) -> List<u32> {
     }
   }
 
-  pixels
+  pixels.map(pixel => @rounding.apply(pixel))
 }
 
 pub fn PlainScreen.index(self, x: i128, y: i128) -> Int? {
@@ -121,7 +122,7 @@ pub fn PlainScreen.draw(edit self, rect: Rect, color_at: fn(Int, Int, u32) -> u3
     x = at % @width
     y = at / @width
     if is_inside(rect, x, y) {
-      @picture[at] = color_at(x, y, @picture[at])
+      @picture[at] = @rounding.apply(color_at(x, y, @picture[at]))
       drawn.push(at)
     }
   }
@@ -140,7 +141,7 @@ pub fn PlainScreen.copy_rect(edit self, source: Rect, to_x: Int, to_y: Int) -> L
     x = i128(at % @width) - to_x + source.x
     y = i128(at / @width) - to_y + source.y
     if is_inside(source, x, y) and before.index(x, y) is some(from) {
-      @picture[at] = before.picture[from]
+      @picture[at] = @rounding.apply(before.picture[from])
       drawn.push(at)
     }
   }

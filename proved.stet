@@ -65,9 +65,12 @@ pub proof fn screens_of_one_bitmap_start_alike(first: Bitmap) {
 }
 
 spec fn have_one_picture<F: Framebuffer>(a: Screen<F>, b: Screen<F>) -> Bool {
-  a.is_exact() and b.is_exact() and every x: Int, y: Int {
-    a.has(x, y) == b.has(x, y) and (not a.has(x, y) or a.picture_at(x, y) == b.picture_at(x, y))
-  }
+  a.is_exact()
+    and b.is_exact()
+    and (every color: Pixel { a.rounded(color) == b.rounded(color) })
+    and every x: Int, y: Int {
+      a.has(x, y) == b.has(x, y) and (not a.has(x, y) or a.picture_at(x, y) == b.picture_at(x, y))
+    }
 }
 
 fn change_pointer<F: Framebuffer>(edit screen: Screen<F>, call: PointerCall) {

@@ -84,8 +84,10 @@ internal spec fn Screen.has_on_top(self, floating: Floating, before: [Floating])
   }
 }
 
-// True if the framebuffer is proved to give back what was written, as a Bitmap is.
+// True if the framebuffer is proved to give back what was written, rounded exactly as it says.
 internal spec fn Screen.is_exact(self) -> Bool { @surface.display.is_exact() }
+
+internal spec fn Screen.rounded(self, color: Pixel) -> Pixel { @surface.display.rounded(color) }
 
 internal spec fn Screen.has(self, x: Int, y: Int) -> Bool { @bounds.has(x, y) }
 
@@ -102,11 +104,13 @@ internal spec fn Screen.is_like(self, before: Screen<F>) -> Bool {
     and @surface.labels() == before.surface.labels()
 }
 
-// Since `before`, this pixel has been drawn in `color` and written once. If that's none, it has
-// been left alone, so no pointer was redrawn there.
+// Since `before`, this pixel has been drawn in `color`, rounded, and written once. If that's none,
+// it has been left alone, so no pointer was redrawn there.
 internal spec fn Screen.drew(self, before: Screen<F>, x: Int, y: Int, color: Pixel?) -> Bool {
   @writes_to(x, y) == before.writes_to(x, y) + Int(color is not none)
-    and (not @is_exact() or @picture_at(x, y) == (color else before.picture_at(x, y)))
+    and (not @is_exact()
+      or @picture_at(x, y)
+        == if color is some(given) { before.rounded(given) } else { before.picture_at(x, y) })
 }
 
 // With every pointer hidden, the display holds exactly the picture.

@@ -33,7 +33,13 @@ pub type Surface<F: Framebuffer> {
   claim if @display.is_exact() {
     every pointer in @pointers { is_clean(pointer.beneath, @picture) }
   }
-  // The display shows the picture, with the sprites painted on it from the bottom up.
+  // The picture has only colors that the display can hold, even beneath a pointer.
+  claim if @display.is_exact() {
+    every x: Int, y: Int {
+      if @display.bounds.has(x, y) { @display.rounded(@picture.at(x, y)) == @picture.at(x, y) }
+    }
+  }
+  // The display shows the picture with the sprites painted on it from the bottom up, rounded once.
   claim if @display.is_exact() { shows(@display, @picture, sprites_of(@pointers)) }
 
 pub spec fn sprites_of(pointers: [Pointer]) -> [Sprite] { pointers.map(pointer => pointer.sprite) }
@@ -50,7 +56,9 @@ pub spec fn shows<F: Framebuffer>(
   sprites: [Sprite],
 ) -> Bool {
   every x: Int, y: Int {
-    if display.bounds.has(x, y) { display.at(x, y) == stacked(sprites, x, y, picture.at(x, y)) }
+    if display.bounds.has(x, y) {
+      display.at(x, y) == display.rounded(stacked(sprites, x, y, picture.at(x, y)))
+    }
   }
 }
 
@@ -406,7 +414,11 @@ pub fn Surface.write_clean(edit self, in_the_way: InTheWay, x: Size, y: Size, pi
   claim every column: Int, row: Int {
     spec is_drawn = row == y and x <= column < x + pixels.size
     @picture.at(column, row)
-        == (if is_drawn { pixels[column - x] } else { start.picture.at(column, row) })
+        == (if is_drawn {
+          start.display.rounded(pixels[column - x])
+        } else {
+          start.picture.at(column, row)
+        })
       and @display.writes_to(column, row) == start.display.writes_to(column, row) + Int(is_drawn)
   }
 

@@ -4,7 +4,7 @@ import random { Rng }
 import softcursor {
   Bitmap, Framebuffer, Ink, OffScreen, Pixel, Point, PointerId, Rect, Screen, Shape,
 }
-import ../model { PlainPointer, PlainScreen, PlainShape }
+import ../model { PlainPointer, PlainScreen, PlainShape, Rounding }
 
 // A read can't change its framebuffer, so the calls that one gets are listed through a port.
 port Bus {
@@ -27,7 +27,7 @@ Recorder is Bus {
 with Bus = Recorder {}
 
 // A framebuffer that reports each call, and refuses a run that the trait rules out.
-type Spy { width: Size, height: Size, pixels: List<Pixel> }
+type Spy { width: Size, height: Size, rounding: Rounding, pixels: List<Pixel> }
 
 fn Spy.start_of_run(self, x: Size, y: Size, count: Size) -> Int {
   if count == 0 or x + count > @width or y >= @height { panic("a run is empty or out of bounds") }
@@ -48,8 +48,10 @@ Spy is Framebuffer {
   fn write_run(edit self, x: Size, y: Size, pixels: [Pixel]) {
     start = @start_of_run(x, y, pixels.size)
     Bus.carry(true, (start, start + pixels.size))
-    @pixels[start..start + pixels.size].copy_from(pixels)
+    for i, pixel in pixels { @pixels[start + i] = @rounding.apply(pixel) }
   }
+
+  fn rounded_color(self, color: Pixel) -> Pixel { @rounding.apply(color) }
 }
 
 // The indexes of the pixels that a call should read and write, in order. Neighbors in a row have to
@@ -82,11 +84,11 @@ data GaveUp {}
 // A plain pointer's key is the index of its id in `ids`.
 type Trial { screen: Screen<Spy>, plain: PlainScreen, ids: List<PointerId> = [], rng: Rng }
 
-fn Trial.new(width: Size, height: Size, seed: u64) -> Trial {
+fn Trial.new(width: Size, height: Size, rounding: Rounding, seed: u64) -> Trial {
   var rng = random.new(seed)
-  picture = List.filled_by(width * height, _ => any_color(edit rng))
-  screen = Screen.new(Spy { width, height, pixels: picture })
-  Trial { screen, plain: PlainScreen { width, height, picture }, rng }
+  picture = List.filled_by(width * height, _ => rounding.apply(any_color(edit rng)))
+  screen = Screen.new(Spy { width, height, rounding, pixels: picture })
+  Trial { screen, plain: PlainScreen { width, height, rounding, picture }, rng }
 }
 
 // Half of the colors are black or white, so that a pointer often matches what's beneath it.
@@ -302,8 +304,8 @@ fn Trial.check_read(self, rect: Rect) {
   }
 }
 
-fn run_trial(width: Size, height: Size, seed: u64, calls: [Call]) {
-  var trial = Trial.new(width, height, seed)
+fn run_trial(width: Size, height: Size, rounding: Rounding, seed: u64, calls: [Call]) {
+  var trial = Trial.new(width, height, rounding, seed)
   for call in calls {
     cost = trial.call(call)
     expect trial.screen.framebuffer().pixels == trial.plain.display()
@@ -341,15 +343,27 @@ fn any_calls(seed: u64, count: Size) -> List<Call> {
 type Side = Int where 0 <= it <= 9
 
 test "any calls on a small screen" (width: Side, height: Side, seed: u64, calls: List<Call>) {
-  run_trial(width, height, seed, calls)
+  for rounding in Rounding.all { run_trial(width, height, rounding, seed, calls) }
 }
 
 test "a long session with many pointers on top of each other" {
   seed = u64(each(0..8))
-  run_trial(10, 8, seed, List.filled(8, Call.pointer(:add)) + any_calls(seed, 400))
+  run_trial(
+    10,
+    8,
+    each(Rounding.all),
+    seed,
+    List.filled(8, Call.pointer(:add)) + any_calls(seed, 400),
+  )
 }
 
 test "rows that are wider than the processor's vectors" {
   seed = u64(each(0..8))
-  run_trial(150, 3, seed, List.filled(4, Call.pointer(:add)) + any_calls(seed, 100))
+  run_trial(
+    150,
+    3,
+    each(Rounding.all),
+    seed,
+    List.filled(4, Call.pointer(:add)) + any_calls(seed, 100),
+  )
 }
