@@ -32,7 +32,7 @@ pub spec fn Display.writes_to(self, x: Int, y: Int) -> Int {
 pub spec fn Display.is_like(self, before: Display<F>) -> Bool {
   @bounds == before.bounds
     and @is_exact() == before.is_exact()
-    and (not @is_exact() or every color: Pixel { @rounded(color) == before.rounded(color) })
+    and every color: Pixel { @rounded(color) == before.rounded(color) }
 }
 
 // Since `before`, this pixel has been written once with `color`, or not at all if that's none.
@@ -63,6 +63,13 @@ pub fn Display.into_frame(take self) -> F {
   take @frame
 }
 
+// Turns each color into the one that the display would give back for it.
+pub inline fn Display.round_run(self, edit pixels: [Pixel]) {
+  claim every i in 0..pixels.size { pixels[i] == @rounded((old pixels)[i]) }
+
+  for i in 0..pixels.size { pixels[i] = @frame.rounded_color(pixels[i]) }
+}
+
 pub inline fn Display.read_run(self, x: Size, y: Size, edit pixels: [Pixel]) {
   proved require @bounds.has_run(x, y, pixels.size)
   claim if @is_exact() {
@@ -77,6 +84,11 @@ pub inline fn Display.write_run(edit self, x: Size, y: Size, pixels: [Pixel]) {
   claim @is_like(old self)
   claim every column: Int, row: Int {
     @got(old self, column, row, if row == y { pixels.get(column - x) } else { none })
+  }
+
+  // The proof that a Screen on a Bitmap never panics needs this step.
+  prove if @frame.known_pixels() is some(known) {
+    x + pixels.size <= known.width and y < known.height
   }
 
   @frame.write_run(x, y, pixels)

@@ -32,9 +32,7 @@ pub trait Framebuffer: Owned {
             }
         }
     }
-    claim if @known_pixels() is not none {
-      every color: Pixel { @rounded_color(color) == (old self).rounded_color(color) }
-    }
+    claim every color: Pixel { @rounded_color(color) == (old self).rounded_color(color) }
 
   // Returns what the display gives back once `color` is written. That depends on the color alone,
   // never changes, and leaves alone any color that the display gives back. A display that keeps all

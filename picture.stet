@@ -1,7 +1,8 @@
 // What the screen would hold if no pointer had ever been shown. It exists only in proofs.
 import ./framebuffer { Bitmap, Pixel }
 
-// It's what the framebuffer held at first, with each run that the application has drawn since.
+// It's what the framebuffer held at first, with each run that the application has drawn since, in
+// the colors that the display rounds it to.
 pub spec type Picture = first(Bitmap?) | drawn(Picture, Stroke)
 pub spec data Stroke { x: Int, y: Int, pixels: List<Pixel> }
 

@@ -11,10 +11,17 @@ const block_size = 64  // This many pixels are compared at once.
 // The sprites near the change, from the bottom up, as they were and as they are now.
 pub data Change { before: List<Sprite>, after: List<Sprite> }
 
-// The color that the change gives a pixel of the picture, or none if it makes no difference there.
-pub spec fn Change.new_color(self, x: Int, y: Int, beneath: Pixel) -> Pixel? {
-  after = stacked(@after, x, y, beneath)
-  if after != stacked(@before, x, y, beneath) { after } else { none }
+// The color that the change gives a pixel of the picture, or none if the display would show no
+// difference there.
+pub spec fn Change.new_color<F: Framebuffer>(
+  self,
+  display: Display<F>,
+  x: Int,
+  y: Int,
+  beneath: Pixel,
+) -> Pixel? {
+  after = display.rounded(stacked(@after, x, y, beneath))
+  if after != display.rounded(stacked(@before, x, y, beneath)) { after } else { none }
 }
 
 // Holds two rows of working space, each a whole number of blocks.
@@ -54,19 +61,20 @@ pub fn Repairer.repair<F: Framebuffer>(
       old display,
       x,
       y,
-      if area.has(x, y) { change.new_color(x, y, clean.at(x, y)) } else { none },
+      if area.has(x, y) { change.new_color(old display, x, y, clean.at(x, y)) } else { none },
     )
   }
 
   if area.is_empty() { return }
   for y in area.top..area.bottom {
+    invariant display.is_like(old display)
     invariant every x: Int, row: Int {
       display.got(
         old display,
         x,
         row,
         if area.has(x, row) and row < y {
-          change.new_color(x, row, clean.at(x, row))
+          change.new_color(old display, x, row, clean.at(x, row))
         } else {
           none
         },
@@ -74,6 +82,7 @@ pub fn Repairer.repair<F: Framebuffer>(
     }
 
     @paint_rows(clean, change, area.left, y, area.width())
+    @round_rows(display, area.width())
     @write_differences(edit display, area.left, y, area.width())
   }
 }
@@ -96,6 +105,19 @@ fn Repairer.paint_rows(edit self, clean: Patch, change: Change, x: Size, y: Size
   paint_all(change.after, x, y, edit wanted)
 }
 
+// Rounds the start of both working rows, so that they differ only where the display would show it.
+fn Repairer.round_rows<F: Framebuffer>(edit self, display: Display<F>, count: Size) {
+  proved require count <= @width()
+  claim @width() == (old self).width()
+  claim every i in 0..count {
+    @shown[i] == display.rounded((old @shown)[i])
+      and @wanted[i] == display.rounded((old @wanted)[i])
+  }
+
+  display.round_run(edit @shown.first_items(count))
+  display.round_run(edit @wanted.first_items(count))
+}
+
 // Repairs some pieces of a patch's area, which don't overlap.
 pub fn Repairer.repair_all<F: Framebuffer>(
   edit self,
@@ -116,7 +138,7 @@ pub fn Repairer.repair_all<F: Framebuffer>(
       x,
       y,
       if pieces.count(piece => piece.has(x, y)) > 0 {
-        change.new_color(x, y, clean.at(x, y))
+        change.new_color(old display, x, y, clean.at(x, y))
       } else {
         none
       },
@@ -124,6 +146,20 @@ pub fn Repairer.repair_all<F: Framebuffer>(
   }
 
   for done, area in pieces {
+    invariant display.is_like(old display)
+    invariant every x: Int, y: Int {
+      display.got(
+        old display,
+        x,
+        y,
+        if pieces[..done].count(piece => piece.has(x, y)) > 0 {
+          change.new_color(old display, x, y, clean.at(x, y))
+        } else {
+          none
+        },
+      )
+    }
+
     prove every x: Int, y: Int {
       if area.has(x, y) {
         clean.area.has(x, y) and pieces[..done].count(piece => piece.has(x, y)) == 0

@@ -550,6 +550,7 @@ fn Screen.copy_area(edit self, transfer: Transfer) {
   over_destination = @surface.pointers_touching(to)
   edit row = resized(edit @row, to.width())
   for step in 0..to.height() {
+    invariant @is_like(old self)
     invariant every x: Int, line: Int {
       spec is_done = if dy > 0 { line >= to.bottom - step } else { line < to.top + step }
       @drew(

@@ -221,7 +221,12 @@ pub fn Surface.replace_sprite(edit self, index: Size, take sprite: Sprite) {
         start.display,
         x,
         y,
-        Change { before: start.sprites(), after: sprites }.new_color(x, y, @picture.at(x, y)),
+        Change { before: start.sprites(), after: sprites }.new_color(
+          start.display,
+          x,
+          y,
+          @picture.at(x, y),
+        ),
       )
     }
   }
@@ -308,7 +313,12 @@ pub fn Surface.restack(edit self, from_index: Size, to_index: Size) {
         start.display,
         x,
         y,
-        Change { before: start.sprites(), after: sprites }.new_color(x, y, @picture.at(x, y)),
+        Change { before: start.sprites(), after: sprites }.new_color(
+          start.display,
+          x,
+          y,
+          @picture.at(x, y),
+        ),
       )
     }
   }
@@ -423,11 +433,12 @@ pub fn Surface.write_clean(edit self, in_the_way: InTheWay, x: Size, y: Size, pi
   }
 
   spec sprites = start.sprites()
-  @picture = proof_only(Picture.drawn(@picture, Stroke { x, y, pixels }))
+  spec rounded = pixels.map(pixel => start.display.rounded(pixel))
+  @picture = proof_only(Picture.drawn(@picture, Stroke { x, y, pixels: rounded }))
   prove every column: Int, row: Int {
     @picture.at(column, row)
       == if row == y and x <= column < x + pixels.size {
-        pixels[column - x]
+        start.display.rounded(pixels[column - x])
       } else {
         start.picture.at(column, row)
       }
@@ -439,17 +450,20 @@ pub fn Surface.write_clean(edit self, in_the_way: InTheWay, x: Size, y: Size, pi
     }
 
     prove every column in x..x + pixels.size {
-      stacked(sprites, column, y, pixels[column - x]) == pixels[column - x]
+      stacked(sprites, column, y, rounded[column - x]) == rounded[column - x]
     } by {
-      misses_change_nothing(sprites, 0, sprites.size, column, y, pixels[column - x])
+      misses_change_nothing(sprites, 0, sprites.size, column, y, rounded[column - x])
     }
 
     return @display.write_run(x, y, pixels)
   }
 
+  // The display rounds what it's given, but the patches and the sprites need the rounded run first.
   @painted_row.clear()
   @painted_row.extend(pixels)
-  paint_and_save(edit @pointers, in_the_way, x, y, pixels, edit @painted_row)
+  @display.round_run(edit @painted_row)
+  save_all(edit @pointers, in_the_way, x, y, @painted_row)
+  paint_over(@pointers, in_the_way, x, y, edit @painted_row)
   @display.write_run(x, y, @painted_row)
 }
 
@@ -464,24 +478,37 @@ fn InTheWay.crosses_row(self, pointers: [Pointer], y: Size) -> Bool {
   false
 }
 
-// Saves a run in the patches that it crosses, and paints their sprites onto a copy of it.
-fn paint_and_save(
-  edit pointers: [Pointer],
-  in_the_way: InTheWay,
-  x: Size,
-  y: Size,
-  pixels: [Pixel],
-  edit painted: [Pixel],
-) {
+// Saves a run in the patches that it crosses.
+fn save_all(edit pointers: [Pointer], in_the_way: InTheWay, x: Size, y: Size, pixels: [Pixel]) {
   spec before = old pointers
-  spec sprites = sprites_of(before)
-  spec indexes = in_the_way.indexes
-  proved require in_the_way.is_for(sprites),
-    in_the_way.area.has_run(x, y, pixels.size),
-    painted == pixels
+  proved require in_the_way.is_for(sprites_of(before)), in_the_way.area.has_run(x, y, pixels.size)
   proved require every pointer in pointers { pointer.beneath.area == pointer.sprite.area }
-  claim every i in 0..pixels.size { painted[i] == stacked(sprites, x + i, y, pixels[i]) }
   claim every index, pointer in pointers { pointer.has_saved(before[index], x, y, pixels) }
+
+  for done, index in in_the_way.indexes {
+    invariant every k, pointer in pointers {
+      if k < in_the_way.next(done, before.size) {
+        pointer.has_saved(before[k], x, y, pixels)
+      } else {
+        pointer == before[k]
+      }
+    }
+
+    prove every k in index + 1..in_the_way.next(done + 1, before.size) {
+      not in_the_way.indexes.has(k) and not sprites_of(before)[k].area.touches(in_the_way.area)
+    }
+
+    pointers[index].beneath.save(x, y, pixels)
+  }
+}
+
+// Paints the pointers in the way onto a run.
+fn paint_over(pointers: [Pointer], in_the_way: InTheWay, x: Size, y: Size, edit painted: [Pixel]) {
+  spec pixels = old painted
+  spec sprites = sprites_of(pointers)
+  spec indexes = in_the_way.indexes
+  proved require in_the_way.is_for(sprites), in_the_way.area.has_run(x, y, painted.size)
+  claim every i in 0..pixels.size { painted[i] == stacked(sprites, x + i, y, pixels[i]) }
 
   prove every i in 0..pixels.size {
     stacked(sprites[..in_the_way.next(0, sprites.size)], x + i, y, pixels[i]) == pixels[i]
@@ -492,14 +519,6 @@ fn paint_and_save(
   for done, index in in_the_way.indexes {
     invariant every i in 0..pixels.size {
       painted[i] == stacked(sprites[..in_the_way.next(done, sprites.size)], x + i, y, pixels[i])
-    }
-
-    invariant every k, pointer in pointers {
-      if k < in_the_way.next(done, sprites.size) {
-        pointer.has_saved(before[k], x, y, pixels)
-      } else {
-        pointer == before[k]
-      }
     }
 
     spec next = in_the_way.next(done + 1, sprites.size)
@@ -514,9 +533,7 @@ fn paint_and_save(
       misses_change_nothing(sprites, index + 1, next, x + i, y, pixels[i])
     }
 
-    edit pointer = pointers[index]
-    pointer.beneath.save(x, y, pixels)
-    pointer.sprite.paint(x, y, edit painted)
+    pointers[index].sprite.paint(x, y, edit painted)
   }
 }
 
