@@ -423,22 +423,35 @@ pub fn Surface.write_clean(edit self, in_the_way: InTheWay, x: Size, y: Size, pi
     and @display.is_like(start.display)
   claim every column: Int, row: Int {
     spec is_drawn = row == y and x <= column < x + pixels.size
-    @picture.at(column, row)
-        == (if is_drawn {
+    @display.writes_to(column, row) == start.display.writes_to(column, row) + Int(is_drawn)
+  }
+
+  claim if @display.is_exact() {
+    every column: Int, row: Int {
+      @picture.at(column, row)
+        == if row == y and x <= column < x + pixels.size {
           start.display.rounded(pixels[column - x])
         } else {
           start.picture.at(column, row)
-        })
-      and @display.writes_to(column, row) == start.display.writes_to(column, row) + Int(is_drawn)
+        }
+    }
   }
 
   spec sprites = start.sprites()
-  spec rounded = pixels.map(pixel => start.display.rounded(pixel))
+
+  // The proof stays out of the rounding of a display that isn't exact. Otherwise a user's release
+  // would fail if that had a guard or a loop.
+  spec rounded = if @display.is_exact() {
+    pixels.map(pixel => start.display.rounded(pixel))
+  } else {
+    pixels
+  }
+
   @picture = proof_only(Picture.drawn(@picture, Stroke { x, y, pixels: rounded }))
   prove every column: Int, row: Int {
     @picture.at(column, row)
       == if row == y and x <= column < x + pixels.size {
-        start.display.rounded(pixels[column - x])
+        rounded[column - x]
       } else {
         start.picture.at(column, row)
       }

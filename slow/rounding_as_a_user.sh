@@ -1,0 +1,108 @@
+#!/bin/sh
+# Releases a new program with three displays that round. The release proves some of the package's
+# claims again for each of them, and can fail where ours passes.
+set -eu
+package=$(pwd)
+work=$(mktemp -d)
+trap 'rm -rf "$work"' EXIT
+cd "$work"
+
+stet new . tool empty >/dev/null
+stet add "$package" local/softcursor >/dev/null 2>&1
+
+cat >src/main.stet <<'END'
+import local/softcursor { Bitmap, Framebuffer, Pixel, Point, Screen, Shape }
+
+// This is the 16-bit display in README.md.
+type Panel { words: List<u16> }
+
+fn pack(color: Pixel) -> u16 {
+  u16(((color >> 8) & 0xf800) | ((color >> 5) & 0x07e0) | ((color >> 3) & 0x001f))
+}
+
+fn unpack(word: u32) -> Pixel {
+  ((word & 0xf800) << 8) | ((word & 0x07e0) << 5) | ((word & 0x001f) << 3)
+}
+
+Panel is Framebuffer {
+  fn width(self) -> Size { 320 }
+
+  fn height(self) -> Size { 240 }
+
+  fn read_run(self, x: Size, y: Size, edit pixels: [Pixel]) {
+    for i in 0..pixels.size { pixels[i] = unpack(@words[y * 320 + x + i]) }
+  }
+
+  fn write_run(edit self, x: Size, y: Size, pixels: [Pixel]) {
+    for i, pixel in pixels { @words[y * 320 + x + i] = pack(pixel) }
+  }
+
+  fn rounded_color(self, color: Pixel) -> Pixel { unpack(pack(color)) }
+}
+
+// Its rounding has a loop, and a guard that isn't proved.
+type Paletted { memory: Bitmap, palette: List<Pixel> }
+
+Paletted is Framebuffer {
+  fn width(self) -> Size { @memory.width }
+
+  fn height(self) -> Size { @memory.height }
+
+  fn read_run(self, x: Size, y: Size, edit pixels: [Pixel]) { @memory.read_run(x, y, edit pixels) }
+
+  fn write_run(edit self, x: Size, y: Size, pixels: [Pixel]) {
+    @memory.write_run(x, y, pixels.map(pixel => @rounded_color(pixel)))
+  }
+
+  fn rounded_color(self, color: Pixel) -> Pixel {
+    var nearest = @palette[0]
+    for entry in @palette {
+      if (Int(entry) - color).abs() < (Int(nearest) - color).abs() { nearest = entry }
+    }
+
+    nearest
+  }
+}
+
+// It says what it holds, which shows that a display that rounds can meet the trait's claims.
+type Masked { memory: Bitmap }
+  claim every pixel in @memory.pixels { pixel & 0xf8_fcf8 == pixel }
+
+Masked is Framebuffer {
+  fn width(self) -> Size { @memory.width }
+
+  fn height(self) -> Size { @memory.height }
+
+  fn read_run(self, x: Size, y: Size, edit pixels: [Pixel]) { @memory.read_run(x, y, edit pixels) }
+
+  fn write_run(edit self, x: Size, y: Size, pixels: [Pixel]) {
+    @memory.write_run(x, y, pixels.map(pixel => pixel & 0xf8_fcf8))
+  }
+
+  fn rounded_color(self, color: Pixel) -> Pixel { color & 0xf8_fcf8 }
+
+  spec fn known_pixels(self) -> Bitmap? { @memory }
+}
+
+fn fill_beneath_a_pointer(take frame: any Framebuffer) {
+  var screen = Screen.new(frame)
+  pointer = screen.add(Shape.from_art("x"), Point { x: 1, y: 0 })
+  screen.move(pointer, Point { x: 0, y: 0 })
+  screen.raise(pointer)
+  screen.fill_rect(screen.rect(), 0x17_1717)
+  screen.edit_rect(screen.rect(), (_, edit row) => row.reverse())
+  screen.scroll_rect(screen.rect(), 1, 0, 0x17_1717)
+  pixels = screen.read_rect(screen.rect()).pixels
+  Console.print("{pixels[0].hex(6)} {pixels[1].hex(6)}")
+  _ = screen.close()
+}
+
+fn main() {
+  fill_beneath_a_pointer(Panel { words: List.filled(320 * 240, 0) })
+  fill_beneath_a_pointer(Paletted { memory: Bitmap.filled(2, 1, 0), palette: [0, 0x20_2020] })
+  fill_beneath_a_pointer(Masked { memory: Bitmap.filled(2, 1, 0) })
+}
+END
+
+stet release
+test "$(out/main)" = "$(printf '101410 101410\n202020 202020\n101410 101410')"
