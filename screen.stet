@@ -31,6 +31,7 @@ OffScreen is Shown {
 pub unique type Screen<F: Framebuffer> {
   surface: Surface<F>,
   bounds: Area,
+  number: Int,
   ids_issued: Int = 0,
   row: List<Pixel> = [],  // This is working space for drawing.
 }
@@ -133,7 +134,7 @@ internal proof fn hiding_leaves_the_picture<F: Framebuffer>(screen: Screen<F>) {
 }
 
 // Whatever the framebuffer holds becomes the application's picture.
-pub fn Screen.new(take frame: F) -> Screen<F> {
+pub fn Screen.new(take frame: F, number: Int = 0) -> Screen<F> {
   claim result.stack().is_empty()
   claim if frame.known_pixels() is some(known) {
     result.is_exact() and every x: Int, y: Int {
@@ -144,7 +145,7 @@ pub fn Screen.new(take frame: F) -> Screen<F> {
 
   surface = Surface.new(frame)
   bounds = surface.display.bounds
-  Screen { surface, bounds }
+  Screen { surface, bounds, number }
 }
 
 // Returns the rectangle of the whole screen.

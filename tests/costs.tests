@@ -1,5 +1,5 @@
 // Counts what crosses the bus to a display that's reached through a port, as a real one would be.
-import softcursor { Bitmap, Framebuffer, Pixel, Point, Rect, Screen, Shape }
+import softcursor { Bitmap, Framebuffer, Pixel, Point, Rect, Screen, Shape, UnknownPointer }
 
 port Bus {
   carry(direction: Direction, pixel_count: Size)
@@ -94,6 +94,22 @@ test "a call that changes nothing costs nothing" {
   screen.raise(pointer)
   screen.set_shape(pointer, square(100))
   expect traffic() == Traffic {}
+}
+
+test "a call with another screen's id fails, and costs nothing" {
+  black = Display { memory: Bitmap.filled(2, 1, 0) }
+  var left = Screen.new(black, 1), right = Screen.new(black, 2)
+  on_left = left.add(Shape.from_art("o"), Point { x: 0, y: 0 })
+  on_right = right.add(Shape.from_art("o"), Point { x: 0, y: 0 })
+  _ = traffic()
+  expect right.move(on_left, Point { x: 1, y: 0 }) fails UnknownPointer {}
+  expect right.set_shape(on_left, square(1)) fails UnknownPointer {}
+  expect right.raise(on_left) fails UnknownPointer {}
+  expect right.show(on_left) fails UnknownPointer {}
+  expect right.hide(on_left) fails UnknownPointer {}
+  expect right.remove(on_left) fails UnknownPointer {}
+  expect traffic() == Traffic {}
+  expect right.position(on_right) == Point { x: 0, y: 0 } and right.is_visible(on_right)
 }
 
 test "closing writes a pixel once, however many pointers are over it" {

@@ -88,9 +88,32 @@ test "a removed pointer's id doesn't reach the next pointer" {
   expect shown(screen) == "1o3"
 }
 
+test "an id from a screen with another number is unknown" {
+  var left = Screen.new(Bitmap.filled(2, 1, 0), 1), right = Screen.new(Bitmap.filled(2, 1, 0), 2)
+  on_left = left.add(Shape.from_art("o"), at(0, 0))
+  on_right = right.add(Shape.from_art("o"), at(0, 0))
+  expect right.remove(on_left) fails UnknownPointer {}
+  expect right.position(on_left) fails UnknownPointer {}
+  expect right.is_visible(on_left) fails UnknownPointer {}
+  expect shown(left) == "o#" and shown(right) == "o#"
+  left.move(on_left, at(1, 0))
+  right.remove(on_right)
+  expect shown(left) == "#o" and shown(right) == "##"
+}
+
+test "a screen with no number and screen 1 refuse each other's ids" {
+  var left = screen_of("12"), right = Screen.new(Bitmap.filled(2, 1, 3), number: 1)
+  on_left = left.add(Shape.from_art("#"), at(0, 0))
+  on_right = right.add(Shape.from_art("o"), at(0, 0))
+  expect right.remove(on_left) fails UnknownPointer {}
+  expect left.remove(on_right) fails UnknownPointer {}
+  expect shown(left) == "#2" and shown(right) == "o3" and on_left != on_right
+}
+
 // This shows a limit that README.md gives.
-test "an id from another screen can name the wrong pointer" {
-  var left = screen_of("12"), right = screen_of("34")
+test "a screen with no number can't be told from screen 0" {
+  var left = screen_of("12")
+  var right = each(screen_of("34"), Screen.new(Bitmap.from_pixels(2, 1, [3, 4]), 0))
   on_left = left.add(Shape.from_art("#"), at(0, 0))
   _ = right.add(Shape.from_art("o"), at(0, 0))
   right.remove(on_left)
