@@ -395,6 +395,7 @@ fn Screen.fill_area(edit self, area: Area, color: Pixel) {
   edit row = resized(edit @row, area.width())
   row.fill(color)
   for y in area.top..area.bottom {
+    invariant @is_like(old self)
     invariant every x: Int, line: Int {
       @drew(old self, x, line, if area.has(x, line) and line < y { color } else { none })
     }
