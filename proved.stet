@@ -111,6 +111,29 @@ fn draw_on_both<F: Framebuffer>(edit a: Screen<F>, edit b: Screen<F>, call: Draw
   }
 }
 
+// Gets an id from one screen, gives it to every call of another, and counts the calls that fail.
+pub fn use_another_screens_id<F: Framebuffer, G: Framebuffer>(
+  edit maker: Screen<F>,
+  edit other: Screen<G>,
+  shape: Shape,
+  position: Point,
+  layer: Layer,
+) -> Int {
+  claim if maker.number != other.number { result == 8 and identical(other, old other) }
+
+  id = maker.add(shape, position, layer)
+  var failures = 0
+  other.move(id, position) catch _ { failures += 1 }
+  other.set_shape(id, shape) catch _ { failures += 1 }
+  other.raise(id) catch _ { failures += 1 }
+  other.hide(id) catch _ { failures += 1 }
+  other.show(id) catch _ { failures += 1 }
+  other.remove(id) catch _ { failures += 1 }
+  _ = other.position(id) catch _ { failures += 1 }
+  _ = other.is_visible(id) catch _ { failures += 1 }
+  failures
+}
+
 // A generic function is proved for the types that it's called with. So add each new call of a
 // Screen here, to have it proved for any display.
 pub fn make_every_call<F: Framebuffer>(

@@ -31,7 +31,7 @@ OffScreen is Shown {
 pub unique type Screen<F: Framebuffer> {
   surface: Surface<F>,
   bounds: Area,
-  number: Int,
+  internal readonly number: Int,
   ids_issued: Int = 0,
   row: List<Pixel> = [],  // This is working space for drawing.
 }
@@ -44,6 +44,7 @@ pub unique type Screen<F: Framebuffer> {
       lower.number != upper.number and (lower.layer == :drag_image or upper.layer == :pointer)
     }
   }
+  claim every pub method { @number == old @number }
   // An id is never used again, even after its pointer is removed.
   claim every pub method { @ids_issued >= old @ids_issued }
   // Only drawing changes the picture. Any other call writes just the pixels that it makes look
@@ -136,6 +137,7 @@ internal proof fn hiding_leaves_the_picture<F: Framebuffer>(screen: Screen<F>) {
 // Whatever the framebuffer holds becomes the application's picture.
 pub fn Screen.new(take frame: F, number: Int = 0) -> Screen<F> {
   claim result.stack().is_empty()
+  claim result.number == number
   claim if frame.known_pixels() is some(known) {
     result.is_exact() and every x: Int, y: Int {
       result.has(x, y) == (0 <= x < known.width and 0 <= y < known.height)
@@ -203,7 +205,7 @@ pub fn Screen.remove(edit self, id: PointerId) fails UnknownPointer {
   spec before = (old self).stack()
   claim match (old self).place_of(id) {
     some(at) => succeeds and @stack() == before.without(at)
-    none => fails and @stack() == before
+    none => fails and identical(self, old self)
   }
 
   @surface.remove(@index_of(id))
@@ -215,7 +217,7 @@ pub fn Screen.move(edit self, id: PointerId, position: Point) fails UnknownPoint
   claim match (old self).place_of(id) {
     some(at) =>
       succeeds and @stack() == before.with_item_at(at, Floating { ..before[at], position })
-    none => fails and @stack() == before
+    none => fails and identical(self, old self)
   }
 
   index = @index_of(id)
@@ -230,7 +232,7 @@ pub fn Screen.set_shape(edit self, id: PointerId, take shape: Shape) fails Unkno
   spec before = (old self).stack()
   claim match (old self).place_of(id) {
     some(at) => succeeds and @stack() == before.with_item_at(at, Floating { ..before[at], shape })
-    none => fails and @stack() == before
+    none => fails and identical(self, old self)
   }
 
   index = @index_of(id)
@@ -244,7 +246,7 @@ pub fn Screen.raise(edit self, id: PointerId) fails UnknownPointer {
   spec before = (old self).stack()
   claim match (old self).place_of(id) {
     some(at) => succeeds and @has_on_top(before[at], before.without(at))
-    none => fails and @stack() == before
+    none => fails and identical(self, old self)
   }
 
   index = @index_of(id)
@@ -259,7 +261,7 @@ pub fn Screen.hide(edit self, id: PointerId) fails UnknownPointer {
   claim match (old self).place_of(id) {
     some(at) =>
       succeeds and @stack() == before.with_item_at(at, Floating { ..before[at], is_visible: false })
-    none => fails and @stack() == before
+    none => fails and identical(self, old self)
   }
 
   @set_visible(id, false)
@@ -270,7 +272,7 @@ pub fn Screen.show(edit self, id: PointerId) fails UnknownPointer {
   claim match (old self).place_of(id) {
     some(at) =>
       succeeds and @stack() == before.with_item_at(at, Floating { ..before[at], is_visible: true })
-    none => fails and @stack() == before
+    none => fails and identical(self, old self)
   }
 
   @set_visible(id, true)
@@ -282,7 +284,7 @@ fn Screen.set_visible(edit self, id: PointerId, is_visible: Bool) {
   claim match (old self).place_of(id) {
     some(at) =>
       succeeds and @stack() == before.with_item_at(at, Floating { ..before[at], is_visible })
-    none => fails and @stack() == before
+    none => fails and identical(self, old self)
   }
 
   index = @index_of(id)
