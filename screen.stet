@@ -7,11 +7,11 @@ import ./sprite { Sprite, misses_change_nothing, stacked }
 import ./surface { Layer, Surface }
 
 // Names a pointer or a drag image on the Screen that made it. A Screen never reuses one.
-pub type PointerId { number: Int }
+pub type PointerId { screen_number: Int, number: Int }
 
 pub PointerId is Equal
 
-// The pointer has been removed.
+// The pointer has been removed, or its id is from a Screen with another number.
 pub data UnknownPointer {}
 
 UnknownPointer is Shown {
@@ -74,6 +74,7 @@ internal spec fn Screen.stack(self) -> [Floating] {
 }
 
 internal spec fn Screen.place_of(self, id: PointerId) -> Int? {
+  if id.screen_number != @number { return none }
   @surface.pointers.find_where(pointer => pointer.number == id.number)
 }
 
@@ -134,7 +135,8 @@ internal proof fn hiding_leaves_the_picture<F: Framebuffer>(screen: Screen<F>) {
   }
 }
 
-// Whatever the framebuffer holds becomes the application's picture.
+// Whatever the framebuffer holds becomes the application's picture. If you have several Screens,
+// give each its own `number`, and they'll refuse each other's ids.
 pub fn Screen.new(take frame: F, number: Int = 0) -> Screen<F> {
   claim result.stack().is_empty()
   claim result.number == number
@@ -184,6 +186,7 @@ pub fn Screen.add(
   position: Point,
   layer: Layer = :pointer,
 ) -> PointerId {
+  claim result.screen_number == @number
   claim result.number == old @ids_issued and @ids_issued == result.number + 1
   claim @has_on_top(
     Floating { number: result.number, layer, shape, position, is_visible: true },
@@ -196,7 +199,7 @@ pub fn Screen.add(
   @surface.insert(index, number, layer, Sprite.new(shape, position, true, @bounds))
   prove @stack().without(index) == (old self).stack()
   prove @stack()[index] == Floating { number, layer, shape: old shape, position, is_visible: true }
-  PointerId { number }
+  PointerId { screen_number: @number, number }
 }
 
 internal fn ids_ran_out() -> never { panic("the screen has used all of its ids") }
@@ -314,6 +317,7 @@ fn Screen.index_of(self, id: PointerId) -> Size {
   claim if @place_of(id) is some(at) { succeeds and result == at } else { fails }
   claim if succeeds { result < @surface.pointers.size }
 
+  if id.screen_number != @number { fail UnknownPointer {} }
   @surface.pointers.find_where(pointer => pointer.number == id.number) else fail UnknownPointer {}
 }
 
