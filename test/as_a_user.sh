@@ -30,6 +30,21 @@ Panel is Framebuffer {
   fn write_run(edit self, x: Size, y: Size, pixels: [Pixel]) { @memory.write_run(x, y, pixels) }
 }
 
+// It says what it holds and not how it rounds, and has to prove that for any display inside it.
+type Wrapper<F: Framebuffer> { inner: F }
+
+Wrapper<F: Framebuffer> is Framebuffer {
+  fn width(self) -> Size { @inner.width() }
+
+  fn height(self) -> Size { @inner.height() }
+
+  fn read_run(self, x: Size, y: Size, edit pixels: [Pixel]) { @inner.read_run(x, y, edit pixels) }
+
+  fn write_run(edit self, x: Size, y: Size, pixels: [Pixel]) { @inner.write_run(x, y, pixels) }
+
+  spec fn known_pixels(self) -> Bitmap? { @inner.known_pixels() }
+}
+
 fn use_every_call(take frame: any Framebuffer) {
   var screen = Screen.new(frame)
   corner = Point { x: 1, y: 1 }
@@ -53,8 +68,9 @@ fn use_every_call(take frame: any Framebuffer) {
 fn main() {
   use_every_call(Bitmap.filled(2, 2, 0))
   use_every_call(Panel { memory: Bitmap.filled(2, 2, 0) })
+  use_every_call(Wrapper { inner: Bitmap.filled(2, 2, 0) })
 }
 END
 
 stet release
-test "$(out/main)" = "$(printf '[2, 2, 3, 3]\n[2, 2, 3, 3]')"
+test "$(out/main)" = "$(printf '[2, 2, 3, 3]\n[2, 2, 3, 3]\n[2, 2, 3, 3]')"
