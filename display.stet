@@ -8,17 +8,17 @@ pub type Display<F: Framebuffer> {
   pub readonly bounds: Area,
   written: ProofOnly<List<Area>> = proof_only([]),
 } where bounds.left == 0 and bounds.top == 0
-  claim if @frame.known_pixels() is some(known) {
+  claim if @frame.known_rounded_pixels() is some(known) {
     known.width == @bounds.right and known.height == @bounds.bottom
   }
 
 // True if the framebuffer is proved to give back what was written, rounded exactly as it says.
 // Claims about colors need that.
-pub spec fn Display.is_exact(self) -> Bool { @frame.known_pixels() is not none }
+pub spec fn Display.is_exact(self) -> Bool { @frame.known_rounded_pixels() is not none }
 
 pub spec fn Display.at(self, x: Int, y: Int) -> Pixel {
   opaque
-  if @frame.known_pixels() is some(known) { known.at(x, y) } else { 0 }
+  if @frame.known_rounded_pixels() is some(known) { known.at(x, y) } else { 0 }
 }
 
 pub spec fn Display.rounded(self, color: Pixel) -> Pixel { @frame.rounded_color(color) }
@@ -87,7 +87,7 @@ pub inline fn Display.write_run(edit self, x: Size, y: Size, pixels: [Pixel]) {
   }
 
   // The proof that a Screen on a Bitmap never panics needs this step.
-  prove if @frame.known_pixels() is some(known) {
+  prove if @frame.known_rounded_pixels() is some(known) {
     x + pixels.size <= known.width and y < known.height
   }
 

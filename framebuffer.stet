@@ -7,31 +7,33 @@ pub type Pixel = u32
 pub trait Framebuffer: Owned {
   // The size mustn't change while a Screen has the framebuffer.
   width(self) -> Size
-    claim if @known_pixels() is some(known) { result == known.width }
+    claim if @known_rounded_pixels() is some(known) { result == known.width }
 
   height(self) -> Size
-    claim if @known_pixels() is some(known) { result == known.height }
+    claim if @known_rounded_pixels() is some(known) { result == known.height }
 
   // Fills `pixels` with the rounded colors that were last written, from (x, y) rightward.
   read_run(self, x: Size, y: Size, edit pixels: [Pixel])
-    claim if @known_pixels() is some(known) {
+    claim if @known_rounded_pixels() is some(known) {
       every i in 0..pixels.size { pixels[i] == known.at(x + i, y) }
     }
 
   write_run(edit self, x: Size, y: Size, pixels: [Pixel])
     claim (@known_pixels() is none) == ((old self).known_pixels() is none)
-    claim if (old self).known_pixels() is some(before) and @known_pixels() is some(after) {
-      after.width == before.width
-        and after.height == before.height
-        and every column: Int, row: Int {
-          after.at(column, row)
-            == if row == y and x <= column < x + pixels.size {
-              @rounded_color(pixels[column - x])
-            } else {
-              before.at(column, row)
+    claim (@known_rounded_pixels() is none) == ((old self).known_rounded_pixels() is none)
+    claim if (old self).known_rounded_pixels() is some(before)
+        and @known_rounded_pixels() is some(after) {
+          after.width == before.width
+            and after.height == before.height
+            and every column: Int, row: Int {
+              after.at(column, row)
+                == if row == y and x <= column < x + pixels.size {
+                  @rounded_color(pixels[column - x])
+                } else {
+                  before.at(column, row)
+                }
             }
         }
-    }
     claim every color: Pixel { @rounded_color(color) == (old self).rounded_color(color) }
 
   // Returns what the display gives back once `color` is written. That depends on the color alone,
@@ -39,9 +41,22 @@ pub trait Framebuffer: Owned {
   // 32 bits can leave this out.
   rounded_color(self, color: Pixel) -> Pixel uses nothing { color }
 
-  // This is only for proofs, and can be left out. If a display says what it holds, it has to prove
-  // the claims above, and the Screen's claims about colors then cover it.
+  // These last two are only for proofs, and can be left out. If a display says what it holds, it
+  // has to prove the claims above, and the Screen's claims about colors then cover it.
+
+  // A display that keeps all 32 bits says what it holds here.
   spec known_pixels(self) -> Bitmap? {
+    claim if result is not none {
+      every color: Pixel { @rounded_color(color) == color }
+    }
+
+    none
+  }
+
+  // A display that rounds says what it holds here instead.
+  spec known_rounded_pixels(self) -> Bitmap? {
+    claim if @known_pixels() is not none { result == @known_pixels() }
+
     // Rounding leaves alone what the display holds now, and whatever it may come to hold.
     claim if result is some(known) {
       (every pixel in known.pixels { @rounded_color(pixel) == pixel }) and every color: Pixel {
@@ -49,7 +64,7 @@ pub trait Framebuffer: Owned {
       }
     }
 
-    none
+    @known_pixels()
   }
 }
 

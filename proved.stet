@@ -32,15 +32,15 @@ pub fn with_and_without_pointers<F: Framebuffer>(
 
   // The picture that the other claims speak of is what the quiet display really holds.
   claim if start_alike {
-    quiet.framebuffer().known_pixels() is some(plain) and every x: Int, y: Int {
+    quiet.framebuffer().known_rounded_pixels() is some(plain) and every x: Int, y: Int {
       if busy.has(x, y) { busy.picture_at(x, y) == plain.at(x, y) }
     }
   }
 
   // Once every pointer is hidden or removed, the two displays are the same.
   claim if start_alike and busy.stack().all(pointer => not pointer.is_visible) {
-    busy.framebuffer().known_pixels() is some(shown)
-      and quiet.framebuffer().known_pixels() is some(plain)
+    busy.framebuffer().known_rounded_pixels() is some(shown)
+      and quiet.framebuffer().known_rounded_pixels() is some(plain)
       and every x: Int, y: Int { shown.at(x, y) == plain.at(x, y) }
   }
 

@@ -118,7 +118,7 @@ internal spec fn Screen.drew(self, before: Screen<F>, x: Int, y: Int, color: Pix
 
 // With every pointer hidden, the display holds exactly the picture.
 internal proof fn hiding_leaves_the_picture<F: Framebuffer>(screen: Screen<F>) {
-  claim if screen.framebuffer().known_pixels() is some(known)
+  claim if screen.framebuffer().known_rounded_pixels() is some(known)
       and screen.stack().all(pointer => not pointer.is_visible) {
     every x: Int, y: Int {
       known.at(x, y) == if screen.has(x, y) { screen.picture_at(x, y) } else { 0 }
@@ -140,7 +140,7 @@ internal proof fn hiding_leaves_the_picture<F: Framebuffer>(screen: Screen<F>) {
 pub fn Screen.new(take frame: F, number: Int = 0) -> Screen<F> {
   claim result.stack().is_empty()
   claim result.number == number
-  claim if frame.known_pixels() is some(known) {
+  claim if frame.known_rounded_pixels() is some(known) {
     result.is_exact() and every x: Int, y: Int {
       result.has(x, y) == (0 <= x < known.width and 0 <= y < known.height)
         and result.picture_at(x, y) == known.at(x, y)
@@ -165,7 +165,7 @@ pub fn Screen.framebuffer(self) -> read F { @surface.display.frame }
 // Takes every pointer off, and gives the framebuffer back.
 pub fn Screen.close(take self) -> F {
   claim if @is_exact() {
-    result.known_pixels() is some(known) and every x: Int, y: Int {
+    result.known_rounded_pixels() is some(known) and every x: Int, y: Int {
       @has(x, y) == (0 <= x < known.width and 0 <= y < known.height)
         and (not @has(x, y) or known.at(x, y) == @picture_at(x, y))
     }
@@ -356,7 +356,7 @@ pub fn Screen.read_rect(self, rect: Rect) -> Bitmap fails OffScreen {
   if area.width() != rect.width or area.height() != rect.height { fail OffScreen { rect } }
 
   // If the display is in memory, this part of it can't be too large for a Bitmap.
-  prove if @framebuffer().known_pixels() is not none { area.fits_in_memory() } by {
+  prove if @framebuffer().known_rounded_pixels() is not none { area.fits_in_memory() } by {
     // It's no wider and no taller than the display.
     mul_monotonic(area.width(), @bounds.right, area.height())
     mul_monotonic(area.height(), @bounds.bottom, @bounds.right)

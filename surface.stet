@@ -76,11 +76,11 @@ pub spec fn Surface.is_repaired_from(self, before: Surface<F>) -> Bool {
 
 pub fn Surface.new(take frame: F) -> Surface<F> {
   claim result.pointers.is_empty() and identical(result.display.frame, frame)
-  claim result.picture == Picture.first(frame.known_pixels())
+  claim result.picture == Picture.first(frame.known_rounded_pixels())
 
   display = Display.new(frame)
   repairer = Repairer.new(display.bounds)
-  picture: ProofOnly<Picture> = proof_only(Picture.first(display.frame.known_pixels()))
+  picture: ProofOnly<Picture> = proof_only(Picture.first(display.frame.known_rounded_pixels()))
   Surface { display, picture, repairer }
 }
 

@@ -81,7 +81,7 @@ Masked is Framebuffer {
 
   fn rounded_color(self, color: Pixel) -> Pixel { color & 0xf8_fcf8 }
 
-  spec fn known_pixels(self) -> Bitmap? { @memory }
+  spec fn known_rounded_pixels(self) -> Bitmap? { @memory }
 }
 
 fn fill_beneath_a_pointer(take frame: any Framebuffer) {
