@@ -12,6 +12,8 @@ stet add "$package" local/softcursor >added.txt 2>&1
 if grep 'unproved guard' added.txt; then exit 1; fi
 
 cat >src/main.stet <<'END'
+must only panic explicitly
+
 import local/softcursor { Bitmap, Framebuffer, Pixel, Point, Rect, Screen, Shape }
 
 // It has only the four methods that a display needs, and it uses a port.
