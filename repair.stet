@@ -67,6 +67,7 @@ pub fn Repairer.repair<F: Framebuffer>(
 
   if area.is_empty() { return }
   for y in area.top..area.bottom {
+    // The rounding stays the same. A user's release would need a long search to find that out.
     invariant display.is_like(old display)
     invariant every x: Int, row: Int {
       display.got(
@@ -146,20 +147,6 @@ pub fn Repairer.repair_all<F: Framebuffer>(
   }
 
   for done, area in pieces {
-    invariant display.is_like(old display)
-    invariant every x: Int, y: Int {
-      display.got(
-        old display,
-        x,
-        y,
-        if pieces[..done].count(piece => piece.has(x, y)) > 0 {
-          change.new_color(old display, x, y, clean.at(x, y))
-        } else {
-          none
-        },
-      )
-    }
-
     prove every x: Int, y: Int {
       if area.has(x, y) {
         clean.area.has(x, y) and pieces[..done].count(piece => piece.has(x, y)) == 0

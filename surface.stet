@@ -458,10 +458,6 @@ pub fn Surface.write_clean(edit self, in_the_way: InTheWay, x: Size, y: Size, pi
   }
 
   if not in_the_way.crosses_row(@pointers, y) {
-    prove every sprite in sprites {
-      every column in x..x + pixels.size { not sprite.area.has(column, y) }
-    }
-
     prove every column in x..x + pixels.size {
       stacked(sprites, column, y, rounded[column - x]) == rounded[column - x]
     } by {
@@ -519,7 +515,6 @@ fn save_all(edit pointers: [Pointer], in_the_way: InTheWay, x: Size, y: Size, pi
 fn paint_over(pointers: [Pointer], in_the_way: InTheWay, x: Size, y: Size, edit painted: [Pixel]) {
   spec pixels = old painted
   spec sprites = sprites_of(pointers)
-  spec indexes = in_the_way.indexes
   proved require in_the_way.is_for(sprites), in_the_way.area.has_run(x, y, painted.size)
   claim every i in 0..pixels.size { painted[i] == stacked(sprites, x + i, y, pixels[i]) }
 
@@ -535,10 +530,6 @@ fn paint_over(pointers: [Pointer], in_the_way: InTheWay, x: Size, y: Size, edit 
     }
 
     spec next = in_the_way.next(done + 1, sprites.size)
-    prove every k in index + 1..next {
-      not indexes.has(k) and not sprites[k].area.touches(in_the_way.area)
-    }
-
     prove every i in 0..pixels.size {
       stacked(sprites[..next], x + i, y, pixels[i])
         == stacked(sprites[..index + 1], x + i, y, pixels[i])
