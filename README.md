@@ -35,8 +35,8 @@ and run it with `stet build demo/main.stet -o tmp/demo && tmp/demo`.
 | Pointers | |
 |-|-|
 | `add(shape, position)` | Shows a pointer and returns its id. With a third argument of `:drag_image`, it stays beneath all pointers. |
-| `move`, `set_shape`, `raise`, `hide`, `show`, `remove` | Change one, by its id. They fail if it has been removed. |
-| `position(id)`, `is_visible(id)` | Say where it is, and whether it's shown. |
+| `move`, `set_shape`, `raise`, `hide`, `show`, `remove` | Change one, by its id. They fail if it has been removed, or if the id is from a Screen with another number. |
+| `position(id)`, `is_visible(id)` | Say where it is, and whether it's shown. They fail in the same way. |
 | `close()` | Takes them all off, and gives the framebuffer back. |
 
 | The picture | |
@@ -51,18 +51,61 @@ Drawing is clipped to the screen, and a pointer may be partly or wholly off it. 
 text (`Shape.from_art`), from a picture and an opacity (`Shape.from_bitmap`), or from a function
 that gives each pixel's `Ink` (`Shape.new`). Pixels are `0xRRGGBB` in a u32.
 
-**Use an id only with the Screen that made it.** Nothing checks this, and another Screen may take it
-for one of its own pointers.
+**If you have several Screens, give each its own number,** as in `Screen.new(display, number: 2)`.
+An id from a Screen with a different number is unknown: a call that's given it fails with
+`UnknownPointer`, and changes nothing. Without a number, a Screen's is 0. Screens with the same
+number can't be told apart, so one of them may take another's id for a pointer of its own.
 
 **Your own display** takes the place of the `Bitmap` if it meets the trait `Framebuffer`, which has
 `width`, `height`, `read_run` and `write_run`. The demo has one. The Screen owns it, since drawing
 that went around the Screen would make the saved patches stale.
 
-**The display has to give back exactly the 32 bits that were written,** top byte included. It may
-store them in another order, but it can't drop any. Every promise here rests on that, and nothing
-checks it as your program runs. On a display that keeps 5, 6 and 5 bits, a fill with `0x171717`
-reads back as `0x171717` beneath a pointer and as `0x101410` beside it. So what you read, and what
-you draw from that, depends on where the pointers were. Such a display isn't supported.
+## A display with fewer bits
+
+A display that says nothing has to give back all 32 bits that were written, top byte included. One
+that keeps fewer says how it rounds, with `rounded_color`: for any 32-bit value, what it gives back
+once that's written. This needn't be a mask. It may be gray, or black and white, and may change the
+top byte. Here is a 16-bit display, which keeps 5, 6 and 5 bits.
+
+```stet
+import local/softcursor { Framebuffer, Pixel }
+
+type Panel { words: List<u16> }
+
+fn pack(color: Pixel) -> u16 {
+  u16(((color >> 8) & 0xf800) | ((color >> 5) & 0x07e0) | ((color >> 3) & 0x001f))
+}
+
+fn unpack(word: u32) -> Pixel {
+  ((word & 0xf800) << 8) | ((word & 0x07e0) << 5) | ((word & 0x001f) << 3)
+}
+
+Panel is Framebuffer {
+  fn width(self) -> Size { 320 }
+
+  fn height(self) -> Size { 240 }
+
+  fn read_run(self, x: Size, y: Size, edit pixels: [Pixel]) {
+    for i in 0..pixels.size { pixels[i] = unpack(@words[y * 320 + x + i]) }
+  }
+
+  fn write_run(edit self, x: Size, y: Size, pixels: [Pixel]) {
+    for i, pixel in pixels { @words[y * 320 + x + i] = pack(pixel) }
+  }
+
+  fn rounded_color(self, color: Pixel) -> Pixel { unpack(pack(color)) }
+}
+```
+
+- Whatever you draw is rounded beneath a pointer just as it is beside it, so reads, copies, scrolls
+  and edits get the rounded picture. On this Panel, a fill with `0x171717` reads back as `0x101410`.
+- Pointers are painted on that picture in full color, and the result is rounded once, after the
+  topmost. A pointer that's too faint to change the rounded color writes nothing.
+- `write_run` still does its own rounding, since it may be given any color.
+
+**The rounding has to depend on the value alone, never change, and leave alone any value that the
+display gives back.** That rules out dithering. Every promise about colors rests on this, and on
+`rounded_color` matching what the display really does. Nothing checks either as your program runs.
 
 ## How it works
 
@@ -88,33 +131,41 @@ These times are from bench/main.stet, for 1920 by 1080 pixels in memory, on one 
 
 ## What's proved, and what's tested
 
-"The picture" below is what the screen would hold if no pointer had ever been shown.
+"The picture" below is what the screen would hold if no pointer had ever been shown. On a display
+that rounds, it has only rounded colors.
 
-**Proved for a `Bitmap`, and for any display that proves it gives back what was written:**
-- After every call, the display shows the picture with each visible pointer on top, in order. A
-  shape's hotspot lands on its position, whichever edges it hangs off.
+**Proved for a `Bitmap`, and for any display that proves it gives back what was written, whether
+whole or rounded as it says:**
+- After every call, the display shows the picture with each visible pointer on top, in order, and
+  then rounded once. A shape's hotspot lands on its position, whichever edges it hangs off.
 - Hiding every pointer, or closing the screen, leaves exactly the picture. After any series of
   fills, draws, copies and scrolls, that's what a screen with no pointers holds (proved.stet).
 - A read returns the picture. An edit's closure is given the picture, from the start that it's told.
 - A fill, a draw, a copy or a scroll changes the picture just as the tables above say, even where a
-  copy overlaps its source.
-- Only drawing changes the picture. Any other call writes the pixels that it makes look different,
-  once each, and no others. So nothing flickers, and no pointer is redrawn without need.
+  copy overlaps its source. Each color is rounded, whether or not a pointer is over it.
+- Only drawing changes the picture. Any other call writes the pixels that it makes look different
+  after rounding, once each, and no others. So nothing flickers, and no pointer is redrawn without
+  need.
 
-Your own display is covered if you add `spec fn known_pixels`, as the demo does. `stet prove` then
-checks it against the claims on `Framebuffer`. Without that, as on real hardware, it's up to you to
-see that it gives back what was written.
+Your own display is covered if it says what it holds. One that keeps all 32 bits adds
+`spec fn known_pixels`, as the demo does. One that rounds adds `spec fn known_rounded_pixels`, as
+`Masked` does in slow/rounding_as_a_user.sh. `stet prove` then checks it against the claims on
+`Framebuffer`, which include the limit on rounding. Without that, as on real hardware or the Panel
+above, it's up to you to see that it gives back what it says.
 
 **Proved for every display:**
 - Each run that's read or written is inside the framebuffer, and isn't empty.
 - Drawing writes each pixel that it covers once, and no other. An edit that fails may write fewer.
 - Each call on a pointer changes just that pointer, and fails just when its id is unknown. Ids
   aren't used again, and drag images stay beneath pointers.
+- Every call that's given an id from a Screen with another number fails, and leaves the Screen and
+  its display as they were.
 - A read fails just when its rectangle isn't empty and part of it is off the screen.
 - Clear ink changes nothing, inverting ink flips the color, solid ink replaces it, and translucent
-  ink mixes each channel to the nearest level. None changes the top byte. The short cut for shapes
-  with no translucent ink gives the same colors. `Shape.new` and `Shape.from_bitmap` put each ink
-  where you asked, though that isn't proved for a closure that edits something or uses a port.
+  ink mixes each channel to the nearest level. None changes the top byte, though rounding then may.
+  The short cut for shapes with no translucent ink gives the same colors. `Shape.new` and
+  `Shape.from_bitmap` put each ink where you asked, though that isn't proved for a closure that
+  edits something or uses a port.
 - No index or sum in the package can fail. It can still run out of memory, and it has three panics:
   making a Bitmap or a Shape whose pixels an Int can't count (as a read of so large a display
   would), calling a Bitmap's `read_run` or `write_run` yourself with a run that's outside it, and
@@ -125,11 +176,15 @@ see that it gives back what was written.
 that you ask of a Bitmap has to be inside it.
 
 **Only tested:**
+- The rules about colors, for a display that doesn't say what it holds. The tests use one that keeps
+  all 32 bits, and five that round: two kinds of 5-6-5, one with no top byte, a gray one, and a
+  black and white one.
 - Which pixels a call reads, and that neighbors in a row share one call of the display. A run may be
   split only at the edge of a pointer's rectangle, or of a scroll's gap.
 - That your display gets no extra calls. The proofs cover the reads and writes that go through
   display.stet, and trust it to pass each one on just once.
-- That `edit_rect` draws what its closure left, passes on its failure, and keeps just the rows above.
+- That `edit_rect` draws what its closure left, rounded, passes on its failure, and keeps just the
+  rows above.
 - Reading a shape from text with `Shape.from_art`, and that `Bitmap.from_pixels` and `Bitmap.pixel`
   keep each pixel in its place.
 - That a shape, a rectangle or a screen with no pixels is cheap, however long its other side is.
@@ -138,5 +193,7 @@ tests/against_model.tests makes many random calls, and compares the colors, the 
 and the runs of each with a plain version that repaints the whole screen. The times above are
 measured by hand, and the package hasn't been run on a real display.
 
-Your program's first `stet prove` or release proves about 40 of the package's claims again for your
-display, which takes some seconds. test/as_a_user.sh checks that a new program can be released.
+Your program's first `stet prove` or release proves about 50 of the package's claims again for your
+display, which can take half a minute. Your release works under `must only panic explicitly`, and
+not under `must not panic`, which refuses the three panics above. test/as_a_user.sh checks that a
+new program can be released, and slow/rounding_as_a_user.sh does so for displays that round.
