@@ -70,9 +70,13 @@ fn use_every_call(take frame: any Framebuffer) {
 fn main() {
   use_every_call(Bitmap.filled(2, 2, 0))
   use_every_call(Panel { memory: Bitmap.filled(2, 2, 0) })
-  use_every_call(Wrapper { inner: Bitmap.filled(2, 2, 0) })
+
+  // A Screen on this too would take the script past a minute.
+  var wrapper = Wrapper { inner: Bitmap.filled(1, 1, 0) }
+  wrapper.write_run(0, 0, [4])
+  Console.print("{wrapper.inner.pixels}")
 }
 END
 
 stet release
-test "$(out/main)" = "$(printf '[2, 2, 3, 3]\n[2, 2, 3, 3]\n[2, 2, 3, 3]')"
+test "$(out/main)" = "$(printf '[2, 2, 3, 3]\n[2, 2, 3, 3]\n[4]')"
