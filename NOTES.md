@@ -10,14 +10,19 @@ and on nothing else drawing on it.
 1. When I hide every pointer, I get exactly the picture that I'd have had if none had been shown.
 2. When I read, copy, scroll or edit the screen, I get exactly what I'd have had if no pointer had
    been shown. So what I draw is rounded beneath a pointer just as it is beside it.
-3. After every call, the display shows my picture with each visible pointer on top, in order.
+3. After every call, the display shows my picture with each drawn pointer on top, in order. One is
+   drawn while it, its carrier, that one's carrier and so on are all set to be shown.
    They're painted in full color, and the result is rounded once, after the topmost.
 4. A pointer is redrawn only when it changes or something touches its rectangle.
 5. A small movement is cheap: a call that doesn't draw writes just the pixels whose rounded color
-   changes.
+   changes, even if it changes a whole group.
 6. Nothing flickers: a call writes a pixel at most once, and with its final color.
 7. No position or rectangle, however wild, reaches outside the framebuffer or crashes my program.
 8. An id from a Screen with another number never changes anything.
+9. A group never comes apart. After every call, whatever is tied is at its carrier's position plus
+   its offset, or the nearest that a position can hold, and isn't drawn while its carrier is hidden.
+10. Nothing carries itself, directly or not, and a call on a pointer that fails changes nothing.
+11. A call on a group reads and writes nothing outside its members' old and new rectangles.
 
 ## Other rules
 - An inverting pointer inverts all that is beneath it, other pointers included. So two of them
@@ -34,7 +39,13 @@ and on nothing else drawing on it.
 - Where a copy's source is off the screen, its destination is left alone. A scroll fills such pixels
   with the background.
 - Drawing writes every pixel that it covers, even one that already has the right color.
-- Neighbors in a row are read or written in one call of the display. A write may be split only at
-  the edge of a pointer's rectangle, or of a scroll's gap.
+- Neighbors in a row are read or written in one call of the display. A write, or a read for a group,
+  may be split only at the old or new edge of a pointer's rectangle, or at that of a scroll's gap.
+- If an id is unknown, `tie` fails with `UnknownPointer`, even when it's given the same id twice.
+- One that's added already tied is set to be shown, and goes to the top of its own layer. It isn't
+  drawn until its carrier is.
+- Untying or moving one keeps its own setting, so it appears if only its carrier was hiding it.
+- An offset is from the carrier's position to its own, so from hotspot to hotspot. Each coordinate
+  is limited by itself.
 - Making a Bitmap or a Shape of a negative size is a panic, and so is asking a Bitmap yourself for a
   run that's outside it. Sizes have no limit but memory, so check any that come from outside.
