@@ -145,6 +145,21 @@ pub fn cut_from_each(pieces: [Area], hole: Area) -> List<Area> {
   rest
 }
 
+// Returns what's left around some holes, in pieces that don't overlap.
+pub fn Area.without_all(self, holes: [Area]) -> List<Area> {
+  claim every x: Int, y: Int {
+    result.count(piece => piece.has(x, y))
+      == Int(@has(x, y) and not holes.any(hole => hole.has(x, y)))
+  }
+
+  var pieces: List<Area> = [self]
+  for hole in holes {
+    if hole.touches(self) { pieces = cut_from_each(pieces, hole) }
+  }
+
+  pieces
+}
+
 // The distance between two Ints.
 pub type Offset = i128 where -(1 << 64) <= it <= 1 << 64
 

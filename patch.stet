@@ -3,7 +3,7 @@
 // A patch never holds another pointer's pixels. Where pointers overlap, each has its own copy of
 // the same clean picture, so any of them can leave without the others being lifted first.
 import ./framebuffer { Pixel }
-import ./geometry { Area, nowhere }
+import ./geometry { Area, cut_from_each, nowhere }
 
 // `pixels` has the area's rows, and may have room to spare after them.
 pub type Patch { pub readonly area: Area = nowhere, pixels: List<Pixel> = [] }
@@ -76,4 +76,11 @@ pub fn Patch.copy_overlap(edit self, other: Patch) {
 
     @run(both.left, y, both.width()).copy_from(other.run(both.left, y, both.width()))
   }
+}
+
+// Takes what another patch has of the pieces that this one is missing, and cuts that out of them.
+pub fn Patch.fill_from(edit self, other: Patch, edit missing: List<Area>) {
+  if not missing.any(piece => piece.touches(other.area)) { return }
+  @copy_overlap(other)
+  missing = cut_from_each(missing, other.area)
 }

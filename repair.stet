@@ -24,6 +24,21 @@ pub spec fn Change.new_color<F: Framebuffer>(
   if after != display.rounded(stacked(@before, x, y, beneath)) { after } else { none }
 }
 
+// Leaves out the sprites that make no difference inside an area.
+pub fn Change.near(self, area: Area) -> Change {
+  claim every x: Int, y: Int, beneath: Pixel {
+    if area.has(x, y) {
+      stacked(result.before, x, y, beneath) == stacked(@before, x, y, beneath)
+        and stacked(result.after, x, y, beneath) == stacked(@after, x, y, beneath)
+    }
+  }
+
+  Change {
+    before: @before.filter(sprite => sprite.area.touches(area)),
+    after: @after.filter(sprite => sprite.area.touches(area)),
+  }
+}
+
 // Holds two rows of working space, each a whole number of blocks.
 pub type Repairer { shown: List<Pixel>, wanted: List<Pixel> }
   where shown.size == wanted.size and shown.size % block_size == 0

@@ -236,6 +236,113 @@ pub fn Surface.replace_sprite(edit self, index: Size, take sprite: Sprite) {
   prove sprites_of(@pointers) == sprites
 }
 
+// Gives new sprites to several pointers, and goes straight from the old look to the new one.
+// There's an item for each pointer, which is none if that one stays as it is.
+pub fn Surface.replace_sprites(edit self, sprites: [Sprite?]) {
+  proved require sprites.size == @pointers.size
+  proved require every given in sprites {
+    if given is some(sprite) { @display.bounds.holds(sprite.area) }
+  }
+
+  spec start = old self
+  claim @is_repaired_from(start) and @labels() == start.labels()
+  claim @sprites() == replaced(start.sprites(), sprites)
+
+  var arriving = List<Patch>()
+  for index, given in sprites {
+    var patch = Patch.empty()
+    if given is some(sprite) {
+      patch = take_spare(edit @pointers, index)
+      @gather_patch(edit patch, sprite.area, arriving)
+    }
+
+    arriving.push(patch)
+  }
+
+  change = change_to(@pointers, sprites)
+  patches = old_and_new_patches(@pointers, sprites, arriving)
+  repair_patches(edit @display, edit @repairer, patches, change, @picture)
+  install(edit @pointers, sprites, arriving)
+}
+
+pub spec fn replaced(before: [Sprite], sprites: [Sprite?]) -> [Sprite] {
+  range_list(0, before.size)
+    .map(i => if sprites.get(i) is some(some(sprite)) { sprite } else { before[i] })
+}
+
+fn take_spare(edit pointers: [Pointer], index: Size) -> Patch {
+  proved require index < pointers.size
+
+  replace(edit pointers[index].spare, Patch.empty())
+}
+
+fn change_to(pointers: [Pointer], sprites: [Sprite?]) -> Change {
+  proved require sprites.size == pointers.size
+
+  Change {
+    before: pointers.map(pointer => pointer.sprite),
+    after: List.filled_by(pointers.size, i => sprites[i] else pointers[i].sprite),
+  }
+}
+
+fn old_and_new_patches(
+  pointers: [Pointer],
+  sprites: [Sprite?],
+  arriving: [Patch],
+) -> List<read Patch> {
+  proved require sprites.size == pointers.size, arriving.size == pointers.size
+
+  var patches = List<read Patch>()
+  for index, pointer in pointers {
+    if sprites[index] is not none {
+      patches.push(arriving[index])
+      patches.push(pointer.beneath)
+    }
+  }
+
+  patches
+}
+
+fn install(edit pointers: [Pointer], sprites: [Sprite?], take arriving: List<Patch>) {
+  proved require sprites.size == pointers.size, arriving.size == pointers.size
+
+  for index, patch in take arriving {
+    if sprites[index] is some(sprite) {
+      edit pointer = pointers[index]
+      pointer.sprite = sprite
+      pointer.spare = replace(edit pointer.beneath, patch)
+    }
+  }
+}
+
+// Repairs all that some patches cover. Where they overlap, the first one does it.
+fn repair_patches<F: Framebuffer>(
+  edit display: Display<F>,
+  edit repairer: Repairer,
+  patches: [read Patch],
+  change: Change,
+  picture: ProofOnly<Picture>,
+) {
+  var done = List<Area>()
+  for patch in patches {
+    if patch.area.is_empty() { continue }
+    pieces = patch.area.without_all(done)
+    repairer.repair_all(edit display, pieces, patch, change.near(patch.area))
+    done.push(patch.area)
+  }
+}
+
+// Fills a patch with the picture in an area. Only what no pointer has saved, and `known` lacks too,
+// is read from the framebuffer.
+fn Surface.gather_patch(self, edit patch: Patch, area: Area, known: [Patch]) {
+  patch.reset(area)
+  if area.is_empty() { return }
+  var missing: List<Area> = [area]
+  for pointer in @pointers { patch.fill_from(pointer.beneath, edit missing) }
+  for other in known { patch.fill_from(other, edit missing) }
+  for piece in missing { @read_into(edit patch, piece) }
+}
+
 // Fills a patch with the picture in an area. Only what `known` lacks is read from the framebuffer.
 fn Surface.fill_patch(self, edit patch: Patch, area: Area, known: Patch) {
   proved require @display.bounds.holds(area), area.fits_in_memory()
