@@ -1,21 +1,35 @@
 // A framebuffer with pointers floating over it. This module takes the application's calls, looks up
 // their ids and clips their rectangles, and leaves the pixels to a Surface.
+import ./carry { has_hidden_carrier, place, placement_of }
 import ./framebuffer { Bitmap, Framebuffer, Pixel }
 import ./geometry { Area, Point, Rect, Transfer, plan_copy }
 import ./shape { Shape }
 import ./sprite { Sprite, misses_change_nothing, stacked }
-import ./surface { Layer, Surface }
+import ./surface { Layer, Pointer, Surface }
+import ./ties { Link, Placement, Ties }
 
 // Names a pointer or a drag image on the Screen that made it. A Screen never reuses one.
 pub type PointerId { screen_number: Int, number: Int }
 
 pub PointerId is Equal
 
+// A tied pointer is at its carrier's position plus the offset.
+pub data Tie { carrier: PointerId, offset: Point }
+
 // The pointer has been removed, or its id is from a Screen with another number.
 pub data UnknownPointer {}
 
 UnknownPointer is Shown {
   fn text(self) -> Text { "the screen has no such pointer" }
+}
+
+// A pointer can't be tied to itself, or to anything that it carries.
+pub data CircularTie {}
+
+CircularTie is Shown {
+  fn text(self) -> Text {
+    "a pointer can't be tied to itself, or to anything that it carries"
+  }
 }
 
 // A read asked for pixels that the screen doesn't have.
@@ -30,6 +44,7 @@ OffScreen is Shown {
 // It's unique because a copy would go on drawing to the same display with its own stale patches.
 pub unique type Screen<F: Framebuffer> {
   surface: Surface<F>,
+  ties: Ties,
   bounds: Area,
   internal readonly number: Int,
   ids_issued: Int = 0,
@@ -53,24 +68,40 @@ pub unique type Screen<F: Framebuffer> {
     @surface.is_repaired_from((old self).surface)
   }
 
-// All that the application has said about a pointer.
+// All that the application has said about a pointer. `is_visible` is its own setting.
 internal spec data Floating {
   number: Int,
   layer: Layer,
   shape: Shape,
-  position: Point,
+  anchor: Anchor,
   is_visible: Bool,
 }
 
+// A pointer has a position of its own, or else a carrier's number and an offset.
+internal spec type Anchor = at(Point) | tied(Int, Point)
+
 // The pointers, from the bottom up.
 internal spec fn Screen.stack(self) -> [Floating] {
-  @surface.pointers.map(pointer => Floating {
+  @surface.pointers.map(pointer => floating(pointer, @ties.link_of(pointer.number)))
+}
+
+spec fn floating(pointer: Pointer, link: Link?) -> Floating {
+  Floating {
     number: pointer.number,
     layer: pointer.layer,
     shape: pointer.sprite.shape,
-    position: pointer.sprite.position,
-    is_visible: pointer.sprite.is_visible,
-  })
+    anchor: if link is some(tie) {
+      :tied(tie.carrier, tie.offset)
+    } else {
+      :at(pointer.sprite.position)
+    },
+    is_visible: if link is some(tie) { tie.is_shown } else { pointer.sprite.is_visible },
+  }
+}
+
+// Where the pointer at this place in the stack really is, and whether it's drawn.
+internal spec fn Screen.placement(self, at: Int) -> Placement? {
+  @surface.sprites().get(at).map(sprite => placement_of(sprite))
 }
 
 internal spec fn Screen.place_of(self, id: PointerId) -> Int? {
@@ -103,6 +134,7 @@ internal spec fn Screen.writes_to(self, x: Int, y: Int) -> Int { @surface.displa
 internal spec fn Screen.is_like(self, before: Screen<F>) -> Bool {
   @surface.display.is_like(before.surface.display)
     and @ids_issued == before.ids_issued
+    and @ties == before.ties
     and @surface.sprites() == before.surface.sprites()
     and @surface.labels() == before.surface.labels()
 }
@@ -149,7 +181,7 @@ pub fn Screen.new(take frame: F, number: Int = 0) -> Screen<F> {
 
   surface = Surface.new(frame)
   bounds = surface.display.bounds
-  Screen { surface, bounds, number }
+  Screen { surface, ties: Ties.new(), bounds, number }
 }
 
 // Returns the rectangle of the whole screen.
@@ -189,7 +221,7 @@ pub fn Screen.add(
   claim result.screen_number == @number
   claim result.number == old @ids_issued and @ids_issued == result.number + 1
   claim @has_on_top(
-    Floating { number: result.number, layer, shape, position, is_visible: true },
+    Floating { number: result.number, layer, shape, anchor: :at(position), is_visible: true },
     (old self).stack(),
   )
 
@@ -198,7 +230,8 @@ pub fn Screen.add(
   index = @end_of(layer)
   @surface.insert(index, number, layer, Sprite.new(shape, position, true, @bounds))
   prove @stack().without(index) == (old self).stack()
-  prove @stack()[index] == Floating { number, layer, shape: old shape, position, is_visible: true }
+  prove @stack()[index]
+    == Floating { number, layer, shape: old shape, anchor: :at(position), is_visible: true }
   PointerId { screen_number: @number, number }
 }
 
@@ -214,20 +247,41 @@ pub fn Screen.remove(edit self, id: PointerId) fails UnknownPointer {
   @surface.remove(@index_of(id))
 }
 
-// Puts a pointer's hotspot at `position`, which may be off the screen. A hidden one stays hidden.
+// Ties a pointer to a carrier, in place of any that it had, and moves it to the carrier's position
+// plus `offset`. From then on it follows the carrier, and is drawn only while the carrier is.
+pub fn Screen.tie(edit self, id: PointerId, carrier: PointerId, offset: Point)
+    fails UnknownPointer | CircularTie {
+  index = @index_of(id)
+  from = placement_of(@surface.pointers[@index_of(carrier)].sprite)
+  link = Link { number: id.number, carrier: carrier.number, offset, is_shown: @setting(index) }
+  if not @ties.tie(link) { fail CircularTie {} }
+  place(edit @surface, @ties, index, link.follow(from))
+}
+
+// Frees a pointer from its carrier, if it has one. It stays where it is, and keeps what it carries.
+pub fn Screen.untie(edit self, id: PointerId) fails UnknownPointer { @move(id, @position(id)) }
+
+// Returns a pointer's carrier and offset, or none if it isn't tied.
+pub fn Screen.tie_of(self, id: PointerId) -> Tie? fails UnknownPointer {
+  _ = @index_of(id)
+  link = try @ties.link_of(id.number)
+  Tie { carrier: PointerId { screen_number: @number, number: link.carrier }, offset: link.offset }
+}
+
+// Puts a pointer's hotspot at `position`, which may be off the screen, and takes along all that it
+// carries. This unties it from its own carrier. A hidden one stays hidden.
 pub fn Screen.move(edit self, id: PointerId, position: Point) fails UnknownPointer {
   spec before = (old self).stack()
   claim match (old self).place_of(id) {
-    some(at) =>
-      succeeds and @stack() == before.with_item_at(at, Floating { ..before[at], position })
+    some(at) => succeeds
+      and @stack() == before.with_item_at(at, Floating { ..before[at], anchor: :at(position) })
     none => fails and identical(self, old self)
   }
 
   index = @index_of(id)
-  sprite = @surface.pointers[index].sprite
-  if position == sprite.position { return }
-  moved = Sprite.new(sprite.shape, position, sprite.is_visible, @bounds)
-  @surface.replace_sprite(index, moved)
+  is_drawn = @setting(index)
+  @ties.untie(id.number)
+  place(edit @surface, @ties, index, Placement { position, is_drawn })
 }
 
 // Changes a pointer's look. The new shape's hotspot goes where the old one's was.
@@ -291,18 +345,24 @@ fn Screen.set_visible(edit self, id: PointerId, is_visible: Bool) {
   }
 
   index = @index_of(id)
-  sprite = @surface.pointers[index].sprite
-  if is_visible == sprite.is_visible { return }
-  toggled = Sprite.new(sprite.shape, sprite.position, is_visible, @bounds)
-  @surface.replace_sprite(index, toggled)
+  position = @surface.pointers[index].sprite.position
+  is_drawn = is_visible and not has_hidden_carrier(@surface.pointers, @ties, id.number)
+  @ties.set_shown(id.number, is_visible)
+  place(edit @surface, @ties, index, Placement { position, is_drawn })
 }
 
+// Returns where a pointer is on the screen, whether or not it's tied.
 pub fn Screen.position(self, id: PointerId) -> Point fails UnknownPointer {
-  claim if @place_of(id) is some(at) { succeeds and result == @stack()[at].position } else { fails }
+  claim if @place_of(id) is some(at) {
+    succeeds and result == @placement(at)?.position
+  } else {
+    fails
+  }
 
   @surface.pointers[@index_of(id)].sprite.position
 }
 
+// Returns a pointer's own setting. It's drawn only if its carrier is too.
 pub fn Screen.is_visible(self, id: PointerId) -> Bool fails UnknownPointer {
   claim if @place_of(id) is some(at) {
     succeeds and result == @stack()[at].is_visible
@@ -310,7 +370,14 @@ pub fn Screen.is_visible(self, id: PointerId) -> Bool fails UnknownPointer {
     fails
   }
 
-  @surface.pointers[@index_of(id)].sprite.is_visible
+  @setting(@index_of(id))
+}
+
+fn Screen.setting(self, index: Size) -> Bool {
+  require index < @surface.pointers.size
+
+  pointer = @surface.pointers[index]
+  @ties.link_of(pointer.number)?.is_shown else pointer.sprite.is_visible
 }
 
 fn Screen.index_of(self, id: PointerId) -> Size {

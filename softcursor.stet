@@ -17,7 +17,9 @@ import ./surface
 pub type Screen<F: Framebuffer> = screen.Screen<F>
 pub type PointerId = screen.PointerId
 pub type Layer = surface.Layer
+pub type Tie = screen.Tie
 pub type UnknownPointer = screen.UnknownPointer
+pub type CircularTie = screen.CircularTie
 pub type OffScreen = screen.OffScreen
 
 pub type Shape = shape.Shape

@@ -1,0 +1,127 @@
+// Small scenes with pointers that carry others. A screen is one row of 8 pixels, which is written
+// with a dot for black, and w, r, g and b for white, red, green and blue.
+import softcursor {
+  Bitmap, CircularTie, Framebuffer, Pixel, Point, PointerId, Screen, Shape, Tie, UnknownPointer,
+}
+import ../model { Rounding }
+
+// It lists the x of each pixel that's written.
+type Strip { rounding: Rounding, memory: Bitmap, written: List<Int> = [] }
+
+Strip is Framebuffer {
+  fn width(self) -> Size { @memory.width }
+
+  fn height(self) -> Size { @memory.height }
+
+  fn read_run(self, x: Size, y: Size, edit pixels: [Pixel]) { @memory.read_run(x, y, edit pixels) }
+
+  fn write_run(edit self, x: Size, y: Size, pixels: [Pixel]) {
+    for i in 0..pixels.size { @written.push(x + i) }
+    @memory.write_run(x, y, pixels.map(pixel => @rounding.apply(pixel)))
+  }
+
+  fn rounded_color(self, color: Pixel) -> Pixel { @rounding.apply(color) }
+}
+
+const white: Pixel = 0xff_ffff
+const red: Pixel = 0xff_0000
+const green: Pixel = 0x00_ff00
+const blue: Pixel = 0x00_00ff
+
+fn black_screen(rounding: Rounding = :all_bits, number: Int = 0) -> Screen<Strip> {
+  Screen.new(Strip { rounding, memory: Bitmap.filled(8, 1, 0) }, number)
+}
+
+fn at(x: Int) -> Point { Point { x, y: 0 } }
+
+fn dot(color: Pixel, opacity: u8 = 255) -> Shape {
+  Shape.from_bitmap(Bitmap.filled(1, 1, color), opacity)
+}
+
+fn shown(screen: Screen<Strip>) -> Text {
+  letters = Map.of_pairs([(u32(0), "."), (white, "w"), (red, "r"), (green, "g"), (blue, "b")])
+  screen.framebuffer().memory.pixels.map(pixel => letters[pixel]).join("")
+}
+
+// Returns the x of each pixel that `act` writes, in order, and as often as it's written.
+fn writes<E>(edit screen: Screen<Strip>, act: fn(edit Screen<Strip>) fails E) -> List<Int> fails E {
+  before = screen.framebuffer().written.size
+  act(edit screen)
+  screen.framebuffer().written[before..].sorted()
+}
+
+// A white pointer at 0 carries a red drag image at 1, which carries a green one at 2.
+fn chain(edit screen: Screen<Strip>) -> (PointerId, PointerId, PointerId) {
+  a = screen.add(dot(white), at(0))
+  b = screen.add(dot(red), at(7), :drag_image)
+  c = screen.add(dot(green), at(7), :drag_image)
+  screen.tie(b, a, at(1))
+  screen.tie(c, b, at(1))
+  expect shown(screen) == "wrg....."
+  (a, b, c)
+}
+
+test "a group is drawn only while its carrier is, and follows it while it's hidden" {
+  var screen = black_screen()
+  (a, b, c) = chain(edit screen)
+  screen.hide(c)
+  screen.hide(a)
+  expect shown(screen) == "........" and screen.is_visible(b)
+  expect writes(edit screen, (edit s) => s.move(a, at(3))) == []
+  expect writes(edit screen, (edit s) => s.show(a)) == [3, 4]
+  expect shown(screen) == "...wr..." and screen.position(c) == at(5)
+  screen.hide(a)
+  screen.untie(b)
+  expect shown(screen) == "....r..."
+}
+
+test "moving a tied one unties it, even to where it already is" {
+  var screen = black_screen()
+  (a, b, c) = chain(edit screen)
+  expect writes(edit screen, (edit s) => s.move(b, at(1))) == []
+  expect screen.tie_of(b) is none and screen.tie_of(c) == Tie { carrier: b, offset: at(1) }
+  screen.move(a, at(7))
+  expect shown(screen) == ".rg....w"
+  expect writes(edit screen, (edit s) => s.tie(b, a, at(-3))) == [1, 2, 4, 5]
+  expect shown(screen) == "....rg.w"
+}
+
+test "a tie to its own group or to an unknown id fails, and changes nothing" {
+  var screen = black_screen(), other = black_screen(number: 1)
+  (a, b, c) = chain(edit screen)
+  removed = screen.add(dot(white), at(7))
+  screen.remove(removed)
+  unknown = each(removed, other.add(dot(white), at(7)))
+  expect writes(edit screen, (edit s) => {
+    expect s.tie(a, c, at(1)) fails CircularTie {}
+    expect s.tie(a, a, at(1)) fails CircularTie {}
+    expect s.tie(b, c, at(1)) fails CircularTie {}
+    expect s.tie(b, unknown, at(2)) fails UnknownPointer {}
+    expect s.tie(unknown, b, at(2)) fails UnknownPointer {}
+    expect s.tie(unknown, unknown, at(2)) fails UnknownPointer {}
+    expect s.untie(unknown) fails UnknownPointer {}
+    expect s.tie_of(unknown) fails UnknownPointer {}
+  }) == []
+
+  expect screen.tie_of(a) is none and screen.tie_of(b) == Tie { carrier: a, offset: at(1) }
+}
+
+test "tying to a hidden carrier hides a group, and tying it again brings it back" {
+  var screen = black_screen()
+  (a, b, _) = chain(edit screen)
+  hidden = screen.add(dot(blue), at(5))
+  screen.hide(hidden)
+  expect writes(edit screen, (edit s) => s.tie(b, hidden, at(1))) == [1, 2]
+  screen.move(a, at(2))
+  screen.show(b)
+  expect shown(screen) == "..w....." and screen.position(b) == at(6)
+  expect writes(edit screen, (edit s) => s.tie(b, a, at(1))) == [3, 4]
+}
+
+test "a new shape changes just that one, and keeps its ties" {
+  var screen = black_screen()
+  (a, b, _) = chain(edit screen)
+  expect writes(edit screen, (edit s) => s.set_shape(b, Shape.from_art("o", at(-4)))) == [1, 5]
+  screen.move(a, at(1))
+  expect shown(screen) == ".w.g..w."
+}
