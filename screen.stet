@@ -6,7 +6,7 @@ import ./geometry { Area, Point, Rect, Transfer, plan_copy }
 import ./shape { Shape }
 import ./sprite { Sprite, misses_change_nothing, stacked }
 import ./surface { Layer, Pointer, Surface }
-import ./ties { Link, Placement, Ties }
+import ./ties { Link, Placement, Ties, is_in_group }
 
 // Names a pointer or a drag image on the Screen that made it. A Screen never reuses one.
 pub type PointerId { screen_number: Int, number: Int }
@@ -107,6 +107,10 @@ internal spec fn Screen.placement(self, at: Int) -> Placement? {
 internal spec fn Screen.place_of(self, id: PointerId) -> Int? {
   if id.screen_number != @number { return none }
   @surface.pointers.find_where(pointer => pointer.number == id.number)
+}
+
+internal spec fn Screen.is_in_group(self, root: PointerId, number: Int) -> Bool {
+  is_in_group(@ties.links, root.number, number)
 }
 
 // True if `floating` has been put into `before`, above all the others in its layer.
@@ -235,16 +239,45 @@ pub fn Screen.add(
   PointerId { screen_number: @number, number }
 }
 
+// Adds a new pointer or drag image that's already tied, so that it never appears anywhere else.
+pub fn Screen.add_tied(
+  edit self,
+  take shape: Shape,
+  carrier: PointerId,
+  offset: Point,
+  layer: Layer = :pointer,
+) -> PointerId fails UnknownPointer {
+  from = placement_of(@surface.pointers[@index_of(carrier)].sprite)
+  number = @ids_issued
+  @ids_issued = number.checked_add(1) else ids_ran_out()
+  link = Link { number, carrier: carrier.number, offset, is_shown: true }
+  to = link.follow(from)
+  index = @end_of(layer)
+  @surface.insert(index, number, layer, Sprite.new(shape, to.position, to.is_drawn, @bounds))
+  @ties.add(link)
+  PointerId { screen_number: @number, number }
+}
+
 internal fn ids_ran_out() -> never { panic("the screen has used all of its ids") }
 
+// Removes a pointer and all that it carries. Its own carrier stays.
 pub fn Screen.remove(edit self, id: PointerId) fails UnknownPointer {
   spec before = (old self).stack()
   claim match (old self).place_of(id) {
-    some(at) => succeeds and @stack() == before.without(at)
+    some(_) =>
+      succeeds and @stack() == before.filter(each => not (old self).is_in_group(id, each.number))
     none => fails and identical(self, old self)
   }
 
-  @surface.remove(@index_of(id))
+  index = @index_of(id)
+  if @ties.is_carrier(id.number) {
+    group = @ties.group(id.number)
+    @surface.remove_all(group)
+    @ties.untie_all(group)
+  } else {
+    @surface.remove(index)
+    @ties.untie(id.number)
+  }
 }
 
 // Ties a pointer to a carrier, in place of any that it had, and moves it to the carrier's position

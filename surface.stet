@@ -187,6 +187,15 @@ pub fn Surface.remove(edit self, index: Size) {
   prove sprites_of(@pointers) == sprites.without(index)
 }
 
+// Removes the pointers that have some numbers, and takes them off the display together.
+pub fn Surface.remove_all(edit self, numbers: Set<Int>) {
+  @replace_sprites(@pointers.map(pointer => {
+    if numbers.has(pointer.number) { some(pointer.sprite.hidden()) } else { none }
+  }))
+
+  @pointers.retain(pointer => not numbers.has(pointer.number))
+}
+
 // Goes straight from the old look to the new one, so the pointer is never missing in between.
 pub fn Surface.replace_sprite(edit self, index: Size, take sprite: Sprite) {
   require index < @pointers.size

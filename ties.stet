@@ -33,6 +33,14 @@ pub fn Ties.link_of(self, number: Int) -> Link? {
 
 pub fn Ties.is_carrier(self, number: Int) -> Bool { @links.any(link => link.carrier == number) }
 
+// True if `number` is `root`, or is tied to one that's in its group.
+pub spec fn is_in_group(links: [Link], root: Int, number: Int) -> Bool {
+  last = links.last() else return number == root
+  earlier = links[..links.size - 1]
+  is_in_group(earlier, root, number)
+    or (number == last.number and is_in_group(earlier, root, last.carrier))
+}
+
 // Returns `root`, and all that it carries, directly or not.
 pub fn Ties.group(self, root: Int) -> Set<Int> {
   var group = Set<Int>()
@@ -56,6 +64,9 @@ pub fn Ties.placements(self, root: Int, placement: Placement) -> Map<Int, Placem
 
   placements
 }
+
+// Adds the link of a new pointer.
+pub fn Ties.add(edit self, link: Link) { @links.push(link) }
 
 // Adds a link, in place of any that the pointer had. If the carrier is in the pointer's own group,
 // this returns false and changes nothing.

@@ -53,12 +53,46 @@ fn writes<E>(edit screen: Screen<Strip>, act: fn(edit Screen<Strip>) fails E) ->
 // A white pointer at 0 carries a red drag image at 1, which carries a green one at 2.
 fn chain(edit screen: Screen<Strip>) -> (PointerId, PointerId, PointerId) {
   a = screen.add(dot(white), at(0))
-  b = screen.add(dot(red), at(7), :drag_image)
-  c = screen.add(dot(green), at(7), :drag_image)
-  screen.tie(b, a, at(1))
-  screen.tie(c, b, at(1))
+  b = screen.add_tied(dot(red), a, at(1), :drag_image)
+  c = screen.add_tied(dot(green), b, at(1), :drag_image)
   expect shown(screen) == "wrg....."
   (a, b, c)
+}
+
+test "an image that's added already tied follows its carrier until it's untied" {
+  var screen = black_screen()
+  a = screen.add(dot(white), at(1))
+  b = screen.add_tied(dot(red), a, at(1), :drag_image)
+  expect screen.framebuffer().written == [1, 2]
+  expect writes(edit screen, (edit s) => s.move(a, at(4))) == [1, 2, 4, 5]
+  expect screen.position(b) == at(5) and screen.tie_of(b) == Tie { carrier: a, offset: at(1) }
+  expect writes(edit screen, (edit s) => s.untie(b)) == []
+  screen.move(a, at(0))
+  expect screen.position(b) == at(5) and screen.tie_of(b) is none and shown(screen) == "w....r.."
+}
+
+test "a member that steps onto another's place writes nothing there" {
+  var screen = black_screen()
+  a = screen.add(dot(white), at(1))
+  _ = screen.add_tied(dot(white), a, at(1))
+  expect writes(edit screen, (edit s) => s.move(a, at(2))) == [1, 3]
+}
+
+test "two inverting pointers that cancel move without a write" {
+  var screen = black_screen()
+  first = screen.add(Shape.from_art("x"), at(1))
+  _ = screen.add_tied(Shape.from_art("x"), first, at(0))
+  expect writes(edit screen, (edit s) => s.move(first, at(5))) == []
+}
+
+test "one that's added to a hidden carrier is set to be shown, and isn't drawn yet" {
+  var screen = black_screen()
+  a = screen.add(dot(white), at(1))
+  screen.hide(a)
+  b = screen.add_tied(dot(red), a, at(1))
+  expect screen.framebuffer().written == [1, 1] and screen.is_visible(b)
+  screen.show(a)
+  expect shown(screen) == ".wr....."
 }
 
 test "a group is drawn only while its carrier is, and follows it while it's hidden" {
@@ -99,6 +133,7 @@ test "a tie to its own group or to an unknown id fails, and changes nothing" {
     expect s.tie(b, unknown, at(2)) fails UnknownPointer {}
     expect s.tie(unknown, b, at(2)) fails UnknownPointer {}
     expect s.tie(unknown, unknown, at(2)) fails UnknownPointer {}
+    expect s.add_tied(dot(red), unknown, at(2)) fails UnknownPointer {}
     expect s.untie(unknown) fails UnknownPointer {}
     expect s.tie_of(unknown) fails UnknownPointer {}
   }) == []
@@ -124,4 +159,46 @@ test "a new shape changes just that one, and keeps its ties" {
   expect writes(edit screen, (edit s) => s.set_shape(b, Shape.from_art("o", at(-4)))) == [1, 5]
   screen.move(a, at(1))
   expect shown(screen) == ".w.g..w."
+}
+
+test "removing one removes its group, and leaves its carrier" {
+  var screen = black_screen()
+  (a, b, c) = chain(edit screen)
+  expect writes(edit screen, (edit s) => s.remove(b)) == [1, 2]
+  expect screen.position(each(b, c)) fails UnknownPointer {}
+  expect screen.position(a) == at(0) and shown(screen) == "w......."
+}
+
+test "a group comes back in shape from the largest position" {
+  most = Int.max_value()
+  var screen = black_screen()
+  a = screen.add(dot(white), at(0))
+  b = screen.add_tied(dot(red), a, at(5), :drag_image)
+  c = screen.add_tied(dot(green), b, at(-3), :drag_image)
+  screen.move(a, at(most))
+  expect screen.position(b) == at(most) and screen.position(c) == at(most - 3)
+  expect shown(screen) == "........"
+  screen.move(a, at(0))
+  expect shown(screen) == "w.g..r.."
+}
+
+test "a chain of a thousand moves as one" {
+  var screen = black_screen()
+  a = screen.add(dot(white), at(0))
+  var last = a
+  for _ in 0..1000 { last = screen.add_tied(dot(red), last, at(1), :drag_image) }
+  expect writes(edit screen, (edit s) => s.move(a, at(-996))) == [0, 5, 6, 7]
+  expect shown(screen) == "rrrrr..."
+}
+
+test "a group is mixed in full color, and leaves a display that rounds in one write" {
+  var screen = black_screen(:masked)
+  first = screen.add(dot(white, 2), at(0))
+  _ = screen.add_tied(dot(white, 2), first, at(0))
+  expect screen.framebuffer().memory.pixels[0] == 0x00_0400
+  screen.fill_rect(screen.rect(), 0x17_1717)
+  expect screen.read_rect(screen.rect()) == Bitmap.filled(8, 1, 0x10_1410)
+  expect screen.framebuffer().memory.pixels[0] == 0x10_1810
+  expect writes(edit screen, (edit s) => s.hide(first)) == [0]
+  expect screen.framebuffer().memory.pixels[0] == 0x10_1410
 }
