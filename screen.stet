@@ -331,15 +331,18 @@ pub fn Screen.set_shape(edit self, id: PointerId, take shape: Shape) fails Unkno
   @surface.replace_sprite(index, reshaped)
 }
 
-// Brings a pointer or a drag image to the top of its layer.
+// Brings a pointer, and each one that it carries, to the top of its own layer. They keep their
+// order among themselves.
 pub fn Screen.raise(edit self, id: PointerId) fails UnknownPointer {
   spec before = (old self).stack()
   claim match (old self).place_of(id) {
-    some(at) => succeeds and @has_on_top(before[at], before.without(at))
+    some(at) =>
+      succeeds and (@ties.is_carrier(id.number) or @has_on_top(before[at], before.without(at)))
     none => fails and identical(self, old self)
   }
 
   index = @index_of(id)
+  if @ties.is_carrier(id.number) { return @surface.raise_all(@ties.group(id.number)) }
   top = @end_of(@surface.pointers[index].layer) - 1
   if index < top { @surface.restack(index, top) }
   prove @stack()[top] == (old self).stack()[index]

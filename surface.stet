@@ -440,6 +440,27 @@ pub fn Surface.restack(edit self, from_index: Size, to_index: Size) {
   }
 }
 
+// Brings the pointers that have some numbers to the top of their layers, in the order they're in.
+pub fn Surface.raise_all(edit self, numbers: Set<Int>) {
+  before = @pointers.map(pointer => pointer.sprite)
+  @pointers.sort_by_int(pointer => tier(pointer, numbers))
+  change = Change { before, after: @pointers.map(pointer => pointer.sprite) }
+  repair_patches(edit @display, edit @repairer, patches_of(@pointers, numbers), change, @picture)
+}
+
+fn tier(pointer: Pointer, raised: Set<Int>) -> Int {
+  2 * Int(pointer.layer == :pointer) + Int(raised.has(pointer.number))
+}
+
+fn patches_of(pointers: [Pointer], numbers: Set<Int>) -> List<read Patch> {
+  var patches = List<read Patch>()
+  for pointer in pointers {
+    if numbers.has(pointer.number) { patches.push(pointer.beneath) }
+  }
+
+  patches
+}
+
 // Leaves out the sprites that make no difference inside either area.
 fn sprites_touching(pointers: [Pointer], a: Area, b: Area) -> List<Sprite> {
   claim every x: Int, y: Int, beneath: Pixel {

@@ -202,3 +202,25 @@ test "a group is mixed in full color, and leaves a display that rounds in one wr
   expect writes(edit screen, (edit s) => s.hide(first)) == [0]
   expect screen.framebuffer().memory.pixels[0] == 0x10_1410
 }
+
+test "raising a carrier raises its group, which keeps its order" {
+  var screen = black_screen()
+  a = screen.add(dot(white), at(0))
+  b = screen.add_tied(dot(red), a, at(2), :drag_image)
+  _ = screen.add_tied(dot(green), a, at(2), :drag_image)
+  _ = screen.add(dot(blue), at(2), :drag_image)
+  expect shown(screen) == "w.b....."
+  expect writes(edit screen, (edit s) => s.raise(a)) == [2]
+  expect shown(screen) == "w.g....."
+  screen.raise(b)
+  expect shown(screen) == "w.r....."
+}
+
+test "each member is raised just within its own layer" {
+  var screen = black_screen()
+  image = screen.add(dot(red), at(0), :drag_image)
+  _ = screen.add_tied(dot(green), image, at(1))
+  _ = screen.add(Shape.from_art("oo"), at(0))
+  expect writes(edit screen, (edit s) => s.raise(image)) == [1]
+  expect shown(screen) == "wg......"
+}
