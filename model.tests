@@ -1,6 +1,6 @@
 // The plain version of the package, which the tests compare it with. It's written from SPEC.md and
 // README.md, and must share no logic with the real code.
-import ./geometry { Rect }
+import ./geometry { Point, Rect }
 import ./ink { Ink }
 
 pub fn plain_paint(beneath: u32, ink: Ink) -> u32 {
@@ -38,9 +38,11 @@ pub fn Rounding.apply(self, color: u32) -> u32 {
 
 pub data PlainShape { rows: List<List<Ink>>, width: Size, hotspot_x: Int, hotspot_y: Int }
 
+// If it has a carrier's key, its x and y are the offset from that one.
 pub data PlainPointer {
   key: Int,
   shape: PlainShape,
+  carrier: Int? = none,
   x: Int,
   y: Int,
   is_drag_image: Bool,
@@ -61,17 +63,48 @@ pub fn PlainScreen.display(self) -> List<u32> {
   var pixels = copy @picture
   drag_images = @pointers.filter(pointer => pointer.is_drag_image)
   for pointer in drag_images + @pointers.filter(pointer => not pointer.is_drag_image) {
-    if not pointer.is_visible { continue }
+    if not @is_drawn(pointer.key) { continue }
+    position = @position(pointer.key)
     for row, inks in pointer.shape.rows {
       for column, ink in inks {
-        x = i128(pointer.x) - pointer.shape.hotspot_x + column
-        y = i128(pointer.y) - pointer.shape.hotspot_y + row
+        x = i128(position.x) - pointer.shape.hotspot_x + column
+        y = i128(position.y) - pointer.shape.hotspot_y + row
         if @index(x, y) is some(at) { pixels[at] = plain_paint(pixels[at], ink) }
       }
     }
   }
 
   pixels.map(pixel => @rounding.apply(pixel))
+}
+
+// Returns a pointer, its carrier, that one's carrier and so on.
+fn PlainScreen.chain(self, key: Int) -> List<PlainPointer> {
+  var chain = List<PlainPointer>(), next: Int? = key
+  while @pointers.first_where(pointer => pointer.key == next) is some(pointer) {
+    chain.push(pointer)
+    next = pointer.carrier
+  }
+
+  chain
+}
+
+pub fn PlainScreen.position(self, key: Int) -> Point {
+  var x = 0, y = 0
+  for pointer in reverse @chain(key) {
+    x = nearest_int(i128(x) + pointer.x)
+    y = nearest_int(i128(y) + pointer.y)
+  }
+
+  Point { x, y }
+}
+
+fn nearest_int(sum: i128) -> Int { Int(min(max(sum, Int.min_value()), Int.max_value())) }
+
+fn PlainScreen.is_drawn(self, key: Int) -> Bool { @chain(key).all(pointer => pointer.is_visible) }
+
+// Returns the keys of a pointer and of all that it carries.
+pub fn PlainScreen.group(self, key: Int) -> List<Int> {
+  @pointers.map(pointer => pointer.key).filter(each => @chain(each).any(link => link.key == key))
 }
 
 pub fn PlainScreen.index(self, x: i128, y: i128) -> Int? {
@@ -89,12 +122,13 @@ pub fn PlainScreen.shifted(self, indexes: [Int], dx: i128, dy: i128) -> List<Int
 
 // Returns the indexes in a pointer's rectangle. It has none if it's hidden or has been removed.
 pub fn PlainScreen.covered_by(self, key: Int) -> List<Int> {
-  pointer = @pointers.first_where(each => each.key == key and each.is_visible) else return []
+  pointer = @pointers.first_where(each => each.key == key and @is_drawn(key)) else return []
+  position = @position(key)
   var indexes = List<Int>()
   for row in 0..pointer.shape.rows.size {
     for column in 0..pointer.shape.width {
-      x = i128(pointer.x) - pointer.shape.hotspot_x + column
-      y = i128(pointer.y) - pointer.shape.hotspot_y + row
+      x = i128(position.x) - pointer.shape.hotspot_x + column
+      y = i128(position.y) - pointer.shape.hotspot_y + row
       if @index(x, y) is some(at) { indexes.push(at) }
     }
   }

@@ -2,7 +2,8 @@
 // NOTES.md after each one.
 import random { Rng }
 import softcursor {
-  Bitmap, Framebuffer, Ink, OffScreen, Pixel, Point, PointerId, Rect, Screen, Shape,
+  Bitmap, CircularTie, Framebuffer, Ink, Layer, OffScreen, Pixel, Point, PointerId, Rect, Screen,
+  Shape, Tie, UnknownPointer,
 }
 import ../model { PlainPointer, PlainScreen, PlainShape, Rounding }
 
@@ -55,13 +56,19 @@ Spy is Framebuffer {
 }
 
 // The indexes of the pixels that a call should read and write, in order. Neighbors in a row have to
-// share a run, though a write may stop at the edge of one of the `parts`.
-data Cost { reads: List<Int> = [], writes: List<Int> = [], parts: List<List<Int>> = [] }
+// share a run, though a write may stop at the edge of one of the `parts`, and a read at the edge of
+// one of the `read_parts`.
+data Cost {
+  reads: List<Int> = [],
+  writes: List<Int> = [],
+  parts: List<List<Int>> = [],
+  read_parts: List<List<Int>> = [],
+}
 
 // Checks all that has crossed the bus since the last check.
 fn expect_cost(cost: Cost, width: Size) {
   traffic = Bus.reset()
-  expect_runs(traffic.reads.sorted(), cost.reads, [], width)
+  expect_runs(traffic.reads.sorted(), cost.reads, cost.read_parts, width)
   expect_runs(traffic.writes.sorted(), cost.writes, cost.parts, width)
 }
 
@@ -75,7 +82,19 @@ fn expect_runs(runs: [Run], pixels: [Int], parts: [List<Int>], width: Size) {
   }
 }
 
-type PointerCall = add | remove | nudge | jump | hide | show | set_shape | raise
+type PointerCall =
+  | add
+  | remove
+  | nudge
+  | jump
+  | hide
+  | show
+  | set_shape
+  | raise
+  | add_tied
+  | tie
+  | untie
+
 type DrawingCall = fill | draw_bitmap | edit_rect | copy_rect | scroll
 type Call = pointer(PointerCall) | drawing(DrawingCall)
 
@@ -143,30 +162,59 @@ fn real_shape(shape: PlainShape) -> Shape {
   Shape.new(shape.width, shape.rows.size, hotspot, (x, y) => shape.rows[y][x])
 }
 
+// Most offsets are small, so that a group's members overlap and stay on the screen.
+fn Trial.any_offset(edit self) -> Point {
+  Point { x: any_number(edit @rng, 0), y: any_number(edit @rng, 0) }
+}
+
 // Returns its key.
-fn Trial.add_pointer(edit self) -> Int {
+fn Trial.add_pointer(edit self, carrier: Int? = none) -> Int {
   shape = @any_shape()
-  point = @any_point()
+  point = if carrier is none { @any_point() } else { @any_offset() }
   is_drag_image = @rng.below(2) == 0
   @plain.pointers.push(PlainPointer {
     key: @ids.size,
     shape,
+    carrier,
     x: point.x,
     y: point.y,
     is_drag_image,
   })
 
-  @ids.push(
-    @screen.add(real_shape(shape), point, if is_drag_image { :drag_image } else { :pointer })
-  )
+  layer: Layer = if is_drag_image { :drag_image } else { :pointer }
+  @ids.push(match carrier {
+    some(key) => @screen.add_tied(real_shape(shape), @ids[key], point, layer)
+    none => @screen.add(real_shape(shape), point, layer)
+  })
+
   @ids.size - 1
 }
 
+fn PlainPointer.anchor(edit self, carrier: Int?, point: Point) {
+  @carrier = carrier
+  @x = point.x
+  @y = point.y
+}
+
 fn Trial.move_pointer(edit self, index: Size, to: Point) {
-  edit pointer = @plain.pointers[index]
-  pointer.x = to.x
-  pointer.y = to.y
-  @screen.move(@ids[pointer.key], to)
+  @plain.pointers[index].anchor(none, to)
+  @screen.move(@ids[@plain.pointers[index].key], to)
+}
+
+// The carrier may be any that was ever added, and is usually one that's still there.
+fn Trial.tie_pointer(edit self, index: Size) {
+  key = @plain.pointers[index].key
+  keys = @plain.pointers.map(pointer => pointer.key)
+  carrier = if @rng.below(8) == 0 { @rng.below(@ids.size) } else { keys[@rng.below(keys.size)] }
+  offset = @any_offset()
+  if not keys.has(carrier) {
+    expect @screen.tie(@ids[key], @ids[carrier], offset) fails UnknownPointer {}
+  } else if @plain.group(key).has(carrier) {
+    expect @screen.tie(@ids[key], @ids[carrier], offset) fails CircularTie {}
+  } else {
+    @screen.tie(@ids[key], @ids[carrier], offset)
+    @plain.pointers[index].anchor(carrier, offset)
+  }
 }
 
 // Returns the key of the pointer that it changed.
@@ -175,15 +223,23 @@ fn Trial.change_pointer(edit self, call: PointerCall) -> Int {
   index = @rng.below(@plain.pointers.size)
   key = @plain.pointers[index].key
   id = @ids[key]
+  position = @plain.position(key)
+  group = @plain.group(key)
   match call {
     :add => return @add_pointer()
+    :add_tied => return @add_pointer(key)
+    :tie => @tie_pointer(index)
+    :untie => {
+      @screen.untie(id)
+      @plain.pointers[index].anchor(none, position)
+    }
     :remove => {
       @screen.remove(id)
-      _ = @plain.pointers.remove(index)
+      @plain.pointers.retain(pointer => not group.has(pointer.key))
     }
     :nudge => {
-      x = @plain.pointers[index].x +% (@rng.below(5) - 2)
-      y = @plain.pointers[index].y +% (@rng.below(5) - 2)
+      x = position.x +% (@rng.below(5) - 2)
+      y = position.y +% (@rng.below(5) - 2)
       @move_pointer(index, Point { x, y })
     }
     :jump => @move_pointer(index, @any_point())
@@ -202,8 +258,8 @@ fn Trial.change_pointer(edit self, call: PointerCall) -> Int {
     }
     :raise => {
       @screen.raise(id)
-      pointer = @plain.pointers.remove(index)
-      @plain.pointers.push(pointer)
+      @plain.pointers = @plain.pointers.filter(pointer => not group.has(pointer.key))
+        + @plain.pointers.filter(pointer => group.has(pointer.key))
     }
   }
 
@@ -272,7 +328,8 @@ fn Trial.draw(edit self, call: DrawingCall) -> Cost {
 }
 
 // A change to a pointer writes only the pixels that change, so no other pointer is redrawn. It
-// reads only the pixels that the pointer newly covers.
+// reads only the pixels that the pointer newly covers. A group reads only those that no pointer
+// covered before.
 fn Trial.call(edit self, call: Call) -> Cost {
   match call {
     :drawing(drawing) => @draw(drawing)
@@ -280,13 +337,39 @@ fn Trial.call(edit self, call: Call) -> Cost {
       before = copy @plain
       shown_before = copy @screen.framebuffer().pixels
       key = @change_pointer(change)
+      writes = differences(shown_before, @screen.framebuffer().pixels)
+      group = before.group(key)
+      if group.size > 1 and change != :set_shape {
+        return group_cost(before, @plain, group, writes)
+      }
+
       was_covered = before.covered_by(key)
       covered = @plain.covered_by(key)
-      Cost {
-        reads: covered.filter(at => not was_covered.has(at)),
-        writes: differences(shown_before, @screen.framebuffer().pixels),
-        parts: [covered],
-      }
+      Cost { reads: covered.filter(at => not was_covered.has(at)), writes, parts: [covered] }
+    }
+  }
+}
+
+fn group_cost(before: PlainScreen, after: PlainScreen, group: [Int], writes: [Int]) -> Cost {
+  was_saved = before.pointers.flat_map(pointer => before.covered_by(pointer.key))
+  covered = group.map(key => after.covered_by(key))
+  var reads = covered.flat_map(part => part).filter(at => not was_saved.has(at)).sorted()
+  reads.dedup()
+  parts = covered + group.map(key => before.covered_by(key))
+  expect writes.all(at => parts.any(part => part.has(at)))
+  Cost { reads, writes, parts, read_parts: covered }
+}
+
+// Asks about each pointer that was ever added.
+fn Trial.check_answers(self) {
+  for key, id in @ids {
+    if @plain.pointers.first_where(pointer => pointer.key == key) is some(pointer) {
+      offset = Point { x: pointer.x, y: pointer.y }
+      expect @screen.position(id) == @plain.position(key)
+      expect @screen.is_visible(id) == pointer.is_visible
+      expect @screen.tie_of(id) == pointer.carrier.map(each => Tie { carrier: @ids[each], offset })
+    } else {
+      expect @screen.position(id) fails UnknownPointer {}
     }
   }
 }
@@ -310,6 +393,7 @@ fn run_trial(width: Size, height: Size, rounding: Rounding, seed: u64, calls: [C
     cost = trial.call(call)
     expect trial.screen.framebuffer().pixels == trial.plain.display()
     expect_cost(cost, width)
+    trial.check_answers()
     trial.check_read(trial.screen.rect())
     rect = trial.any_rect()
     trial.check_read(rect)
@@ -355,6 +439,13 @@ test "a long session with many pointers on top of each other" {
     seed,
     List.filled(8, Call.pointer(:add)) + any_calls(seed, 400),
   )
+}
+
+test "a session that starts with deep groups, and has only calls on pointers" {
+  seed = u64(each(0..16))
+  start = List.filled(3, Call.pointer(:add)) + List.filled(15, Call.pointer(:add_tied))
+  calls = any_calls(seed, 300).filter(call => call is :pointer(_))
+  run_trial(10, 8, each(Rounding.all_bits, Rounding.masked), seed, start + calls)
 }
 
 test "rows that are wider than the processor's vectors" {
