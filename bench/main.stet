@@ -32,6 +32,22 @@ fn time_moves(name: Str, calls: Int, take backdrop: Bitmap, shape: Shape) {
   })
 }
 
+// An arrow carries a chain of translucent images, each a little way from the one before.
+fn time_drags(image_count: Int, side: Size, calls: Int, arrow: Shape) {
+  var screen = Screen.new(noise(width, height, 1))
+  image = Shape.from_bitmap(noise(side, side, 3), 128)
+  pointer = screen.add(arrow, Point { x: 0, y: 0 })
+  var last = pointer
+  for _ in 0..image_count {
+    last = screen.add_tied(image, last, Point { x: 6, y: 4 }, :drag_image)
+  }
+
+  report("move an arrow that carries {image_count} of {side}x{side}", calls, step => {
+    distance = (step % 400 - 200).abs()
+    screen.move(pointer, Point { x: 300 + distance * 2, y: 200 + distance })
+  })
+}
+
 fn time_drawing(pointer_count: Int, shape: Shape) {
   var screen = Screen.new(noise(width, height, 1)), rng = random.new(2)
   for _ in 0..pointer_count {
@@ -88,6 +104,9 @@ fn main() {
     noise(width, height, 1),
     Shape.from_bitmap(noise(1280, 720, 3), 128),
   )
+  time_drags(4, 48, 2_000, arrow)
+  time_drags(1, 256, 400, arrow)
+  time_drags(1000, 48, 20, arrow)
   for pointer_count in [0, 8, 100] { time_drawing(pointer_count, arrow) }
   time_bare_memory()
 }

@@ -129,3 +129,31 @@ test "a run of changes may end on either side of a 64-pixel block, or of the scr
   expect shown == List.filled_by(shown.size, at => if x <= at < x + width { u32(2) } else { 1 })
   expect traffic().writes == shown.count(pixel => pixel == 2)
 }
+
+test "a pile of icons moves in one step, and writes just what changes" {
+  var screen = gray_screen()
+  arrow = screen.add(Shape.from_art("#\n##\n#o#"), Point { x: 50, y: 50 })
+  for i in 0..3 {
+    _ = screen.add_tied(square(48), arrow, Point { x: 6 * i, y: 6 * i }, :drag_image)
+  }
+
+  _ = screen.add_tied(square(12), arrow, Point { x: 52, y: -4 }, :drag_image)
+  before = copy screen.framebuffer().memory.pixels
+  _ = traffic()
+  screen.move(arrow, Point { x: 62, y: 55 })
+  after = screen.framebuffer().memory.pixels
+  places = List.filled_by(after.size, at => at)
+  expect traffic() == Traffic {
+    reads: places.count(at => before[at] == 0x40_4040 and after[at] != 0x40_4040),
+    writes: places.count(at => before[at] != after[at]),
+  }
+}
+
+test "nothing between a group's members is read or written" {
+  var screen = gray_screen()
+  first = screen.add(square(2), Point { x: 0, y: 0 })
+  _ = screen.add_tied(square(2), first, Point { x: 190, y: 190 })
+  _ = traffic()
+  screen.move(first, Point { x: 5, y: 5 })
+  expect traffic() == Traffic { reads: 8, writes: 16 }
+}
