@@ -137,6 +137,10 @@ pub fn cut_from_each(pieces: [Area], hole: Area) -> List<Area> {
       == if hole.has(x, y) { 0 } else { pieces.count(piece => piece.has(x, y)) }
   }
 
+  claim every piece in result {
+    not piece.is_empty() and pieces.any(whole => piece.is_within(whole))
+  }
+
   var rest = List<Area>()
   for whole in pieces {
     rest.append(whole.without(hole).filter(piece => not piece.is_empty()))

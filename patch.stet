@@ -65,13 +65,15 @@ pub fn Patch.save(edit self, x: Size, y: Size, pixels: [Pixel]) {
 pub fn Patch.copy_overlap(edit self, other: Patch) {
   claim @area == old @area
   claim every x: Int, y: Int {
-    if @area.has(x, y) and other.area.has(x, y) { @at(x, y) == other.at(x, y) }
+    @at(x, y)
+      == if @area.has(x, y) and other.area.has(x, y) { other.at(x, y) } else { (old self).at(x, y) }
   }
 
   both = @area.overlap(other.area)
   for y in both.top..both.bottom {
     invariant every x: Int, row: Int {
-      if both.has(x, row) and row < y { @at(x, row) == other.at(x, row) }
+      @at(x, row)
+        == if both.has(x, row) and row < y { other.at(x, row) } else { (old self).at(x, row) }
     }
 
     @run(both.left, y, both.width()).copy_from(other.run(both.left, y, both.width()))
@@ -80,6 +82,16 @@ pub fn Patch.copy_overlap(edit self, other: Patch) {
 
 // Takes what another patch has of the pieces that this one is missing, and cuts that out of them.
 pub fn Patch.fill_from(edit self, other: Patch, edit missing: List<Area>) {
+  proved require every piece in missing { @area.holds(piece) and not piece.is_empty() }
+  claim @area == old @area
+    and every piece in missing { @area.holds(piece) and not piece.is_empty() }
+  claim every x: Int, y: Int {
+    if @area.has(x, y) and missing.count(piece => piece.has(x, y)) == 0 {
+      (other.area.has(x, y) and @at(x, y) == other.at(x, y))
+        or ((old missing).count(piece => piece.has(x, y)) == 0 and @at(x, y) == (old self).at(x, y))
+    }
+  }
+
   if not missing.any(piece => piece.touches(other.area)) { return }
   @copy_overlap(other)
   missing = cut_from_each(missing, other.area)

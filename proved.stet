@@ -1,7 +1,7 @@
 // Laws about whole sessions. This file is only here for its proofs.
 import ./framebuffer { Bitmap, Framebuffer, Pixel }
 import ./geometry { Point, Rect }
-import ./screen { PointerId, Screen, hiding_leaves_the_picture, ids_ran_out }
+import ./screen { PointerId, Screen, groups_hold_together, hiding_leaves_the_picture, ids_ran_out }
 import ./shape { Shape }
 import ./surface { Layer }
 
@@ -13,6 +13,9 @@ pub type PointerCall =
   | raise(PointerId)
   | hide(PointerId)
   | show(PointerId)
+  | add_tied(Shape, PointerId, Point, Layer)
+  | tie(PointerId, PointerId, Point)
+  | untie(PointerId)
 
 pub type DrawingCall =
   | fill(Rect, Pixel)
@@ -84,6 +87,9 @@ fn change_pointer<F: Framebuffer>(edit screen: Screen<F>, call: PointerCall) {
     :raise(id) => screen.raise(id)
     :hide(id) => screen.hide(id)
     :show(id) => screen.show(id)
+    :add_tied(shape, carrier, offset, layer) => _ = screen.add_tied(shape, carrier, offset, layer)
+    :tie(id, carrier, offset) => screen.tie(id, carrier, offset)
+    :untie(id) => screen.untie(id)
   }
 }
 
@@ -111,6 +117,19 @@ fn draw_on_both<F: Framebuffer>(edit a: Screen<F>, edit b: Screen<F>, call: Draw
   }
 }
 
+// On any screen, the answers about a tied pointer and about its carrier agree.
+pub fn ask_about_a_tie<F: Framebuffer>(screen: Screen<F>, id: PointerId) -> (Point, Point, Point)? {
+  claim succeeds == (screen.place_of(id) is not none)
+  claim if succeeds and result is some((from, offset, to)) {
+    to.x == min(max(from.x + offset.x, Int.min_value()), Int.max_value())
+      and to.y == min(max(from.y + offset.y, Int.min_value()), Int.max_value())
+  }
+
+  tie = try screen.tie_of(id)
+  proof groups_hold_together(screen)
+  (screen.position(tie.carrier), tie.offset, screen.position(id))
+}
+
 // Gets an id from one screen, gives it to every call of another, and counts the calls that fail.
 pub fn use_another_screens_id<F: Framebuffer, G: Framebuffer>(
   edit maker: Screen<F>,
@@ -118,8 +137,9 @@ pub fn use_another_screens_id<F: Framebuffer, G: Framebuffer>(
   shape: Shape,
   position: Point,
   layer: Layer,
+  own: PointerId,
 ) -> Int {
-  claim if maker.number != other.number { result == 8 and identical(other, old other) }
+  claim if maker.number != other.number { result == 13 and identical(other, old other) }
 
   id = maker.add(shape, position, layer)
   var failures = 0
@@ -131,6 +151,11 @@ pub fn use_another_screens_id<F: Framebuffer, G: Framebuffer>(
   other.remove(id) catch _ { failures += 1 }
   _ = other.position(id) catch _ { failures += 1 }
   _ = other.is_visible(id) catch _ { failures += 1 }
+  _ = other.add_tied(shape, id, position, layer) catch _ { failures += 1 }
+  other.tie(id, own, position) catch _ { failures += 1 }
+  other.tie(own, id, position) catch _ { failures += 1 }
+  other.untie(id) catch _ { failures += 1 }
+  _ = other.tie_of(id) catch _ { failures += 1 }
   failures
 }
 
@@ -149,6 +174,7 @@ pub fn make_every_call<F: Framebuffer>(
   _ = screen.read_rect(rect) catch _ { Bitmap.filled(0, 0, 0) }
   _ = screen.position(id) catch _ { Point { x: 0, y: 0 } }
   _ = screen.is_visible(id) catch _ { false }
+  _ = screen.tie_of(id) catch _ { none }
   _ = screen.rect()
   screen.close()
 }

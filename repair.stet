@@ -4,7 +4,7 @@ import ./display { Display }
 import ./framebuffer { Framebuffer, Pixel }
 import ./geometry { Area }
 import ./patch { Patch }
-import ./sprite { Sprite, paint_all, stacked }
+import ./sprite { Sprite, paint_all, stacked, touching }
 
 const block_size = 64  // This many pixels are compared at once.
 
@@ -33,10 +33,7 @@ pub fn Change.near(self, area: Area) -> Change {
     }
   }
 
-  Change {
-    before: @before.filter(sprite => sprite.area.touches(area)),
-    after: @after.filter(sprite => sprite.area.touches(area)),
-  }
+  Change { before: touching(@before, area), after: touching(@after, area) }
 }
 
 // Holds two rows of working space, each a whole number of blocks.

@@ -1,12 +1,21 @@
 // A framebuffer with pointers floating over it. This module takes the application's calls, looks up
 // their ids and clips their rectangles, and leaves the pixels to a Surface.
-import ./carry { has_hidden_carrier, place, placement_of }
+import ./carry {
+  are_distinct, follows_its_tie, has_hidden_carrier, insert_keeps_placements, numbers_find_sprites,
+  place, placement_of, placement_on, removal_keeps_placements, reorder_keeps_placements,
+}
 import ./framebuffer { Bitmap, Framebuffer, Pixel }
 import ./geometry { Area, Point, Rect, Transfer, plan_copy }
 import ./shape { Shape }
 import ./sprite { Sprite, misses_change_nothing, stacked }
-import ./surface { Layer, Pointer, Surface }
-import ./ties { Link, Placement, Ties, is_in_group }
+import ./stack {
+  Floating, alone_is_one_item, filters_agree, is_in_order, is_raised, only_one_changes, outside,
+  same_stack, stack_of,
+}
+import ./surface { Layer, Pointer, Surface, labels_of, members, others, sprites_of }
+import ./ties {
+  Link, Placement, Ties, alone_unless_carrier, groups_follow_ties, is_in_group, nearest_int,
+}
 
 // Names a pointer or a drag image on the Screen that made it. A Screen never reuses one.
 pub type PointerId { screen_number: Int, number: Int }
@@ -52,13 +61,9 @@ pub unique type Screen<F: Framebuffer> {
 }
   claim @bounds == @surface.display.bounds
   claim every sprite in @surface.sprites() { sprite.is_placed_on(@bounds) }
-  // No two pointers have the same id, and no drag image is above a pointer.
-  claim every j, upper in @surface.pointers {
-    upper.number < @ids_issued and every i in 0..j {
-      spec lower = @surface.pointers[i]
-      lower.number != upper.number and (lower.layer == :drag_image or upper.layer == :pointer)
-    }
-  }
+  claim is_in_order(@surface.pointers, @ids_issued)
+  // A group never comes apart.
+  claim every number: Int { follows_its_tie(@surface, @ties, number) }
   claim every pub method { @number == old @number }
   // An id is never used again, even after its pointer is removed.
   claim every pub method { @ids_issued >= old @ids_issued }
@@ -68,40 +73,12 @@ pub unique type Screen<F: Framebuffer> {
     @surface.is_repaired_from((old self).surface)
   }
 
-// All that the application has said about a pointer. `is_visible` is its own setting.
-internal spec data Floating {
-  number: Int,
-  layer: Layer,
-  shape: Shape,
-  anchor: Anchor,
-  is_visible: Bool,
-}
-
-// A pointer has a position of its own, or else a carrier's number and an offset.
-internal spec type Anchor = at(Point) | tied(Int, Point)
-
 // The pointers, from the bottom up.
-internal spec fn Screen.stack(self) -> [Floating] {
-  @surface.pointers.map(pointer => floating(pointer, @ties.link_of(pointer.number)))
-}
+internal spec fn Screen.stack(self) -> [Floating] { stack_of(@surface.pointers, @ties) }
 
-spec fn floating(pointer: Pointer, link: Link?) -> Floating {
-  Floating {
-    number: pointer.number,
-    layer: pointer.layer,
-    shape: pointer.sprite.shape,
-    anchor: if link is some(tie) {
-      :tied(tie.carrier, tie.offset)
-    } else {
-      :at(pointer.sprite.position)
-    },
-    is_visible: if link is some(tie) { tie.is_shown } else { pointer.sprite.is_visible },
-  }
-}
-
-// Where the pointer at this place in the stack really is, and whether it's drawn.
-internal spec fn Screen.placement(self, at: Int) -> Placement? {
-  @surface.sprites().get(at).map(sprite => placement_of(sprite))
+// Where the pointer with this number really is, and whether it's drawn.
+internal spec fn Screen.placement(self, number: Int) -> Placement? {
+  placement_on(@surface, number)
 }
 
 internal spec fn Screen.place_of(self, id: PointerId) -> Int? {
@@ -111,6 +88,13 @@ internal spec fn Screen.place_of(self, id: PointerId) -> Int? {
 
 internal spec fn Screen.is_in_group(self, root: PointerId, number: Int) -> Bool {
   is_in_group(@ties.links, root.number, number)
+}
+
+// True if every pointer outside a group is just as it was `before` on the display.
+internal spec fn Screen.has_kept_others(self, before: Screen<F>, root: PointerId) -> Bool {
+  @surface.labels() == before.surface.labels() and every i, label in @surface.labels() {
+    @is_in_group(root, label.0) or @surface.sprites()[i] == before.surface.sprites()[i]
+  }
 }
 
 // True if `floating` has been put into `before`, above all the others in its layer.
@@ -152,6 +136,26 @@ internal spec fn Screen.drew(self, before: Screen<F>, x: Int, y: Int, color: Pix
         == if color is some(given) { before.rounded(given) } else { before.picture_at(x, y) })
 }
 
+// Each sprite is what the application asked for. One that's tied is at its carrier's position plus
+// its offset, or as near as an Int gets, and is drawn just if it's shown and its carrier is drawn.
+internal proof fn groups_hold_together<F: Framebuffer>(screen: Screen<F>) {
+  spec sprites = screen.surface.sprites()
+  claim every i, pointer in screen.stack() {
+    match pointer.anchor {
+      :at(position) =>
+        sprites[i].position == position and sprites[i].is_visible == pointer.is_visible
+      :tied(carrier, offset) => any j in 0..sprites.size {
+        screen.stack()[j].number == carrier
+          and sprites[i].position.x == nearest_int(sprites[j].position.x + offset.x)
+          and sprites[i].position.y == nearest_int(sprites[j].position.y + offset.y)
+          and sprites[i].is_visible == (pointer.is_visible and sprites[j].is_visible)
+      }
+    }
+  }
+
+  numbers_find_sprites(screen.surface.labels(), sprites)
+}
+
 // With every pointer hidden, the display holds exactly the picture.
 internal proof fn hiding_leaves_the_picture<F: Framebuffer>(screen: Screen<F>) {
   claim if screen.framebuffer().known_rounded_pixels() is some(known)
@@ -162,6 +166,7 @@ internal proof fn hiding_leaves_the_picture<F: Framebuffer>(screen: Screen<F>) {
   }
 
   sprites = screen.surface.sprites()
+  groups_hold_together(screen)
   if screen.stack().all(pointer => not pointer.is_visible) {
     prove every x: Int, y: Int {
       stacked(sprites, x, y, screen.picture_at(x, y)) == screen.picture_at(x, y)
@@ -229,10 +234,13 @@ pub fn Screen.add(
     (old self).stack(),
   )
 
+  proof numbers_find_sprites(@surface.labels(), @surface.sprites())
   number = @ids_issued
   @ids_issued = number.checked_add(1) else ids_ran_out()
+  prove @placement(number) is none and @ties.link_of(number) is none
   index = @end_of(layer)
   @surface.insert(index, number, layer, Sprite.new(shape, position, true, @bounds))
+  proof insert_keeps_placements((old self).surface, @surface, index)
   prove @stack().without(index) == (old self).stack()
   prove @stack()[index]
     == Floating { number, layer, shape: old shape, anchor: :at(position), is_visible: true }
@@ -247,14 +255,56 @@ pub fn Screen.add_tied(
   offset: Point,
   layer: Layer = :pointer,
 ) -> PointerId fails UnknownPointer {
+  claim if (old self).place_of(carrier) is none {
+    fails and identical(self, old self)
+  } else {
+    succeeds
+  }
+
+  claim if succeeds {
+    result.screen_number == @number
+      and result.number == old @ids_issued
+      and @ids_issued == result.number + 1
+  }
+
+  claim if succeeds {
+    @has_on_top(
+      Floating {
+        number: result.number,
+        layer,
+        shape,
+        anchor: :tied(carrier.number, offset),
+        is_visible: true,
+      },
+      (old self).stack(),
+    )
+  }
+
+  proof numbers_find_sprites(@surface.labels(), @surface.sprites())
   from = placement_of(@surface.pointers[@index_of(carrier)].sprite)
   number = @ids_issued
   @ids_issued = number.checked_add(1) else ids_ran_out()
+  prove @placement(number) is none and @ties.link_of(number) is none
+  prove @placement(carrier.number) == from
   link = Link { number, carrier: carrier.number, offset, is_shown: true }
   to = link.follow(from)
   index = @end_of(layer)
   @surface.insert(index, number, layer, Sprite.new(shape, to.position, to.is_drawn, @bounds))
+  proof insert_keeps_placements((old self).surface, @surface, index)
+  prove every each in @ties.links {
+    follows_its_tie((old self).surface, @ties, each.number) and each.carrier != number
+  }
+
   @ties.add(link)
+  prove @stack().without(index) == (old self).stack()
+  prove @stack()[index] == Floating {
+    number,
+    layer,
+    shape: old shape,
+    anchor: :tied(carrier.number, offset),
+    is_visible: true,
+  }
+
   PointerId { screen_number: @number, number }
 }
 
@@ -264,19 +314,54 @@ internal fn ids_ran_out() -> never { panic("the screen has used all of its ids")
 pub fn Screen.remove(edit self, id: PointerId) fails UnknownPointer {
   spec before = (old self).stack()
   claim match (old self).place_of(id) {
-    some(_) =>
-      succeeds and @stack() == before.filter(each => not (old self).is_in_group(id, each.number))
+    some(_) => succeeds and @stack() == outside(before, old @ties, id.number)
     none => fails and identical(self, old self)
   }
 
   index = @index_of(id)
-  if @ties.is_carrier(id.number) {
-    group = @ties.group(id.number)
-    @surface.remove_all(group)
-    @ties.untie_all(group)
-  } else {
-    @surface.remove(index)
-    @ties.untie(id.number)
+  if @ties.is_carrier(id.number) { return @remove_group(id) }
+  @remove_alone(index)
+  proof alone_is_one_item((old self).surface.pointers, old @ties, index)
+}
+
+fn Screen.remove_alone(edit self, index: Size) {
+  require index < @surface.pointers.size
+  proved require not @ties.is_carrier(@surface.pointers[index].number)
+  claim @surface.is_repaired_from((old self).surface)
+  claim @stack() == (old self).stack().without(index)
+
+  @ties.untie(@surface.pointers[index].number)
+  @surface.remove(index)
+  proof {
+    insert_keeps_placements(@surface, (old self).surface, index)
+    same_stack(
+      @surface.pointers,
+      @ties,
+      (old self).surface.pointers.without(index),
+      (old self).ties,
+    )
+  }
+}
+
+fn Screen.remove_group(edit self, root: PointerId) {
+  spec start = old self
+  claim @surface.is_repaired_from(start.surface)
+  claim @stack() == outside(start.stack(), start.ties, root.number)
+
+  group = @ties.group(root.number)
+  spec rest = others(start.surface.pointers, group)
+  prove is_in_order(rest, @ids_issued)
+  @surface.remove_all(group)
+  @ties.untie_all(group)
+  prove every i, pointer in @surface.pointers {
+    @surface.labels()[i] == (rest[i].number, rest[i].layer) and pointer.sprite == rest[i].sprite
+  }
+
+  proof {
+    groups_follow_ties(start.ties, root.number)
+    removal_keeps_placements(start.surface.pointers, group)
+    filters_agree(start.surface.pointers, start.ties, root.number, group)
+    same_stack(@surface.pointers, @ties, rest, start.ties)
   }
 }
 
@@ -284,18 +369,65 @@ pub fn Screen.remove(edit self, id: PointerId) fails UnknownPointer {
 // plus `offset`. From then on it follows the carrier, and is drawn only while the carrier is.
 pub fn Screen.tie(edit self, id: PointerId, carrier: PointerId, offset: Point)
     fails UnknownPointer | CircularTie {
+  spec before = (old self).stack()
+  claim if (old self).place_of(id) is some(at) and (old self).place_of(carrier) is not none {
+    if (old self).is_in_group(id, carrier.number) {
+      fails CircularTie
+    } else {
+      succeeds
+        and @stack() == before.with_item_at(at, Floating {
+          ..before[at],
+          anchor: :tied(carrier.number, offset),
+        })
+    }
+  } else {
+    fails UnknownPointer
+  }
+
+  claim if succeeds { @has_kept_others(old self, id) } else { identical(self, old self) }
+
+  proof numbers_find_sprites(@surface.labels(), @surface.sprites())
   index = @index_of(id)
   from = placement_of(@surface.pointers[@index_of(carrier)].sprite)
+  prove @placement(carrier.number) == from
   link = Link { number: id.number, carrier: carrier.number, offset, is_shown: @setting(index) }
   if not @ties.tie(link) { fail CircularTie {} }
   place(edit @surface, @ties, index, link.follow(from))
+  proof only_one_changes(
+    (old self).surface.pointers,
+    (old self).ties,
+    @surface.pointers,
+    @ties,
+    index,
+  )
 }
 
 // Frees a pointer from its carrier, if it has one. It stays where it is, and keeps what it carries.
-pub fn Screen.untie(edit self, id: PointerId) fails UnknownPointer { @move(id, @position(id)) }
+pub fn Screen.untie(edit self, id: PointerId) fails UnknownPointer {
+  spec before = (old self).stack()
+  claim match (old self).place_of(id) {
+    some(at) => succeeds
+      and (old self).placement(id.number) is some(was)
+      and @stack() == before.with_item_at(at, Floating { ..before[at], anchor: :at(was.position) })
+      and @has_kept_others(old self, id)
+    none => fails and identical(self, old self)
+  }
+
+  @move(id, @position(id))
+}
 
 // Returns a pointer's carrier and offset, or none if it isn't tied.
 pub fn Screen.tie_of(self, id: PointerId) -> Tie? fails UnknownPointer {
+  claim if @place_of(id) is some(at) {
+    succeeds and match result {
+      some(tie) => tie.carrier.screen_number == @number
+        and @stack()[at].anchor == :tied(tie.carrier.number, tie.offset)
+      none => @stack()[at].anchor is :at(_)
+    }
+  } else {
+    fails
+  }
+
   _ = @index_of(id)
   link = try @ties.link_of(id.number)
   Tie { carrier: PointerId { screen_number: @number, number: link.carrier }, offset: link.offset }
@@ -308,6 +440,7 @@ pub fn Screen.move(edit self, id: PointerId, position: Point) fails UnknownPoint
   claim match (old self).place_of(id) {
     some(at) => succeeds
       and @stack() == before.with_item_at(at, Floating { ..before[at], anchor: :at(position) })
+      and @has_kept_others(old self, id)
     none => fails and identical(self, old self)
   }
 
@@ -315,9 +448,16 @@ pub fn Screen.move(edit self, id: PointerId, position: Point) fails UnknownPoint
   is_drawn = @setting(index)
   @ties.untie(id.number)
   place(edit @surface, @ties, index, Placement { position, is_drawn })
+  proof only_one_changes(
+    (old self).surface.pointers,
+    (old self).ties,
+    @surface.pointers,
+    @ties,
+    index,
+  )
 }
 
-// Changes a pointer's look. The new shape's hotspot goes where the old one's was.
+// Changes just this pointer's look. The new shape's hotspot goes where the old one's was.
 pub fn Screen.set_shape(edit self, id: PointerId, take shape: Shape) fails UnknownPointer {
   spec before = (old self).stack()
   claim match (old self).place_of(id) {
@@ -325,10 +465,13 @@ pub fn Screen.set_shape(edit self, id: PointerId, take shape: Shape) fails Unkno
     none => fails and identical(self, old self)
   }
 
+  proof numbers_find_sprites(@surface.labels(), @surface.sprites())
   index = @index_of(id)
   sprite = @surface.pointers[index].sprite
   reshaped = Sprite.new(shape, sprite.position, sprite.is_visible, @bounds)
   @surface.replace_sprite(index, reshaped)
+  proof numbers_find_sprites(@surface.labels(), @surface.sprites())
+  prove every number: Int { @placement(number) == (old self).placement(number) }
 }
 
 // Brings a pointer, and each one that it carries, to the top of its own layer. They keep their
@@ -336,24 +479,53 @@ pub fn Screen.set_shape(edit self, id: PointerId, take shape: Shape) fails Unkno
 pub fn Screen.raise(edit self, id: PointerId) fails UnknownPointer {
   spec before = (old self).stack()
   claim match (old self).place_of(id) {
-    some(at) =>
-      succeeds and (@ties.is_carrier(id.number) or @has_on_top(before[at], before.without(at)))
+    some(at) => succeeds
+      and if @ties.is_carrier(id.number) {
+        is_raised(before, @ties, id.number, @stack())
+      } else {
+        @has_on_top(before[at], before.without(at))
+      }
     none => fails and identical(self, old self)
   }
 
+  claim @ties == old @ties
+
   index = @index_of(id)
-  if @ties.is_carrier(id.number) { return @surface.raise_all(@ties.group(id.number)) }
+  if @ties.is_carrier(id.number) { return @raise_group(id) }
+  @raise_alone(index)
+}
+
+fn Screen.raise_alone(edit self, index: Size) {
+  require index < @surface.pointers.size
+  spec before = (old self).stack()
+  claim @surface.is_repaired_from((old self).surface)
+  claim @has_on_top(before[index], before.without(index))
+
   top = @end_of(@surface.pointers[index].layer) - 1
   if index < top { @surface.restack(index, top) }
-  prove @stack()[top] == (old self).stack()[index]
-    and @stack().without(top) == (old self).stack().without(index)
+  proof reorder_keeps_placements((old self).surface.pointers, @surface.pointers)
+  prove @stack()[top] == before[index] and @stack().without(top) == before.without(index)
+}
+
+fn Screen.raise_group(edit self, root: PointerId) {
+  claim @surface.is_repaired_from((old self).surface)
+  claim is_raised((old self).stack(), @ties, root.number, @stack())
+
+  group = @ties.group(root.number)
+  @surface.raise_all(group, @end_of(:drag_image))
+  proof {
+    reorder_keeps_placements((old self).surface.pointers, @surface.pointers)
+    filters_agree((old self).surface.pointers, @ties, root.number, group)
+    filters_agree(@surface.pointers, @ties, root.number, group)
+  }
 }
 
 pub fn Screen.hide(edit self, id: PointerId) fails UnknownPointer {
   spec before = (old self).stack()
   claim match (old self).place_of(id) {
-    some(at) =>
-      succeeds and @stack() == before.with_item_at(at, Floating { ..before[at], is_visible: false })
+    some(at) => succeeds
+      and @stack() == before.with_item_at(at, Floating { ..before[at], is_visible: false })
+      and @has_kept_others(old self, id)
     none => fails and identical(self, old self)
   }
 
@@ -363,8 +535,9 @@ pub fn Screen.hide(edit self, id: PointerId) fails UnknownPointer {
 pub fn Screen.show(edit self, id: PointerId) fails UnknownPointer {
   spec before = (old self).stack()
   claim match (old self).place_of(id) {
-    some(at) =>
-      succeeds and @stack() == before.with_item_at(at, Floating { ..before[at], is_visible: true })
+    some(at) => succeeds
+      and @stack() == before.with_item_at(at, Floating { ..before[at], is_visible: true })
+      and @has_kept_others(old self, id)
     none => fails and identical(self, old self)
   }
 
@@ -375,26 +548,36 @@ fn Screen.set_visible(edit self, id: PointerId, is_visible: Bool) {
   claim @surface.is_repaired_from((old self).surface)
   spec before = (old self).stack()
   claim match (old self).place_of(id) {
-    some(at) =>
-      succeeds and @stack() == before.with_item_at(at, Floating { ..before[at], is_visible })
+    some(at) => succeeds
+      and @stack() == before.with_item_at(at, Floating { ..before[at], is_visible })
+      and @has_kept_others(old self, id)
     none => fails and identical(self, old self)
   }
 
+  proof numbers_find_sprites(@surface.labels(), @surface.sprites())
   index = @index_of(id)
   position = @surface.pointers[index].sprite.position
   is_drawn = is_visible and not has_hidden_carrier(@surface.pointers, @ties, id.number)
   @ties.set_shown(id.number, is_visible)
   place(edit @surface, @ties, index, Placement { position, is_drawn })
+  proof only_one_changes(
+    (old self).surface.pointers,
+    (old self).ties,
+    @surface.pointers,
+    @ties,
+    index,
+  )
 }
 
 // Returns where a pointer is on the screen, whether or not it's tied.
 pub fn Screen.position(self, id: PointerId) -> Point fails UnknownPointer {
-  claim if @place_of(id) is some(at) {
-    succeeds and result == @placement(at)?.position
+  claim if @place_of(id) is not none {
+    succeeds and result == @placement(id.number)?.position
   } else {
     fails
   }
 
+  proof numbers_find_sprites(@surface.labels(), @surface.sprites())
   @surface.pointers[@index_of(id)].sprite.position
 }
 
@@ -411,6 +594,7 @@ pub fn Screen.is_visible(self, id: PointerId) -> Bool fails UnknownPointer {
 
 fn Screen.setting(self, index: Size) -> Bool {
   require index < @surface.pointers.size
+  claim result == @stack()[index].is_visible
 
   pointer = @surface.pointers[index]
   @ties.link_of(pointer.number)?.is_shown else pointer.sprite.is_visible

@@ -110,6 +110,28 @@ pub proof fn same_without(sprites: [Sprite], index: Int) {
   }
 }
 
+// Leaves out the sprites that make no difference inside an area.
+pub fn touching(sprites: [Sprite], area: Area) -> List<Sprite> {
+  claim every x: Int, y: Int, beneath: Pixel {
+    if area.has(x, y) {
+      stacked(result, x, y, beneath) == stacked(sprites, x, y, beneath)
+    }
+  }
+
+  var kept = List<Sprite>()
+  for done, sprite in sprites {
+    invariant every x: Int, y: Int, beneath: Pixel {
+      if area.has(x, y) {
+        stacked(kept, x, y, beneath) == stacked(sprites[..done], x, y, beneath)
+      }
+    }
+
+    if sprite.area.touches(area) { kept.push(sprite) }
+  }
+
+  kept
+}
+
 pub inline fn paint_all(sprites: [Sprite], x: Size, y: Size, edit pixels: [Pixel]) {
   claim every i in 0..pixels.size { pixels[i] == stacked(sprites, x + i, y, (old pixels)[i]) }
 

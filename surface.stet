@@ -1,7 +1,9 @@
 // Keeps a framebuffer and the patches beneath its pointers in step.
+part several
+
 import ./display { Display }
 import ./framebuffer { Framebuffer, Pixel }
-import ./geometry { Area, cut_from_each }
+import ./geometry { Area, cut_from_each, nowhere }
 import ./patch { Patch }
 import ./picture { Picture, Stroke }
 import ./repair { Change, Repairer }
@@ -44,6 +46,10 @@ pub type Surface<F: Framebuffer> {
 
 pub spec fn sprites_of(pointers: [Pointer]) -> [Sprite] { pointers.map(pointer => pointer.sprite) }
 
+pub spec fn labels_of(pointers: [Pointer]) -> [(Int, Layer)] {
+  pointers.map(pointer => (pointer.number, pointer.layer))
+}
+
 spec fn is_clean(patch: Patch, picture: Picture) -> Bool {
   every x: Int, y: Int {
     if patch.area.has(x, y) { patch.at(x, y) == picture.at(x, y) }
@@ -64,9 +70,7 @@ pub spec fn shows<F: Framebuffer>(
 
 pub spec fn Surface.sprites(self) -> [Sprite] { sprites_of(@pointers) }
 
-pub spec fn Surface.labels(self) -> [(Int, Layer)] {
-  @pointers.map(pointer => (pointer.number, pointer.layer))
-}
+pub spec fn Surface.labels(self) -> [(Int, Layer)] { labels_of(@pointers) }
 
 // The picture is as it was `before`. The pixels that look different have been written once, and no
 // others have.
@@ -187,15 +191,6 @@ pub fn Surface.remove(edit self, index: Size) {
   prove sprites_of(@pointers) == sprites.without(index)
 }
 
-// Removes the pointers that have some numbers, and takes them off the display together.
-pub fn Surface.remove_all(edit self, numbers: Set<Int>) {
-  @replace_sprites(@pointers.map(pointer => {
-    if numbers.has(pointer.number) { some(pointer.sprite.hidden()) } else { none }
-  }))
-
-  @pointers.retain(pointer => not numbers.has(pointer.number))
-}
-
 // Goes straight from the old look to the new one, so the pointer is never missing in between.
 pub fn Surface.replace_sprite(edit self, index: Size, take sprite: Sprite) {
   require index < @pointers.size
@@ -243,113 +238,6 @@ pub fn Surface.replace_sprite(edit self, index: Size, take sprite: Sprite) {
   edit pointer = @pointers[index]
   pointer.spare = replace(edit pointer.beneath, patch)
   prove sprites_of(@pointers) == sprites
-}
-
-// Gives new sprites to several pointers, and goes straight from the old look to the new one.
-// There's an item for each pointer, which is none if that one stays as it is.
-pub fn Surface.replace_sprites(edit self, sprites: [Sprite?]) {
-  proved require sprites.size == @pointers.size
-  proved require every given in sprites {
-    if given is some(sprite) { @display.bounds.holds(sprite.area) }
-  }
-
-  spec start = old self
-  claim @is_repaired_from(start) and @labels() == start.labels()
-  claim @sprites() == replaced(start.sprites(), sprites)
-
-  var arriving = List<Patch>()
-  for index, given in sprites {
-    var patch = Patch.empty()
-    if given is some(sprite) {
-      patch = take_spare(edit @pointers, index)
-      @gather_patch(edit patch, sprite.area, arriving)
-    }
-
-    arriving.push(patch)
-  }
-
-  change = change_to(@pointers, sprites)
-  patches = old_and_new_patches(@pointers, sprites, arriving)
-  repair_patches(edit @display, edit @repairer, patches, change, @picture)
-  install(edit @pointers, sprites, arriving)
-}
-
-pub spec fn replaced(before: [Sprite], sprites: [Sprite?]) -> [Sprite] {
-  range_list(0, before.size)
-    .map(i => if sprites.get(i) is some(some(sprite)) { sprite } else { before[i] })
-}
-
-fn take_spare(edit pointers: [Pointer], index: Size) -> Patch {
-  proved require index < pointers.size
-
-  replace(edit pointers[index].spare, Patch.empty())
-}
-
-fn change_to(pointers: [Pointer], sprites: [Sprite?]) -> Change {
-  proved require sprites.size == pointers.size
-
-  Change {
-    before: pointers.map(pointer => pointer.sprite),
-    after: List.filled_by(pointers.size, i => sprites[i] else pointers[i].sprite),
-  }
-}
-
-fn old_and_new_patches(
-  pointers: [Pointer],
-  sprites: [Sprite?],
-  arriving: [Patch],
-) -> List<read Patch> {
-  proved require sprites.size == pointers.size, arriving.size == pointers.size
-
-  var patches = List<read Patch>()
-  for index, pointer in pointers {
-    if sprites[index] is not none {
-      patches.push(arriving[index])
-      patches.push(pointer.beneath)
-    }
-  }
-
-  patches
-}
-
-fn install(edit pointers: [Pointer], sprites: [Sprite?], take arriving: List<Patch>) {
-  proved require sprites.size == pointers.size, arriving.size == pointers.size
-
-  for index, patch in take arriving {
-    if sprites[index] is some(sprite) {
-      edit pointer = pointers[index]
-      pointer.sprite = sprite
-      pointer.spare = replace(edit pointer.beneath, patch)
-    }
-  }
-}
-
-// Repairs all that some patches cover. Where they overlap, the first one does it.
-fn repair_patches<F: Framebuffer>(
-  edit display: Display<F>,
-  edit repairer: Repairer,
-  patches: [read Patch],
-  change: Change,
-  picture: ProofOnly<Picture>,
-) {
-  var done = List<Area>()
-  for patch in patches {
-    if patch.area.is_empty() { continue }
-    pieces = patch.area.without_all(done)
-    repairer.repair_all(edit display, pieces, patch, change.near(patch.area))
-    done.push(patch.area)
-  }
-}
-
-// Fills a patch with the picture in an area. Only what no pointer has saved, and `known` lacks too,
-// is read from the framebuffer.
-fn Surface.gather_patch(self, edit patch: Patch, area: Area, known: [Patch]) {
-  patch.reset(area)
-  if area.is_empty() { return }
-  var missing: List<Area> = [area]
-  for pointer in @pointers { patch.fill_from(pointer.beneath, edit missing) }
-  for other in known { patch.fill_from(other, edit missing) }
-  for piece in missing { @read_into(edit patch, piece) }
 }
 
 // Fills a patch with the picture in an area. Only what `known` lacks is read from the framebuffer.
@@ -409,6 +297,7 @@ pub fn Surface.restack(edit self, from_index: Size, to_index: Size) {
   claim @is_repaired_from(start)
   claim @pointers.size == start.pointers.size and @pointers[to_index] == start.pointers[from_index]
   claim @pointers.without(to_index) == start.pointers.without(from_index)
+  claim is_permutation(@pointers, start.pointers)
 
   area = @pointers[from_index].sprite.area
   before = sprites_touching(@pointers, area, area)
@@ -438,27 +327,6 @@ pub fn Surface.restack(edit self, from_index: Size, to_index: Size) {
       )
     }
   }
-}
-
-// Brings the pointers that have some numbers to the top of their layers, in the order they're in.
-pub fn Surface.raise_all(edit self, numbers: Set<Int>) {
-  before = @pointers.map(pointer => pointer.sprite)
-  @pointers.sort_by_int(pointer => tier(pointer, numbers))
-  change = Change { before, after: @pointers.map(pointer => pointer.sprite) }
-  repair_patches(edit @display, edit @repairer, patches_of(@pointers, numbers), change, @picture)
-}
-
-fn tier(pointer: Pointer, raised: Set<Int>) -> Int {
-  2 * Int(pointer.layer == :pointer) + Int(raised.has(pointer.number))
-}
-
-fn patches_of(pointers: [Pointer], numbers: Set<Int>) -> List<read Patch> {
-  var patches = List<read Patch>()
-  for pointer in pointers {
-    if numbers.has(pointer.number) { patches.push(pointer.beneath) }
-  }
-
-  patches
 }
 
 // Leaves out the sprites that make no difference inside either area.
