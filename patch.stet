@@ -80,19 +80,26 @@ pub fn Patch.copy_overlap(edit self, other: Patch) {
   }
 }
 
-// Takes what another patch has of the pieces that this one is missing, and cuts that out of them.
-pub fn Patch.fill_from(edit self, other: Patch, edit missing: List<Area>) {
-  proved require every piece in missing { @area.holds(piece) and not piece.is_empty() }
-  claim @area == old @area
-    and every piece in missing { @area.holds(piece) and not piece.is_empty() }
+// The pieces of an area whose pixels haven't been found yet. Its rule is a `where` and not a claim,
+// since a user's release needs it for a guard in generic code.
+pub data Gaps { area: Area, pieces: List<Area> }
+  where pieces.all(piece => piece.is_within(area) and not piece.is_empty())
+
+pub spec fn Gaps.has(self, x: Int, y: Int) -> Bool { @pieces.count(piece => piece.has(x, y)) > 0 }
+
+// Takes what another patch has of this one's gaps, and cuts that out of them.
+pub fn Patch.fill_from(edit self, other: Patch, edit gaps: Gaps) {
+  claim @area == old @area and gaps.area == old gaps.area
   claim every x: Int, y: Int {
-    if @area.has(x, y) and missing.count(piece => piece.has(x, y)) == 0 {
+    if @area.has(x, y) and not gaps.has(x, y) {
       (other.area.has(x, y) and @at(x, y) == other.at(x, y))
-        or ((old missing).count(piece => piece.has(x, y)) == 0 and @at(x, y) == (old self).at(x, y))
+        or (not (old gaps).has(x, y) and @at(x, y) == (old self).at(x, y))
     }
   }
 
-  if not missing.any(piece => piece.touches(other.area)) { return }
+  if not gaps.pieces.any(piece => piece.touches(other.area)) { return }
   @copy_overlap(other)
-  missing = cut_from_each(missing, other.area)
+
+  // allow(slow-guard): the test goes once through the list that has just been made.
+  gaps.pieces = cut_from_each(gaps.pieces, other.area)
 }

@@ -571,8 +571,10 @@ fn Screen.set_visible(edit self, id: PointerId, is_visible: Bool) {
 
 // Returns where a pointer is on the screen, whether or not it's tied.
 pub fn Screen.position(self, id: PointerId) -> Point fails UnknownPointer {
-  claim if @place_of(id) is not none {
-    succeeds and result == @placement(id.number)?.position
+  claim if @place_of(id) is some(at) {
+    succeeds
+      and result == @placement(id.number)?.position
+      and (@stack()[at].anchor is :tied(_, _) or @stack()[at].anchor == :at(result))
   } else {
     fails
   }

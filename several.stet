@@ -200,26 +200,21 @@ fn Surface.gather_patch(self, edit patch: Patch, area: Area, known: [Patch]) {
 
   patch.reset(area)
   if area.is_empty() { return }
-  var missing: List<Area> = [area]
+  var gaps = Gaps { area, pieces: [area] }
   for pointer in @pointers {
-    invariant patch.area == area
-      and every piece in missing { area.holds(piece) and not piece.is_empty() }
-    invariant if @display.is_exact() { is_clean_outside(patch, @picture, missing) }
+    invariant if @display.is_exact() { is_clean_outside(patch, @picture, gaps.pieces) }
 
-    patch.fill_from(pointer.beneath, edit missing)
+    patch.fill_from(pointer.beneath, edit gaps)
   }
 
   for other in known {
-    invariant patch.area == area
-      and every piece in missing { area.holds(piece) and not piece.is_empty() }
-    invariant if @display.is_exact() { is_clean_outside(patch, @picture, missing) }
+    invariant if @display.is_exact() { is_clean_outside(patch, @picture, gaps.pieces) }
 
-    patch.fill_from(other, edit missing)
+    patch.fill_from(other, edit gaps)
   }
 
-  for done, piece in missing {
-    invariant patch.area == area
-    invariant if @display.is_exact() { is_clean_outside(patch, @picture, missing[done..]) }
+  for done, piece in gaps.pieces {
+    invariant if @display.is_exact() { is_clean_outside(patch, @picture, gaps.pieces[done..]) }
 
     @read_into(edit patch, piece)
   }

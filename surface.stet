@@ -4,7 +4,7 @@ part several
 import ./display { Display }
 import ./framebuffer { Framebuffer, Pixel }
 import ./geometry { Area, cut_from_each, nowhere }
-import ./patch { Patch }
+import ./patch { Gaps, Patch }
 import ./picture { Picture, Stroke }
 import ./repair { Change, Repairer }
 import ./sprite { Sprite, area_fits_in_memory, misses_change_nothing, same_without, stacked }

@@ -87,6 +87,7 @@ Masked is Framebuffer {
 fn fill_beneath_a_pointer(take frame: any Framebuffer) {
   var screen = Screen.new(frame)
   pointer = screen.add(Shape.from_art("x"), Point { x: 1, y: 0 })
+  _ = screen.add_tied(Shape.from_art("o"), pointer, Point { x: 1, y: 0 }, :drag_image)
   screen.move(pointer, Point { x: 0, y: 0 })
   screen.raise(pointer)
   screen.fill_rect(screen.rect(), 0x17_1717)

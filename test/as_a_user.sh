@@ -52,7 +52,11 @@ fn use_every_call(take frame: any Framebuffer) {
   corner = Point { x: 1, y: 1 }
   arrow = screen.add(Shape.from_art("#x"), corner)
   image = screen.add(Shape.from_bitmap(Bitmap.filled(2, 2, 5), 99), corner, :drag_image)
+  badge = screen.add_tied(Shape.from_art("o"), image, corner)
+  screen.tie(image, arrow, Point { x: 0, y: 1 })
+  if screen.tie_of(badge) is some(tie) { screen.raise(tie.carrier) }
   screen.move(arrow, Point { x: 0, y: 0 })
+  screen.untie(image)
   screen.set_shape(arrow, Shape.new(2, 2, corner, (_, _) => :invert))
   screen.raise(image)
   screen.hide(image)
