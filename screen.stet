@@ -1,20 +1,20 @@
 // A framebuffer with pointers floating over it. This module takes the application's calls, looks up
 // their ids and clips their rectangles, and leaves the pixels to a Surface.
-import ./carry {
-  are_distinct, follows_its_tie, has_hidden_carrier, insert_keeps_placements, numbers_find_sprites,
-  place, placement_of, placement_on, removal_keeps_placements, reorder_keeps_placements,
-}
+import ./carry { has_hidden_carrier, place, placement_of }
 import ./framebuffer { Bitmap, Framebuffer, Pixel }
 import ./geometry { Area, Point, Rect, Transfer, plan_copy }
 import ./shape { Shape }
 import ./sprite { Sprite, misses_change_nothing, stacked }
 import ./stack {
-  Floating, alone_is_one_item, filters_agree, is_in_order, is_raised, only_one_changes, outside,
-  same_stack, stack_of,
+  Floating, alone_is_one_item, drag_images_are_lowest, filters_agree, floating,
+  insertion_keeps_order, one_more_in_stack, is_in_order, is_raised, lift_raises, restack_raises,
+  only_one_changes, outside, same_stack, stack_of,
 }
-import ./surface { Layer, Pointer, Surface, labels_of, members, others, sprites_of }
-import ./ties {
-  Link, Placement, Ties, alone_unless_carrier, groups_follow_ties, is_in_group, nearest_int,
+import ./surface { Layer, Surface, others }
+import ./ties { Link, Placement, Ties, is_in_group, nearest_int }
+import ./together {
+  holds_together, is_given, links_are_kept, new_numbers_are_free, one_more_holds, removal_holds,
+  reordering_holds, reshaping_holds, retying_leaves_the_rest,
 }
 
 // Names a pointer or a drag image on the Screen that made it. A Screen never reuses one.
@@ -63,7 +63,7 @@ pub unique type Screen<F: Framebuffer> {
   claim every sprite in @surface.sprites() { sprite.is_placed_on(@bounds) }
   claim is_in_order(@surface.pointers, @ids_issued)
   // A group never comes apart.
-  claim every number: Int { follows_its_tie(@surface, @ties, number) }
+  claim holds_together(@surface.labels(), @surface.sprites(), @ties)
   claim every pub method { @number == old @number }
   // An id is never used again, even after its pointer is removed.
   claim every pub method { @ids_issued >= old @ids_issued }
@@ -76,9 +76,9 @@ pub unique type Screen<F: Framebuffer> {
 // The pointers, from the bottom up.
 internal spec fn Screen.stack(self) -> [Floating] { stack_of(@surface.pointers, @ties) }
 
-// Where the pointer with this number really is, and whether it's drawn.
-internal spec fn Screen.placement(self, number: Int) -> Placement? {
-  placement_on(@surface, number)
+// Where the pointer at this place in the stack really is on the screen.
+internal spec fn Screen.position_at(self, at: Int) -> Point? {
+  @surface.sprites().get(at)?.position
 }
 
 internal spec fn Screen.place_of(self, id: PointerId) -> Int? {
@@ -153,7 +153,17 @@ internal proof fn groups_hold_together<F: Framebuffer>(screen: Screen<F>) {
     }
   }
 
-  numbers_find_sprites(screen.surface.labels(), sprites)
+  labels = screen.surface.labels()
+  prove every i, label in labels {
+    if screen.ties.link_of(label.0) is some(link) {
+      any j in 0..labels.size {
+        labels[j].0 == link.carrier
+          and placement_of(sprites[i]) == link.follow(placement_of(sprites[j]))
+      }
+    }
+  } by {
+    links_are_kept(labels, sprites, screen.ties, label.0)
+  }
 }
 
 // With every pointer hidden, the display holds exactly the picture.
@@ -234,17 +244,7 @@ pub fn Screen.add(
     (old self).stack(),
   )
 
-  proof numbers_find_sprites(@surface.labels(), @surface.sprites())
-  number = @ids_issued
-  @ids_issued = number.checked_add(1) else ids_ran_out()
-  prove @placement(number) is none and @ties.link_of(number) is none
-  index = @end_of(layer)
-  @surface.insert(index, number, layer, Sprite.new(shape, position, true, @bounds))
-  proof insert_keeps_placements((old self).surface, @surface, index)
-  prove @stack().without(index) == (old self).stack()
-  prove @stack()[index]
-    == Floating { number, layer, shape: old shape, anchor: :at(position), is_visible: true }
-  PointerId { screen_number: @number, number }
+  @insert(shape, layer, Placement { position, is_drawn: true }, none)
 }
 
 // Adds a new pointer or drag image that's already tied, so that it never appears anywhere else.
@@ -280,31 +280,44 @@ pub fn Screen.add_tied(
     )
   }
 
-  proof numbers_find_sprites(@surface.labels(), @surface.sprites())
   from = placement_of(@surface.pointers[@index_of(carrier)].sprite)
+  link = Link { number: @ids_issued, carrier: carrier.number, offset, is_shown: true }
+  @insert(shape, layer, link.follow(from), link)
+}
+
+// Gives the next id to a new pointer, at the top of its layer.
+fn Screen.insert(
+  edit self,
+  take shape: Shape,
+  layer: Layer,
+  to: Placement,
+  link: Link?,
+) -> PointerId {
+  spec start = old self
+  proved require if link is some(tie) {
+    tie.number == @ids_issued and is_given(@surface.labels(), @surface.sprites(), link, to)
+  }
+
+  claim @surface.is_repaired_from(start.surface)
+  claim result.screen_number == @number
+  claim result.number == start.ids_issued and @ids_issued == result.number + 1
+  claim @has_on_top(floating(result.number, layer, shape, to, link), start.stack())
+
   number = @ids_issued
-  @ids_issued = number.checked_add(1) else ids_ran_out()
-  prove @placement(number) is none and @ties.link_of(number) is none
-  prove @placement(carrier.number) == from
-  link = Link { number, carrier: carrier.number, offset, is_shown: true }
-  to = link.follow(from)
+  proof new_numbers_are_free(@surface.labels(), @surface.sprites(), @ties, number)
   index = @end_of(layer)
+  @ids_issued = number.checked_add(1) else ids_ran_out()
   @surface.insert(index, number, layer, Sprite.new(shape, to.position, to.is_drawn, @bounds))
-  proof insert_keeps_placements((old self).surface, @surface, index)
-  prove every each in @ties.links {
-    follows_its_tie((old self).surface, @ties, each.number) and each.carrier != number
+  if link is some(tie) { @ties.add(tie) }
+  prove @surface.labels().without(index) == start.surface.labels()
+    and @surface.sprites().without(index) == start.surface.sprites()
+  proof {
+    insertion_keeps_order(start.surface.pointers, @surface.pointers, index, number)
+    one_more_holds(@surface.labels(), @surface.sprites(), @ties, start.ties, index)
+    one_more_in_stack(start.surface.pointers, start.ties, @surface.pointers, @ties, index)
   }
 
-  @ties.add(link)
-  prove @stack().without(index) == (old self).stack()
-  prove @stack()[index] == Floating {
-    number,
-    layer,
-    shape: old shape,
-    anchor: :tied(carrier.number, offset),
-    is_visible: true,
-  }
-
+  prove @stack()[index] == floating(number, layer, old shape, to, link)
   PointerId { screen_number: @number, number }
 }
 
@@ -327,19 +340,15 @@ pub fn Screen.remove(edit self, id: PointerId) fails UnknownPointer {
 fn Screen.remove_alone(edit self, index: Size) {
   require index < @surface.pointers.size
   proved require not @ties.is_carrier(@surface.pointers[index].number)
-  claim @surface.is_repaired_from((old self).surface)
-  claim @stack() == (old self).stack().without(index)
+  spec start = old self
+  claim @surface.is_repaired_from(start.surface)
+  claim @stack() == start.stack().without(index)
 
   @ties.untie(@surface.pointers[index].number)
   @surface.remove(index)
   proof {
-    insert_keeps_placements(@surface, (old self).surface, index)
-    same_stack(
-      @surface.pointers,
-      @ties,
-      (old self).surface.pointers.without(index),
-      (old self).ties,
-    )
+    one_more_holds(start.surface.labels(), start.surface.sprites(), start.ties, @ties, index)
+    one_more_in_stack(@surface.pointers, @ties, start.surface.pointers, start.ties, index)
   }
 }
 
@@ -358,8 +367,7 @@ fn Screen.remove_group(edit self, root: PointerId) {
   }
 
   proof {
-    groups_follow_ties(start.ties, root.number)
-    removal_keeps_placements(start.surface.pointers, group)
+    removal_holds(start.surface.pointers, start.ties, @ties, root.number, group)
     filters_agree(start.surface.pointers, start.ties, root.number, group)
     same_stack(@surface.pointers, @ties, rest, start.ties)
   }
@@ -386,13 +394,20 @@ pub fn Screen.tie(edit self, id: PointerId, carrier: PointerId, offset: Point)
 
   claim if succeeds { @has_kept_others(old self, id) } else { identical(self, old self) }
 
-  proof numbers_find_sprites(@surface.labels(), @surface.sprites())
   index = @index_of(id)
   from = placement_of(@surface.pointers[@index_of(carrier)].sprite)
-  prove @placement(carrier.number) == from
   link = Link { number: id.number, carrier: carrier.number, offset, is_shown: @setting(index) }
   if not @ties.tie(link) { fail CircularTie {} }
-  place(edit @surface, @ties, index, link.follow(from))
+  to = link.follow(from)
+  proof retying_leaves_the_rest(
+    @surface.labels(),
+    @surface.sprites(),
+    old @ties,
+    @ties,
+    id.number,
+    to,
+  )
+  place(edit @surface, @ties, index, to)
   proof only_one_changes(
     (old self).surface.pointers,
     (old self).ties,
@@ -407,8 +422,8 @@ pub fn Screen.untie(edit self, id: PointerId) fails UnknownPointer {
   spec before = (old self).stack()
   claim match (old self).place_of(id) {
     some(at) => succeeds
-      and (old self).placement(id.number) is some(was)
-      and @stack() == before.with_item_at(at, Floating { ..before[at], anchor: :at(was.position) })
+      and (old self).position_at(at) is some(position)
+      and @stack() == before.with_item_at(at, Floating { ..before[at], anchor: :at(position) })
       and @has_kept_others(old self, id)
     none => fails and identical(self, old self)
   }
@@ -447,7 +462,16 @@ pub fn Screen.move(edit self, id: PointerId, position: Point) fails UnknownPoint
   index = @index_of(id)
   is_drawn = @setting(index)
   @ties.untie(id.number)
-  place(edit @surface, @ties, index, Placement { position, is_drawn })
+  to = Placement { position, is_drawn }
+  proof retying_leaves_the_rest(
+    @surface.labels(),
+    @surface.sprites(),
+    old @ties,
+    @ties,
+    id.number,
+    to,
+  )
+  place(edit @surface, @ties, index, to)
   proof only_one_changes(
     (old self).surface.pointers,
     (old self).ties,
@@ -465,13 +489,11 @@ pub fn Screen.set_shape(edit self, id: PointerId, take shape: Shape) fails Unkno
     none => fails and identical(self, old self)
   }
 
-  proof numbers_find_sprites(@surface.labels(), @surface.sprites())
   index = @index_of(id)
   sprite = @surface.pointers[index].sprite
   reshaped = Sprite.new(shape, sprite.position, sprite.is_visible, @bounds)
   @surface.replace_sprite(index, reshaped)
-  proof numbers_find_sprites(@surface.labels(), @surface.sprites())
-  prove every number: Int { @placement(number) == (old self).placement(number) }
+  proof reshaping_holds(@surface.labels(), (old self).surface.sprites(), @surface.sprites(), @ties)
 }
 
 // Brings a pointer, and each one that it carries, to the top of its own layer. They keep their
@@ -497,26 +519,31 @@ pub fn Screen.raise(edit self, id: PointerId) fails UnknownPointer {
 
 fn Screen.raise_alone(edit self, index: Size) {
   require index < @surface.pointers.size
-  spec before = (old self).stack()
-  claim @surface.is_repaired_from((old self).surface)
+  spec start = old self
+  spec before = start.stack()
+  claim @surface.is_repaired_from(start.surface)
   claim @has_on_top(before[index], before.without(index))
 
   top = @end_of(@surface.pointers[index].layer) - 1
   if index < top { @surface.restack(index, top) }
-  proof reorder_keeps_placements((old self).surface.pointers, @surface.pointers)
+  proof {
+    restack_raises(start.surface.pointers, @surface.pointers, @ties, index, top, @ids_issued)
+    reordering_holds(start.surface.pointers, @surface.pointers, @ties)
+  }
+
   prove @stack()[top] == before[index] and @stack().without(top) == before.without(index)
 }
 
 fn Screen.raise_group(edit self, root: PointerId) {
-  claim @surface.is_repaired_from((old self).surface)
-  claim is_raised((old self).stack(), @ties, root.number, @stack())
+  spec start = old self
+  claim @surface.is_repaired_from(start.surface)
+  claim is_raised(start.stack(), @ties, root.number, @stack())
 
   group = @ties.group(root.number)
   @surface.raise_all(group, @end_of(:drag_image))
   proof {
-    reorder_keeps_placements((old self).surface.pointers, @surface.pointers)
-    filters_agree((old self).surface.pointers, @ties, root.number, group)
-    filters_agree(@surface.pointers, @ties, root.number, group)
+    lift_raises(start.surface.pointers, @surface.pointers, @ties, root.number, group, @ids_issued)
+    reordering_holds(start.surface.pointers, @surface.pointers, @ties)
   }
 }
 
@@ -554,12 +581,21 @@ fn Screen.set_visible(edit self, id: PointerId, is_visible: Bool) {
     none => fails and identical(self, old self)
   }
 
-  proof numbers_find_sprites(@surface.labels(), @surface.sprites())
   index = @index_of(id)
   position = @surface.pointers[index].sprite.position
   is_drawn = is_visible and not has_hidden_carrier(@surface.pointers, @ties, id.number)
+  proof links_are_kept(@surface.labels(), @surface.sprites(), @ties, id.number)
   @ties.set_shown(id.number, is_visible)
-  place(edit @surface, @ties, index, Placement { position, is_drawn })
+  to = Placement { position, is_drawn }
+  proof retying_leaves_the_rest(
+    @surface.labels(),
+    @surface.sprites(),
+    old @ties,
+    @ties,
+    id.number,
+    to,
+  )
+  place(edit @surface, @ties, index, to)
   proof only_one_changes(
     (old self).surface.pointers,
     (old self).ties,
@@ -573,13 +609,12 @@ fn Screen.set_visible(edit self, id: PointerId, is_visible: Bool) {
 pub fn Screen.position(self, id: PointerId) -> Point fails UnknownPointer {
   claim if @place_of(id) is some(at) {
     succeeds
-      and result == @placement(id.number)?.position
+      and result == @position_at(at)
       and (@stack()[at].anchor is :tied(_, _) or @stack()[at].anchor == :at(result))
   } else {
     fails
   }
 
-  proof numbers_find_sprites(@surface.labels(), @surface.sprites())
   @surface.pointers[@index_of(id)].sprite.position
 }
 
@@ -617,6 +652,7 @@ fn Screen.end_of(self, layer: Layer) -> Size {
     (index < result) == (layer == :pointer or pointer.layer == :drag_image)
   }
 
+  proof drag_images_are_lowest(@surface.pointers, @ids_issued)
   match layer {
     :drag_image => @surface.pointers.count(pointer => pointer.layer == :drag_image)
     :pointer => @surface.pointers.size

@@ -1,10 +1,15 @@
 // The pointers as the application sees them. A Screen's claims use this, and it exists only in
 // proofs.
-import ./carry { are_distinct }
+import ./carry { placement_of }
 import ./geometry { Point }
 import ./shape { Shape }
-import ./surface { Layer, Pointer, labels_of, members, others, sprites_of }
-import ./ties { Link, Ties, alone_unless_carrier, groups_follow_ties, is_in_group }
+import ./surface {
+  Layer, Pointer, has_drag_images, is_lifted, labels_of, members, others, sprites_of,
+}
+import ./ties {
+  Link, Number, Placement, Ties, alone_unless_carrier, groups_follow_ties, is_in_group,
+}
+import ./together { are_distinct }
 
 // All that the application has said about a pointer. `is_visible` is its own setting.
 pub spec data Floating { number: Int, layer: Layer, shape: Shape, anchor: Anchor, is_visible: Bool }
@@ -13,20 +18,42 @@ pub spec data Floating { number: Int, layer: Layer, shape: Shape, anchor: Anchor
 pub spec type Anchor = at(Point) | tied(Int, Point)
 
 pub spec fn stack_of(pointers: [Pointer], ties: Ties) -> [Floating] {
-  pointers.map(pointer => floating(pointer, ties.link_of(pointer.number)))
+  pointers.map(pointer => entry_of(pointer, ties))
 }
 
-pub spec fn floating(pointer: Pointer, link: Link?) -> Floating {
-  Floating {
-    number: pointer.number,
-    layer: pointer.layer,
-    shape: pointer.sprite.shape,
-    anchor: if link is some(tie) {
-      :tied(tie.carrier, tie.offset)
-    } else {
-      :at(pointer.sprite.position)
-    },
-    is_visible: if link is some(tie) { tie.is_shown } else { pointer.sprite.is_visible },
+spec fn entry_of(pointer: Pointer, ties: Ties) -> Floating {
+  sprite = pointer.sprite
+  floating(
+    pointer.number,
+    pointer.layer,
+    sprite.shape,
+    placement_of(sprite),
+    ties.link_of(pointer.number),
+  )
+}
+
+pub spec fn floating(
+  number: Int,
+  layer: Layer,
+  shape: Shape,
+  placement: Placement,
+  link: Link?,
+) -> Floating {
+  match link {
+    some(tie) => Floating {
+      number,
+      layer,
+      shape,
+      anchor: :tied(tie.carrier, tie.offset),
+      is_visible: tie.is_shown,
+    }
+    none => Floating {
+      number,
+      layer,
+      shape,
+      anchor: :at(placement.position),
+      is_visible: placement.is_drawn,
+    }
   }
 }
 
@@ -64,6 +91,52 @@ pub spec fn outside(stack: [Floating], ties: Ties, root: Int) -> [Floating] {
   stack.filter(each => not is_in_group(ties.links, root, each.number))
 }
 
+pub proof fn drag_images_are_lowest(pointers: [Pointer], ids_issued: Int) {
+  require is_in_order(pointers, ids_issued)
+  claim has_drag_images(pointers, pointers.count(pointer => pointer.layer == :drag_image))
+
+  if pointers.size > 0 {
+    drag_images_are_lowest(pointers[..pointers.size - 1], ids_issued)
+  }
+}
+
+pub proof fn insertion_keeps_order(
+  before: [Pointer],
+  after: [Pointer],
+  index: Int,
+  number: Number,
+) {
+  require 0 <= index < after.size, is_in_order(before, number)
+  require labels_of(after).without(index) == labels_of(before), after[index].number == number
+  require every i, pointer in before {
+    (i < index) == (after[index].layer == :pointer or pointer.layer == :drag_image)
+  }
+
+  claim is_in_order(after, number + 1) and are_distinct(labels_of(after))
+  claim every above in after[index + 1..] { above.layer != after[index].layer }
+
+  prove every i in 0..after.size {
+    i == index or labels_of(after)[i] == labels_of(before)[if i < index { i } else { i - 1 }]
+  }
+}
+
+pub proof fn one_more_in_stack(
+  fewer: [Pointer],
+  fewer_ties: Ties,
+  more: [Pointer],
+  ties: Ties,
+  index: Int,
+) {
+  require 0 <= index < more.size,
+    are_distinct(labels_of(more)),
+    fewer_ties.has_set(ties, more[index].number, none)
+  require labels_of(more).without(index) == labels_of(fewer),
+    sprites_of(more).without(index) == sprites_of(fewer)
+  claim stack_of(more, ties).without(index) == stack_of(fewer, fewer_ties)
+
+  same_stack(fewer, fewer_ties, more.without(index), ties)
+}
+
 pub proof fn same_stack(a: [Pointer], a_ties: Ties, b: [Pointer], b_ties: Ties) {
   require labels_of(a) == labels_of(b), sprites_of(a) == sprites_of(b)
   require every pointer in b {
@@ -94,7 +167,7 @@ pub proof fn only_one_changes(
   }
 
   claim stack_of(after, ties)
-    == stack_of(before, old_ties).with_item_at(index, floating(after[index], ties.link_of(root)))
+    == stack_of(before, old_ties).with_item_at(index, entry_of(after[index], ties))
   claim after[index].number == root and after[index].layer == before[index].layer
 
   groups_follow_ties(ties, root)
@@ -127,14 +200,14 @@ pub proof fn alone_is_one_item(pointers: [Pointer], ties: Ties, at: Int) {
   outside_drops_one(stack, ties, root, at)
 }
 
-proof fn outside_drops_one(stack: [Floating], ties: Ties, root: Int, at: Int) {
+proof fn outside_drops_one(stack: [Floating], ties: Ties, root: Number, at: Int) {
   require 0 <= at < stack.size
   require every i, each in stack { is_in_group(ties.links, root, each.number) == (i == at) }
   claim outside(stack, ties, root) == stack.without(at)
 }
 
 // It's the same to pick a group out of the stack as out of the pointers.
-pub proof fn filters_agree(pointers: [Pointer], ties: Ties, root: Int, group: Set<Int>) {
+pub proof fn filters_agree(pointers: [Pointer], ties: Ties, root: Number, group: Set<Int>) {
   require every number: Int { group.has(number) == is_in_group(ties.links, root, number) }
   claim stack_of(members(pointers, group), ties) == inside(stack_of(pointers, ties), ties, root)
   claim stack_of(others(pointers, group), ties) == outside(stack_of(pointers, ties), ties, root)
@@ -142,4 +215,51 @@ pub proof fn filters_agree(pointers: [Pointer], ties: Ties, root: Int, group: Se
   if pointers.size > 0 {
     filters_agree(pointers[..pointers.size - 1], ties, root, group)
   }
+}
+
+// Moving a pointer to the top of its layer, at `top`, keeps the pointers in order.
+pub proof fn restack_raises(
+  before: [Pointer],
+  after: [Pointer],
+  ties: Ties,
+  index: Int,
+  top: Int,
+  ids_issued: Int,
+) {
+  require 0 <= index <= top < before.size,
+    after.size == before.size,
+    is_in_order(before, ids_issued)
+  require after[top] == before[index], after.without(top) == before.without(index)
+  require every i, pointer in before {
+    (i <= top) == (before[index].layer == :pointer or pointer.layer == :drag_image)
+  }
+
+  claim is_in_order(after, ids_issued)
+  claim stack_of(after, ties).without(top) == stack_of(before, ties).without(index)
+  claim every above in stack_of(after, ties)[top + 1..] { above.layer != before[index].layer }
+  claim every i in 0..after.size {
+    after[i] == before[if i == top { index } else if index <= i < top { i + 1 } else { i }]
+  }
+
+  prove every i in 0..after.size {
+    after[i] == before[if i == top { index } else if index <= i < top { i + 1 } else { i }]
+  }
+}
+
+pub proof fn lift_raises(
+  before: [Pointer],
+  after: [Pointer],
+  ties: Ties,
+  root: Number,
+  group: Set<Int>,
+  ids_issued: Int,
+) {
+  require is_in_order(before, ids_issued), is_lifted(before, group, after)
+  require every number: Int { group.has(number) == is_in_group(ties.links, root, number) }
+  claim is_in_order(after, ids_issued)
+  claim is_raised(stack_of(before, ties), ties, root, stack_of(after, ties))
+
+  permutation_distinct(after, before, pointer => pointer.number)
+  filters_agree(before, ties, root, group)
+  filters_agree(after, ties, root, group)
 }

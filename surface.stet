@@ -8,9 +8,12 @@ import ./patch { Gaps, Patch }
 import ./picture { Picture, Stroke }
 import ./repair { Change, Repairer }
 import ./sprite { Sprite, area_fits_in_memory, misses_change_nothing, same_without, stacked }
+import ./ties { Number }
 
 // Every pointer floats above every drag image.
 pub type Layer = drag_image | pointer
+
+pub type Label = (Number, Layer)
 
 pub type Pointer {
   pub readonly number: Int,
@@ -46,7 +49,7 @@ pub type Surface<F: Framebuffer> {
 
 pub spec fn sprites_of(pointers: [Pointer]) -> [Sprite] { pointers.map(pointer => pointer.sprite) }
 
-pub spec fn labels_of(pointers: [Pointer]) -> [(Int, Layer)] {
+pub spec fn labels_of(pointers: [Pointer]) -> [Label] {
   pointers.map(pointer => (pointer.number, pointer.layer))
 }
 
@@ -70,7 +73,7 @@ pub spec fn shows<F: Framebuffer>(
 
 pub spec fn Surface.sprites(self) -> [Sprite] { sprites_of(@pointers) }
 
-pub spec fn Surface.labels(self) -> [(Int, Layer)] { labels_of(@pointers) }
+pub spec fn Surface.labels(self) -> [Label] { labels_of(@pointers) }
 
 // The picture is as it was `before`. The pixels that look different have been written once, and no
 // others have.

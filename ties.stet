@@ -1,6 +1,9 @@
 // Which pointers carry which, and where that puts them. Pointers go by their numbers here.
 import ./geometry { Point }
 
+// A pointer's number, as a lemma takes it. A plain Int there has no limit.
+pub type Number = Int where Int.min_value() <= it <= Int.max_value()
+
 // Where a pointer is on the screen, and whether it's drawn there.
 pub data Placement { position: Point, is_drawn: Bool }
 
@@ -45,7 +48,7 @@ pub spec fn is_in_group(links: [Link], root: Int, number: Int) -> Bool {
 
 // A group has its root, and any other pointer just if it has that one's carrier. It never has the
 // root's own carrier.
-pub proof fn groups_follow_ties(ties: Ties, root: Int) {
+pub proof fn groups_follow_ties(ties: Ties, root: Number) {
   claim is_in_group(ties.links, root, root)
   claim every number: Int {
     if number != root {
@@ -59,7 +62,7 @@ pub proof fn groups_follow_ties(ties: Ties, root: Int) {
   groups_follow_links(ties.links, root)
 }
 
-proof fn groups_follow_links(links: [Link], root: Int) {
+proof fn groups_follow_links(links: [Link], root: Number) {
   require is_ordered(links)
   claim is_in_group(links, root, root)
   claim every link in links {
@@ -77,7 +80,7 @@ proof fn groups_follow_links(links: [Link], root: Int) {
 }
 
 // One that carries nothing is alone in its group.
-pub proof fn alone_unless_carrier(ties: Ties, root: Int) {
+pub proof fn alone_unless_carrier(ties: Ties, root: Number) {
   claim ties.is_carrier(root)
     or every number: Int { is_in_group(ties.links, root, number) == (number == root) }
 
@@ -118,11 +121,7 @@ pub fn Ties.group(self, root: Int) -> Set<Int> {
 
 // Returns where each member of a group goes when its root is given a placement.
 pub fn Ties.placements(self, root: Int, placement: Placement) -> Map<Int, Placement> {
-  claim every number: Int { result.has(number) == is_in_group(@links, root, number) }
-  claim result.get(root) == placement
-  claim every link in @links {
-    if result.get(link.carrier) is some(carrier) { result.get(link.number) == link.follow(carrier) }
-  }
+  claim @are_placements(result, root, placement)
 
   var placements = Map<Int, Placement>()
   placements[root] = placement
@@ -145,6 +144,22 @@ pub fn Ties.placements(self, root: Int, placement: Placement) -> Map<Int, Placem
   }
 
   placements
+}
+
+// True if a group's root has `placement`, and each other member has what its carrier gives it.
+pub spec fn Ties.are_placements(
+  self,
+  placements: Map<Int, Placement>,
+  root: Int,
+  placement: Placement,
+) -> Bool {
+  (every number: Int { placements.has(number) == is_in_group(@links, root, number) })
+    and placements.get(root) == placement
+    and every link in @links {
+      if placements.get(link.carrier) is some(carrier) {
+        placements.get(link.number) == link.follow(carrier)
+      }
+    }
 }
 
 // True if it's as it was `before`, except that one pointer now has this link, or none.
