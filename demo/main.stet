@@ -99,20 +99,21 @@ fn main() {
   snapshots.push(screen.framebuffer().memory)
 
   // The arrow is over the folder, but the picture that's read has no arrow in it.
-  ghost = Shape.from_bitmap(screen.read_rect(folder), 170, Point { x: 25, y: 16 })
-  dragged = screen.add(ghost, screen.position(arrow), :drag_image)
-  for step in 1..=45 {
-    for id in [dragged, arrow] { screen.move(id, Point { x: 45 + step * 2, y: 40 + step }) }
-  }
+  ghost = Shape.from_bitmap(screen.read_rect(folder), 170)
+  dragged = screen.add_tied(ghost, arrow, Point { x: -25, y: -16 }, :drag_image)
+  badge = Shape.from_bitmap(Bitmap.filled(8, 8, 0x27_ae60))
+  _ = screen.add_tied(badge, dragged, Point { x: 36, y: -4 }, :drag_image)
 
+  // The arrow carries the folder, which carries the badge.
+  for step in 1..=45 { screen.move(arrow, Point { x: 45 + step * 2, y: 40 + step }) }
   screen.move(crosshair, Point { x: 114, y: 72 })
   snapshots.push(screen.framebuffer().memory)
 
   for line in 14..22 { print_line(edit screen, line) }
   snapshots.push(screen.framebuffer().memory)
 
-  report_writes(edit screen, "All three are hidden", (edit s) => {
-    for id in [arrow, crosshair, dragged] { s.hide(id) }
+  report_writes(edit screen, "Both pointers are hidden, with all that they carry", (edit s) => {
+    for id in [arrow, crosshair] { s.hide(id) }
   })
 
   snapshots.push(screen.framebuffer().memory)

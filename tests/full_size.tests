@@ -31,3 +31,22 @@ test "a busy 1920 by 1080 screen ends up like one that never had a pointer" {
   for id in ids { busy.hide(id) }
   expect busy.close() == quiet.close()
 }
+
+test "a group of hundreds crosses a 1920 by 1080 screen, and leaves no mark" {
+  set_time_limit(120s)
+  backdrop = Bitmap.from_pixels(1920, 1080, List.filled_by(1920 * 1080, at => u32(at)))
+  var screen = Screen.new(backdrop), rng = random.new(1)
+  icon = Shape.from_bitmap(Bitmap.filled(48, 48, 0xff_0000), 128)
+  var ids: List<PointerId> = [screen.add(icon, Point { x: 900, y: 500 })]
+  for _ in 0..300 {
+    offset = Point { x: rng.below(301) - 150, y: rng.below(301) - 150 }
+    ids.push(screen.add_tied(icon, ids[rng.below(ids.size)], offset, :drag_image))
+  }
+
+  first_look = copy screen.framebuffer()
+  for x in [912, 0, 1900, Int.max_value(), 900] { screen.move(ids[0], Point { x, y: 500 }) }
+  screen.raise(ids[0])
+  expect screen.framebuffer() == first_look and screen.read_rect(screen.rect()) == backdrop
+  screen.remove(ids[0])
+  expect screen.framebuffer() == backdrop
+}
