@@ -11,7 +11,7 @@ import ./stack {
   only_one_changes, outside, same_stack, stack_of,
 }
 import ./surface { Layer, Surface, others }
-import ./ties { Link, Placement, Ties, is_in_group, nearest_int }
+import ./ties { Link, Placement, Ties, groups_follow_ties, is_in_group, nearest_int }
 import ./together {
   holds_together, is_given, links_are_kept, new_numbers_are_free, one_more_holds, removal_holds,
   reordering_holds, reshaping_holds, retying_leaves_the_rest,
@@ -331,7 +331,10 @@ pub fn Screen.remove(edit self, id: PointerId) fails UnknownPointer {
     none => fails and identical(self, old self)
   }
 
+  claim @place_of(id) is none
+
   index = @index_of(id)
+  proof groups_follow_ties(@ties, id.number)
   if @ties.is_carrier(id.number) { return @remove_group(id) }
   @remove_alone(index)
   proof alone_is_one_item((old self).surface.pointers, old @ties, index)
@@ -510,7 +513,7 @@ pub fn Screen.raise(edit self, id: PointerId) fails UnknownPointer {
     none => fails and identical(self, old self)
   }
 
-  claim @ties == old @ties
+  claim @ties == old @ties and is_permutation(@surface.pointers, old @surface.pointers)
 
   index = @index_of(id)
   if @ties.is_carrier(id.number) { return @raise_group(id) }
@@ -523,6 +526,7 @@ fn Screen.raise_alone(edit self, index: Size) {
   spec before = start.stack()
   claim @surface.is_repaired_from(start.surface)
   claim @has_on_top(before[index], before.without(index))
+  claim is_permutation(@surface.pointers, start.surface.pointers)
 
   top = @end_of(@surface.pointers[index].layer) - 1
   if index < top { @surface.restack(index, top) }
@@ -538,6 +542,7 @@ fn Screen.raise_group(edit self, root: PointerId) {
   spec start = old self
   claim @surface.is_repaired_from(start.surface)
   claim is_raised(start.stack(), @ties, root.number, @stack())
+  claim is_permutation(@surface.pointers, start.surface.pointers)
 
   group = @ties.group(root.number)
   @surface.raise_all(group, @end_of(:drag_image))
