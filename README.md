@@ -27,16 +27,21 @@ fn main() {
 }
 ```
 
-demo/main.stet drags a folder across a scrolling window, and saves four snapshots in demo.bmp. Build
-and run it with `stet build demo/main.stet -o tmp/demo && tmp/demo`.
+demo/main.stet ties a folder to the arrow, drags it across a scrolling window, and saves four
+snapshots in demo.bmp. Build and run it with
+`stet build demo/main.stet -o tmp/demo && tmp/demo`.
 
 ## The calls
 
 | Pointers | |
 |-|-|
 | `add(shape, position)` | Shows a pointer and returns its id. With a third argument of `:drag_image`, it stays beneath all pointers. |
-| `move`, `set_shape`, `raise`, `hide`, `show`, `remove` | Change one, by its id. They fail if it has been removed, or if the id is from a Screen with another number. |
-| `position(id)`, `is_visible(id)` | Say where it is, and whether it's shown. They fail in the same way. |
+| `move`, `set_shape`, `raise`, `hide`, `show`, `remove` | Change one, by its id. All but `set_shape` also affect what it carries. They fail if it has been removed, or if the id is from a Screen with another number. |
+| `position(id)`, `is_visible(id)` | Say where it is on the screen, and whether it's set to be shown. They fail in the same way. |
+| `tie(id, carrier, offset)` | Ties one to another, in place of any old tie, and moves it to the carrier's position plus the offset. It fails with `CircularTie` if the carrier is in its own group, or with `UnknownPointer`. |
+| `add_tied(shape, carrier, offset)` | Adds one that's already tied, and returns its id. A fourth argument gives its layer, as for `add`. |
+| `untie(id)` | Frees it from its carrier, if it has one. It stays where it is, and keeps what it carries. |
+| `tie_of(id)` | Returns a `Tie` with its `carrier` and `offset`, or none. |
 | `close()` | Takes them all off, and gives the framebuffer back. |
 
 | The picture | |
@@ -59,6 +64,57 @@ number can't be told apart, so one of them may take another's id for a pointer o
 **Your own display** takes the place of the `Bitmap` if it meets the trait `Framebuffer`, which has
 `width`, `height`, `read_run` and `write_run`. The demo has one. The Screen owns it, since drawing
 that went around the Screen would make the saved patches stale.
+
+## Dragging with ties
+
+Any pointer or drag image can be tied to another, its *carrier*. A carrier may carry many, and may
+itself be carried, to any depth. A *group* is one of them with all that it carries, directly or not.
+
+```stet
+import local/softcursor { Bitmap, Point, Rect, Screen, Shape }
+
+fn main() {
+  var screen = Screen.new(Bitmap.filled(640, 480, 0x33_6699))
+  home = Rect { x: 20, y: 20, width: 48, height: 48 }
+  screen.fill_rect(home, 0xf2_b632)
+  arrow = screen.add(Shape.from_art("#\n##\n#o#\n####"), Point { x: 40, y: 40 })
+
+  // Pick up. The arrow carries a ghost of the icon, and the ghost carries a badge.
+  icon = screen.read_rect(home)
+  grip = Point { x: -20, y: -20 }
+  ghost = screen.add_tied(Shape.from_bitmap(icon, 170), arrow, grip, :drag_image)
+  _ = screen.add_tied(Shape.from_art("oo\noo"), ghost, Point { x: 44, y: 0 }, :drag_image)
+
+  // Drag. Each call moves all three.
+  for step in 1..=20 { screen.move(arrow, Point { x: 40 + 12 * step, y: 40 + 5 * step }) }
+
+  // Drop.
+  corner = screen.position(ghost)
+  if corner.x >= 200 {
+    screen.fill_rect(home, 0x33_6699)
+    screen.draw_bitmap(icon, corner)
+  } else {
+    // A refused drop slides home. Moving the ghost unties it, and the badge comes along.
+    for left in reverse 0..10 {
+      x = home.x + (corner.x - home.x) * left / 10
+      screen.move(ghost, Point { x, y: home.y + (corner.y - home.y) * left / 10 })
+    }
+  }
+
+  screen.remove(ghost)  // The badge goes too, and the arrow stays.
+}
+```
+
+- `move` moves the group. It also unties the one that you move, even if its position doesn't change.
+- One is drawn only while it, its carrier, that one's carrier and so on are all set to be shown.
+  `hide` and `show` change only its own setting, and hidden ones still follow their carriers. So
+  tying or untying may make a group vanish or appear.
+- `raise` brings each member to the top of its own layer, and they keep their order among
+  themselves. Tying changes neither layer nor order.
+- `remove` removes the group, and all of its ids become unknown.
+- Where a coordinate plus an offset doesn't fit in an Int, the nearest Int is used, and what that
+  one carries goes on from there. The offset is kept, so the group comes back in shape.
+- The new calls fail for an unknown id in either place, and a call that fails changes nothing.
 
 ## A display with fewer bits
 
@@ -115,6 +171,9 @@ overlapping pointers come and go in any order.
 - A move works out the old look and the new one from those patches, and writes only the pixels that
   differ. It reads only what it newly covers. A plain 100 by 100 image that steps one pixel across a
   plain background costs 200 writes.
+- A call on a group does that once for all its members, and stays inside their old and new
+  rectangles. It reads only what no pointer covered before. Each member that's on the screen is
+  compared with every pointer, so 10,000 of them on the screen take over a second.
 - Drawing lifts a pointer only where it's in the way, and only in a working row in memory. The row
   reaches the display with the pointer already back on it, so nothing flickers.
 - A read takes the covered pixels from the patches, and writes nothing.
@@ -125,6 +184,7 @@ These times are from bench/main.stet, for 1920 by 1080 pixels in memory, on one 
 |-|-:|
 | Move a 32 by 32 arrow | 4 µs |
 | Move a 256 by 256 image, solid or translucent | 64 or 137 µs |
+| Move the arrow while it carries four translucent 48 by 48 images | 50 µs |
 | Fill 8 by 16 pixels, with 8 pointers shown | 0.1 µs |
 | Fill or scroll the whole screen, with 8 pointers shown | 0.5 or 0.6 ms |
 | The same on bare memory, with no Screen | 0.5 ms |
@@ -136,7 +196,7 @@ that rounds, it has only rounded colors.
 
 **Proved for a `Bitmap`, and for any display that proves it gives back what was written, whether
 whole or rounded as it says:**
-- After every call, the display shows the picture with each visible pointer on top, in order, and
+- After every call, the display shows the picture with each drawn pointer on top, in order, and
   then rounded once. A shape's hotspot lands on its position, whichever edges it hangs off.
 - Hiding every pointer, or closing the screen, leaves exactly the picture. After any series of
   fills, draws, copies and scrolls, that's what a screen with no pointers holds (proved.stet).
@@ -144,8 +204,9 @@ whole or rounded as it says:**
 - A fill, a draw, a copy or a scroll changes the picture just as the tables above say, even where a
   copy overlaps its source. Each color is rounded, whether or not a pointer is over it.
 - Only drawing changes the picture. Any other call writes the pixels that it makes look different
-  after rounding, once each, and no others. So nothing flickers, and no pointer is redrawn without
-  need.
+  after rounding, once each, and no others, even if it changes a whole group. So nothing flickers,
+  and no pointer is redrawn without need.
+- All of these hold whatever is tied, and for the calls that tie and untie.
 
 Your own display is covered if it says what it holds. One that keeps all 32 bits adds
 `spec fn known_pixels`, as the demo does. One that rounds adds `spec fn known_rounded_pixels`, as
@@ -156,8 +217,15 @@ above, it's up to you to see that it gives back what it says.
 **Proved for every display:**
 - Each run that's read or written is inside the framebuffer, and isn't empty.
 - Drawing writes each pixel that it covers once, and no other. An edit that fails may write fewer.
-- Each call on a pointer changes just that pointer, and fails just when its id is unknown. Ids
-  aren't used again, and drag images stay beneath pointers.
+- A group never comes apart. After every call, whatever is tied has a carrier that's still there,
+  and is at that one's position plus its offset, or the nearest that an Int can hold. It's drawn
+  just when it's set to be shown and its carrier is drawn. Nothing carries itself.
+- Each call on a pointer changes just that one's position, tie, shape or setting, and the rest of
+  its group follows. `remove` removes just the group. `raise` puts its members at the top of their
+  layers, and keeps both their order and that of the others.
+- Such a call fails just when an id is unknown, or when `tie` is given a carrier in the pointer's
+  own group, and then it changes nothing. `position`, `is_visible` and `tie_of` give the true
+  answers. Ids aren't used again, and drag images stay beneath pointers.
 - Every call that's given an id from a Screen with another number fails, and leaves the Screen and
   its display as they were.
 - A read fails just when its rectangle isn't empty and part of it is off the screen.
@@ -181,6 +249,8 @@ that you ask of a Bitmap has to be inside it.
   black and white one.
 - Which pixels a call reads, and that neighbors in a row share one call of the display. A run may be
   split only at the edge of a pointer's rectangle, or of a scroll's gap.
+- That a call on a group reads and writes only inside its members' old and new rectangles, and that
+  a group may be deep. The tests have a chain of 1,000.
 - That your display gets no extra calls. The proofs cover the reads and writes that go through
   display.stet, and trust it to pass each one on just once.
 - That `edit_rect` draws what its closure left, rounded, passes on its failure, and keeps just the
@@ -193,7 +263,7 @@ tests/against_model.tests makes many random calls, and compares the colors, the 
 and the runs of each with a plain version that repaints the whole screen. The times above are
 measured by hand, and the package hasn't been run on a real display.
 
-Your program's first `stet prove` or release proves about 50 of the package's claims again for your
-display, which can take half a minute. Your release works under `must only panic explicitly`, and
+Your program's first `stet prove` or release proves about 65 of the package's claims again for your
+display, which can take most of a minute. Your release works under `must only panic explicitly`, and
 not under `must not panic`, which refuses the three panics above. test/as_a_user.sh checks that a
 new program can be released, and slow/rounding_as_a_user.sh does so for displays that round.
