@@ -40,10 +40,9 @@ pub fn place<F: Framebuffer>(edit surface: Surface<F>, ties: Ties, index: Size, 
   }
 
   pointer = surface.pointers[index]
+  if to == placement_of(pointer.sprite) { return }
   bounds = surface.display.bounds
-  if to == placement_of(pointer.sprite) {
-    proof one_follows(start.labels(), start.sprites(), surface.sprites(), ties, index)
-  } else if ties.is_carrier(pointer.number) {
+  if ties.is_carrier(pointer.number) {
     placements = ties.placements(pointer.number, to)
     surface.replace_sprites(placed_sprites(surface.pointers, placements, bounds))
     proof group_follows(

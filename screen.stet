@@ -161,8 +161,6 @@ internal proof fn groups_hold_together<F: Framebuffer>(screen: Screen<F>) {
           and placement_of(sprites[i]) == link.follow(placement_of(sprites[j]))
       }
     }
-  } by {
-    links_are_kept(labels, sprites, screen.ties, label.0)
   }
 }
 
@@ -317,7 +315,6 @@ fn Screen.insert(
     one_more_in_stack(start.surface.pointers, start.ties, @surface.pointers, @ties, index)
   }
 
-  prove @stack()[index] == floating(number, layer, old shape, to, link)
   PointerId { screen_number: @number, number }
 }
 
@@ -731,6 +728,7 @@ fn Screen.fill_area(edit self, area: Area, color: Pixel) {
   edit row = resized(edit @row, area.width())
   row.fill(color)
   for y in area.top..area.bottom {
+    // Drawing leaves the pointers and their ties alone.
     invariant @is_like(old self)
     invariant every x: Int, line: Int {
       @drew(old self, x, line, if area.has(x, line) and line < y { color } else { none })

@@ -12,6 +12,7 @@ pub fn Surface.replace_sprites(edit self, sprites: [Sprite?]) {
 
   var arriving = List<Patch>()
   for index, given in sprites {
+    // Nothing changes yet, except that spare patches are taken.
     invariant @pointers.size == sprites.size and every i, pointer in @pointers {
       pointer == Pointer { ..start.pointers[i], spare: pointer.spare }
     }
@@ -23,8 +24,6 @@ pub fn Surface.replace_sprites(edit self, sprites: [Sprite?]) {
     var patch = Patch.empty()
     if given is some(sprite) {
       patch = take_spare(edit @pointers, index)
-      prove sprites_of(@pointers) == start.sprites()
-      proof area_fits_in_memory(sprite)
       @gather_patch(edit patch, sprite.area, arriving)
     }
 
@@ -202,6 +201,7 @@ fn Surface.gather_patch(self, edit patch: Patch, area: Area, known: [Patch]) {
   if area.is_empty() { return }
   var gaps = Gaps { area, pieces: [area] }
   for pointer in @pointers {
+    // All but the gaps has the picture.
     invariant if @display.is_exact() { is_clean_outside(patch, @picture, gaps.pieces) }
 
     patch.fill_from(pointer.beneath, edit gaps)
@@ -344,13 +344,8 @@ fn lift(edit pointers: List<Pointer>, numbers: Set<Int>, drag_images: Size) {
   claim is_lifted(old pointers, numbers, pointers)
 
   var upper = pointers.split_off(drag_images)
-  prove old pointers == pointers + upper
-  prove (every pointer in pointers { pointer.layer == :drag_image })
-    and every pointer in upper { pointer.layer == :pointer }
   lift_in_layer(edit pointers, numbers)
   lift_in_layer(edit upper, numbers)
-  prove (every pointer in pointers { pointer.layer == :drag_image })
-    and every pointer in upper { pointer.layer == :pointer }
   pointers.append(upper)
 }
 

@@ -171,15 +171,6 @@ pub proof fn only_one_changes(
   claim after[index].number == root and after[index].layer == before[index].layer
 
   groups_follow_ties(ties, root)
-  prove every i in 0..before.size {
-    labels_of(after)[i] == labels_of(before)[i]
-      and after[i].number == before[i].number
-      and after[i].layer == before[i].layer
-  }
-
-  prove every i in 0..before.size {
-    i == index or stack_of(after, ties)[i] == stack_of(before, old_ties)[i]
-  }
 }
 
 // Leaving out the group of one that carries nothing leaves out just that one.
@@ -196,14 +187,6 @@ pub proof fn alone_is_one_item(pointers: [Pointer], ties: Ties, at: Int) {
     labels_of(pointers)[i].0 == each.number
       and is_in_group(ties.links, root, each.number) == (i == at)
   }
-
-  outside_drops_one(stack, ties, root, at)
-}
-
-proof fn outside_drops_one(stack: [Floating], ties: Ties, root: Number, at: Int) {
-  require 0 <= at < stack.size
-  require every i, each in stack { is_in_group(ties.links, root, each.number) == (i == at) }
-  claim outside(stack, ties, root) == stack.without(at)
 }
 
 // It's the same to pick a group out of the stack as out of the pointers.

@@ -108,11 +108,7 @@ pub fn Ties.group(self, root: Int) -> Set<Int> {
 
   var group = Set<Int>()
   group.add(root)
-  for done, link in @links {
-    invariant every number: Int {
-      group.has(number) == is_in_group(@links[..done], root, number)
-    }
-
+  for link in @links {
     if group.has(link.carrier) { group.add(link.number) }
   }
 

@@ -74,8 +74,6 @@ pub proof fn links_are_kept(labels: [Label], sprites: [Sprite], ties: Ties, numb
     }
   }
 
-  prove follows_its_tie(labels, sprites, ties, number)
-
   numbers_find_sprites(labels, sprites)
 }
 
@@ -85,7 +83,6 @@ pub proof fn new_numbers_are_free(labels: [Label], sprites: [Sprite], ties: Ties
   claim ties.link_of(number) is none and not ties.is_carrier(number)
 
   numbers_find_sprites(labels, sprites)
-  prove follows_its_tie(labels, sprites, ties, number)
   prove every link in ties.links { follows_its_tie(labels, sprites, ties, link.number) }
 }
 
@@ -112,7 +109,6 @@ pub proof fn retying_leaves_the_rest(
   claim is_ready(labels, sprites, ties, root, to)
 
   numbers_find_sprites(labels, sprites)
-  prove every number: Int { follows_its_tie(labels, sprites, before, number) }
 }
 
 // One pointer may be placed by itself if it carries nothing, or stays as it is.
@@ -140,12 +136,12 @@ pub proof fn one_follows(
   groups_follow_ties(ties, root)
   numbers_find_sprites(labels, before)
   numbers_find_sprites(labels, after)
+
+  // Only the root has moved.
   prove every number: Int {
     placement_in(labels, after, number)
       == if number == root { to } else { placement_in(labels, before, number) }
   }
-
-  prove every number: Int { follows_its_tie(labels, after, ties, number) }
 }
 
 pub proof fn group_follows(
@@ -169,6 +165,8 @@ pub proof fn group_follows(
   groups_follow_ties(ties, root)
   numbers_find_sprites(labels, before)
   numbers_find_sprites(labels, after)
+
+  // Each member has its new placement, and the rest have their old ones.
   prove every number: Int {
     placement_in(labels, after, number)
       == if placement_in(labels, before, number) is some(was) {
@@ -177,8 +175,6 @@ pub proof fn group_follows(
         none
       }
   }
-
-  prove every number: Int { follows_its_tie(labels, after, ties, number) }
 }
 
 pub proof fn reshaping_holds(labels: [Label], before: [Sprite], after: [Sprite], ties: Ties) {
@@ -191,11 +187,11 @@ pub proof fn reshaping_holds(labels: [Label], before: [Sprite], after: [Sprite],
 
   numbers_find_sprites(labels, before)
   numbers_find_sprites(labels, after)
+
+  // Nothing has moved.
   prove every number: Int {
     placement_in(labels, after, number) == placement_in(labels, before, number)
   }
-
-  prove every number: Int { follows_its_tie(labels, before, ties, number) }
 }
 
 // The pointer at `index` may come or go, along with its link, if it carries nothing.
@@ -262,10 +258,6 @@ pub proof fn removal_holds(
       or placement_in(labels_of(rest), sprites_of(rest), number)
         == placement_in(labels_of(pointers), sprites_of(pointers), number)
   }
-
-  prove every number: Int {
-    follows_its_tie(labels_of(pointers), sprites_of(pointers), before, number)
-  }
 }
 
 pub proof fn reordering_holds(before: [Pointer], after: [Pointer], ties: Ties) {
@@ -279,9 +271,5 @@ pub proof fn reordering_holds(before: [Pointer], after: [Pointer], ties: Ties) {
   prove every number: Int {
     placement_in(labels_of(after), sprites_of(after), number)
       == placement_in(labels_of(before), sprites_of(before), number)
-  }
-
-  prove every number: Int {
-    follows_its_tie(labels_of(before), sprites_of(before), ties, number)
   }
 }
