@@ -5,7 +5,7 @@ None.
 
 ## Rules that must always hold
 The rules about colors rest on the display giving back what was written, rounded just as it says,
-and on nothing else drawing on it.
+on any copy of its own doing just what it's asked, and on nothing else drawing on it.
 
 1. When I hide every pointer, I get exactly the picture that I'd have had if none had been shown.
 2. When I read, copy, scroll or edit the screen, I get exactly what I'd have had if no pointer had
@@ -16,13 +16,18 @@ and on nothing else drawing on it.
 4. A pointer is redrawn only when it changes or something touches its rectangle.
 5. A small movement is cheap: a call that doesn't draw writes just the pixels whose rounded color
    changes, even if it changes a whole group.
-6. Nothing flickers: a call writes a pixel at most once, and with its final color.
+6. Nothing flickers: a call writes a pixel at most once, and with its final color. A pixel that the
+   display's own copy lands on counts as written.
 7. No position or rectangle, however wild, reaches outside the framebuffer or crashes my program.
 8. An id from a Screen with another number never changes anything.
 9. A group never comes apart. After every call, whatever is tied is at its carrier's position plus
    its offset, or the nearest that a position can hold, and isn't drawn while its carrier is hidden.
 10. Nothing carries itself, directly or not, and a call on a pointer that fails changes nothing.
 11. A call on a group reads and writes nothing outside its members' old and new rectangles.
+12. Every copy that my display is given has at least one pixel, and its source and destination are
+    both wholly on the screen.
+13. A display that offers no copy is given none. A copy or a scroll reads each pixel that it moves
+    from that display and writes it back, in whole rows.
 
 ## Other rules
 - An inverting pointer inverts all that is beneath it, other pointers included. So two of them
@@ -41,6 +46,12 @@ and on nothing else drawing on it.
 - Drawing writes every pixel that it covers, even one that already has the right color.
 - Neighbors in a row are read or written in one call of the display. A write, or a read for a group,
   may be split only at the old or new edge of a pointer's rectangle, or at that of a scroll's gap.
+  On a display with its own copy, a copy's runs may also be split wherever its source or its
+  destination crosses the edge of a pointer's rectangle.
+- Only copies and scrolls use a display's own copy. It gets each pixel whose source and destination
+  are both outside every drawn pointer's rectangle, and those are neither read nor sent. The rest
+  are read and written, even under clear ink. With no pointer in the way, it gets one command.
+- A copy onto the same place, or a scroll by nothing, goes to the display like any other.
 - If an id is unknown, `tie` fails with `UnknownPointer`, even when it's given the same id twice.
 - One that's added already tied is set to be shown, and goes to the top of its own layer. It isn't
   drawn until its carrier is.
