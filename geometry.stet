@@ -95,6 +95,18 @@ pub fn Area.touches(self, other: Area) -> Bool {
   is_shared
 }
 
+// Returns one area that has just the pixels of both, if they line up and have no gap between them.
+pub fn Area.joined_with(self, other: Area) -> Area? {
+  left = min(@left, other.left)
+  top = min(@top, other.top)
+  both = Area { left, top, right: max(@right, other.right), bottom: max(@bottom, other.bottom) }
+  is_column =
+    @left == other.left and @right == other.right and both.height() <= @height() + other.height()
+  is_row =
+    @top == other.top and @bottom == other.bottom and both.width() <= @width() + other.width()
+  if is_column or is_row { both } else { none }
+}
+
 // Returns the columns that this area shares with a run of `count` pixels from (x, y) rightward.
 pub fn Area.crossing(self, x: Size, y: Size, count: Size) -> (Size, Size)? {
   claim every column: Int {

@@ -27,3 +27,12 @@ test "a diagonal step uncovers one row and one column" {
     Area { left: 10, top: 11, right: 11, bottom: 20 },
   ]
 }
+
+test "two areas join only if they make a rectangle" {
+  below = Area { ..screen, top: 480, bottom: 500 }
+  expect screen.joined_with(below) == Area { ..screen, bottom: 500 }
+  expect screen.joined_with(Area { ..screen, left: 600, right: 700 })
+    == Area { ..screen, right: 700 }
+  expect screen.joined_with(Area { ..below, top: 481 }) is none
+  expect screen.joined_with(Area { ..below, left: 1 }) is none
+}
