@@ -27,7 +27,7 @@ on any copy of its own doing just what it's asked, and on nothing else drawing o
 12. Every copy that my display is given has at least one pixel, and its source and destination are
     both wholly on the screen.
 13. A display that offers no copy is given none. A copy or a scroll reads each pixel that it moves
-    from that display and writes it back, in whole rows.
+    from that display and writes it back, a row at a time.
 
 ## Other rules
 - An inverting pointer inverts all that is beneath it, other pointers included. So two of them

@@ -1,7 +1,7 @@
 // The only module that calls the framebuffer. So what it requires is true of every run, and what it
 // counts is every write.
 import ./framebuffer { Framebuffer, Pixel }
-import ./geometry { Area }
+import ./geometry { Area, Point, Transfer }
 
 pub type Display<F: Framebuffer> {
   pub readonly frame: F,
@@ -94,4 +94,12 @@ pub inline fn Display.write_run(edit self, x: Size, y: Size, pixels: [Pixel]) {
   @frame.write_run(x, y, pixels)
   @written =
     proof_only(@written + [Area { left: x, top: y, right: x + pixels.size, bottom: y + 1 }])
+}
+
+pub inline fn Display.offers_copy(self) -> Bool { @frame.offers_own_copy() }
+
+// Has the framebuffer copy some of its own pixels. Each one that it lands on counts as written.
+pub fn Display.copy_area(edit self, transfer: Transfer) {
+  @frame.own_copy(transfer.from.rect(), Point { x: transfer.to.left, y: transfer.to.top })
+  @written = proof_only(@written + [transfer.to])
 }

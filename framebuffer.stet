@@ -1,4 +1,5 @@
 // What the package needs of a display, and a picture in memory that can stand in for one.
+import ./geometry { Point, Rect }
 
 // A color as 0xRRGGBB. The top byte is the application's, and pointers never change it.
 pub type Pixel = u32
@@ -40,6 +41,17 @@ pub trait Framebuffer: Owned {
   // never changes, and leaves alone any color that the display gives back. A display that keeps all
   // 32 bits can leave this out.
   rounded_color(self, color: Pixel) -> Pixel uses nothing { color }
+
+  // A display that can move a rectangle within its own memory says so here, always or never, and
+  // has `own_copy`. Any other leaves out both.
+  offers_own_copy(self) -> Bool uses nothing { false }
+
+  // Makes the rectangle at `corner` hold what `source` held, and changes nothing else. The two may
+  // overlap. A Screen asks only for a copy that has a pixel, and is wholly inside the framebuffer
+  // at both ends.
+  own_copy(edit self, source: Rect, corner: Point) {
+    panic("the display offers its own copy, but has no `own_copy`")
+  }
 
   // These last two are only for proofs, and can be left out. If a display says what it holds, it
   // has to prove the claims above, and the Screen's claims about colors then cover it.

@@ -45,6 +45,10 @@ pub fn Area.is_within(self, outer: Area) -> Bool {
   outer.left <= @left and @right <= outer.right and outer.top <= @top and @bottom <= outer.bottom
 }
 
+pub fn Area.rect(self) -> Rect {
+  Rect { x: @left, y: @top, width: @width(), height: @height() }
+}
+
 pub fn Area.has_row(self, y: Int) -> Bool { @top <= y < @bottom }
 
 // Returns the part of this area that's inside a caller's rectangle, or `nowhere` if none is.

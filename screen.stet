@@ -3,6 +3,7 @@
 import ./carry { has_hidden_carrier, place, placement_of }
 import ./framebuffer { Bitmap, Framebuffer, Pixel }
 import ./geometry { Area, Point, Rect, Transfer, plan_copy }
+import ./pieces { pieces_of_copy }
 import ./shape { Shape }
 import ./sprite { Sprite, misses_change_nothing, stacked }
 import ./stack {
@@ -868,6 +869,22 @@ pub fn Screen.scroll_rect(edit self, rect: Rect, dx: Int, dy: Int, background: P
 }
 
 fn Screen.copy_area(edit self, transfer: Transfer) {
+  if @surface.display.offers_copy() { @copy_in_pieces(transfer) } else { @copy_by_rows(transfer) }
+}
+
+// Hands the display all that no pointer is in the way of. Its copy would wipe a pointer at the
+// destination and smear one at the source, and to repair that afterward would flicker.
+fn Screen.copy_in_pieces(edit self, transfer: Transfer) {
+  dx = transfer.to.left - transfer.from.left
+  dy = transfer.to.top - transfer.from.top
+  pointers = @surface.pointers.map(pointer => pointer.sprite.area)
+  for piece in pieces_of_copy(transfer.to, dx, dy, pointers) {
+    part = plan_copy(transfer.from, dx, dy, piece.area)
+    if piece.is_covered { @copy_by_rows(part) } else { @surface.copy_uncovered(part) }
+  }
+}
+
+fn Screen.copy_by_rows(edit self, transfer: Transfer) {
   spec dx = transfer.to.left - transfer.from.left
   spec dy = transfer.to.top - transfer.from.top
   proved require @bounds.holds(transfer.from), @bounds.holds(transfer.to), transfer.is_by(dx, dy)

@@ -3,7 +3,7 @@ part several
 
 import ./display { Display }
 import ./framebuffer { Framebuffer, Pixel }
-import ./geometry { Area, cut_from_each, nowhere }
+import ./geometry { Area, Transfer, cut_from_each, nowhere }
 import ./patch { Gaps, Patch }
 import ./picture { Picture, Stroke }
 import ./repair { Change, Repairer }
@@ -483,6 +483,9 @@ pub fn Surface.write_clean(edit self, in_the_way: InTheWay, x: Size, y: Size, pi
   paint_over(@pointers, in_the_way, x, y, edit @painted_row)
   @display.write_run(x, y, @painted_row)
 }
+
+// Has the display copy a part of the picture that no pointer is over, at either end.
+pub fn Surface.copy_uncovered(edit self, transfer: Transfer) { @display.copy_area(transfer) }
 
 fn InTheWay.crosses_row(self, pointers: [Pointer], y: Size) -> Bool {
   proved require every index in @indexes { index < pointers.size }

@@ -1,0 +1,177 @@
+// Small scenes on a display that can copy within its own memory.
+import softcursor { Bitmap, Framebuffer, Pixel, Point, Rect, Screen, Shape }
+import ../model { Rounding }
+
+port Bus {
+  carry(command: Command)
+}
+
+type Command = read_of(Size) | write_of(Size, Size, Size) | copy_of(Rect, Point)
+
+// It has the number of pixels that were read, and the x and y of each one that was written.
+data Traffic { copies: List<(Rect, Point)> = [], reads: Int = 0, writes: List<(Int, Int)> = [] }
+shared type Recorder { traffic: Traffic = Traffic {} }
+
+fn Recorder.reset(edit self) -> Traffic { replace(edit @traffic, Traffic {}) }
+
+Recorder is Bus {
+  fn carry(edit self, command: Command) {
+    match command {
+      :read_of(count) => @traffic.reads += count
+      :write_of(x, y, count) => for i in 0..count { @traffic.writes.push((x + i, y)) }
+      :copy_of(source, corner) => @traffic.copies.push((source, corner))
+    }
+  }
+}
+
+with Bus = Recorder {}
+
+// Returns the traffic since it was last called.
+fn traffic() -> Traffic { Bus.reset() }
+
+type Panel { memory: Bitmap, can_copy: Bool = true, rounding: Rounding = :all_bits }
+
+Panel is Framebuffer {
+  fn width(self) -> Size { @memory.width }
+
+  fn height(self) -> Size { @memory.height }
+
+  fn read_run(self, x: Size, y: Size, edit pixels: [Pixel]) {
+    Bus.carry(:read_of(pixels.size))
+    @memory.read_run(x, y, edit pixels)
+  }
+
+  fn write_run(edit self, x: Size, y: Size, pixels: [Pixel]) {
+    Bus.carry(:write_of(x, y, pixels.size))
+    @memory.write_run(x, y, pixels.map(pixel => @rounding.apply(pixel)))
+  }
+
+  fn rounded_color(self, color: Pixel) -> Pixel { @rounding.apply(color) }
+
+  fn offers_own_copy(self) -> Bool { @can_copy }
+
+  fn own_copy(edit self, source: Rect, corner: Point) {
+    Bus.carry(:copy_of(source, corner))
+    before = copy @memory
+    for row in 0..source.height {
+      @memory.write_run(
+        corner.x,
+        corner.y + row,
+        before.run(source.x, source.y + row, source.width),
+      )
+    }
+  }
+}
+
+// Its pixels count up from 1.
+fn numbered(width: Size, height: Size) -> Bitmap {
+  Bitmap.from_pixels(width, height, List.filled_by(width * height, i => u32(i + 1)))
+}
+
+fn small_screen() -> Screen<Panel> { Screen.new(Panel { memory: numbered(4, 3) }) }
+
+fn rect(x: Int, y: Int, width: Int, height: Int) -> Rect { Rect { x, y, width, height } }
+
+fn at(x: Int, y: Int) -> Point { Point { x, y } }
+
+fn shown(screen: Screen<Panel>) -> List<Pixel> { screen.framebuffer().memory.pixels }
+
+fn whole_row(y: Int) -> List<(Int, Int)> { [(0, y), (1, y), (2, y), (3, y)] }
+
+test "a copy is one command" {
+  var screen = small_screen()
+  screen.copy_rect(rect(0, 0, 2, 2), at(2, 1))
+  expect traffic() == Traffic { copies: [(rect(0, 0, 2, 2), at(2, 1))] }
+  expect shown(screen) == [1, 2, 3, 4, 5, 6, 1, 2, 9, 10, 5, 6]
+}
+
+test "a scroll is one command, and the writes for its gap" {
+  var screen = small_screen()
+  screen.scroll_rect(screen.rect(), 0, -1, 0)
+  expect traffic() == Traffic { copies: [(rect(0, 1, 4, 2), at(0, 0))], writes: whole_row(2) }
+  expect shown(screen) == [5, 6, 7, 8, 9, 10, 11, 12, 0, 0, 0, 0]
+}
+
+test "a copy that overlaps its source is still one command" {
+  var screen = small_screen()
+  screen.copy_rect(rect(0, 0, 3, 2), at(1, 1))
+  expect traffic() == Traffic { copies: [(rect(0, 0, 3, 2), at(1, 1))] }
+  expect shown(screen) == [1, 2, 3, 4, 5, 1, 2, 3, 9, 5, 6, 7]
+}
+
+test "a copy is clipped before the display gets it" {
+  var screen = small_screen()
+  screen.copy_rect(rect(2, -1, 4, 4), at(0, 0))
+  expect traffic() == Traffic { copies: [(rect(2, 0, 2, 2), at(0, 1))] }
+  expect shown(screen) == [1, 2, 3, 4, 3, 4, 7, 8, 7, 8, 11, 12]
+}
+
+test "a diagonal scroll fills a gap on two sides" {
+  var screen = small_screen()
+  screen.scroll_rect(rect(1, 0, 3, 3), 1, 1, 0)
+  expect traffic() == Traffic {
+    copies: [(rect(1, 0, 2, 2), at(2, 1))],
+    writes: [(1, 0), (2, 0), (3, 0), (1, 1), (1, 2)],
+  }
+
+  expect shown(screen) == [1, 0, 0, 0, 5, 0, 2, 3, 9, 0, 6, 7]
+}
+
+test "the display gets no copy if nothing is left to copy" {
+  var screen = small_screen()
+  screen.copy_rect(rect(0, 0, 0, 3), at(1, 0))
+  screen.copy_rect(screen.rect(), at(Int.max_value(), 0))
+  expect traffic() == Traffic {}
+  screen.scroll_rect(screen.rect(), 0, 3, 0)
+  expect traffic() == Traffic { writes: whole_row(0) + whole_row(1) + whole_row(2) }
+  expect shown(screen) == List.filled(12, u32(0))
+}
+
+test "a display that offers no copy is read and written" {
+  var screen = Screen.new(Panel { memory: numbered(4, 3), can_copy: false })
+  screen.scroll_rect(screen.rect(), 0, -1, 0)
+  expect traffic() == Traffic { reads: 8, writes: whole_row(0) + whole_row(1) + whole_row(2) }
+  expect shown(screen) == [5, 6, 7, 8, 9, 10, 11, 12, 0, 0, 0, 0]
+}
+
+test "a display that rounds may copy too" {
+  var screen = Screen.new(Panel { memory: Bitmap.filled(4, 3, 0), rounding: :masked })
+  screen.fill_rect(rect(0, 0, 4, 1), 0x17_1717)
+  _ = traffic()
+  screen.copy_rect(rect(0, 0, 4, 1), at(0, 2))
+  expect traffic() == Traffic { copies: [(rect(0, 0, 4, 1), at(0, 2))] }
+  expect screen.read_rect(rect(0, 2, 4, 1)).pixels == List.filled(4, u32(0x10_1410))
+}
+
+test "the display's copy neither picks up a pointer nor lands on one" {
+  var screen = small_screen()
+  _ = screen.add(Shape.from_art("#"), at(3, 1))
+  _ = traffic()
+  screen.scroll_rect(screen.rect(), 0, -1, 0)
+  expect traffic() == Traffic {
+    copies: [(rect(0, 1, 3, 2), at(0, 0))],
+    reads: 2,
+    writes: [(3, 0), (3, 1)] + whole_row(2),
+  }
+
+  expect shown(screen) == [5, 6, 7, 8, 9, 10, 11, 0, 0, 0, 0, 0]
+  expect screen.close().memory.pixels == [5, 6, 7, 8, 9, 10, 11, 12, 0, 0, 0, 0]
+}
+
+test "a hidden pointer isn't in the way" {
+  var screen = small_screen()
+  screen.hide(screen.add(Shape.from_art("#"), at(1, 1)))
+  _ = traffic()
+  screen.copy_rect(rect(0, 1, 4, 2), at(0, 0))
+  expect traffic() == Traffic { copies: [(rect(0, 1, 4, 2), at(0, 0))] }
+}
+
+test "a 640 by 480 screen scrolls around an arrow in four commands" {
+  var screen = Screen.new(Panel { memory: numbered(640, 480) })
+  _ = screen.add(Shape.new(32, 32, at(0, 0), (_, _) => :invert), at(300, 200))
+  _ = traffic()
+  screen.scroll_rect(screen.rect(), 0, -16, 0)
+  cost = traffic()
+  expect cost.copies.size == 4 and cost.reads == 32 * 48
+  expect cost.writes.size == 32 * 48 + 640 * 16
+}
