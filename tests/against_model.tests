@@ -10,11 +10,12 @@ import ../model { PlainPointer, PlainScreen, PlainShape, Rounding }
 // A read can't change its framebuffer, so the calls that one gets are listed through a port.
 port Bus {
   carry(is_write: Bool, run: Run)
+  carry_copy(landed_on: [Int])
 }
 
 // A run is the index of its first pixel, and the index after its last.
 type Run = (Int, Int)
-data Traffic { reads: List<Run> = [], writes: List<Run> = [] }
+data Traffic { reads: List<Run> = [], writes: List<Run> = [], copies: List<List<Int>> = [] }
 shared type Recorder { traffic: Traffic = Traffic {} }
 
 fn Recorder.reset(edit self) -> Traffic { replace(edit @traffic, Traffic {}) }
@@ -23,12 +24,14 @@ Recorder is Bus {
   fn carry(edit self, is_write: Bool, run: Run) {
     if is_write { @traffic.writes.push(run) } else { @traffic.reads.push(run) }
   }
+
+  fn carry_copy(edit self, landed_on: [Int]) { @traffic.copies.push(copy landed_on) }
 }
 
 with Bus = Recorder {}
 
-// A framebuffer that reports each call, and refuses a run that the trait rules out.
-type Spy { width: Size, height: Size, rounding: Rounding, pixels: List<Pixel> }
+// A framebuffer that reports each call, and refuses a run or a copy that the trait rules out.
+type Spy { width: Size, height: Size, rounding: Rounding, can_copy: Bool, pixels: List<Pixel> }
 
 fn Spy.start_of_run(self, x: Size, y: Size, count: Size) -> Int {
   if count == 0 or x + count > @width or y >= @height { panic("a run is empty or out of bounds") }
@@ -53,16 +56,36 @@ Spy is Framebuffer {
   }
 
   fn rounded_color(self, color: Pixel) -> Pixel { @rounding.apply(color) }
+
+  fn offers_own_copy(self) -> Bool { @can_copy }
+
+  fn own_copy(edit self, source: Rect, corner: Point) {
+    if not @can_copy or source.height <= 0 { panic("a copy isn't offered, or is empty") }
+    before = copy @pixels
+    var landed_on = List<Int>()
+    for row in 0..source.height {
+      from = @start_of_run(source.x, source.y + row, source.width)
+      to = @start_of_run(corner.x, corner.y + row, source.width)
+      for i in 0..source.width {
+        @pixels[to + i] = before[from + i]
+        landed_on.push(to + i)
+      }
+    }
+
+    Bus.carry_copy(landed_on)
+  }
 }
 
 // The indexes of the pixels that a call should read and write, in order. Neighbors in a row have to
 // share a run, though a write may stop at the edge of one of the `parts`, and a read at the edge of
-// one of the `read_parts`.
+// one of the `read_parts`. The display's own copy lands on those that are `copied`.
 data Cost {
   reads: List<Int> = [],
   writes: List<Int> = [],
   parts: List<List<Int>> = [],
   read_parts: List<List<Int>> = [],
+  copied: List<Int> = [],
+  most_copies: Int = 0,
 }
 
 // Checks all that has crossed the bus since the last check.
@@ -70,6 +93,8 @@ fn expect_cost(cost: Cost, width: Size) {
   traffic = Bus.reset()
   expect_runs(traffic.reads.sorted(), cost.reads, cost.read_parts, width)
   expect_runs(traffic.writes.sorted(), cost.writes, cost.parts, width)
+  expect traffic.copies.flat_map(landed_on => landed_on).sorted() == cost.copied
+  expect traffic.copies.size <= cost.most_copies
 }
 
 fn expect_runs(runs: [Run], pixels: [Int], parts: [List<Int>], width: Size) {
@@ -103,10 +128,10 @@ data GaveUp {}
 // A plain pointer's key is the index of its id in `ids`.
 type Trial { screen: Screen<Spy>, plain: PlainScreen, ids: List<PointerId> = [], rng: Rng }
 
-fn Trial.new(width: Size, height: Size, rounding: Rounding, seed: u64) -> Trial {
+fn Trial.new(width: Size, height: Size, rounding: Rounding, can_copy: Bool, seed: u64) -> Trial {
   var rng = random.new(seed)
   picture = List.filled_by(width * height, _ => rounding.apply(any_color(edit rng)))
-  screen = Screen.new(Spy { width, height, rounding, pixels: picture })
+  screen = Screen.new(Spy { width, height, rounding, can_copy, pixels: picture })
   Trial { screen, plain: PlainScreen { width, height, rounding, picture }, rng }
 }
 
@@ -148,9 +173,9 @@ fn Trial.any_rect(edit self) -> Rect {
   Rect { x: corner.x, y: corner.y, width: size.x, height: size.y }
 }
 
-fn Trial.any_shape(edit self) -> PlainShape {
-  width = @rng.below(@plain.width + 3)
-  height = @rng.below(@plain.height + 3)
+fn Trial.any_shape(edit self, largest: Size? = none) -> PlainShape {
+  width = @rng.below((largest else @plain.width + 2) + 1)
+  height = @rng.below((largest else @plain.height + 2) + 1)
   is_crisp = @rng.below(2) == 0  // A shape with no translucent ink is painted by other code.
   rows = List.filled_by(height, _ => List.filled_by(width, _ => any_ink(edit @rng, is_crisp)))
   hotspot_x = any_number(edit @rng, width)
@@ -168,8 +193,8 @@ fn Trial.any_offset(edit self) -> Point {
 }
 
 // Returns its key.
-fn Trial.add_pointer(edit self, carrier: Int? = none) -> Int {
-  shape = @any_shape()
+fn Trial.add_pointer(edit self, carrier: Int? = none, largest: Size? = none) -> Int {
+  shape = @any_shape(largest)
   point = if carrier is none { @any_point() } else { @any_offset() }
   is_drag_image = @rng.below(2) == 0
   @plain.pointers.push(PlainPointer {
@@ -313,8 +338,7 @@ fn Trial.draw(edit self, call: DrawingCall) -> Cost {
       to = @any_point()
       @screen.copy_rect(rect, to)
       drawn = @plain.copy_rect(rect, to.x, to.y)
-      sources = @plain.shifted(drawn, i128(rect.x) - to.x, i128(rect.y) - to.y)
-      Cost { reads: sources, writes: drawn }
+      @cost_of_moving(drawn, drawn, i128(to.x) - rect.x, i128(to.y) - rect.y)
     }
     :scroll => {
       dx = any_number(edit @rng, 0)
@@ -322,8 +346,31 @@ fn Trial.draw(edit self, call: DrawingCall) -> Cost {
       @screen.scroll_rect(rect, dx, dy, color)
       drawn = @plain.scroll_rect(rect, dx, dy, color)
       moved = @plain.shifted(drawn, dx, dy).filter(at => drawn.has(at))
-      Cost { reads: @plain.shifted(moved, -i128(dx), -i128(dy)), writes: drawn, parts: [moved] }
+      @cost_of_moving(drawn, moved, dx, dy)
     }
+  }
+}
+
+// Of the pixels that are drawn, those that are `moved` come from dx to the left and dy above. A
+// display's own copy gets each one that has no pointer over it at either end.
+fn Trial.cost_of_moving(self, drawn: [Int], moved: [Int], dx: i128, dy: i128) -> Cost {
+  if not @screen.framebuffer().can_copy {
+    return Cost { reads: @plain.shifted(moved, -dx, -dy), writes: drawn, parts: [moved] }
+  }
+
+  beneath = @plain.pointers.map(pointer => @plain.covered_by(pointer.key))
+  holes = (beneath + beneath.map(part => @plain.shifted(part, dx, dy))).filter(
+    part => part.any(at => moved.has(at))
+  )
+  copied = moved.filter(at => not holes.any(hole => hole.has(at)))
+  Cost {
+    reads: @plain.shifted(moved.filter(at => not copied.has(at)), -dx, -dy),
+    writes: drawn.filter(at => not copied.has(at)),
+    parts: holes + [moved],
+    read_parts: holes.map(hole => @plain.shifted(hole, -dx, -dy)),
+    copied,
+    // The holes' edges cut the rows into bands, and the holes cut each band into stretches.
+    most_copies: (2 * holes.size + 1) * (holes.size + 1),
   }
 }
 
@@ -388,7 +435,13 @@ fn Trial.check_read(self, rect: Rect) {
 }
 
 fn run_trial(width: Size, height: Size, rounding: Rounding, seed: u64, calls: [Call]) {
-  var trial = Trial.new(width, height, rounding, seed)
+  for can_copy in [false, true] {
+    check_calls(Trial.new(width, height, rounding, can_copy, seed), seed, calls)
+  }
+}
+
+fn check_calls(take trial: Trial, seed: u64, calls: [Call]) {
+  width = trial.plain.width
   for call in calls {
     cost = trial.call(call)
     expect trial.screen.framebuffer().pixels == trial.plain.display()
@@ -446,6 +499,20 @@ test "a session that starts with deep groups, and has only calls on pointers" {
   start = List.filled(3, Call.pointer(:add)) + List.filled(15, Call.pointer(:add_tied))
   calls = any_calls(seed, 300).filter(call => call is :pointer(_))
   run_trial(10, 8, each(Rounding.all_bits, Rounding.masked), seed, start + calls)
+}
+
+test "copies and scrolls among many small pointers" {
+  seed = u64(each(0..24))
+  var trial = Trial.new(24, 16, :masked, true, seed)
+  for _ in 0..=seed { _ = trial.add_pointer(largest: 4) }
+  _ = Bus.reset()
+  kinds = [
+    Call.drawing(:copy_rect),
+    Call.drawing(:scroll),
+    Call.drawing(:draw_bitmap),
+    Call.pointer(:jump),
+  ]
+  check_calls(trial, seed, List.filled_by(80, i => kinds[i % kinds.size]))
 }
 
 test "rows that are wider than the processor's vectors" {

@@ -1,4 +1,5 @@
 // Small scenes on a display that can copy within its own memory.
+import random
 import softcursor { Bitmap, Framebuffer, Pixel, Point, Rect, Screen, Shape }
 import ../model { Rounding }
 
@@ -174,4 +175,26 @@ test "a 640 by 480 screen scrolls around an arrow in four commands" {
   cost = traffic()
   expect cost.copies.size == 4 and cost.reads == 32 * 48
   expect cost.writes.size == 32 * 48 + 640 * 16
+}
+
+test "scattered pointers cost a few commands each" {
+  var screen = Screen.new(Panel { memory: numbered(640, 480) }), rng = random.new(1)
+  var plain = Screen.new(numbered(640, 480))
+  arrow = Shape.new(12, 20, at(0, 0), (_, _) => :invert)
+  for _ in 0..40 {
+    position = at(rng.below(640), rng.below(480))
+    _ = screen.add(arrow, position)
+    _ = plain.add(arrow, position)
+  }
+
+  _ = traffic()
+
+  // A hole adds three commands, and two more if it lies across an earlier cut. A pointer makes one
+  // hole in a short, straight scroll, and otherwise two.
+  (dx, dy, holes_each) = each((0, -16, 1), (8, 0, 1), (-5, 7, 2), (30, 40, 2))
+  screen.scroll_rect(screen.rect(), dx, dy, 0)
+  plain.scroll_rect(plain.rect(), dx, dy, 0)
+  expect traffic().copies.size <= 1 + 40 * holes_each * 5
+  expect screen.framebuffer().memory == plain.framebuffer()
+  expect screen.close().memory == plain.close()
 }
