@@ -1,6 +1,6 @@
 // Times the package on a 1920 by 1080 framebuffer in memory.
 import random
-import softcursor { Bitmap, Point, Rect, Screen, Shape }
+import softcursor { Bitmap, Framebuffer, Pixel, Point, Rect, Screen, Shape }
 
 const width = 1920
 const height = 1080
@@ -65,6 +65,35 @@ fn time_drawing(pointer_count: Int, shape: Shape) {
   report("read the screen {under}", 50, _ => { _ = screen.read_rect(whole) })
 }
 
+// Its copy only counts the commands, so what's timed is the package's share of the work.
+type Copier { memory: Bitmap, commands: Int = 0 }
+
+Copier is Framebuffer {
+  fn width(self) -> Size { @memory.width }
+
+  fn height(self) -> Size { @memory.height }
+
+  fn read_run(self, x: Size, y: Size, edit pixels: [Pixel]) { @memory.read_run(x, y, edit pixels) }
+
+  fn write_run(edit self, x: Size, y: Size, pixels: [Pixel]) { @memory.write_run(x, y, pixels) }
+
+  fn offers_own_copy(self) -> Bool { true }
+
+  fn own_copy(edit self, _source: Rect, _corner: Point) { @commands += 1 }
+}
+
+fn time_own_copy(pointer_count: Int, calls: Int, shape: Shape) {
+  var screen = Screen.new(Copier { memory: noise(width, height, 1) }), rng = random.new(2)
+  for _ in 0..pointer_count {
+    _ = screen.add(shape, Point { x: rng.below(width), y: rng.below(height) })
+  }
+
+  whole = screen.rect()
+  screen.scroll_rect(whole, 0, -16, 0)
+  name = "scroll under {pointer_count} pointers, in {screen.framebuffer().commands} copies"
+  report(name, calls, _ => screen.scroll_rect(whole, 0, -16, 0))
+}
+
 // This is the least that a fill or a scroll could cost.
 fn time_bare_memory() {
   var pixels = copy noise(width, height, 1).pixels
@@ -108,5 +137,7 @@ fn main() {
   time_drags(1, 256, 400, arrow)
   time_drags(1000, 48, 20, arrow)
   for pointer_count in [0, 8, 100] { time_drawing(pointer_count, arrow) }
+  for pointer_count in [0, 8, 100] { time_own_copy(pointer_count, 50, arrow) }
+  for pointer_count in [1000, 10_000] { time_own_copy(pointer_count, 1, arrow) }
   time_bare_memory()
 }
