@@ -101,6 +101,10 @@ pub fn Area.touches(self, other: Area) -> Bool {
 
 // Returns one area that has just the pixels of both, if they line up and have no gap between them.
 pub fn Area.joined_with(self, other: Area) -> Area? {
+  claim if result is some(both) {
+    every x: Int, y: Int { both.has(x, y) == (@has(x, y) or other.has(x, y)) }
+  }
+
   left = min(@left, other.left)
   top = min(@top, other.top)
   both = Area { left, top, right: max(@right, other.right), bottom: max(@bottom, other.bottom) }

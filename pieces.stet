@@ -9,21 +9,60 @@ import ./geometry { Area, Offset, plan_copy }
 // from beneath one. If it isn't, none does.
 pub data Piece { area: Area, is_covered: Bool }
 
+// True if `a` is wholly past `b`, on a side that a copy by dx and dy doesn't come from. So `a`
+// lands on neither `b` nor its source.
+pub spec fn is_ahead(a: Area, b: Area, dx: Int, dy: Int) -> Bool {
+  (if dy > 0 { a.top >= b.bottom } else { a.bottom <= b.top })
+    or (if dx > 0 { a.left >= b.right } else { a.right <= b.left })
+}
+
+// True if the pieces make up an area, and can be copied one after another.
+pub spec fn is_plan_for(pieces: [Piece], to: Area, dx: Int, dy: Int) -> Bool {
+  (every piece in pieces { not piece.area.is_empty() and piece.area.is_within(to) })
+    and (every x: Int, y: Int {
+      if to.has(x, y) { pieces.any(piece => piece.area.has(x, y)) }
+    })
+    and every j in 0..pieces.size {
+      every i in 0..j { is_ahead(pieces[i].area, pieces[j].area, dx, dy) }
+    }
+}
+
+// True if a pointer is over a pixel of the destination, or over its source.
+pub spec fn is_in_the_way(pointers: [Area], x: Int, y: Int, dx: Int, dy: Int) -> Bool {
+  pointers.any(pointer => pointer.has(x, y) or pointer.has(x - dx, y - dy))
+}
+
 // Cuts up a copy that moves dx pixels right and dy down, and lands on `to`. The pieces are in an
 // order in which none lands on the source of a later one.
 pub fn pieces_of_copy(to: Area, dx: Offset, dy: Offset, pointers: [Area]) -> List<Piece> {
+  claim is_plan_for(result, to, dx, dy)
+  claim every piece in result {
+    every x: Int, y: Int {
+      if piece.area.has(x, y) { piece.is_covered == is_in_the_way(pointers, x, y, dx, dy) }
+    }
+  }
+
   if to.is_empty() { return [] }
   var pieces: List<Piece> = [Piece { area: to, is_covered: false }]
-  for pointer in pointers {
+  for done, pointer in pointers {
+    invariant is_plan_for(pieces, to, dx, dy)
+    invariant every piece in pieces {
+      every x: Int, y: Int {
+        if piece.area.has(x, y) {
+          piece.is_covered == is_in_the_way(pointers[..done], x, y, dx, dy)
+        }
+      }
+    }
+
     beneath = to.overlap(pointer)
     from_beneath = plan_copy(pointer, dx, dy, to).to
 
     // A short, straight scroll leaves one hole for each pointer, and so takes fewer commands.
     if beneath.joined_with(from_beneath) is some(both) {
-      cover(edit pieces, both, dx, dy)
+      cover(edit pieces, to, both, dx, dy)
     } else {
-      cover(edit pieces, beneath, dx, dy)
-      cover(edit pieces, from_beneath, dx, dy)
+      cover(edit pieces, to, beneath, dx, dy)
+      cover(edit pieces, to, from_beneath, dx, dy)
     }
   }
 
@@ -31,10 +70,17 @@ pub fn pieces_of_copy(to: Area, dx: Offset, dy: Offset, pointers: [Area]) -> Lis
 }
 
 // Marks what's inside a hole as covered, and cuts the pieces that are only partly inside it.
-fn cover(edit pieces: List<Piece>, hole: Area, dx: Offset, dy: Offset) {
+fn cover(edit pieces: List<Piece>, to: Area, hole: Area, dx: Offset, dy: Offset) {
+  proved require is_plan_for(pieces, to, dx, dy)
+  claim is_plan_for(pieces, to, dx, dy)
+  claim every piece in pieces { (old pieces).any(whole => piece.is_cut_from(whole, hole)) }
+
   if hole.is_empty() { return }
   var cut = List<Piece>()
-  for piece in pieces {
+  for done, piece in pieces {
+    invariant every part in cut { pieces[..done].any(whole => part.is_cut_from(whole, hole)) }
+    invariant is_plan_for(cut + pieces[done..], to, dx, dy)
+
     if piece.is_covered or not piece.area.touches(hole) {
       cut.push(piece)
     } else {
@@ -45,9 +91,19 @@ fn cover(edit pieces: List<Piece>, hole: Area, dx: Offset, dy: Offset) {
   pieces = cut
 }
 
+// True if it's a part of `whole`, and is covered just where that was or the hole is.
+spec fn Piece.is_cut_from(self, whole: Piece, hole: Area) -> Bool {
+  @area.is_within(whole.area) and every x: Int, y: Int {
+    if @area.has(x, y) { @is_covered == (whole.is_covered or hole.has(x, y)) }
+  }
+}
+
 // Returns the part of an area that's in a hole, and the parts around it. Those that the copy moves
 // toward come first, so that each is copied away before another lands on its source.
 fn around(area: Area, hole: Area, dx: Offset, dy: Offset) -> List<Piece> {
+  claim is_plan_for(result, area, dx, dy)
+  claim every piece in result { piece.is_cut_from(Piece { area, is_covered: false }, hole) }
+
   [above, left, right, below] = area.without(hole)
   [
     Piece { area: if dy > 0 { below } else { above }, is_covered: false },
