@@ -1,5 +1,5 @@
-// The only module that calls the framebuffer. So what it requires is true of every run, and what it
-// counts is every write.
+// The only module that calls the framebuffer. So what it requires is true of every run and every
+// copy, and what it counts is every write.
 import ./framebuffer { Framebuffer, Pixel }
 import ./geometry { Area, Point, Transfer }
 
@@ -96,10 +96,35 @@ pub inline fn Display.write_run(edit self, x: Size, y: Size, pixels: [Pixel]) {
     proof_only(@written + [Area { left: x, top: y, right: x + pixels.size, bottom: y + 1 }])
 }
 
-pub inline fn Display.offers_copy(self) -> Bool { @frame.offers_own_copy() }
-
 // Has the framebuffer copy some of its own pixels. Each one that it lands on counts as written.
 pub fn Display.copy_area(edit self, transfer: Transfer) {
-  @frame.own_copy(transfer.from.rect(), Point { x: transfer.to.left, y: transfer.to.top })
+  proved require F.offers_own_copy
+  proved require not transfer.to.is_empty(),
+    @bounds.holds(transfer.from),
+    @bounds.holds(transfer.to)
+  claim @is_like(old self)
+  claim every x: Int, y: Int {
+    @writes_to(x, y) == (old self).writes_to(x, y) + Int(transfer.to.has(x, y))
+  }
+
+  claim if @is_exact() {
+    every x: Int, y: Int {
+      @at(x, y)
+        == if transfer.to.has(x, y) {
+          (old self).at(x - transfer.dx(), y - transfer.dy())
+        } else {
+          (old self).at(x, y)
+        }
+    }
+  }
+
+  source = transfer.from.rect()
+  corner = Point { x: transfer.to.left, y: transfer.to.top }
+
+  // This is what every display is promised, in the very values that it's given.
+  prove @bounds.has_run(source.x, source.y, source.width)
+    and @bounds.has_run(corner.x, corner.y, source.width)
+    and 0 < source.height <= @bounds.bottom - max(source.y, corner.y)
+  @frame.own_copy(source, corner)
   @written = proof_only(@written + [transfer.to])
 }

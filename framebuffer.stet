@@ -42,14 +42,24 @@ pub trait Framebuffer: Owned {
   // 32 bits can leave this out.
   rounded_color(self, color: Pixel) -> Pixel uses nothing { color }
 
-  // A display that can move a rectangle within its own memory says so here, always or never, and
-  // has `own_copy`. Any other leaves out both.
-  offers_own_copy(self) -> Bool uses nothing { false }
+  // A display that can move a rectangle within its own memory sets this, and has `own_copy`. Any
+  // other leaves out both, and then none of the code that uses them is built or proved for it.
+  const offers_own_copy: Bool = false
 
   // Makes the rectangle at `corner` hold what `source` held, and changes nothing else. The two may
   // overlap. A Screen asks only for a copy that has a pixel, and is wholly inside the framebuffer
   // at both ends.
   own_copy(edit self, source: Rect, corner: Point) {
+    claim (@known_pixels() is none) == ((old self).known_pixels() is none)
+    claim (@known_rounded_pixels() is none) == ((old self).known_rounded_pixels() is none)
+    claim if (old self).known_rounded_pixels() is some(before)
+        and @known_rounded_pixels() is some(after)
+        and before.can_copy(source, corner) {
+      after.is_copied_from(before, source, corner)
+    }
+
+    claim every color: Pixel { @rounded_color(color) == (old self).rounded_color(color) }
+
     panic("the display offers its own copy, but has no `own_copy`")
   }
 
@@ -123,6 +133,27 @@ pub fn Bitmap.pixel(self, x: Int, y: Int) -> Pixel? {
 // This is 0 outside the bitmap.
 internal spec fn Bitmap.at(self, x: Int, y: Int) -> Pixel {
   if 0 <= x < @width and 0 <= y < @height { @pixels[y * @width + x] } else { 0 }
+}
+
+// True if a copy has at least one pixel, and is wholly inside the bitmap at both ends.
+pub spec fn Bitmap.can_copy(self, source: Rect, corner: Point) -> Bool {
+  source.width > 0
+    and source.height > 0
+    and 0 <= source.x <= @width - source.width
+    and 0 <= source.y <= @height - source.height
+    and 0 <= corner.x <= @width - source.width
+    and 0 <= corner.y <= @height - source.height
+}
+
+// True if the rectangle at `corner` holds what `source` held `before`, and nothing else has
+// changed.
+pub spec fn Bitmap.is_copied_from(self, before: Bitmap, source: Rect, corner: Point) -> Bool {
+  @width == before.width and @height == before.height and every x: Int, y: Int {
+    spec from_x = x - corner.x + source.x
+    spec from_y = y - corner.y + source.y
+    @at(x, y)
+      == if source.has(from_x, from_y) { before.at(from_x, from_y) } else { before.at(x, y) }
+  }
 }
 
 // Returns `count` pixels from (x, y) rightward.

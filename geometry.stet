@@ -191,6 +191,12 @@ pub type Offset = i128 where -(1 << 64) <= it <= 1 << 64
 pub data Transfer { from: Area, to: Area }
   where from.width() == to.width() and from.height() == to.height()
 
+// How far it moves to the right.
+pub fn Transfer.dx(self) -> Int { @to.left - @from.left }
+
+// How far it moves down.
+pub fn Transfer.dy(self) -> Int { @to.top - @from.top }
+
 pub spec fn Transfer.is_by(self, dx: Int, dy: Int) -> Bool {
   @to == nowhere or (@to.left - @from.left == dx and @to.top - @from.top == dy)
 }

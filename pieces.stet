@@ -16,15 +16,33 @@ pub spec fn is_ahead(a: Area, b: Area, dx: Int, dy: Int) -> Bool {
     or (if dx > 0 { a.left >= b.right } else { a.right <= b.left })
 }
 
+pub spec fn any_has(pieces: [Piece], x: Int, y: Int) -> Bool {
+  pieces.any(piece => piece.area.has(x, y))
+}
+
 // True if the pieces make up an area, and can be copied one after another.
 pub spec fn is_plan_for(pieces: [Piece], to: Area, dx: Int, dy: Int) -> Bool {
   (every piece in pieces { not piece.area.is_empty() and piece.area.is_within(to) })
     and (every x: Int, y: Int {
-      if to.has(x, y) { pieces.any(piece => piece.area.has(x, y)) }
+      if to.has(x, y) { any_has(pieces, x, y) }
     })
     and every j in 0..pieces.size {
       every i in 0..j { is_ahead(pieces[i].area, pieces[j].area, dx, dy) }
     }
+}
+
+// When a piece's turn comes, nothing has landed on it or on its source.
+pub proof fn nothing_lands_early(pieces: [Piece], at: Int, to: Area, dx: Int, dy: Int) {
+  require is_plan_for(pieces, to, dx, dy), 0 <= at < pieces.size
+  claim every x: Int, y: Int {
+    if pieces[at].area.has(x, y) {
+      not any_has(pieces[..at], x, y) and not any_has(pieces[..at], x - dx, y - dy)
+    }
+  }
+
+  claim every x: Int, y: Int {
+    any_has(pieces[..at + 1], x, y) == (any_has(pieces[..at], x, y) or pieces[at].area.has(x, y))
+  }
 }
 
 // True if a pointer is over a pixel of the destination, or over its source.

@@ -3,7 +3,7 @@
 import ./carry { has_hidden_carrier, place, placement_of }
 import ./framebuffer { Bitmap, Framebuffer, Pixel }
 import ./geometry { Area, Point, Rect, Transfer, plan_copy }
-import ./pieces { pieces_of_copy }
+import ./pieces { any_has, nothing_lands_early, pieces_of_copy }
 import ./shape { Shape }
 import ./sprite { Sprite, misses_change_nothing, stacked }
 import ./stack {
@@ -868,35 +868,53 @@ pub fn Screen.scroll_rect(edit self, rect: Rect, dx: Int, dy: Int, background: P
   }
 }
 
+// Since `before`, the picture's pixels have been copied, and nothing else has been written.
+spec fn Screen.has_copied(self, before: Screen<F>, transfer: Transfer) -> Bool {
+  @is_like(before) and every x: Int, y: Int {
+    spec color = before.picture_at(x - transfer.dx(), y - transfer.dy())
+    @drew(before, x, y, if transfer.to.has(x, y) { color } else { none })
+  }
+}
+
 fn Screen.copy_area(edit self, transfer: Transfer) {
-  if @surface.display.offers_copy() { @copy_in_pieces(transfer) } else { @copy_by_rows(transfer) }
+  proved require @bounds.holds(transfer.from), @bounds.holds(transfer.to)
+  claim @has_copied(old self, transfer)
+
+  if F.offers_own_copy { @copy_in_pieces(transfer) } else { @copy_by_rows(transfer) }
 }
 
 // Hands the display all that no pointer is in the way of. Its copy would wipe a pointer at the
 // destination and smear one at the source, and to repair that afterward would flicker.
 fn Screen.copy_in_pieces(edit self, transfer: Transfer) {
-  dx = transfer.to.left - transfer.from.left
-  dy = transfer.to.top - transfer.from.top
-  pointers = @surface.pointers.map(pointer => pointer.sprite.area)
-  for piece in pieces_of_copy(transfer.to, dx, dy, pointers) {
+  proved require F.offers_own_copy
+  proved require @bounds.holds(transfer.from), @bounds.holds(transfer.to)
+  claim @has_copied(old self, transfer)
+
+  dx = transfer.dx()
+  dy = transfer.dy()
+  pieces =
+    pieces_of_copy(transfer.to, dx, dy, @surface.pointers.map(pointer => pointer.sprite.area))
+  for done, piece in pieces {
+    invariant @is_like(old self)
+    invariant every x: Int, y: Int {
+      spec is_done = any_has(pieces[..done], x, y)
+      @drew(old self, x, y, if is_done { (old self).picture_at(x - dx, y - dy) } else { none })
+    }
+
     part = plan_copy(transfer.from, dx, dy, piece.area)
+
+    // These steps spare each user's release a long search.
+    prove part.to == piece.area and part.dx() == dx and part.dy() == dy
+    proof nothing_lands_early(pieces, done, transfer.to, dx, dy)
     if piece.is_covered { @copy_by_rows(part) } else { @surface.copy_uncovered(part) }
   }
 }
 
 fn Screen.copy_by_rows(edit self, transfer: Transfer) {
-  spec dx = transfer.to.left - transfer.from.left
-  spec dy = transfer.to.top - transfer.from.top
-  proved require @bounds.holds(transfer.from), @bounds.holds(transfer.to), transfer.is_by(dx, dy)
-  claim @is_like(old self)
-  claim every x: Int, y: Int {
-    @drew(
-      old self,
-      x,
-      y,
-      if transfer.to.has(x, y) { (old self).picture_at(x - dx, y - dy) } else { none },
-    )
-  }
+  spec dx = transfer.dx()
+  spec dy = transfer.dy()
+  proved require @bounds.holds(transfer.from), @bounds.holds(transfer.to)
+  claim @has_copied(old self, transfer)
 
   Transfer { from, to } = transfer
   over_source = @surface.pointers_touching(from)

@@ -100,6 +100,24 @@ pub proof fn misses_change_nothing(
   }
 }
 
+pub spec fn misses_all(sprites: [Sprite], area: Area) -> Bool {
+  every sprite in sprites {
+    every x: Int, y: Int { not (area.has(x, y) and sprite.area.has(x, y)) }
+  }
+}
+
+// An area that no sprite touches shows just what's beneath them.
+pub proof fn bare_where_missed(sprites: [Sprite], area: Area) {
+  require misses_all(sprites, area)
+  claim every x: Int, y: Int, beneath: Pixel {
+    if area.has(x, y) { stacked(sprites, x, y, beneath) == beneath }
+  } by {
+    if area.has(x, y) {
+      misses_change_nothing(sprites, 0, sprites.size, x, y, beneath)
+    }
+  }
+}
+
 // Outside a sprite's area, the stack looks the same without it.
 pub proof fn same_without(sprites: [Sprite], index: Int) {
   require 0 <= index < sprites.size

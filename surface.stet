@@ -7,7 +7,10 @@ import ./geometry { Area, Transfer, cut_from_each, nowhere }
 import ./patch { Gaps, Patch }
 import ./picture { Picture, Stroke }
 import ./repair { Change, Repairer }
-import ./sprite { Sprite, area_fits_in_memory, misses_change_nothing, same_without, stacked }
+import ./sprite {
+  Sprite, area_fits_in_memory, bare_where_missed, misses_all, misses_change_nothing, same_without,
+  stacked,
+}
 import ./ties { Number }
 
 // Every pointer floats above every drag image.
@@ -485,7 +488,25 @@ pub fn Surface.write_clean(edit self, in_the_way: InTheWay, x: Size, y: Size, pi
 }
 
 // Has the display copy a part of the picture that no pointer is over, at either end.
-pub fn Surface.copy_uncovered(edit self, transfer: Transfer) { @display.copy_area(transfer) }
+pub fn Surface.copy_uncovered(edit self, transfer: Transfer) {
+  proved require F.offers_own_copy, not transfer.to.is_empty()
+  proved require @display.bounds.holds(transfer.from), @display.bounds.holds(transfer.to)
+  proved require misses_all(@sprites(), transfer.from), misses_all(@sprites(), transfer.to)
+  spec start = old self
+  claim @pointers == start.pointers and @display.is_like(start.display)
+  claim @picture == Picture.copied(start.picture, transfer)
+  claim every x: Int, y: Int {
+    @display.writes_to(x, y) == start.display.writes_to(x, y) + Int(transfer.to.has(x, y))
+  }
+
+  proof {
+    bare_where_missed(@sprites(), transfer.from)
+    bare_where_missed(@sprites(), transfer.to)
+  }
+
+  @picture = proof_only(Picture.copied(@picture, transfer))
+  @display.copy_area(transfer)
+}
 
 fn InTheWay.crosses_row(self, pointers: [Pointer], y: Size) -> Bool {
   proved require every index in @indexes { index < pointers.size }

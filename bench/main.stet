@@ -77,7 +77,7 @@ Copier is Framebuffer {
 
   fn write_run(edit self, x: Size, y: Size, pixels: [Pixel]) { @memory.write_run(x, y, pixels) }
 
-  fn offers_own_copy(self) -> Bool { true }
+  offers_own_copy = true
 
   fn own_copy(edit self, _source: Rect, _corner: Point) { @commands += 1 }
 }

@@ -31,14 +31,15 @@ Recorder is Bus {
 with Bus = Recorder {}
 
 // A framebuffer that reports each call, and refuses a run or a copy that the trait rules out.
-type Spy { width: Size, height: Size, rounding: Rounding, can_copy: Bool, pixels: List<Pixel> }
+// It offers its copy if `copiers` is 1, and not if it's 0.
+type Spy<copiers> { width: Size, height: Size, rounding: Rounding, pixels: List<Pixel> }
 
 fn Spy.start_of_run(self, x: Size, y: Size, count: Size) -> Int {
   if count == 0 or x + count > @width or y >= @height { panic("a run is empty or out of bounds") }
   y * @width + x
 }
 
-Spy is Framebuffer {
+Spy<copiers> is Framebuffer {
   fn width(self) -> Size { @width }
 
   fn height(self) -> Size { @height }
@@ -57,10 +58,10 @@ Spy is Framebuffer {
 
   fn rounded_color(self, color: Pixel) -> Pixel { @rounding.apply(color) }
 
-  fn offers_own_copy(self) -> Bool { @can_copy }
+  offers_own_copy = copiers == 1
 
   fn own_copy(edit self, source: Rect, corner: Point) {
-    if not @can_copy or source.height <= 0 { panic("a copy isn't offered, or is empty") }
+    if copiers == 0 or source.height <= 0 { panic("a copy isn't offered, or is empty") }
     before = copy @pixels
     var landed_on = List<Int>()
     for row in 0..source.height {
@@ -126,12 +127,17 @@ type Call = pointer(PointerCall) | drawing(DrawingCall)
 data GaveUp {}
 
 // A plain pointer's key is the index of its id in `ids`.
-type Trial { screen: Screen<Spy>, plain: PlainScreen, ids: List<PointerId> = [], rng: Rng }
+type Trial<copiers> {
+  screen: Screen<Spy<copiers>>,
+  plain: PlainScreen,
+  ids: List<PointerId> = [],
+  rng: Rng,
+}
 
-fn Trial.new(width: Size, height: Size, rounding: Rounding, can_copy: Bool, seed: u64) -> Trial {
+fn Trial.new(width: Size, height: Size, rounding: Rounding, seed: u64) -> Trial<copiers> {
   var rng = random.new(seed)
   picture = List.filled_by(width * height, _ => rounding.apply(any_color(edit rng)))
-  screen = Screen.new(Spy { width, height, rounding, can_copy, pixels: picture })
+  screen = Screen.new(Spy<copiers> { width, height, rounding, pixels: picture })
   Trial { screen, plain: PlainScreen { width, height, rounding, picture }, rng }
 }
 
@@ -354,7 +360,7 @@ fn Trial.draw(edit self, call: DrawingCall) -> Cost {
 // Of the pixels that are drawn, those that are `moved` come from dx to the left and dy above. A
 // display's own copy gets each one that has no pointer over it at either end.
 fn Trial.cost_of_moving(self, drawn: [Int], moved: [Int], dx: i128, dy: i128) -> Cost {
-  if not @screen.framebuffer().can_copy {
+  if copiers == 0 {
     return Cost { reads: @plain.shifted(moved, -dx, -dy), writes: drawn, parts: [moved] }
   }
 
@@ -435,12 +441,11 @@ fn Trial.check_read(self, rect: Rect) {
 }
 
 fn run_trial(width: Size, height: Size, rounding: Rounding, seed: u64, calls: [Call]) {
-  for can_copy in [false, true] {
-    check_calls(Trial.new(width, height, rounding, can_copy, seed), seed, calls)
-  }
+  check_calls(Trial<0>.new(width, height, rounding, seed), seed, calls)
+  check_calls(Trial<1>.new(width, height, rounding, seed), seed, calls)
 }
 
-fn check_calls(take trial: Trial, seed: u64, calls: [Call]) {
+fn check_calls<copiers>(take trial: Trial<copiers>, seed: u64, calls: [Call]) {
   width = trial.plain.width
   for call in calls {
     cost = trial.call(call)
@@ -503,7 +508,7 @@ test "a session that starts with deep groups, and has only calls on pointers" {
 
 test "copies and scrolls among many small pointers" {
   seed = u64(each(0..24))
-  var trial = Trial.new(24, 16, :masked, true, seed)
+  var trial = Trial<1>.new(24, 16, :masked, seed)
   for _ in 0..=seed { _ = trial.add_pointer(largest: 4) }
   _ = Bus.reset()
   kinds = [

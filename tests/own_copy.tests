@@ -30,9 +30,10 @@ with Bus = Recorder {}
 // Returns the traffic since it was last called.
 fn traffic() -> Traffic { Bus.reset() }
 
-type Panel { memory: Bitmap, can_copy: Bool = true, rounding: Rounding = :all_bits }
+// It offers its copy if `copiers` is 1, and not if it's 0.
+type Panel<copiers> { memory: Bitmap, rounding: Rounding = :all_bits }
 
-Panel is Framebuffer {
+Panel<copiers> is Framebuffer {
   fn width(self) -> Size { @memory.width }
 
   fn height(self) -> Size { @memory.height }
@@ -49,7 +50,7 @@ Panel is Framebuffer {
 
   fn rounded_color(self, color: Pixel) -> Pixel { @rounding.apply(color) }
 
-  fn offers_own_copy(self) -> Bool { @can_copy }
+  offers_own_copy = copiers == 1
 
   fn own_copy(edit self, source: Rect, corner: Point) {
     Bus.carry(:copy_of(source, corner))
@@ -69,13 +70,15 @@ fn numbered(width: Size, height: Size) -> Bitmap {
   Bitmap.from_pixels(width, height, List.filled_by(width * height, i => u32(i + 1)))
 }
 
-fn small_screen() -> Screen<Panel> { Screen.new(Panel { memory: numbered(4, 3) }) }
+fn small_screen() -> Screen<Panel<1>> { Screen.new(Panel<1> { memory: numbered(4, 3) }) }
 
 fn rect(x: Int, y: Int, width: Int, height: Int) -> Rect { Rect { x, y, width, height } }
 
 fn at(x: Int, y: Int) -> Point { Point { x, y } }
 
-fn shown(screen: Screen<Panel>) -> List<Pixel> { screen.framebuffer().memory.pixels }
+fn shown<copiers>(screen: Screen<Panel<copiers>>) -> List<Pixel> {
+  screen.framebuffer().memory.pixels
+}
 
 fn whole_row(y: Int) -> List<(Int, Int)> { [(0, y), (1, y), (2, y), (3, y)] }
 
@@ -129,14 +132,14 @@ test "the display gets no copy if nothing is left to copy" {
 }
 
 test "a display that offers no copy is read and written" {
-  var screen = Screen.new(Panel { memory: numbered(4, 3), can_copy: false })
+  var screen = Screen.new(Panel<0> { memory: numbered(4, 3) })
   screen.scroll_rect(screen.rect(), 0, -1, 0)
   expect traffic() == Traffic { reads: 8, writes: whole_row(0) + whole_row(1) + whole_row(2) }
   expect shown(screen) == [5, 6, 7, 8, 9, 10, 11, 12, 0, 0, 0, 0]
 }
 
 test "a display that rounds may copy too" {
-  var screen = Screen.new(Panel { memory: Bitmap.filled(4, 3, 0), rounding: :masked })
+  var screen = Screen.new(Panel<1> { memory: Bitmap.filled(4, 3, 0), rounding: :masked })
   screen.fill_rect(rect(0, 0, 4, 1), 0x17_1717)
   _ = traffic()
   screen.copy_rect(rect(0, 0, 4, 1), at(0, 2))
@@ -168,7 +171,7 @@ test "a hidden pointer isn't in the way" {
 }
 
 test "a 640 by 480 screen scrolls around an arrow in four commands" {
-  var screen = Screen.new(Panel { memory: numbered(640, 480) })
+  var screen = Screen.new(Panel<1> { memory: numbered(640, 480) })
   _ = screen.add(Shape.new(32, 32, at(0, 0), (_, _) => :invert), at(300, 200))
   _ = traffic()
   screen.scroll_rect(screen.rect(), 0, -16, 0)
@@ -178,7 +181,7 @@ test "a 640 by 480 screen scrolls around an arrow in four commands" {
 }
 
 test "scattered pointers cost a few commands each" {
-  var screen = Screen.new(Panel { memory: numbered(640, 480) }), rng = random.new(1)
+  var screen = Screen.new(Panel<1> { memory: numbered(640, 480) }), rng = random.new(1)
   var plain = Screen.new(numbered(640, 480))
   arrow = Shape.new(12, 20, at(0, 0), (_, _) => :invert)
   for _ in 0..40 {
