@@ -4,7 +4,7 @@ pub module
 
 // A user's release has to prove each guard in a generic function without the help of our claims. So
 // an index that needs them goes in a function that isn't generic or inline. The script
-// test/as_a_user.sh finds any that doesn't.
+// slow/release_as_a_user.sh finds any that doesn't.
 must only panic explicitly
 
 import ./framebuffer

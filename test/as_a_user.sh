@@ -1,6 +1,6 @@
 #!/bin/sh
-# Adds the package to a new program and releases that, as a user would. Such a release proves some
-# of the package's claims and guards again for its own display, and can fail where ours passes.
+# Adds the package to a new program, as a user would, and builds and runs that. With the argument
+# `release` it makes a release, which takes over a minute.
 set -eu
 package=$(pwd)
 work=$(mktemp -d)
@@ -75,12 +75,12 @@ fn main() {
   use_every_call(Bitmap.filled(2, 2, 0))
   use_every_call(Panel { memory: Bitmap.filled(2, 2, 0) })
 
-  // A Screen on this too would take the script past a minute.
+  // A Screen on this too would only make the release slower.
   var wrapper = Wrapper { inner: Bitmap.filled(1, 1, 0) }
   wrapper.write_run(0, 0, [4])
   Console.print("{wrapper.inner.pixels}")
 }
 END
 
-stet release
+if [ "${1:-}" = release ]; then stet release; else stet build -o out/main; fi
 test "$(out/main)" = "$(printf '[2, 2, 3, 3]\n[2, 2, 3, 3]\n[4]')"
