@@ -163,6 +163,61 @@ Panel is Framebuffer {
 display gives back.** That rules out dithering. Every promise about colors rests on this, and on
 `rounded_color` matching what the display really does. Nothing checks either as your program runs.
 
+## A display with its own copy
+
+If your display can move a rectangle within its own memory, set `offers_own_copy` and give it
+`own_copy`. You call `copy_rect` and `scroll_rect` as before, and nothing else uses it. It works
+whether or not the display rounds. A display that leaves both out, as `Bitmap` does, is read and
+written a row at a time.
+
+```stet
+import local/softcursor { Framebuffer, Pixel, Point, Rect }
+
+type Card { memory: List<Pixel> }
+
+Card is Framebuffer {
+  fn width(self) -> Size { 640 }
+
+  fn height(self) -> Size { 480 }
+
+  fn read_run(self, x: Size, y: Size, edit pixels: [Pixel]) {
+    for i in 0..pixels.size { pixels[i] = @memory[y * 640 + x + i] }
+  }
+
+  fn write_run(edit self, x: Size, y: Size, pixels: [Pixel]) {
+    for i, pixel in pixels { @memory[y * 640 + x + i] = pixel }
+  }
+
+  offers_own_copy = true  // Without this line, own_copy is never called.
+
+  // Real hardware gets one command here. The two places may overlap, so a copy downward starts at
+  // the bottom.
+  fn own_copy(edit self, source: Rect, corner: Point) {
+    for step in 0..source.height {
+      row = if corner.y > source.y { source.height - 1 - step } else { step }
+      from = (source.y + row) * 640 + source.x
+      @memory.copy_items(from, (corner.y + row) * 640 + corner.x, source.width)
+    }
+  }
+}
+```
+
+- The package clips first. Each copy that you're given has at least one pixel, and its source and
+  destination are both wholly on the screen. If nothing is left, you get no call.
+- With no pointer in the way, a copy or a scroll is one command, and nothing is read. Only a
+  scroll's gap is written.
+- Your copy goes around each drawn pointer's rectangle, at both ends, so no pointer is smeared or
+  flickers. Just the pixels that it leaves out are read and written. To scroll 640 by 480 up by 16
+  past a 32 by 32 arrow takes 4 commands, 1,536 reads, and 1,536 writes besides the gap's 10,240.
+- The offer is a constant, so a type of display makes it always or never. One that wraps another
+  display `F` passes it on with `offers_own_copy = F.offers_own_copy`, and an `own_copy` that calls
+  the inner one.
+
+**The package takes your copy on trust.** Afterward the destination has to hold exactly what the
+source held before, even where they overlap, and nothing else may have changed. That includes the
+top byte, and it has to be so by the time of the next read, write or copy, so wait for hardware that
+works in the background. Nothing checks this as your program runs.
+
 ## How it works
 
 Each pointer saves the clean picture beneath its rectangle, never another pointer's pixels, so
@@ -176,6 +231,10 @@ overlapping pointers come and go in any order.
   compared with every pointer, so 10,000 of them on the screen take over a second.
 - Drawing lifts a pointer only where it's in the way, and only in a working row in memory. The row
   reaches the display with the pointer already back on it, so nothing flickers.
+- For a display with its own copy, a copy is cut into rectangles around the pointers, in an order in
+  which none lands on the source of a later one. Each pointer is compared with every piece, so a
+  full-screen scroll takes 20 µs with 8 pointers on the screen, 80 ms with 1,000 and 3 s with
+  10,000, besides the display's own time.
 - A read takes the covered pixels from the patches, and writes nothing.
 
 These times are from bench/main.stet, for 1920 by 1080 pixels in memory, on one core of a Xeon.
@@ -195,7 +254,7 @@ These times are from bench/main.stet, for 1920 by 1080 pixels in memory, on one 
 that rounds, it has only rounded colors.
 
 **Proved for a `Bitmap`, and for any display that proves it gives back what was written, whether
-whole or rounded as it says:**
+whole or rounded as it says, and that any copy of its own does as described:**
 - After every call, the display shows the picture with each drawn pointer on top, in order, and
   then rounded once. A shape's hotspot lands on its position, whichever edges it hangs off.
 - Hiding every pointer, or closing the screen, leaves exactly the picture. After any series of
@@ -212,11 +271,15 @@ Your own display is covered if it says what it holds. One that keeps all 32 bits
 `spec fn known_pixels`, as the demo does. One that rounds adds `spec fn known_rounded_pixels`, as
 `Masked` does in slow/rounding_as_a_user.sh. `stet prove` then checks it against the claims on
 `Framebuffer`, which include the limit on rounding. Without that, as on real hardware or the Panel
-above, it's up to you to see that it gives back what it says.
+above, it's up to you to see that it gives back what it says. Those claims cover `own_copy` too, if
+you offer it. `Blitter` in slow/own_copy_as_a_user.sh proves its copy.
 
 **Proved for every display:**
 - Each run that's read or written is inside the framebuffer, and isn't empty.
-- Drawing writes each pixel that it covers once, and no other. An edit that fails may write fewer.
+- Each copy that the display is given has at least one pixel, is wholly on the screen at both ends,
+  and touches no drawn pointer's rectangle at either. A display that offers no copy is given none.
+- Drawing writes each pixel that it covers once, and no other. A pixel that the display's own copy
+  lands on counts as written, so it isn't sent as well. An edit that fails may write fewer.
 - A group never comes apart. After every call, whatever is tied has a carrier that's still there,
   and is at that one's position plus its offset, or the nearest that an Int can hold. It's drawn
   just when it's set to be shown and its carrier is drawn. Nothing carries itself.
@@ -238,7 +301,8 @@ above, it's up to you to see that it gives back what it says.
   making a Bitmap or a Shape whose pixels an Int can't count (as a read of so large a display
   would), calling a Bitmap's `read_run` or `write_run` yourself with a run that's outside it, and
   running out of ids after 2^63 of them. A Screen on a `Bitmap` can reach only the last. Your
-  display's methods and your closures can have panics of their own.
+  display's methods and your closures can have panics of their own, and `own_copy` is one if you
+  offer it and leave it out.
 
 **Checked as it runs:** the sizes that you give a Bitmap or a Shape can't be negative, and a run
 that you ask of a Bitmap has to be inside it.
@@ -248,11 +312,14 @@ that you ask of a Bitmap has to be inside it.
   all 32 bits, and five that round: two kinds of 5-6-5, one with no top byte, a gray one, and a
   black and white one.
 - Which pixels a call reads, and that neighbors in a row share one call of the display. A run may be
-  split only at the edge of a pointer's rectangle, or of a scroll's gap.
+  split only at the edge of a pointer's rectangle, or of a scroll's gap. With a display's own copy,
+  that edge may be at either end of the copy.
+- That a display's own copy gets every pixel that no pointer's rectangle is in the way of, in few
+  commands, and that those pixels aren't read. That only copies and scrolls use it.
 - That a call on a group reads and writes only inside its members' old and new rectangles, and that
   a group may be deep. The tests have a chain of 1,000.
-- That your display gets no extra calls. The proofs cover the reads and writes that go through
-  display.stet, and trust it to pass each one on just once.
+- That your display gets no extra calls. The proofs cover the reads, writes and copies that go
+  through display.stet, and trust it to pass each one on just once.
 - That `edit_rect` draws what its closure left, rounded, passes on its failure, and keeps just the
   rows above.
 - Reading a shape from text with `Shape.from_art`, and that `Bitmap.from_pixels` and `Bitmap.pixel`
@@ -260,10 +327,12 @@ that you ask of a Bitmap has to be inside it.
 - That a shape, a rectangle or a screen with no pixels is cheap, however long its other side is.
 
 tests/against_model.tests makes many random calls, and compares the colors, the reads, the writes
-and the runs of each with a plain version that repaints the whole screen. The times above are
-measured by hand, and the package hasn't been run on a real display.
+and the runs of each with a plain version that repaints the whole screen. It does so on displays
+with their own copy and without. The times above are measured by hand, and the package hasn't been
+run on a real display.
 
 Your program's first `stet prove` or release proves about 65 of the package's claims again for your
 display, which can take most of a minute. Your release works under `must only panic explicitly`, and
 not under `must not panic`, which refuses the three panics above. test/as_a_user.sh checks that a
-new program can be released, and slow/rounding_as_a_user.sh does so for displays that round.
+new program builds. The scripts in slow/ check that one can be released, with displays that round or
+copy too.
