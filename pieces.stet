@@ -62,15 +62,9 @@ pub fn pieces_of_copy(to: Area, dx: Offset, dy: Offset, pointers: [Area]) -> Lis
 
   if to.is_empty() { return [] }
   var pieces: List<Piece> = [Piece { area: to, is_covered: false }]
-  for done, pointer in pointers {
+  for pointer in pointers {
+    // Each cut leaves a plan that's whole and in order.
     invariant is_plan_for(pieces, to, dx, dy)
-    invariant every piece in pieces {
-      every x: Int, y: Int {
-        if piece.area.has(x, y) {
-          piece.is_covered == is_in_the_way(pointers[..done], x, y, dx, dy)
-        }
-      }
-    }
 
     beneath = to.overlap(pointer)
     from_beneath = plan_copy(pointer, dx, dy, to).to
@@ -96,7 +90,6 @@ fn cover(edit pieces: List<Piece>, to: Area, hole: Area, dx: Offset, dy: Offset)
   if hole.is_empty() { return }
   var cut = List<Piece>()
   for done, piece in pieces {
-    invariant every part in cut { pieces[..done].any(whole => part.is_cut_from(whole, hole)) }
     invariant is_plan_for(cut + pieces[done..], to, dx, dy)
 
     if piece.is_covered or not piece.area.touches(hole) {

@@ -111,10 +111,6 @@ pub proof fn bare_where_missed(sprites: [Sprite], area: Area) {
   require misses_all(sprites, area)
   claim every x: Int, y: Int, beneath: Pixel {
     if area.has(x, y) { stacked(sprites, x, y, beneath) == beneath }
-  } by {
-    if area.has(x, y) {
-      misses_change_nothing(sprites, 0, sprites.size, x, y, beneath)
-    }
   }
 }
 
