@@ -253,31 +253,38 @@ These times are from bench/main.stet, for 1920 by 1080 pixels in memory, on one 
 "The picture" below is what the screen would hold if no pointer had ever been shown. On a display
 that rounds, it has only rounded colors.
 
-**Proved for a `Bitmap`, and for any display that proves it gives back what was written, whether
-whole or rounded as it says, and that any copy of its own does as described:**
+All of this assumes that your display keeps its size while a Screen has it, and that nothing else
+draws on it. To change its size, close the Screen and make a new one with another number.
+
+**Proved for a `Bitmap`, and for a display that proves what it holds** (see below):
 - After every call, the display shows the picture with each drawn pointer on top, in order, and
   then rounded once. A shape's hotspot lands on its position, whichever edges it hangs off.
 - Hiding every pointer, or closing the screen, leaves exactly the picture. After any series of
   fills, draws, copies and scrolls, that's what a screen with no pointers holds (proved.stet).
-- A read returns the picture. An edit's closure is given the picture, from the start that it's told.
+- A read returns the picture. Each row that `edit_rect` gives your closure is the picture too, and
+  starts where the closure is told that it does.
 - A fill, a draw, a copy or a scroll changes the picture just as the tables above say, even where a
   copy overlaps its source. Each color is rounded, whether or not a pointer is over it.
-- Only drawing changes the picture. Any other call writes the pixels that it makes look different
-  after rounding, once each, and no others, even if it changes a whole group. So nothing flickers,
-  and no pointer is redrawn without need.
-- All of these hold whatever is tied, and for the calls that tie and untie.
+- Only drawing changes the picture. Any other call writes just the pixels whose rounded color it
+  changes, once each, even if it changes a whole group. So nothing flickers, and no pointer is
+  redrawn without need.
 
-Your own display is covered if it says what it holds. One that keeps all 32 bits adds
-`spec fn known_pixels`, as the demo does. One that rounds adds `spec fn known_rounded_pixels`, as
-`Masked` does in slow/rounding_as_a_user.sh. `stet prove` then checks it against the claims on
-`Framebuffer`, which include the limit on rounding. Without that, as on real hardware or the Panel
-above, it's up to you to see that it gives back what it says. Those claims cover `own_copy` too, if
-you offer it. `Blitter` in slow/own_copy_as_a_user.sh proves its copy.
+To prove what your own display holds, give it a `spec fn` that returns its pixels as a `Bitmap`.
+`stet prove` then checks its reads, its writes, its rounding and any `own_copy` against that.
+- If it keeps all 32 bits, add `known_pixels`, as the demo does.
+- If it rounds, add `known_rounded_pixels`, as `Masked` does in slow/rounding_as_a_user.sh.
+- `Blitter` in slow/own_copy_as_a_user.sh shows how to prove a copy.
+
+If you leave that function out, as on real hardware or the Panel above, or if it returns none, then
+`stet prove` passes without checking what your display holds. It's up to you to see that it gives
+back what it says. In particular, one that wraps a display that rounds has to pass on
+`rounded_color`.
 
 **Proved for every display:**
 - Each run that's read or written is inside the framebuffer, and isn't empty.
-- Each copy that the display is given has at least one pixel, is wholly on the screen at both ends,
-  and touches no drawn pointer's rectangle at either. A display that offers no copy is given none.
+- Each copy that the display is given has at least one pixel. Its source and destination are wholly
+  on the screen, and touch no drawn pointer's rectangle. A display that offers no copy is given
+  none.
 - Drawing writes each pixel that it covers once, and no other. A pixel that the display's own copy
   lands on counts as written, so it isn't sent as well. An edit that fails may write fewer.
 - A group never comes apart. After every call, whatever is tied has a carrier that's still there,
@@ -285,27 +292,26 @@ you offer it. `Blitter` in slow/own_copy_as_a_user.sh proves its copy.
   just when it's set to be shown and its carrier is drawn. Nothing carries itself.
 - Each call on a pointer changes just that one's position, tie, shape or setting, and the rest of
   its group follows. `remove` removes just the group. `raise` puts its members at the top of their
-  layers, and keeps both their order and that of the others.
-- Such a call fails just when an id is unknown, or when `tie` is given a carrier in the pointer's
-  own group, and then it changes nothing. `position`, `is_visible` and `tie_of` give the true
-  answers. Ids aren't used again, and drag images stay beneath pointers.
-- Every call that's given an id from a Screen with another number fails, and leaves the Screen and
-  its display as they were.
+  layers, and keeps both their order and that of the others. Drag images stay beneath pointers.
+- A call on a pointer fails just when an id is unknown, or when `tie` is given a carrier in the
+  pointer's own group. It then changes nothing, on the Screen or on its display.
+- `position`, `is_visible` and `tie_of` give the true answers.
+- A Screen never gives out an id twice, and refuses every id from a Screen with another number. A
+  new Screen with the same number does give out the same ids, even after the old one is closed.
 - A read fails just when its rectangle isn't empty and part of it is off the screen.
 - Clear ink changes nothing, inverting ink flips the color, solid ink replaces it, and translucent
   ink mixes each channel to the nearest level. None changes the top byte, though rounding then may.
-  The short cut for shapes with no translucent ink gives the same colors. `Shape.new` and
-  `Shape.from_bitmap` put each ink where you asked, though that isn't proved for a closure that
-  edits something or uses a port.
-- No index or sum in the package can fail. It can still run out of memory, and it has three panics:
-  making a Bitmap or a Shape whose pixels an Int can't count (as a read of so large a display
-  would), calling a Bitmap's `read_run` or `write_run` yourself with a run that's outside it, and
-  running out of ids after 2^63 of them. A Screen on a `Bitmap` can reach only the last. Your
-  display's methods and your closures can have panics of their own, and `own_copy` is one if you
-  offer it and leave it out.
+- `Shape.from_bitmap` puts each ink where you asked. For `Shape.new`, that's proved with the
+  package's own closures, and only tested with others.
+- No index or sum in the package can fail. A Screen on a `Bitmap` can't crash, unless it runs out of
+  memory, runs out of ids after 2^63 of them, or calls a closure of yours that panics.
 
-**Checked as it runs:** the sizes that you give a Bitmap or a Shape can't be negative, and a run
-that you ask of a Bitmap has to be inside it.
+**Checked as it runs.** Each of these mistakes is a panic:
+- Making a Bitmap or a Shape of a negative size, or with more pixels than an Int can count, as a
+  read of so large a display would.
+- Asking a Bitmap yourself for a run that's outside it.
+- Offering a copy but leaving out `own_copy`, or calling `own_copy` on a display that has none, such
+  as a `Bitmap`. `stet prove` doesn't catch the missing method, so try a scroll.
 
 **Only tested:**
 - The rules about colors, for a display that doesn't say what it holds. The tests use one that keeps
@@ -333,6 +339,6 @@ run on a real display.
 
 Your program's first `stet prove` or release proves about 65 of the package's claims again for your
 display, which can take most of a minute. Your release works under `must only panic explicitly`, and
-not under `must not panic`, which refuses the three panics above. test/as_a_user.sh checks that a
-new program builds. The scripts in slow/ check that one can be released, with displays that round or
+not under `must not panic`, which refuses the panics above. test/as_a_user.sh checks that a new
+program builds. The scripts in slow/ check that one can be released, with displays that round or
 copy too.
