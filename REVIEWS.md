@@ -49,3 +49,41 @@ None of these breaks a rule that the package states, but each could hurt a user.
      on a display with its own copy takes 11 s.
    - Past 600 lines that cross, a diagonal scroll is 283,323 copies, each of under 16 pixels. A copy
      is handed over however small it is, which may cost more than sending its pixels.
+
+## 2027-01-07, second review, at f2a23eb
+
+**No bug found.** This one looked where the first didn't, and the six points above still stand.
+
+### Tried
+All of it was from programs that add the package as a user would.
+- 400,000 random calls, with every read, write and copy that the display got checked by a new model:
+  which pixels are read, where runs are split, and that the display's copy gets just the pixels that
+  no pointer is in the way of. They included edits that fail partway, and `close`.
+- One Screen inside another. For a quarter of those calls, the display was a window on a second
+  Screen, which had a moving pointer of its own and did the window's copies. That program releases.
+- Half of the calls again as JavaScript, as Wasm, without AVX-512, and with `--dev` and `--min`. The
+  display got the same calls each time. It builds for ARM and RISC-V, but wasn't run there.
+- The other half on the package from before the last ticket. A display with no copy gets the very
+  same calls in the same order, and the benchmark's times are the same within noise.
+- Releases that give `Shape.new` a closure that counts, draws random numbers, uses a port, loops or
+  indexes a list. So too a wrapper in a wrapper that passes on rounding, the copy and what it holds.
+- Ids as a Map's keys, the demo's picture, and `show`, `raise` and `close` with up to 4,000 images.
+
+### For the owner to decide
+None of these breaks a rule that the package states, but each could hurt a user. The worst is first.
+
+1. **A Screen that's dropped without `close` leaves its pointers in the picture.** On a black 4 by 1
+   display behind a port, add a white dot at (1, 0), and let a failed `read_rect` leave the function
+   before its `close`. It builds with no warning. The next Screen reads 0, 0xffffff, 0, 0, and what
+   was beneath the dot is lost. Should a Screen have to be closed, or README.md warn of this?
+2. **A display can't report a failed write.** A `write_run` that `fails` doesn't build, so it has to
+   panic or keep the failure to itself. If it loses the write for a `hide`, `close` leaves the dot
+   on the display, since the Screen believes that it's gone. Should a display be able to fail?
+3. **A pointer keeps the memory of its largest shape until it's removed.** On 1920 by 1080, add a
+   full-screen image, move it, give it a 1 by 1 shape and hide it. Doing that 50 times takes 809 MB,
+   or 31 MB if each is removed instead.
+4. **A read crosses the bus even for pixels that are saved.** Reading 4 by 2 wholly beneath a pointer
+   reads all 8 pixels from the display. The answer is right, but README.md's "A read takes the
+   covered pixels from the patches" could be taken to mean that none is read.
+5. **`close` is slow too with thousands of images,** as in point 6 above. With 1,000 lines that cross
+   and a full-screen image it takes 5 s, and with 4,000 it takes 27 s. With 100 it takes 60 ms.
