@@ -1,9 +1,11 @@
 // Runs code with a Screen that has to be closed afterward, on a display whose pixels outlast it.
 import softcursor { Bitmap, Framebuffer, OffScreen, Pixel, Point, Rect, Screen, Shape }
+import tasks
 
+// A write waits, so it does nothing once its task is out of time.
 port Wire {
   fetch(x: Size, count: Size) -> List<Pixel>
-  send(x: Size, pixels: [Pixel])
+  send(x: Size, pixels: [Pixel]) within 5s -> sent
 }
 
 // It has one row of 4 pixels, and lists the x and the size of each write.
@@ -16,9 +18,10 @@ fn Glass.take_writes(edit self) -> List<(Int, Int)> { @writes.take() }
 Glass is Wire {
   fn fetch(self, x: Size, count: Size) -> List<Pixel> { copy @memory.run(x, 0, count) }
 
-  fn send(edit self, x: Size, pixels: [Pixel]) {
+  fn send(edit self, x: Size, pixels: [Pixel]) -> Wire.send {
     @writes.push((x, pixels.size))
     @memory.write_run(x, 0, pixels)
+    :sent
   }
 }
 
@@ -35,7 +38,7 @@ Hardware is Framebuffer {
     pixels.copy_from(Wire.fetch(x, pixels.size))
   }
 
-  fn write_run(edit self, x: Size, _y: Size, pixels: [Pixel]) { Wire.send(x, pixels) }
+  fn write_run(edit self, x: Size, _y: Size, pixels: [Pixel]) { _ = Wire.send(x, pixels) }
 }
 
 data GaveUp { code: Int }
@@ -73,4 +76,57 @@ test "what was drawn before a failure stays, and the pointers come off in one wr
 
   expect Wire.shown() == [0, 7, 7, 0]
   expect Wire.take_writes() == [(1, 1)]
+}
+
+type Column = Int where -1 <= it <= 4
+type Step = add(Column) | add_group(Column) | fill(Column, Pixel) | scroll(Column)
+type Ending = returns | gives_up | bad_read | failed_edit | out_of_time
+
+// The drawing is done on both Screens, and only the busy one gets the pointers.
+fn take_step(edit busy: Screen<Hardware>, edit quiet: Screen<Bitmap>, step: Step) {
+  match step {
+    :add(x) => _ = busy.add(Shape.from_art("xo"), at(x))
+    :add_group(x) => {
+      carrier = busy.add(Shape.from_art("#"), at(x))
+      _ = busy.add_tied(
+        Shape.from_bitmap(Bitmap.filled(2, 1, 0xff), 99),
+        carrier,
+        at(1),
+        :drag_image,
+      )
+    }
+    :fill(x, color) => {
+      busy.fill_rect(span(x, 2), color)
+      quiet.fill_rect(span(x, 2), color)
+    }
+    :scroll(dx) => {
+      busy.scroll_rect(busy.rect(), dx, 0, 9)
+      quiet.scroll_rect(quiet.rect(), dx, 0, 9)
+    }
+  }
+}
+
+test "however the work ends, the display is left as if it had never had a pointer" (
+  steps: List<Step>,
+) {
+  ending = each(Ending.all)
+  var quiet = Screen.new(Bitmap.filled(4, 1, 0)), has_failed = false
+  _ = tasks.within(1m, () => run(Hardware {}, (edit busy) => {
+    for step in steps { take_step(edit busy, edit quiet, step) }
+    match ending {
+      :returns => {}
+      :gives_up => fail GaveUp { code: 1 }
+      :bad_read => _ = busy.read_rect(span(0, 5))
+      :failed_edit => busy.edit_rect(busy.rect(), (_, edit _row) => fail GaveUp { code: 2 })
+      :out_of_time => {
+        _ = tasks.sleep(1h)
+        fail NoAnswer {}
+      }
+    }
+  })) catch _ {
+    has_failed = true
+  }
+
+  expect has_failed == (ending != :returns)
+  expect Wire.shown() == quiet.framebuffer().pixels
 }
