@@ -28,8 +28,12 @@ on any copy of its own doing just what it's asked, and on nothing else drawing o
     both wholly on the screen.
 13. A display that offers no copy is given none. A copy or a scroll reads each pixel that it moves
     from that display and writes it back, a row at a time.
+14. When a Screen is closed for me, the display holds exactly the picture that I'd have had if no
+    pointer had been shown, even if my code failed.
 
 ## Other rules
+- `Screen.run` closes its Screen as a cleanup, so a display that waits can still write in a task
+  that's canceled or out of time. If my code fails, the display isn't given back.
 - An inverting pointer inverts all that is beneath it, other pointers included. So two of them
   cancel where they overlap.
 - No call lends out the bare framebuffer for drawing. A pointer is lifted only in a working row, and

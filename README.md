@@ -65,6 +65,33 @@ number can't be told apart, so one of them may take another's id for a pointer o
 `width`, `height`, `read_run` and `write_run`. The demo has one. The Screen owns it, since drawing
 that went around the Screen would make the saved patches stale.
 
+## Having it closed for you
+
+**A Screen that's just dropped leaves its pointers on the display, and so does a panic.** The next
+Screen takes them for the picture, and what was beneath them is lost. A failure that passes up
+before your `close` is enough to do that. So on a real display, use `Screen.run`, which lends your
+code a Screen, and closes it whether that code returns or fails.
+
+```stet
+import local/softcursor { Bitmap, Point, Rect, Screen, Shape }
+
+fn main() {
+  (color, display) = Screen.run(Bitmap.filled(4, 1, 0), (edit screen) => {
+    _ = screen.add(Shape.from_art("o"), Point { x: 1, y: 0 })
+    screen.fill_rect(Rect { x: 1, y: 0, width: 2, height: 1 }, 7)
+
+    // If this read failed, the dot would still be taken off.
+    screen.read_rect(Rect { x: 1, y: 0, width: 1, height: 1 }).pixels[0]
+  })
+
+  Console.print("{color} {display.pixels}")  // This prints "7 [0, 7, 7, 0]".
+}
+```
+
+You get your result and the display back, or else your failure, unchanged. What you drew stays
+drawn. To give the Screen a number, write `Screen.run(display, number: 2, (edit screen) => …)`. It
+can't close the Screen after a panic.
+
 ## Dragging with ties
 
 Any pointer or drag image can be tied to another, its *carrier*. A carrier may carry many, and may
@@ -261,6 +288,8 @@ draws on it. To change its size, close the Screen and make a new one with anothe
   then rounded once. A shape's hotspot lands on its position, whichever edges it hangs off.
 - Hiding every pointer, or closing the screen, leaves exactly the picture. After any series of
   fills, draws, copies and scrolls, that's what a screen with no pointers holds (proved.stet).
+- The close that `Screen.run` makes leaves exactly the picture too, and the compiler checks that it's
+  made whether your code returns or fails.
 - A read returns the picture. Each row that `edit_rect` gives your closure is the picture too, and
   starts where the closure is told that it does.
 - A fill, a draw, a copy or a scroll changes the picture just as the tables above say, even where a
@@ -328,6 +357,8 @@ back what it says. In particular, one that wraps a display that rounds has to pa
   through display.stet, and trust it to pass each one on just once.
 - That `edit_rect` draws what its closure left, rounded, passes on its failure, and keeps just the
   rows above.
+- That `Screen.run` uses your number, passes on your result or your failure, and can still write
+  once its task is out of time.
 - Reading a shape from text with `Shape.from_art`, and that `Bitmap.from_pixels` and `Bitmap.pixel`
   keep each pixel in its place.
 - That a shape, a rectangle or a screen with no pixels is cheap, however long its other side is.

@@ -189,6 +189,15 @@ pub fn edit_with_any_closure<F: Framebuffer>(
   screen.edit_rect(rect, change)
 }
 
+// This one may do anything with its Screen, and may fail.
+pub fn run_with_any_closure<F: Framebuffer>(
+  take frame: F,
+  number: Int,
+  work: fn(edit Screen<F>) -> Int fails GaveUp,
+) -> (Int, F) fails GaveUp {
+  Screen.run(frame, number, work)
+}
+
 pub data GaveUp {}
 
 // On a Bitmap, no position or rectangle is a panic.

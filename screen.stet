@@ -212,14 +212,17 @@ pub fn Screen.rect(self) -> Rect {
 // Returns what the display shows, pointers and all.
 pub fn Screen.framebuffer(self) -> read F { @surface.display.frame }
 
+// True if a framebuffer holds exactly the picture.
+internal spec fn Screen.is_picture_on(self, frame: F) -> Bool {
+  frame.known_rounded_pixels() is some(known) and every x: Int, y: Int {
+    @has(x, y) == (0 <= x < known.width and 0 <= y < known.height)
+      and (not @has(x, y) or known.at(x, y) == @picture_at(x, y))
+  }
+}
+
 // Takes every pointer off, and gives the framebuffer back.
 pub fn Screen.close(take self) -> F {
-  claim if @is_exact() {
-    result.known_rounded_pixels() is some(known) and every x: Int, y: Int {
-      @has(x, y) == (0 <= x < known.width and 0 <= y < known.height)
-        and (not @has(x, y) or known.at(x, y) == @picture_at(x, y))
-    }
-  }
+  claim if @is_exact() { @is_picture_on(result) }
 
   display = @surface.close()
 
@@ -227,6 +230,34 @@ pub fn Screen.close(take self) -> F {
   // count of writes ends with the Display.
   prove display.has_just_changes_since((old self).surface.display)
   display.into_frame()
+}
+
+// Lends `work` a new Screen, and closes it whether `work` returns or fails. Returns the result and
+// the framebuffer, or passes the failure on.
+pub fn Screen.run<F: Framebuffer, R: Any, E>(
+  take frame: F,
+  number: Int = 0,
+  work: fn(edit Screen<F>) -> R fails E,
+) -> (R, F) fails E {
+  var loan = Loan { screen: Screen.new(frame, number) }
+  answer = work(edit loan.screen) catch problem {
+    _ = loan.close()
+    fail problem
+  }
+
+  (answer, loan.close())
+}
+
+// A Screen that the compiler won't let go unclosed, on any path that returns or fails.
+unique type Loan<F: Framebuffer> { screen: Screen<F> } must finish
+
+// It runs as a cleanup, or a display that waits couldn't write once the task is canceled or late.
+fn Loan.close(take self) -> F {
+  claim if @screen.is_exact() { @screen.is_picture_on(result) }
+
+  Loan { screen } = take self
+  var open: Screen<F>? = screen  // A closure can't take what it captures, but it can empty this.
+  as_cleanup(() => (open.take() else panic("the cleanup ran twice")).close())
 }
 
 // Shows a new pointer or drag image at the top of its layer, with its hotspot at `position`.

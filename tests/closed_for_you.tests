@@ -1,5 +1,7 @@
 // Runs code with a Screen that has to be closed afterward, on a display whose pixels outlast it.
-import softcursor { Bitmap, Framebuffer, OffScreen, Pixel, Point, Rect, Screen, Shape }
+import softcursor {
+  Bitmap, Framebuffer, OffScreen, Pixel, Point, Rect, Screen, Shape, UnknownPointer,
+}
 import tasks
 
 // A write waits, so it does nothing once its task is out of time.
@@ -47,16 +49,8 @@ fn at(x: Int) -> Point { Point { x, y: 0 } }
 
 fn span(x: Int, width: Int) -> Rect { Rect { x, y: 0, width, height: 1 } }
 
-// This is all that a user can write today.
-fn run<F: Framebuffer, R, E>(take frame: F, work: fn(edit Screen<F>) -> R fails E) -> (R, F)
-    fails E {
-  var screen = Screen.new(frame)
-  answer = work(edit screen)
-  (answer, screen.close())
-}
-
 test "a read that fails leaves no pointer for the next Screen" {
-  expect run(Hardware {}, (edit screen) => {
+  expect Screen.run(Hardware {}, (edit screen) => {
     _ = screen.add(Shape.from_art("o"), at(1))
     screen.read_rect(span(0, 5))
   }) fails OffScreen { rect: Rect { x: 0, y: 0, width: 5, height: 1 } }
@@ -66,7 +60,7 @@ test "a read that fails leaves no pointer for the next Screen" {
 }
 
 test "what was drawn before a failure stays, and the pointers come off in one write" {
-  expect run(Hardware {}, (edit screen) => {
+  expect Screen.run(Hardware {}, (edit screen) => {
     _ = screen.add(Shape.from_art("o"), at(1))
     _ = screen.add(Shape.from_art("x"), at(1))
     screen.fill_rect(span(1, 2), 7)
@@ -111,7 +105,7 @@ test "however the work ends, the display is left as if it had never had a pointe
 ) {
   ending = each(Ending.all)
   var quiet = Screen.new(Bitmap.filled(4, 1, 0)), has_failed = false
-  _ = tasks.within(1m, () => run(Hardware {}, (edit busy) => {
+  _ = tasks.within(1m, () => Screen.run(Hardware {}, (edit busy) => {
     for step in steps { take_step(edit busy, edit quiet, step) }
     match ending {
       :returns => {}
@@ -129,4 +123,29 @@ test "however the work ends, the display is left as if it had never had a pointe
 
   expect has_failed == (ending != :returns)
   expect Wire.shown() == quiet.framebuffer().pixels
+}
+
+test "it may have a number, and gives back the result and the display" {
+  var other = Screen.new(Bitmap.filled(4, 1, 0), 1)
+  foreign = other.add(Shape.from_art("o"), at(0))
+  (answer, display) = Screen.run(Bitmap.filled(4, 1, 0), number: 2, (edit screen) => {
+    _ = screen.add(Shape.from_art("o"), at(1))
+    expect screen.remove(foreign) fails UnknownPointer {}
+    5
+  })
+
+  expect answer == 5 and display.pixels == [0, 0, 0, 0]
+}
+
+test "its number is the one that's given, or else 0" {
+  (number, is_given) = each((0, false), (0, true), (7, true))
+  var twin = Screen.new(Bitmap.filled(1, 1, 0), number)
+  dot = Shape.from_art("o")
+  (id, _) = if is_given {
+    Screen.run(Hardware {}, number, (edit screen) => screen.add(dot, at(0)))
+  } else {
+    Screen.run(Hardware {}, (edit screen) => screen.add(dot, at(0)))
+  }
+
+  expect id == twin.add(dot, at(0))
 }
