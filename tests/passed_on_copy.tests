@@ -1,0 +1,72 @@
+// Displays that offer a copy, and don't make it themselves.
+import softcursor { Bitmap, Framebuffer, Pixel, Point, Rect, Screen }
+
+// It passes its copy on to the Bitmap inside it.
+type Forwarder { memory: Bitmap, copies: Int = 0 }
+
+Forwarder is Framebuffer {
+  fn width(self) -> Size { @memory.width }
+
+  fn height(self) -> Size { @memory.height }
+
+  fn read_run(self, x: Size, y: Size, edit pixels: [Pixel]) { @memory.read_run(x, y, edit pixels) }
+
+  fn write_run(edit self, x: Size, y: Size, pixels: [Pixel]) { @memory.write_run(x, y, pixels) }
+
+  offers_own_copy = true
+
+  fn own_copy(edit self, source: Rect, corner: Point) {
+    @copies += 1
+    @memory.own_copy(source, corner)
+  }
+}
+
+// It offers a copy, and has none.
+type Forgetful { memory: Bitmap }
+
+Forgetful is Framebuffer {
+  fn width(self) -> Size { @memory.width }
+
+  fn height(self) -> Size { @memory.height }
+
+  fn read_run(self, x: Size, y: Size, edit pixels: [Pixel]) { @memory.read_run(x, y, edit pixels) }
+
+  fn write_run(edit self, x: Size, y: Size, pixels: [Pixel]) { @memory.write_run(x, y, pixels) }
+
+  offers_own_copy = true
+}
+
+// Its pixels count up from 1.
+fn numbered(width: Size, height: Size) -> Bitmap {
+  Bitmap.from_pixels(width, height, List.filled_by(width * height, i => u32(i + 1)))
+}
+
+type Move = up | right | diagonal
+
+table picture_after(move: Move) -> List<Pixel> {
+  :up       => [5, 6, 7, 8, 9, 10, 11, 12, 0, 0, 0, 0]
+  :right    => [0, 1, 2, 3, 0, 5, 6, 7, 0, 9, 10, 11]
+  :diagonal => [1, 2, 3, 4, 5, 1, 2, 3, 9, 5, 6, 7]
+}
+
+fn moved<F: Framebuffer>(take frame: F, move: Move) -> F {
+  var screen = Screen.new(frame)
+  match move {
+    :up => screen.scroll_rect(screen.rect(), 0, -1, 0)
+    :right => screen.scroll_rect(screen.rect(), 1, 0, 0)
+    :diagonal => screen.copy_rect(Rect { x: 0, y: 0, width: 3, height: 2 }, Point { x: 1, y: 1 })
+  }
+
+  screen.close()
+}
+
+test "a display may pass its copy on to a Bitmap" {
+  move = each(Move.all)
+  display = moved(Forwarder { memory: numbered(4, 3) }, move)
+  expect display.memory.pixels == picture_after(move) and display.copies == 1
+}
+
+test "a display that offers a copy and has none still gets the right picture" {
+  move = each(Move.all)
+  expect moved(Forgetful { memory: numbered(4, 3) }, move).memory.pixels == picture_after(move)
+}
