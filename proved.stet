@@ -206,3 +206,12 @@ pub fn nothing_crashes(first: Bitmap, calls: [Call], rect: Rect, id: PointerId) 
 
   make_every_call(first, first, calls, rect, id)
 }
+
+// A Bitmap makes every copy that fits in it.
+pub fn copy_in_a_bitmap(edit bitmap: Bitmap, source: Rect, corner: Point) {
+  proved require bitmap.can_copy(source, corner)
+  claim never panics
+  claim bitmap.is_copied_from(old bitmap, source, corner)
+
+  bitmap.own_copy(source, corner)
+}

@@ -1,5 +1,6 @@
 // Displays that offer a copy, and don't make it themselves.
 import softcursor { Bitmap, Framebuffer, Pixel, Point, Rect, Screen }
+import ../model { PlainScreen }
 
 // It passes its copy on to the Bitmap inside it.
 type Forwarder { memory: Bitmap, copies: Int = 0 }
@@ -69,4 +70,39 @@ test "a display may pass its copy on to a Bitmap" {
 test "a display that offers a copy and has none still gets the right picture" {
   move = each(Move.all)
   expect moved(Forgetful { memory: numbered(4, 3) }, move).memory.pixels == picture_after(move)
+}
+
+// Returns every copy that fits in a `width` by `height` picture.
+fn all_copies(width: Size, height: Size) -> List<(Rect, Point)> {
+  var copies = List<(Rect, Point)>()
+  for (x, to_x, columns) in all_slides(width) {
+    for (y, to_y, rows) in all_slides(height) {
+      copies.push((Rect { x, y, width: columns, height: rows }, Point { x: to_x, y: to_y }))
+    }
+  }
+
+  copies
+}
+
+// Each is a start, a destination and a length.
+fn all_slides(side: Size) -> List<(Int, Int, Int)> {
+  var slides = List<(Int, Int, Int)>()
+  for length in 1..=side {
+    for from in 0..=side - length {
+      for to in 0..=side - length { slides.push((from, to, length)) }
+    }
+  }
+
+  slides
+}
+
+test "every copy that fits is made, by a Bitmap or by a display that has only reads and writes" {
+  for (source, corner) in all_copies(5, 4) {
+    var bitmap = numbered(5, 4), display = Forgetful { memory: numbered(5, 4) }
+    var plain = PlainScreen { width: 5, height: 4, rounding: :all_bits, picture: bitmap.pixels }
+    _ = plain.copy_rect(source, corner.x, corner.y)
+    bitmap.own_copy(source, corner)
+    display.own_copy(source, corner)
+    expect bitmap.pixels == plain.picture and display.memory.pixels == plain.picture
+  }
 }
