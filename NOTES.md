@@ -63,4 +63,5 @@ on any copy of its own doing just what it's asked, and on nothing else drawing o
 - An offset is from the carrier's position to its own, so from hotspot to hotspot. Each coordinate
   is limited by itself.
 - Making a Bitmap or a Shape of a negative size is a panic, and so is asking a Bitmap yourself for a
-  run that's outside it. Sizes have no limit but memory, so check any that come from outside.
+  run or a copy that isn't wholly inside it. A copy of no pixels does nothing, wherever it is. Sizes
+  have no limit but memory, so check any that come from outside.

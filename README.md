@@ -194,7 +194,7 @@ display gives back.** That rules out dithering. Every promise about colors rests
 
 If your display can move a rectangle within its own memory, set `offers_own_copy` and give it
 `own_copy`. You call `copy_rect` and `scroll_rect` as before, and nothing else uses it. It works
-whether or not the display rounds. A display that leaves both out, as `Bitmap` does, is read and
+whether or not the display rounds. A display that offers no copy, as `Bitmap` doesn't, is read and
 written a row at a time.
 
 ```stet
@@ -236,9 +236,10 @@ Card is Framebuffer {
 - Your copy goes around each drawn pointer's rectangle, at both ends, so no pointer is smeared or
   flickers. Just the pixels that it leaves out are read and written. To scroll 640 by 480 up by 16
   past a 32 by 32 arrow takes 4 commands, 1,536 reads, and 1,536 writes besides the gap's 10,240.
-- The offer is a constant, so a type of display makes it always or never. One that wraps another
-  display `F` passes it on with `offers_own_copy = F.offers_own_copy`, and an `own_copy` that calls
-  the inner one.
+- The offer is a constant, so a type of display makes it always or never.
+- If you make the offer and leave out `own_copy`, each copy is made with your reads and writes.
+- You can ask a `Bitmap` for a copy yourself, so a display that keeps its pixels in one can pass its
+  `own_copy` on to that.
 
 **The package takes your copy on trust.** Afterward the destination has to hold exactly what the
 source held before, even where they overlap, and nothing else may have changed. That includes the
@@ -294,6 +295,8 @@ draws on it. To change its size, close the Screen and make a new one with anothe
   starts where the closure is told that it does.
 - A fill, a draw, a copy or a scroll changes the picture just as the tables above say, even where a
   copy overlaps its source. Each color is rounded, whether or not a pointer is over it.
+- The `own_copy` of a Bitmap, or of a display that leaves it out, makes the copy that it's asked for,
+  overlap included. On a Bitmap, one that fits never panics.
 - Only drawing changes the picture. Any other call writes just the pixels whose rounded color it
   changes, once each, even if it changes a whole group. So nothing flickers, and no pointer is
   redrawn without need.
@@ -338,9 +341,8 @@ back what it says. In particular, one that wraps a display that rounds has to pa
 **Checked as it runs.** Each of these mistakes is a panic:
 - Making a Bitmap or a Shape of a negative size, or with more pixels than an Int can count, as a
   read of so large a display would.
-- Asking a Bitmap yourself for a run that's outside it.
-- Offering a copy but leaving out `own_copy`, or calling `own_copy` on a display that has none, such
-  as a `Bitmap`. `stet prove` doesn't catch the missing method, so try a scroll.
+- Asking a Bitmap yourself for a run or a copy that isn't wholly inside it. So is asking for such a
+  copy of a display that has no `own_copy`.
 
 **Only tested:**
 - The rules about colors, for a display that doesn't say what it holds. The tests use one that keeps

@@ -1,5 +1,5 @@
-// The only module that calls the framebuffer. So what it requires is true of every run and every
-// copy, and what it counts is every write.
+// A Screen calls its framebuffer only through this module. So what it requires is true of every run
+// and every copy, and what it counts is every write.
 import ./framebuffer { Framebuffer, Pixel }
 import ./geometry { Area, Point, Transfer }
 

@@ -1,5 +1,5 @@
 // What the package needs of a display, and a picture in memory that can stand in for one.
-import ./geometry { Point, Rect }
+import ./geometry { Area, Point, Rect, Transfer, plan_copy }
 
 // A color as 0xRRGGBB. The top byte is the application's, and pointers never change it.
 pub type Pixel = u32
@@ -48,7 +48,7 @@ pub trait Framebuffer: Owned {
 
   // Makes the rectangle at `corner` hold what `source` held, and changes nothing else. The two may
   // overlap. A Screen asks only for a copy that has a pixel, and is wholly inside the framebuffer
-  // at both ends.
+  // at both ends. A display that leaves this out makes the copy with its reads and writes.
   own_copy(edit self, source: Rect, corner: Point) {
     claim (@known_pixels() is none) == ((old self).known_pixels() is none)
     claim (@known_rounded_pixels() is none) == ((old self).known_rounded_pixels() is none)
@@ -60,7 +60,7 @@ pub trait Framebuffer: Owned {
 
     claim every color: Pixel { @rounded_color(color) == (old self).rounded_color(color) }
 
-    panic("the display offers its own copy, but has no `own_copy`")
+    copy_by_runs(edit self, source, corner)
   }
 
   // These last two are only for proofs, and can be left out. If a display says what it holds, it
@@ -88,6 +88,53 @@ pub trait Framebuffer: Owned {
 
     @known_pixels()
   }
+}
+
+// Makes a copy by reading each row and writing it back. An empty one does nothing, wherever it is.
+pub fn copy_by_runs<F: Framebuffer>(edit frame: F, source: Rect, corner: Point) {
+  spec start = old frame
+  claim is_like(frame, start)
+  claim if start.known_rounded_pixels() is some(before)
+      and frame.known_rounded_pixels() is some(after)
+      and before.can_copy(source, corner) {
+    after.is_copied_from(before, source, corner)
+  }
+
+  if source.width <= 0 or source.height <= 0 { return }
+  bounds = Area { left: 0, top: 0, right: frame.width(), bottom: frame.height() }
+  dx = i128(corner.x) - source.x
+  dy = i128(corner.y) - source.y
+  Transfer { from, to } = plan_copy(bounds.clip(source), dx, dy, bounds)
+  if from.rect() != source { panic("the copy isn't inside the framebuffer") }
+  var row = List.filled(from.width(), Pixel(0))
+  for step in 0..from.height() {
+    invariant is_like(frame, start)
+    invariant if start.known_rounded_pixels() is some(before)
+        and frame.known_rounded_pixels() is some(after) {
+      spec skipped = if to.top > from.top { from.height() - step } else { 0 }
+      after.is_copied_from(
+        before,
+        Rect { ..source, y: from.top + skipped, height: step },
+        Point { ..corner, y: to.top + skipped },
+      )
+    }
+
+    // A copy downward starts at the bottom, so that each row is read before it's overwritten.
+    y = if to.top > from.top { from.height() - 1 - step } else { step }
+
+    // This is what every display is promised of its runs.
+    prove bounds.has_run(from.left, from.top + y, row.size)
+      and bounds.has_run(to.left, to.top + y, row.size)
+    frame.read_run(from.left, from.top + y, edit row)
+    frame.write_run(to.left, to.top + y, row)
+  }
+}
+
+// True if it rounds as it did `before`, and says as much about what it holds.
+spec fn is_like<F: Framebuffer>(frame: F, before: F) -> Bool {
+  (frame.known_pixels() is none) == (before.known_pixels() is none)
+    and (frame.known_rounded_pixels() is none) == (before.known_rounded_pixels() is none)
+    and every color: Pixel { frame.rounded_color(color) == before.rounded_color(color) }
 }
 
 // The pixels are in rows, from the top.

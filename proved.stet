@@ -1,5 +1,5 @@
 // Laws about whole sessions. This file is only here for its proofs.
-import ./framebuffer { Bitmap, Framebuffer, Pixel }
+import ./framebuffer { Bitmap, Framebuffer, Pixel, copy_by_runs }
 import ./geometry { Point, Rect }
 import ./screen { PointerId, Screen, groups_hold_together, hiding_leaves_the_picture, ids_ran_out }
 import ./shape { Shape }
@@ -205,6 +205,11 @@ pub fn nothing_crashes(first: Bitmap, calls: [Call], rect: Rect, id: PointerId) 
   claim never panics except [ids_ran_out]
 
   make_every_call(first, first, calls, rect, id)
+}
+
+// This has the trait's default copy proved for any display.
+pub fn copy_on_any_display<F: Framebuffer>(edit frame: F, source: Rect, corner: Point) {
+  copy_by_runs(edit frame, source, corner)
 }
 
 // A Bitmap makes every copy that fits in it.

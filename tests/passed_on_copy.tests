@@ -1,5 +1,7 @@
 // Displays that offer a copy, and don't make it themselves.
+import sim
 import softcursor { Bitmap, Framebuffer, Pixel, Point, Rect, Screen }
+import tasks
 import ../model { PlainScreen }
 
 // It passes its copy on to the Bitmap inside it.
@@ -106,3 +108,26 @@ test "every copy that fits is made, by a Bitmap or by a display that has only re
     expect bitmap.pixels == plain.picture and display.memory.pixels == plain.picture
   }
 }
+
+test "a copy that sticks out of a Bitmap at either end is a panic" {
+  sim.allow_panics(1)
+  (x, y) = each((-1, 0), (0, -1), (3, 0), (0, 2), (Int.max_value(), 0), (0, Int.min_value()))
+  (source, corner) = each(
+    (Rect { x, y, width: 2, height: 2 }, Point { x: 1, y: 1 }),
+    (Rect { x: 1, y: 1, width: 2, height: 2 }, Point { x, y }),
+  )
+
+  expect tasks.isolated(() => {
+    var bitmap = numbered(4, 3)
+    bitmap.own_copy(source, corner)
+  }) fails tasks.StopReport { reason: :panic, .. }
+}
+
+test "a copy of no pixels does nothing, wherever it is" (from: Point, corner: Point, length: Int) {
+  (width, height) = each((0, length), (length, 0), (-1, length), (length, -1))
+  var bitmap = numbered(4, 3)
+  bitmap.own_copy(Rect { x: from.x, y: from.y, width, height }, corner)
+  expect bitmap == numbered(4, 3)
+}
+
+test "a Bitmap still offers no copy to a Screen" { expect not Bitmap.offers_own_copy }
