@@ -8,6 +8,15 @@ import ./geometry { Area, cut_from_each, nowhere }
 // `pixels` has the area's rows, and may have room to spare after them.
 pub type Patch { pub readonly area: Area = nowhere, pixels: List<Pixel> = [] }
   where area.width() * area.height() <= pixels.size
+  claim @is_lean_for(@area)
+
+// The number of pixels that it has memory for.
+pub spec fn Patch.room(self) -> Int { @pixels.size }
+
+// True if it has room for at most twice an area's pixels.
+pub spec fn Patch.is_lean_for(self, area: Area) -> Bool {
+  @room() <= 2 * (area.width() * area.height())
+}
 
 // The pixel that's saved for the screen's (x, y). This is 0 outside the patch.
 pub spec fn Patch.at(self, x: Int, y: Int) -> Pixel {

@@ -5,7 +5,7 @@ import ./framebuffer { Bitmap, Framebuffer, Pixel }
 import ./geometry { Area, Point, Rect, Transfer, plan_copy }
 import ./pieces { any_has, nothing_lands_early, pieces_of_copy }
 import ./shape { Shape }
-import ./sprite { Sprite, misses_change_nothing, stacked }
+import ./sprite { Sprite, area_has_no_more_pixels, misses_change_nothing, stacked }
 import ./stack {
   Floating, alone_is_one_item, drag_images_are_lowest, filters_agree, floating,
   insertion_keeps_order, one_more_in_stack, is_in_order, is_raised, lift_raises, restack_raises,
@@ -182,6 +182,16 @@ internal proof fn hiding_leaves_the_picture<F: Framebuffer>(screen: Screen<F>) {
     } by {
       misses_change_nothing(sprites, 0, sprites.size, x, y, screen.picture_at(x, y))
     }
+  }
+}
+
+// Besides its shape, a pointer has room for at most four times that shape's pixels, and for none
+// while it isn't drawn.
+internal proof fn memory_follows_the_shape<F: Framebuffer>(screen: Screen<F>) {
+  claim every i, pointer in screen.surface.pointers {
+    pointer.room() <= 4 * pointer.sprite.most_pixels()
+  } by {
+    area_has_no_more_pixels(screen.surface.sprites()[i], screen.bounds)
   }
 }
 

@@ -65,6 +65,21 @@ pub proof fn area_fits_in_memory(sprite: Sprite) {
   if sprite.area.is_empty() { return }
 }
 
+// The most pixels that it may have on the screen.
+pub spec fn Sprite.most_pixels(self) -> Int {
+  if @is_visible { @shape.width() * @shape.height() } else { 0 }
+}
+
+pub proof fn area_has_no_more_pixels(sprite: Sprite, screen: Area) {
+  require sprite.is_placed_on(screen)
+  claim sprite.area.width() * sprite.area.height() <= sprite.most_pixels()
+
+  if sprite.area.is_empty() { return }
+  prove sprite.area.has(sprite.area.left, sprite.area.top)
+  mul_monotonic(sprite.area.width(), sprite.shape.width(), sprite.area.height())
+  mul_monotonic(sprite.area.height(), sprite.shape.height(), sprite.shape.width())
+}
+
 // The color of the screen's (x, y) with the sprite over it. The hotspot lands on the position,
 // whichever edges the shape hangs off.
 pub spec fn Sprite.over(self, x: Int, y: Int, beneath: Pixel) -> Pixel {

@@ -25,6 +25,10 @@ pub type Pointer {
   beneath: Patch,
   spare: Patch,  // A move fills this one, and then the two change places.
 }
+  claim @spare.is_lean_for(@beneath.area)
+
+// The number of pixels that it has memory for, besides its shape's.
+pub spec fn Pointer.room(self) -> Int { @beneath.room() + @spare.room() }
 
 pub type Surface<F: Framebuffer> {
   pub readonly display: Display<F>,
