@@ -30,6 +30,8 @@ on any copy of its own doing just what it's asked, and on nothing else drawing o
     from that display and writes it back, a row at a time.
 14. When a Screen is closed for me, the display holds exactly the picture that I'd have had if no
     pointer had been shown, even if my code failed.
+15. Besides its shape, a pointer's memory stays in proportion to its present shape, and is next to
+    none while it isn't drawn. That goes for a group's members too.
 
 ## Other rules
 - `Screen.run` closes its Screen as a cleanup, so a display that waits can still write in a task

@@ -264,6 +264,8 @@ overlapping pointers come and go in any order.
   full-screen scroll takes 20 µs with 8 pointers on the screen, 80 ms with 1,000 and 3 s with
   10,000, besides the display's own time.
 - A read takes the covered pixels from the patches, and writes nothing.
+- A pointer has two patches, which its moves use in turn. It frees one that's over twice the size
+  of what it now covers, so it has none while it's hidden or off the screen.
 
 These times are from bench/main.stet, for 1920 by 1080 pixels in memory, on one core of a Xeon.
 
@@ -327,6 +329,8 @@ back what it says. In particular, one that wraps a display that rounds has to pa
   layers, and keeps both their order and that of the others. Drag images stay beneath pointers.
 - A call on a pointer fails just when an id is unknown, or when `tie` is given a carrier in the
   pointer's own group. It then changes nothing, on the Screen or on its display.
+- A pointer's patches have at most four pixels for each one of its present shape, and none while it
+  isn't drawn. That goes for a group's members too.
 - `position`, `is_visible` and `tie_of` give the true answers.
 - A Screen never gives out an id twice, and refuses every id from a Screen with another number. A
   new Screen with the same number does give out the same ids, even after the old one is closed.
@@ -363,6 +367,8 @@ back what it says. In particular, one that wraps a display that rounds has to pa
   once its task is out of time.
 - Reading a shape from text with `Shape.from_art`, and that `Bitmap.from_pixels` and `Bitmap.pixel`
   keep each pixel in its place.
+- That the memory which a patch gives up is really freed. Fifty pointers that were once full-screen
+  take under 100 MB in all, with the screen, once they're tiny or hidden (test/memory.stet).
 - That a shape, a rectangle or a screen with no pixels is cheap, however long its other side is.
 
 tests/against_model.tests makes many random calls, and compares the colors, the reads, the writes

@@ -25,11 +25,20 @@ pub spec fn Patch.at(self, x: Int, y: Int) -> Pixel {
 
 pub fn Patch.empty() -> Patch { Patch {} }
 
-// Reuses the patch's memory for another area, whose pixels the caller then has to set.
+// Frees the patch's memory if it has too much for an area.
+pub fn Patch.trim_for(edit self, area: Area) {
+  claim @is_lean_for(area)
+
+  if @pixels.size > 2 * i128(area.width()) * area.height() { self = Patch.empty() }
+}
+
+// Gives the patch another area, whose pixels the caller then has to set. It reuses its memory,
+// unless that's far too much.
 pub fn Patch.reset(edit self, area: Area) {
   proved require area.fits_in_memory()
   claim @area == area
 
+  @trim_for(area)
   @pixels.grow_to(area.width() * area.height(), 0)
   @area = area
 }

@@ -120,7 +120,7 @@ fn install(edit pointers: [Pointer], sprites: [Sprite?], take arriving: List<Pat
     spec was = (old pointers)[i]
     pointer
       == if sprites[i] is some(sprite) {
-        Pointer { ..was, sprite, beneath: (old arriving)[i], spare: was.beneath }
+        Pointer { ..was, sprite, beneath: (old arriving)[i], spare: pointer.spare }
       } else {
         was
       }
@@ -130,7 +130,7 @@ fn install(edit pointers: [Pointer], sprites: [Sprite?], take arriving: List<Pat
     if sprites[index] is some(sprite) {
       edit pointer = pointers[index]
       pointer.sprite = sprite
-      pointer.spare = replace(edit pointer.beneath, patch)
+      pointer.change_patch(patch)
     }
   }
 }

@@ -30,6 +30,14 @@ pub type Pointer {
 // The number of pixels that it has memory for, besides its shape's.
 pub spec fn Pointer.room(self) -> Int { @beneath.room() + @spare.room() }
 
+// Gives it a new patch. The old one becomes the spare, unless it's now far too large.
+fn Pointer.change_patch(edit self, take patch: Patch) {
+  claim self == Pointer { ..old self, beneath: old patch, spare: @spare }
+
+  @spare = replace(edit @beneath, patch)
+  @spare.trim_for(@beneath.area)
+}
+
 pub type Surface<F: Framebuffer> {
   pub readonly display: Display<F>,
   pub readonly pointers: List<Pointer> = [],  // These are in order from the bottom up.
@@ -245,8 +253,7 @@ pub fn Surface.replace_sprite(edit self, index: Size, take sprite: Sprite) {
     }
   }
 
-  edit pointer = @pointers[index]
-  pointer.spare = replace(edit pointer.beneath, patch)
+  @pointers[index].change_patch(patch)
   prove sprites_of(@pointers) == sprites
 }
 

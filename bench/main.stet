@@ -32,6 +32,22 @@ fn time_moves(name: Str, calls: Int, take backdrop: Bitmap, shape: Shape) {
   })
 }
 
+// Both of these give up a pointer's memory, and then need it again.
+fn time_changes(side: Size, calls: Int) {
+  var screen = Screen.new(noise(width, height, 1))
+  shapes = [Shape.from_bitmap(noise(side, side, 3), 128), Shape.from_art("o")]
+  pointer = screen.add(shapes[0], Point { x: 0, y: 0 })
+  report("hide and show {side}x{side}", calls, _ => {
+    screen.hide(pointer)
+    screen.show(pointer)
+  })
+
+  report("change {side}x{side} to a dot and back", calls, _ => {
+    screen.set_shape(pointer, shapes[1])
+    screen.set_shape(pointer, shapes[0])
+  })
+}
+
 // An arrow carries a chain of translucent images, each a little way from the one before.
 fn time_drags(image_count: Int, side: Size, calls: Int, arrow: Shape) {
   var screen = Screen.new(noise(width, height, 1))
@@ -133,6 +149,7 @@ fn main() {
     noise(width, height, 1),
     Shape.from_bitmap(noise(1280, 720, 3), 128),
   )
+  for (side, calls) in [(32, 20_000), (256, 400), (1080, 40)] { time_changes(side, calls) }
   time_drags(4, 48, 2_000, arrow)
   time_drags(1, 256, 400, arrow)
   time_drags(1000, 48, 20, arrow)
