@@ -368,7 +368,7 @@ back what it says. In particular, one that wraps a display that rounds has to pa
 - Reading a shape from text with `Shape.from_art`, and that `Bitmap.from_pixels` and `Bitmap.pixel`
   keep each pixel in its place.
 - That the memory which a patch gives up is really freed. Fifty pointers that were once full-screen
-  take under 100 MB in all, with the screen, once they're tiny or hidden (test/memory.stet).
+  take under 100 MB in all, with the screen, once they're tiny or hidden (test/memory.sh).
 - That a shape, a rectangle or a screen with no pixels is cheap, however long its other side is.
 
 tests/against_model.tests makes many random calls, and compares the colors, the reads, the writes
