@@ -1,5 +1,6 @@
 // Closing has to take no more than twice as long as removing each pointer in the order they were
 // added.
+import random { Rng }
 import softcursor { Bitmap, Layer, Point, PointerId, Screen, Shape }
 
 const width = 1920
@@ -56,10 +57,44 @@ fn closes_in_time(name: Str, images: [Image]) -> Bool {
   closing <= removing * 2
 }
 
-fn main() -> u8 {
-  if closes_in_time("1,000 lines under a veil", crossing_lines(1000) + [veil(:pointer)]) {
-    0
-  } else {
-    1
+// Returns a length from 1 to `longest`, and is as likely to give a short one as a long one.
+fn any_length(edit rng: Rng, longest: Size) -> Size {
+  rng.below(max(longest >> rng.below(11), 1)) + 1
+}
+
+// Returns images of a few sizes, from dots to lines to slabs, that are piled up or spread out.
+fn any_images(seed: Int) -> List<Image> {
+  var rng = random.new(seed)
+  shapes = List.filled_by(3, _ => {
+    long = any_length(edit rng, height)
+    short = any_length(edit rng, 64)
+    opacity: u8 = if rng.below(2) == 0 { 255 } else { 128 }
+    if rng.below(2) == 0 { gray(long, short, opacity) } else { gray(short, long, opacity) }
+  })
+
+  spread = if rng.below(3) == 0 { 8 } else { 1 }
+  var images = List.filled_by(100 + rng.below(400), _ => Image {
+    shape: shapes[rng.below(shapes.size)],
+    position: Point { x: rng.below(width / spread), y: rng.below(height / spread) },
+  })
+
+  // There may be a veil over them, or beneath them.
+  if seed % 3 > 0 {
+    images.push(veil(if seed % 3 == 1 { :pointer } else { :drag_image }))
   }
+
+  images
+}
+
+fn main() -> u8 {
+  var scenes: List<(Text, List<Image>)> = [
+    ("1,000 lines under a veil", crossing_lines(1000) + [veil(:pointer)]),
+    ("1,000 lines over a veil", crossing_lines(1000) + [veil(:drag_image)]),
+    ("1,000 lines", crossing_lines(1000)),
+  ]
+
+  for seed in 0..18 { scenes.push(("scene {seed}", any_images(seed))) }
+  slow_count = scenes.count(((name, images)) => not closes_in_time(name, images))
+  Console.print("{slow_count} of {scenes.size} are too slow")
+  if slow_count == 0 { 0 } else { 1 }
 }
