@@ -32,6 +32,7 @@ on any copy of its own doing just what it's asked, and on nothing else drawing o
     pointer had been shown, even if my code failed.
 15. Besides its shape, a pointer's memory stays in proportion to its present shape, and is next to
     none while it isn't drawn. That goes for a group's members too.
+16. Closing takes no more than twice as long as removing the pointers one by one.
 
 ## Other rules
 - `Screen.run` closes its Screen as a cleanup, so a display that waits can still write in a task

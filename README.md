@@ -264,6 +264,8 @@ overlapping pointers come and go in any order.
   full-screen scroll takes 20 µs with 8 pointers on the screen, 80 ms with 1,000 and 3 s with
   10,000, besides the display's own time.
 - A read takes the covered pixels from the patches, and writes nothing.
+- Closing goes down the rows that pointers cover, and paints each pointer once. With 1,000 lines
+  that cross and a full-screen image, it takes 11 ms, where removing each in turn takes 230 ms.
 - A pointer has two patches, which its moves use in turn. It frees one that's over twice the size
   of what it now covers, so it has none while it's hidden or off the screen.
 
@@ -367,6 +369,7 @@ back what it says. In particular, one that wraps a display that rounds has to pa
   once its task is out of time.
 - Reading a shape from text with `Shape.from_art`, and that `Bitmap.from_pixels` and `Bitmap.pixel`
   keep each pixel in its place.
+- That closing takes at most twice as long as removing each pointer, in 21 scenes (test/closing.sh).
 - That the memory which a patch gives up is really freed. Fifty pointers that were once full-screen
   take under 100 MB in all, with the screen, once they're tiny or hidden (test/memory.sh).
 - That a shape, a rectangle or a screen with no pixels is cheap, however long its other side is.

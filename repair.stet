@@ -118,6 +118,44 @@ fn Repairer.paint_rows(edit self, clean: Patch, change: Change, x: Size, y: Size
   paint_all(change.after, x, y, edit wanted)
 }
 
+// Writes the pixels of a run of the picture that differ from `shown`, which is the display's whole
+// row before rounding.
+pub fn Repairer.uncover<F: Framebuffer>(
+  edit self,
+  edit display: Display<F>,
+  shown: [Pixel],
+  clean: Patch,
+  x: Size,
+  y: Size,
+  count: Size,
+) {
+  proved require display.bounds.has_run(x, y, count), clean.area.has_run(x, y, count)
+  proved require @fits(display.bounds), x + count <= shown.size
+  spec start = old display
+  claim display.is_like(start) and @width() == (old self).width()
+  claim every column: Int, row: Int {
+    spec color = start.rounded(clean.at(column, y))
+    spec is_due = row == y and x <= column < x + count and color != start.rounded(shown[column])
+    display.got(start, column, row, if is_due { color } else { none })
+  }
+
+  @load_rows(shown, clean, x, y, count)
+  @round_rows(display, count)
+  @write_differences(edit display, x, y, count)
+}
+
+// Fills the working rows with a run of the display's row, and the same run of the picture.
+fn Repairer.load_rows(edit self, shown: [Pixel], clean: Patch, x: Size, y: Size, count: Size) {
+  proved require count <= @width(), clean.area.has_run(x, y, count), x + count <= shown.size
+  claim @width() == (old self).width()
+  claim every i in 0..count {
+    @shown[i] == shown[x + i] and @wanted[i] == clean.at(x + i, y)
+  }
+
+  @shown[..count].copy_from(shown[x..x + count])
+  @wanted[..count].copy_from(clean.run(x, y, count))
+}
+
 // Rounds the start of both working rows, so that they differ only where the display would show it.
 fn Repairer.round_rows<F: Framebuffer>(edit self, display: Display<F>, count: Size) {
   proved require count <= @width()

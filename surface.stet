@@ -1,9 +1,9 @@
 // Keeps a framebuffer and the patches beneath its pointers in step.
-part several
+part several, closing
 
 import ./display { Display }
 import ./framebuffer { Framebuffer, Pixel }
-import ./geometry { Area, Transfer, cut_from_each, nowhere }
+import ./geometry { Area, Transfer, nowhere }
 import ./patch { Gaps, Patch }
 import ./picture { Picture, Stroke }
 import ./repair { Change, Repairer }
@@ -43,7 +43,7 @@ pub type Surface<F: Framebuffer> {
   pub readonly pointers: List<Pointer> = [],  // These are in order from the bottom up.
   pub readonly picture: ProofOnly<Picture>,
   repairer: Repairer,
-  painted_row: List<Pixel> = [],  // This is working space for write_clean.
+  painted_row: List<Pixel> = [],  // This is working space for write_clean and close.
 }
   claim @repairer.fits(@display.bounds)
   claim every pointer in @pointers {
@@ -104,75 +104,6 @@ pub fn Surface.new(take frame: F) -> Surface<F> {
   repairer = Repairer.new(display.bounds)
   picture: ProofOnly<Picture> = proof_only(Picture.first(display.frame.known_rounded_pixels()))
   Surface { display, picture, repairer }
-}
-
-// Takes all the pointers off together, so that a pixel beneath several is written only once.
-pub fn Surface.close(take self) -> Display<F> {
-  claim result.has_just_changes_since(@display)
-  claim if result.is_exact() { shows(result, @picture, []) }
-
-  spec start = self
-  var surface = take self
-  pointers = take surface.pointers
-  var display = take surface.display, repairer = take surface.repairer
-  for index, pointer in pointers {
-    invariant display.is_like(start.display) and repairer.fits(display.bounds)
-    invariant if display.is_exact() {
-      every x: Int, y: Int {
-        display.got(
-          start.display,
-          x,
-          y,
-          if is_covered(pointers, index, x, y)
-              and start.picture.at(x, y) != start.display.at(x, y) {
-            start.picture.at(x, y)
-          } else {
-            none
-          },
-        )
-      }
-    }
-
-    area = pointer.sprite.area
-    change = Change { before: sprites_touching(pointers, area, area), after: [] }
-    repairer.repair_all(edit display, not_beneath(pointers, index), pointer.beneath, change)
-  }
-
-  prove every x: Int, y: Int {
-    if not is_covered(pointers, pointers.size, x, y) {
-      stacked(sprites_of(pointers), x, y, start.picture.at(x, y)) == start.picture.at(x, y)
-    }
-  } by {
-    misses_change_nothing(sprites_of(pointers), 0, pointers.size, x, y, start.picture.at(x, y))
-  }
-
-  display
-}
-
-// True if one of the lowest `count` pointers covers the pixel.
-spec fn is_covered(pointers: [Pointer], count: Int, x: Int, y: Int) -> Bool {
-  any i in 0..min(count, pointers.size) { pointers[i].sprite.area.has(x, y) }
-}
-
-// Returns the pieces of a pointer's area that no lower pointer covers.
-fn not_beneath(pointers: [Pointer], index: Size) -> List<Area> {
-  proved require index < pointers.size
-  claim every x: Int, y: Int {
-    result.count(piece => piece.has(x, y))
-      == Int(pointers[index].sprite.area.has(x, y) and not is_covered(pointers, index, x, y))
-  }
-
-  var pieces: List<Area> = [pointers[index].sprite.area]
-  for lower in 0..index {
-    invariant every x: Int, y: Int {
-      pieces.count(piece => piece.has(x, y))
-        == Int(pointers[index].sprite.area.has(x, y) and not is_covered(pointers, lower, x, y))
-    }
-
-    pieces = cut_from_each(pieces, pointers[lower].sprite.area)
-  }
-
-  pieces
 }
 
 pub fn Surface.insert(edit self, index: Size, number: Int, layer: Layer, take sprite: Sprite) {
@@ -386,8 +317,14 @@ pub spec fn InTheWay.is_for(self, sprites: [Sprite]) -> Bool {
 pub fn Surface.pointers_touching(self, area: Area) -> InTheWay {
   claim result.area == area and result.is_for(@sprites())
 
+  InTheWay.of(@pointers, area)
+}
+
+fn InTheWay.of(pointers: [Pointer], area: Area) -> InTheWay {
+  claim result.area == area and result.is_for(sprites_of(pointers))
+
   var indexes = List<Size>()
-  for index, pointer in @pointers {
+  for index, pointer in pointers {
     invariant every listed in indexes { listed < index }
 
     if pointer.sprite.area.touches(area) { indexes.push(index) }

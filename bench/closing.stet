@@ -45,12 +45,13 @@ fn time_to_clear(images: [Image], is_one_by_one: Bool) -> Duration {
   time
 }
 
-// It takes the best of several turns, since other work on the machine only makes one slower.
+// It takes the best of 3 to 15 turns, since other work on the machine only makes one slower.
 fn closes_in_time(name: Str, images: [Image]) -> Bool {
   var closing = 1h, removing = 1h
-  for _ in 0..5 {
+  for turn in 1..=15 {
     closing = min(closing, time_to_clear(images, false))
     removing = min(removing, time_to_clear(images, true))
+    if turn >= 3 and closing <= removing * 2 { break }
   }
 
   Console.print("{name}: {closing.micros()} us to close, and {removing.micros()} us to remove each")

@@ -120,6 +120,23 @@ test "closing writes a pixel once, however many pointers are over it" {
   expect traffic() == Traffic { reads: 0, writes: 150 }
 }
 
+test "closing beneath 1,000 lines and a full-screen image writes each pixel once" {
+  set_time_limit(120s)
+  var screen = Screen.new(Display { memory: Bitmap.filled(1920, 1080, 0) })
+  across = Shape.from_bitmap(Bitmap.filled(1920, 1, 0x80_8080))
+  down = Shape.from_bitmap(Bitmap.filled(1, 1080, 0x80_8080))
+  for n in 0..1000 by 2 {
+    _ = screen.add(across, Point { x: 0, y: n })
+    _ = screen.add(down, Point { x: n, y: 0 })
+  }
+
+  _ = screen.add(Shape.from_bitmap(Bitmap.filled(1920, 1080, 0x80_8080), 128), Point { x: 0, y: 0 })
+  expect not screen.framebuffer().memory.pixels.has(0)
+  _ = traffic()
+  expect screen.close().memory == Bitmap.filled(1920, 1080, 0)
+  expect traffic() == Traffic { reads: 0, writes: 2_073_600 }
+}
+
 test "a run of changes may end on either side of a 64-pixel block, or of the screen's edge" {
   width = each(63, 64, 65, 127, 128, 129)
   x = each(0, 1)
