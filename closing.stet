@@ -12,7 +12,7 @@ pub fn Surface.close(take self) -> Display<F> {
   var surface = take self
   pointers = take surface.pointers
   var display = take surface.display, repairer = take surface.repairer
-  var working_row = take surface.painted_row
+  var shown = take surface.painted_row
   patches = patches_from_the_left(pointers)
   bounds = display.bounds
   edges = edges_of(patches)
@@ -27,16 +27,22 @@ pub fn Surface.close(take self) -> Display<F> {
     top = bottom
     spans = spans_in(patches, band)
     if spans.is_empty() { continue }
-    in_the_way = InTheWay.of(pointers, band)
-    working_row.grow_to(bounds.right, 0)
-    edit shown = working_row[..bounds.right]
-    for y in band.top..band.bottom {
-      invariant display.is_like(start.display) and repairer.fits(bounds)
-      invariant is_uncovered_above(display, start, y)
 
-      paint_spans(pointers, in_the_way, spans, y, edit shown)
-      uncover_spans(edit display, edit repairer, spans, y, shown, surface.picture)
+    // This step spares each user's release a long search.
+    prove every x: Int, y: Int {
+      count_spans(spans, x, y) == Int(band.has_row(y) and is_covered(pointers, x, y))
     }
+
+    shown.grow_to(bounds.right, 0)
+    uncover_band(
+      edit display,
+      edit repairer,
+      pointers,
+      band,
+      spans,
+      edit shown[..bounds.right],
+      surface.picture,
+    )
   }
 
   prove every x: Int, y: Int {
@@ -159,6 +165,63 @@ fn spans_in(patches: [read Patch], band: Area) -> List<Span> {
   spans
 }
 
+spec fn are_clean(spans: [Span], picture: Picture) -> Bool {
+  every span in spans { is_clean(span.patch, picture) }
+}
+
+// Takes the pointers off a band's spans. `shown` is working space for one of the screen's rows.
+fn uncover_band<F: Framebuffer>(
+  edit display: Display<F>,
+  edit repairer: Repairer,
+  pointers: [Pointer],
+  band: Area,
+  spans: [Span],
+  edit shown: [Pixel],
+  picture: ProofOnly<Picture>,
+) {
+  spec start = old display
+  proved require repairer.fits(display.bounds), display.bounds.holds(band)
+  proved require band.left == 0, band.right == display.bounds.right, shown.size == band.right
+  proved require every span in spans { span.is_in_band(band) }
+  proved require every x: Int, y: Int { count_spans(spans, x, y) <= Int(band.has(x, y)) }
+  proved require not display.is_exact() or are_clean(spans, picture)
+  claim display.is_like(start) and repairer.fits(display.bounds)
+  claim has_uncovered_rows(display, start, pointers, spans, band.bottom, picture)
+
+  in_the_way = InTheWay.of(pointers, band)
+  for y in band.top..band.bottom {
+    invariant display.is_like(start) and repairer.fits(display.bounds)
+    invariant has_uncovered_rows(display, start, pointers, spans, y, picture)
+
+    paint_spans(pointers, in_the_way, spans, y, edit shown, picture)
+    uncover_spans(edit display, edit repairer, spans, y, shown, picture)
+  }
+}
+
+// Since `before`, the spans above row `end` have been written wherever the pointers showed.
+spec fn has_uncovered_rows<F: Framebuffer>(
+  display: Display<F>,
+  before: Display<F>,
+  pointers: [Pointer],
+  spans: [Span],
+  end: Int,
+  picture: Picture,
+) -> Bool {
+  not display.is_exact() or every x: Int, y: Int {
+    spec color = before.rounded(picture.at(x, y))
+    spec shown = before.rounded(stacked(sprites_of(pointers), x, y, picture.at(x, y)))
+    spec is_due = y < end and count_spans(spans, x, y) > 0 and color != shown
+    display.got(before, x, y, if is_due { color } else { none })
+  }
+}
+
+spec fn Span.is_in_band(self, band: Area) -> Bool {
+  @patch.area.holds(@area)
+    and @area.top == band.top
+    and @area.bottom == band.bottom
+    and @area.right <= band.right
+}
+
 spec fn Span.is_in_row(self, y: Int, width: Int) -> Bool {
   @patch.area.has_run(@area.left, y, @area.width()) and @area.has_row(y) and @area.right <= width
 }
@@ -170,19 +233,22 @@ fn paint_spans(
   spans: [Span],
   y: Size,
   edit shown: [Pixel],
+  picture: ProofOnly<Picture>,
 ) {
   proved require in_the_way.is_for(sprites_of(pointers)), in_the_way.area.has_run(0, y, shown.size)
   proved require every span in spans { span.is_in_row(y, shown.size) }
-  claim every x in 0..shown.size {
-    count_spans(spans, x, y) == 0 or any span in spans {
-      span.area.has(x, y) and shown[x] == stacked(sprites_of(pointers), x, y, span.patch.at(x, y))
+  claim if are_clean(spans, picture) {
+    every x in 0..shown.size {
+      count_spans(spans, x, y) == 0
+        or shown[x] == stacked(sprites_of(pointers), x, y, picture.at(x, y))
     }
   }
 
   for done, span in spans {
-    invariant every x in 0..shown.size {
-      count_spans(spans[..done], x, y) == 0
-        or any each in spans { each.area.has(x, y) and shown[x] == each.patch.at(x, y) }
+    invariant if are_clean(spans, picture) {
+      every x in 0..shown.size {
+        count_spans(spans[..done], x, y) == 0 or shown[x] == picture.at(x, y)
+      }
     }
 
     Area { left, right, .. } = span.area
@@ -205,10 +271,8 @@ fn uncover_spans<F: Framebuffer>(
   proved require repairer.fits(display.bounds),
     shown.size == display.bounds.right,
     y < display.bounds.bottom
-  proved require every span in spans {
-    span.is_in_row(y, shown.size) and (not display.is_exact() or is_clean(span.patch, picture))
-  }
-
+  proved require every span in spans { span.is_in_row(y, shown.size) }
+  proved require not display.is_exact() or are_clean(spans, picture)
   proved require every x: Int { count_spans(spans, x, y) <= 1 }
   claim display.is_like(start) and repairer.fits(display.bounds)
   claim has_uncovered(display, start, spans, y, shown, picture)
