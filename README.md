@@ -379,8 +379,8 @@ and the runs of each with a plain version that repaints the whole screen. It doe
 with their own copy and without. The times above are measured by hand, and the package hasn't been
 run on a real display.
 
-Your program's first `stet prove` or release proves about 65 of the package's claims again for your
+Your program's first `stet prove` or release proves about 80 of the package's claims again for your
 display, which can take most of a minute. Your release works under `must only panic explicitly`, and
-not under `must not panic`, which refuses the panics above. test/as_a_user.sh checks that a new
-program builds. The scripts in slow/ check that one can be released, with displays that round or
-copy too.
+not under `must not panic`, which refuses the panics above. test/as_a_user.sh builds a new program
+that makes every call, and releases a small one. The scripts in slow/ release the first one, and
+others with displays that round or copy.

@@ -1,6 +1,9 @@
 #!/bin/sh
-# Adds the package to a new program, as a user would, and builds and runs that. With the argument
-# `release` it makes a release, which takes over a minute.
+# Adds the package to a new program, as a user would. It builds and runs one that makes every call,
+# and then releases a small one. With the argument `release` it releases the first one too.
+#
+# A release proves some of the package's claims and guards again for its own display, and can fail
+# where ours passes. The two share a script since adding the package takes most of the time.
 set -eu
 package=$(pwd)
 work=$(mktemp -d)
@@ -84,3 +87,38 @@ END
 
 if [ "${1:-}" = release ]; then stet release; else stet build -o out/main; fi
 test "$(out/main)" = "$(printf '[2, 2, 3, 3]\n[2, 2, 3, 3]\n[4]')"
+
+cat >src/main.stet <<'END'
+must only panic explicitly
+
+import local/softcursor { Bitmap, Framebuffer, Pixel, Point, Rect, Screen, Shape }
+
+// It says what it holds, so the claims about colors are proved for it too.
+type Panel { memory: Bitmap }
+
+Panel is Framebuffer {
+  fn width(self) -> Size { @memory.width }
+
+  fn height(self) -> Size { @memory.height }
+
+  fn read_run(self, x: Size, y: Size, edit pixels: [Pixel]) { @memory.read_run(x, y, edit pixels) }
+
+  fn write_run(edit self, x: Size, y: Size, pixels: [Pixel]) { @memory.write_run(x, y, pixels) }
+
+  spec fn known_pixels(self) -> Bitmap? { @memory }
+}
+
+fn main() {
+  (shown, panel) = Screen.run(Panel { memory: Bitmap.filled(4, 1, 0) }, (edit screen) => {
+    dot = screen.add(Shape.from_art("o"), Point { x: 0, y: 0 })
+    screen.move(dot, Point { x: 1, y: 0 })
+    screen.fill_rect(Rect { x: 1, y: 0, width: 2, height: 1 }, 7)
+    copy screen.framebuffer().memory.pixels
+  })
+
+  Console.print("{shown} {panel.memory.pixels}")
+}
+END
+
+stet release
+test "$(out/main)" = '[0, 16777215, 7, 0] [0, 7, 7, 0]'
