@@ -42,7 +42,7 @@ snapshots in demo.bmp. Build and run it with
 | `add_tied(shape, carrier, offset)` | Adds one that's already tied, and returns its id. A fourth argument gives its layer, as for `add`. |
 | `untie(id)` | Frees it from its carrier, if it has one. It stays where it is, and keeps what it carries. |
 | `tie_of(id)` | Returns a `Tie` with its `carrier` and `offset`, or none. |
-| `close()` | Takes them all off, and gives the framebuffer back. |
+| `close()` | Takes them all off, and gives the framebuffer back. `Screen.run` does this for you. |
 
 | The picture | |
 |-|-|
@@ -246,6 +246,44 @@ source held before, even where they overlap, and nothing else may have changed. 
 top byte, and it has to be so by the time of the next read, write or copy, so wait for hardware that
 works in the background. Nothing checks this as your program runs.
 
+## A display that wraps another
+
+**A wrapper has to pass on rounding.** If it leaves out `rounded_color`, it still builds, but colors
+beneath a pointer differ from those beside it. This one passes on everything, the copy included.
+
+```stet
+import local/softcursor { Framebuffer, Pixel, Point, Rect }
+
+type Wrapper<F: Framebuffer> { inner: F }
+
+Wrapper<F: Framebuffer> is Framebuffer {
+  fn width(self) -> Size { @inner.width() }
+
+  fn height(self) -> Size { @inner.height() }
+
+  fn read_run(self, x: Size, y: Size, edit pixels: [Pixel]) { @inner.read_run(x, y, edit pixels) }
+
+  fn write_run(edit self, x: Size, y: Size, pixels: [Pixel]) { @inner.write_run(x, y, pixels) }
+
+  fn rounded_color(self, color: Pixel) -> Pixel { @inner.rounded_color(color) }
+
+  offers_own_copy = F.offers_own_copy
+
+  fn own_copy(edit self, source: Rect, corner: Point) { @inner.own_copy(source, corner) }
+}
+```
+
+## Limits
+
+- A Screen's number is 0 unless you give one, so a new Screen may take an old one's id for its own.
+- A display has to keep its size while a Screen has it. To change the size, close the Screen and
+  make a new one with another number.
+- A display can't report a failed write. Either it retries, or you redraw that part.
+- The display's copy doesn't go through clear ink, so a large shape that's mostly clear keeps it
+  from all of that rectangle. Make a crosshair or an outline from thin, tied shapes.
+- A read fetches even covered pixels from the display, and then puts the saved ones in their place.
+- Thousands of overlapping images may be slow in calls other than `close`.
+
 ## How it works
 
 Each pointer saves the clean picture beneath its rectangle, never another pointer's pixels, so
@@ -263,7 +301,7 @@ overlapping pointers come and go in any order.
   which none lands on the source of a later one. Each pointer is compared with every piece, so a
   full-screen scroll takes 20 µs with 8 pointers on the screen, 80 ms with 1,000 and 3 s with
   10,000, besides the display's own time.
-- A read takes the covered pixels from the patches, and writes nothing.
+- A read puts the patches' pixels in place of the covered ones, and writes nothing.
 - Closing goes down the rows that pointers cover, and paints each pointer once. With 1,000 lines
   that cross and a full-screen image, it takes 11 ms, where removing each in turn takes 230 ms.
 - A pointer has two patches, which its moves use in turn. It frees one that's over twice the size
@@ -286,7 +324,7 @@ These times are from bench/main.stet, for 1920 by 1080 pixels in memory, on one 
 that rounds, it has only rounded colors.
 
 All of this assumes that your display keeps its size while a Screen has it, and that nothing else
-draws on it. To change its size, close the Screen and make a new one with another number.
+draws on it.
 
 **Proved for a `Bitmap`, and for a display that proves what it holds** (see below):
 - After every call, the display shows the picture with each drawn pointer on top, in order, and
@@ -313,8 +351,7 @@ To prove what your own display holds, give it a `spec fn` that returns its pixel
 
 If you leave that function out, as on real hardware or the Panel above, or if it returns none, then
 `stet prove` passes without checking what your display holds. It's up to you to see that it gives
-back what it says. In particular, one that wraps a display that rounds has to pass on
-`rounded_color`.
+back what it says.
 
 **Proved for every display:**
 - Each run that's read or written is inside the framebuffer, and isn't empty.

@@ -74,6 +74,25 @@ Panel is Framebuffer {
   offers_own_copy = true
 }
 
+// This is the wrapper in README.md.
+type Wrapper<F: Framebuffer> { inner: F }
+
+Wrapper<F: Framebuffer> is Framebuffer {
+  fn width(self) -> Size { @inner.width() }
+
+  fn height(self) -> Size { @inner.height() }
+
+  fn read_run(self, x: Size, y: Size, edit pixels: [Pixel]) { @inner.read_run(x, y, edit pixels) }
+
+  fn write_run(edit self, x: Size, y: Size, pixels: [Pixel]) { @inner.write_run(x, y, pixels) }
+
+  fn rounded_color(self, color: Pixel) -> Pixel { @inner.rounded_color(color) }
+
+  offers_own_copy = F.offers_own_copy
+
+  fn own_copy(edit self, source: Rect, corner: Point) { @inner.own_copy(source, corner) }
+}
+
 fn scroll_past_a_pointer(take frame: any Framebuffer) {
   (picture, _) = Screen.run(frame, (edit screen) => {
     screen.fill_rect(Rect { x: 0, y: 1, width: 2, height: 1 }, 0x17_1717)
@@ -89,6 +108,7 @@ fn main() {
   scroll_past_a_pointer(Forwarder { memory: Bitmap.filled(2, 2, 0) })
   scroll_past_a_pointer(Forgetful { memory: Bitmap.filled(2, 2, 0) })
   scroll_past_a_pointer(Panel { memory: Bitmap.filled(2, 2, 0) })
+  scroll_past_a_pointer(Wrapper { inner: Forgetful { memory: Bitmap.filled(2, 2, 0) } })
 }
 END
 
@@ -98,4 +118,5 @@ diff - printed.txt <<'END'
 171717 171717 000000 000000
 101410 101410 000000 000000
 171717 171717 000000 000000
+101410 101410 000000 000000
 END

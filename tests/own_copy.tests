@@ -54,15 +54,27 @@ Panel<copiers> is Framebuffer {
 
   fn own_copy(edit self, source: Rect, corner: Point) {
     Bus.carry(:copy_of(source, corner))
-    before = copy @memory
-    for row in 0..source.height {
-      @memory.write_run(
-        corner.x,
-        corner.y + row,
-        before.run(source.x, source.y + row, source.width),
-      )
-    }
+    @memory.own_copy(source, corner)
   }
+}
+
+// This is the wrapper in README.md.
+type Wrapper<F: Framebuffer> { inner: F }
+
+Wrapper<F: Framebuffer> is Framebuffer {
+  fn width(self) -> Size { @inner.width() }
+
+  fn height(self) -> Size { @inner.height() }
+
+  fn read_run(self, x: Size, y: Size, edit pixels: [Pixel]) { @inner.read_run(x, y, edit pixels) }
+
+  fn write_run(edit self, x: Size, y: Size, pixels: [Pixel]) { @inner.write_run(x, y, pixels) }
+
+  fn rounded_color(self, color: Pixel) -> Pixel { @inner.rounded_color(color) }
+
+  offers_own_copy = F.offers_own_copy
+
+  fn own_copy(edit self, source: Rect, corner: Point) { @inner.own_copy(source, corner) }
 }
 
 // Its pixels count up from 1.
@@ -200,4 +212,19 @@ test "scattered pointers cost a few commands each" {
   expect traffic().copies.size <= 1 + 40 * holes_each * 5
   expect screen.framebuffer().memory == plain.framebuffer()
   expect screen.close().memory == plain.close()
+}
+
+test "the README's wrapper passes on rounding" {
+  panel = Panel<0> { memory: Bitmap.filled(2, 1, 0), rounding: :masked }
+  var screen = Screen.new(Wrapper { inner: panel })
+  _ = screen.add(Shape.from_art("o"), at(0, 0))
+  screen.fill_rect(screen.rect(), 0x17_1717)
+  expect screen.read_rect(screen.rect()).pixels == [0x10_1410, 0x10_1410]
+}
+
+test "the README's wrapper passes on the copy" {
+  var screen = Screen.new(Wrapper { inner: Panel<1> { memory: numbered(4, 3) } })
+  screen.scroll_rect(screen.rect(), 0, -1, 0)
+  expect traffic() == Traffic { copies: [(rect(0, 1, 4, 2), at(0, 0))], writes: whole_row(2) }
+  expect screen.close().inner.memory.pixels == [5, 6, 7, 8, 9, 10, 11, 12, 0, 0, 0, 0]
 }
