@@ -194,7 +194,7 @@ display gives back.** That rules out dithering. Every promise about colors rests
 
 If your display can move a rectangle within its own memory, set `offers_own_copy` and give it
 `own_copy`. You call `copy_rect` and `scroll_rect` as before, and nothing else uses it. It works
-whether or not the display rounds. A display that offers no copy, as `Bitmap` doesn't, is read and
+whether or not the display rounds. A display that offers no copy, such as a `Bitmap`, is read and
 written a row at a time.
 
 ```stet
@@ -238,8 +238,8 @@ Card is Framebuffer {
   past a 32 by 32 arrow takes 4 commands, 1,536 reads, and 1,536 writes besides the gap's 10,240.
 - The offer is a constant, so a type of display makes it always or never.
 - If you make the offer and leave out `own_copy`, each copy is made with your reads and writes.
-- You can ask a `Bitmap` for a copy yourself, so a display that keeps its pixels in one can pass its
-  `own_copy` on to that.
+- A `Bitmap` has `own_copy`, so a display that keeps its pixels in one can pass its copy on to that.
+  As with `read_run`, you have to import `Framebuffer` to call it.
 
 **The package takes your copy on trust.** Afterward the destination has to hold exactly what the
 source held before, even where they overlap, and nothing else may have changed. That includes the
@@ -331,14 +331,14 @@ draws on it.
   then rounded once. A shape's hotspot lands on its position, whichever edges it hangs off.
 - Hiding every pointer, or closing the screen, leaves exactly the picture. After any series of
   fills, draws, copies and scrolls, that's what a screen with no pointers holds (proved.stet).
-- The close that `Screen.run` makes leaves exactly the picture too, and the compiler checks that it's
-  made whether your code returns or fails.
+- `Screen.run` leaves exactly the picture too, when it closes its Screen. The compiler checks that
+  it does that whether your code returns or fails.
 - A read returns the picture. Each row that `edit_rect` gives your closure is the picture too, and
   starts where the closure is told that it does.
 - A fill, a draw, a copy or a scroll changes the picture just as the tables above say, even where a
   copy overlaps its source. Each color is rounded, whether or not a pointer is over it.
-- The `own_copy` of a Bitmap, or of a display that leaves it out, makes the copy that it's asked for,
-  overlap included. On a Bitmap, one that fits never panics.
+- The `own_copy` of a Bitmap, or of a display that leaves it out, makes the copy that it's asked
+  for, overlap included. On a Bitmap, one that fits never panics.
 - Only drawing changes the picture. Any other call writes just the pixels whose rounded color it
   changes, once each, even if it changes a whole group. So nothing flickers, and no pointer is
   redrawn without need.
@@ -399,7 +399,8 @@ back what it says.
 - That a call on a group reads and writes only inside its members' old and new rectangles, and that
   a group may be deep. The tests have a chain of 1,000.
 - That your display gets no extra calls. The proofs cover the reads, writes and copies that go
-  through display.stet, and trust it to pass each one on just once.
+  through display.stet, and trust it to pass each one on just once. They don't count the writes with
+  which a missing `own_copy` is made.
 - That `edit_rect` draws what its closure left, rounded, passes on its failure, and keeps just the
   rows above.
 - That `Screen.run` uses your number, passes on your result or your failure, and can still write
