@@ -278,6 +278,7 @@ fn uncover_spans<F: Framebuffer>(
   claim has_uncovered(display, start, spans, y, shown, picture)
 
   for done, span in spans {
+    // The rounding stays the same. A user's release would need a long search to find that out.
     invariant display.is_like(start) and repairer.fits(display.bounds)
     invariant has_uncovered(display, start, spans[..done], y, shown, picture)
 

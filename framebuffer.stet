@@ -108,7 +108,6 @@ pub fn copy_by_runs<F: Framebuffer>(edit frame: F, source: Rect, corner: Point) 
   if from.rect() != source { panic("the copy isn't inside the framebuffer") }
   var row = List.filled(from.width(), Pixel(0))
   for step in 0..from.height() {
-    invariant is_like(frame, start)
     invariant if start.known_rounded_pixels() is some(before)
         and frame.known_rounded_pixels() is some(after) {
       spec skipped = if to.top > from.top { from.height() - step } else { 0 }

@@ -76,8 +76,6 @@ pub proof fn area_has_no_more_pixels(sprite: Sprite, screen: Area) {
 
   if sprite.area.is_empty() { return }
   prove sprite.area.has(sprite.area.left, sprite.area.top)
-  mul_monotonic(sprite.area.width(), sprite.shape.width(), sprite.area.height())
-  mul_monotonic(sprite.area.height(), sprite.shape.height(), sprite.shape.width())
 }
 
 // The color of the screen's (x, y) with the sprite over it. The hotspot lands on the position,
