@@ -204,6 +204,7 @@ pub data GaveUp {}
 pub fn nothing_crashes(first: Bitmap, calls: [Call], rect: Rect, id: PointerId) -> Bitmap {
   claim never panics except [ids_ran_out]
 
+  _ = Screen.run(first, (edit screen) => screen.fill_rect(rect, 0))
   make_every_call(first, first, calls, rect, id)
 }
 
