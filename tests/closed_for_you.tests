@@ -3,6 +3,7 @@ import softcursor {
   Bitmap, Framebuffer, OffScreen, Pixel, Point, Rect, Screen, Shape, UnknownPointer,
 }
 import tasks
+import ./helpers { at, rect }
 
 // A write waits, so it does nothing once its task is out of time.
 port Wire {
@@ -45,25 +46,21 @@ Hardware is Framebuffer {
 
 data GaveUp { code: Int }
 
-fn at(x: Int) -> Point { Point { x, y: 0 } }
-
-fn span(x: Int, width: Int) -> Rect { Rect { x, y: 0, width, height: 1 } }
-
 test "a read that fails leaves no pointer for the next Screen" {
   expect Screen.run(Hardware {}, (edit screen) => {
     _ = screen.add(Shape.from_art("o"), at(1))
-    screen.read_rect(span(0, 5))
+    screen.read_rect(rect(0, 0, 5, 1))
   }) fails OffScreen { rect: Rect { x: 0, y: 0, width: 5, height: 1 } }
 
   expect Wire.shown() == [0, 0, 0, 0]
-  expect Screen.new(Hardware {}).read_rect(span(0, 4)).pixels == [0, 0, 0, 0]
+  expect Screen.new(Hardware {}).read_rect(rect(0, 0, 4, 1)).pixels == [0, 0, 0, 0]
 }
 
 test "what was drawn before a failure stays, and the pointers come off in one write" {
   expect Screen.run(Hardware {}, (edit screen) => {
     _ = screen.add(Shape.from_art("o"), at(1))
     _ = screen.add(Shape.from_art("x"), at(1))
-    screen.fill_rect(span(1, 2), 7)
+    screen.fill_rect(rect(1, 0, 2, 1), 7)
     _ = Wire.take_writes()
     fail GaveUp { code: 42 }
   }) fails GaveUp { code: 42 }
@@ -90,8 +87,8 @@ fn take_step(edit busy: Screen<Hardware>, edit quiet: Screen<Bitmap>, step: Step
       )
     }
     :fill(x, color) => {
-      busy.fill_rect(span(x, 2), color)
-      quiet.fill_rect(span(x, 2), color)
+      busy.fill_rect(rect(x, 0, 2, 1), color)
+      quiet.fill_rect(rect(x, 0, 2, 1), color)
     }
     :scroll(dx) => {
       busy.scroll_rect(busy.rect(), dx, 0, 9)
@@ -110,7 +107,7 @@ test "however the work ends, the display is left as if it had never had a pointe
     match ending {
       :returns => {}
       :gives_up => fail GaveUp { code: 1 }
-      :bad_read => _ = busy.read_rect(span(0, 5))
+      :bad_read => _ = busy.read_rect(rect(0, 0, 5, 1))
       :failed_edit => busy.edit_rect(busy.rect(), (_, edit _row) => fail GaveUp { code: 2 })
       :out_of_time => {
         _ = tasks.sleep(1h)

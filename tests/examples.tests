@@ -1,6 +1,7 @@
 // Small scenes, through the package's public names. A picture is written as rows between slashes,
 // where # is black, o is white, a digit is that pixel value, and - is an inverted 1.
 import softcursor { Bitmap, OffScreen, Point, Rect, Screen, Shape, UnknownPointer }
+import ./helpers { at, rect }
 
 fn screen_of(rows: Str) -> Screen<Bitmap> {
   digits = rows.bytes.filter_map(symbol => symbol.to_digit(10)).map(digit => u32(digit))
@@ -24,10 +25,6 @@ fn text_of(bitmap: Bitmap) -> Text {
 }
 
 fn shown(screen: Screen<Bitmap>) -> Text { text_of(screen.framebuffer()) }
-
-fn at(x: Int, y: Int) -> Point { Point { x, y } }
-
-fn rect(x: Int, y: Int, width: Int, height: Int) -> Rect { Rect { x, y, width, height } }
 
 test "a pointer leaves no trail" {
   var screen = screen_of("1234/5678/1234")

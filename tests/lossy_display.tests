@@ -1,6 +1,7 @@
 // Small scenes on displays that keep fewer than 32 bits.
 import softcursor { Bitmap, Framebuffer, Pixel, Point, Screen, Shape }
 import ../model { Rounding }
+import ./helpers { at }
 
 // It has one row, and lists the x of each pixel that's written.
 type Strip { rounding: Rounding, memory: Bitmap, written: List<Int> = [] }
@@ -23,8 +24,6 @@ Strip is Framebuffer {
 fn black_screen(rounding: Rounding, width: Size) -> Screen<Strip> {
   Screen.new(Strip { rounding, memory: Bitmap.filled(width, 1, 0) })
 }
-
-fn at(x: Int) -> Point { Point { x, y: 0 } }
 
 fn white(opacity: u8) -> Shape { Shape.from_bitmap(Bitmap.filled(1, 1, 0xff_ffff), opacity) }
 

@@ -2,6 +2,7 @@
 import random
 import softcursor { Bitmap, Framebuffer, Pixel, Point, Rect, Screen, Shape }
 import ../model { Rounding }
+import ./helpers { at, numbered, rect }
 
 port Bus {
   carry(command: Command)
@@ -77,16 +78,7 @@ Wrapper<F: Framebuffer> is Framebuffer {
   fn own_copy(edit self, source: Rect, corner: Point) { @inner.own_copy(source, corner) }
 }
 
-// Its pixels count up from 1.
-fn numbered(width: Size, height: Size) -> Bitmap {
-  Bitmap.from_pixels(width, height, List.filled_by(width * height, i => u32(i + 1)))
-}
-
 fn small_screen() -> Screen<Panel<1>> { Screen.new(Panel<1> { memory: numbered(4, 3) }) }
-
-fn rect(x: Int, y: Int, width: Int, height: Int) -> Rect { Rect { x, y, width, height } }
-
-fn at(x: Int, y: Int) -> Point { Point { x, y } }
 
 fn shown<copiers>(screen: Screen<Panel<copiers>>) -> List<Pixel> {
   screen.framebuffer().memory.pixels

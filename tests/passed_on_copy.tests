@@ -3,6 +3,7 @@ import sim
 import softcursor { Bitmap, Framebuffer, Pixel, Point, Rect, Screen }
 import tasks
 import ../model { PlainScreen }
+import ./helpers { numbered }
 
 // It passes its copy on to the Bitmap inside it.
 type Forwarder { memory: Bitmap, copies: Int = 0 }
@@ -37,11 +38,6 @@ Forgetful is Framebuffer {
   fn write_run(edit self, x: Size, y: Size, pixels: [Pixel]) { @memory.write_run(x, y, pixels) }
 
   offers_own_copy = true
-}
-
-// Its pixels count up from 1.
-fn numbered(width: Size, height: Size) -> Bitmap {
-  Bitmap.from_pixels(width, height, List.filled_by(width * height, i => u32(i + 1)))
 }
 
 type Move = up | right | diagonal

@@ -4,6 +4,7 @@ import softcursor {
   Bitmap, CircularTie, Framebuffer, Pixel, Point, PointerId, Screen, Shape, Tie, UnknownPointer,
 }
 import ../model { Rounding }
+import ./helpers { at }
 
 // It lists the x of each pixel that's written.
 type Strip { rounding: Rounding, memory: Bitmap, written: List<Int> = [] }
@@ -31,8 +32,6 @@ const blue: Pixel = 0x00_00ff
 fn black_screen(rounding: Rounding = :all_bits, number: Int = 0) -> Screen<Strip> {
   Screen.new(Strip { rounding, memory: Bitmap.filled(8, 1, 0) }, number)
 }
-
-fn at(x: Int) -> Point { Point { x, y: 0 } }
 
 fn dot(color: Pixel, opacity: u8 = 255) -> Shape {
   Shape.from_bitmap(Bitmap.filled(1, 1, color), opacity)
