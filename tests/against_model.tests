@@ -6,76 +6,9 @@ import softcursor {
   Shape, Tie, UnknownPointer,
 }
 import ../model { PlainPointer, PlainScreen, PlainShape, Rounding }
-
-// A read can't change its framebuffer, so the calls that one gets are listed through a port.
-port Bus {
-  carry(is_write: Bool, run: Run)
-  carry_copy(landed_on: [Int])
-}
-
-// A run is the index of its first pixel, and the index after its last.
-type Run = (Int, Int)
-data Traffic { reads: List<Run> = [], writes: List<Run> = [], copies: List<List<Int>> = [] }
-shared type Recorder { traffic: Traffic = Traffic {} }
-
-fn Recorder.reset(edit self) -> Traffic { replace(edit @traffic, Traffic {}) }
-
-Recorder is Bus {
-  fn carry(edit self, is_write: Bool, run: Run) {
-    if is_write { @traffic.writes.push(run) } else { @traffic.reads.push(run) }
-  }
-
-  fn carry_copy(edit self, landed_on: [Int]) { @traffic.copies.push(copy landed_on) }
-}
+import ./spy { Bus, Recorder, Run, Spy, traffic }
 
 with Bus = Recorder {}
-
-// A framebuffer that reports each call, and refuses a run or a copy that the trait rules out.
-// It offers its copy if `copiers` is 1, and not if it's 0.
-type Spy<copiers> { width: Size, height: Size, rounding: Rounding, pixels: List<Pixel> }
-
-fn Spy.start_of_run(self, x: Size, y: Size, count: Size) -> Int {
-  if count == 0 or x + count > @width or y >= @height { panic("a run is empty or out of bounds") }
-  y * @width + x
-}
-
-Spy<copiers> is Framebuffer {
-  fn width(self) -> Size { @width }
-
-  fn height(self) -> Size { @height }
-
-  fn read_run(self, x: Size, y: Size, edit pixels: [Pixel]) {
-    start = @start_of_run(x, y, pixels.size)
-    Bus.carry(false, (start, start + pixels.size))
-    pixels.copy_from(@pixels[start..start + pixels.size])
-  }
-
-  fn write_run(edit self, x: Size, y: Size, pixels: [Pixel]) {
-    start = @start_of_run(x, y, pixels.size)
-    Bus.carry(true, (start, start + pixels.size))
-    for i, pixel in pixels { @pixels[start + i] = @rounding.apply(pixel) }
-  }
-
-  fn rounded_color(self, color: Pixel) -> Pixel { @rounding.apply(color) }
-
-  offers_own_copy = copiers == 1
-
-  fn own_copy(edit self, source: Rect, corner: Point) {
-    if copiers == 0 or source.height <= 0 { panic("a copy isn't offered, or is empty") }
-    before = copy @pixels
-    var landed_on = List<Int>()
-    for row in 0..source.height {
-      from = @start_of_run(source.x, source.y + row, source.width)
-      to = @start_of_run(corner.x, corner.y + row, source.width)
-      for i in 0..source.width {
-        @pixels[to + i] = before[from + i]
-        landed_on.push(to + i)
-      }
-    }
-
-    Bus.carry_copy(landed_on)
-  }
-}
 
 // The indexes of the pixels that a call should read and write, in order. Neighbors in a row have to
 // share a run, though a write may stop at the edge of one of the `parts`, and a read at the edge of
@@ -91,21 +24,29 @@ data Cost {
 
 // Checks all that has crossed the bus since the last check.
 fn expect_cost(cost: Cost, width: Size) {
-  traffic = Bus.reset()
-  expect_runs(traffic.reads.sorted(), cost.reads, cost.read_parts, width)
-  expect_runs(traffic.writes.sorted(), cost.writes, cost.parts, width)
-  expect traffic.copies.flat_map(landed_on => landed_on).sorted() == cost.copied
-  expect traffic.copies.size <= cost.most_copies
+  calls = traffic()
+  expect_runs(calls.reads, cost.reads, cost.read_parts, width)
+  expect_runs(calls.writes, cost.writes, cost.parts, width)
+  landed_on = calls.copies.flat_map(((source, corner)) => List.filled_by(source.height, row => {
+    Run { x: corner.x, y: corner.y + row, count: source.width }
+  }))
+
+  expect indexes_of(landed_on, width) == cost.copied
+  expect calls.copies.size <= cost.most_copies
 }
 
 fn expect_runs(runs: [Run], pixels: [Int], parts: [List<Int>], width: Size) {
-  expect runs.flat_map(((start, end)) => List.filled_by(end - start, i => start + i)) == pixels
-  for i in 1..runs.size {
-    start = runs[i].0
-    if start == runs[i - 1].1 and start % width != 0 {
+  expect indexes_of(runs, width) == pixels
+  for run in runs {
+    start = run.y * width + run.x
+    if runs.any(left => left.y == run.y and left.x + left.count == run.x) {
       expect parts.any(part => part.has(start - 1) != part.has(start))
     }
   }
+}
+
+fn indexes_of(runs: [Run], width: Size) -> List<Int> {
+  runs.flat_map(run => List.filled_by(run.count, i => run.y * width + run.x + i)).sorted()
 }
 
 type PointerCall =
@@ -461,7 +402,7 @@ fn check_calls<copiers>(take trial: Trial<copiers>, seed: u64, calls: [Call]) {
   if seed % 2 == 0 {
     for pointer in trial.plain.pointers { trial.screen.hide(trial.ids[pointer.key]) }
     expect trial.screen.framebuffer().pixels == trial.plain.picture
-    _ = Bus.reset()
+    _ = traffic()
   }
 
   before = copy trial.screen.framebuffer().pixels
@@ -510,7 +451,7 @@ test "copies and scrolls among many small pointers" {
   seed = u64(each(0..24))
   var trial = Trial<1>.new(24, 16, :masked, seed)
   for _ in 0..=seed { _ = trial.add_pointer(largest: 4) }
-  _ = Bus.reset()
+  _ = traffic()
   kinds = [
     Call.drawing(:copy_rect),
     Call.drawing(:scroll),
