@@ -1,5 +1,5 @@
 // Short ways to write the values that many tests need.
-import softcursor { Bitmap, Point, Rect }
+import softcursor { Bitmap, Pixel, Point, Rect, Shape }
 
 pub fn at(x: Int, y: Int = 0) -> Point { Point { x, y } }
 
@@ -8,4 +8,8 @@ pub fn rect(x: Int, y: Int, width: Int, height: Int) -> Rect { Rect { x, y, widt
 // Its pixels count up from 1.
 pub fn numbered(width: Size, height: Size) -> Bitmap {
   Bitmap.from_pixels(width, height, List.filled_by(width * height, i => u32(i + 1)))
+}
+
+pub fn dot(color: Pixel, opacity: u8 = 255) -> Shape {
+  Shape.from_bitmap(Bitmap.filled(1, 1, color), opacity)
 }

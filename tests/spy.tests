@@ -39,8 +39,8 @@ pub fn pixels_of(runs: [Run]) -> List<(Int, Int)> {
   runs.flat_map(run => List.filled_by(run.count, i => (run.x + i, Int(run.y))))
 }
 
-// Returns just the x of each, for a screen of one row.
-pub fn columns_of(runs: [Run]) -> List<Int> { pixels_of(runs).map(((x, _)) => x) }
+// Takes the traffic of a screen of one row, and returns the x of each pixel that was written.
+pub fn written() -> List<Int> { pixels_of(traffic().writes).map(((x, _)) => x) }
 
 // It refuses a run or a copy that the trait rules out. It offers its copy if `copiers` is 1, and
 // not if it's 0. The pixels and the copy are its own and not a Bitmap's, so that it shares no

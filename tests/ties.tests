@@ -3,54 +3,31 @@
 import softcursor {
   Bitmap, CircularTie, Framebuffer, Pixel, Point, PointerId, Screen, Shape, Tie, UnknownPointer,
 }
-import ../model { Rounding }
-import ./helpers { at }
+import ./helpers { at, dot }
+import ./spy { Bus, Recorder, Spy, black_screen, written }
 
-// It lists the x of each pixel that's written.
-type Strip { rounding: Rounding, memory: Bitmap, written: List<Int> = [] }
-
-Strip is Framebuffer {
-  fn width(self) -> Size { @memory.width }
-
-  fn height(self) -> Size { @memory.height }
-
-  fn read_run(self, x: Size, y: Size, edit pixels: [Pixel]) { @memory.read_run(x, y, edit pixels) }
-
-  fn write_run(edit self, x: Size, y: Size, pixels: [Pixel]) {
-    for i in 0..pixels.size { @written.push(x + i) }
-    @memory.write_run(x, y, pixels.map(pixel => @rounding.apply(pixel)))
-  }
-
-  fn rounded_color(self, color: Pixel) -> Pixel { @rounding.apply(color) }
-}
+with Bus = Recorder {}
 
 const white: Pixel = 0xff_ffff
 const red: Pixel = 0xff_0000
 const green: Pixel = 0x00_ff00
 const blue: Pixel = 0x00_00ff
 
-fn black_screen(rounding: Rounding = :all_bits, number: Int = 0) -> Screen<Strip> {
-  Screen.new(Strip { rounding, memory: Bitmap.filled(8, 1, 0) }, number)
-}
-
-fn dot(color: Pixel, opacity: u8 = 255) -> Shape {
-  Shape.from_bitmap(Bitmap.filled(1, 1, color), opacity)
-}
-
-fn shown(screen: Screen<Strip>) -> Text {
+fn shown(screen: Screen<Spy<0>>) -> Text {
   letters = Map.of_pairs([(u32(0), "."), (white, "w"), (red, "r"), (green, "g"), (blue, "b")])
-  screen.framebuffer().memory.pixels.map(pixel => letters[pixel]).join("")
+  screen.framebuffer().pixels.map(pixel => letters[pixel]).join("")
 }
 
 // Returns the x of each pixel that `act` writes, in order, and as often as it's written.
-fn writes<E>(edit screen: Screen<Strip>, act: fn(edit Screen<Strip>) fails E) -> List<Int> fails E {
-  before = screen.framebuffer().written.size
+fn writes<E>(edit screen: Screen<Spy<0>>, act: fn(edit Screen<Spy<0>>) fails E) -> List<Int>
+    fails E {
+  _ = written()
   act(edit screen)
-  screen.framebuffer().written[before..].sorted()
+  written().sorted()
 }
 
 // A white pointer at 0 carries a red drag image at 1, which carries a green one at 2.
-fn chain(edit screen: Screen<Strip>) -> (PointerId, PointerId, PointerId) {
+fn chain(edit screen: Screen<Spy<0>>) -> (PointerId, PointerId, PointerId) {
   a = screen.add(dot(white), at(0))
   b = screen.add_tied(dot(red), a, at(1), :drag_image)
   c = screen.add_tied(dot(green), b, at(1), :drag_image)
@@ -59,10 +36,10 @@ fn chain(edit screen: Screen<Strip>) -> (PointerId, PointerId, PointerId) {
 }
 
 test "an image that's added already tied follows its carrier until it's untied" {
-  var screen = black_screen()
+  var screen = black_screen(8, 1)
   a = screen.add(dot(white), at(1))
   b = screen.add_tied(dot(red), a, at(1), :drag_image)
-  expect screen.framebuffer().written == [1, 2]
+  expect written() == [1, 2]
   expect writes(edit screen, (edit s) => s.move(a, at(4))) == [1, 2, 4, 5]
   expect screen.position(b) == at(5) and screen.tie_of(b) == Tie { carrier: a, offset: at(1) }
   expect writes(edit screen, (edit s) => s.untie(b)) == []
@@ -71,31 +48,31 @@ test "an image that's added already tied follows its carrier until it's untied" 
 }
 
 test "a member that steps onto another's place writes nothing there" {
-  var screen = black_screen()
+  var screen = black_screen(8, 1)
   a = screen.add(dot(white), at(1))
   _ = screen.add_tied(dot(white), a, at(1))
   expect writes(edit screen, (edit s) => s.move(a, at(2))) == [1, 3]
 }
 
 test "two inverting pointers that cancel move without a write" {
-  var screen = black_screen()
+  var screen = black_screen(8, 1)
   first = screen.add(Shape.from_art("x"), at(1))
   _ = screen.add_tied(Shape.from_art("x"), first, at(0))
   expect writes(edit screen, (edit s) => s.move(first, at(5))) == []
 }
 
 test "one that's added to a hidden carrier is set to be shown, and isn't drawn yet" {
-  var screen = black_screen()
+  var screen = black_screen(8, 1)
   a = screen.add(dot(white), at(1))
   screen.hide(a)
   b = screen.add_tied(dot(red), a, at(1))
-  expect screen.framebuffer().written == [1, 1] and screen.is_visible(b)
+  expect written() == [1, 1] and screen.is_visible(b)
   screen.show(a)
   expect shown(screen) == ".wr....."
 }
 
 test "a group is drawn only while its carrier is, and follows it while it's hidden" {
-  var screen = black_screen()
+  var screen = black_screen(8, 1)
   (a, b, c) = chain(edit screen)
   screen.hide(c)
   screen.hide(a)
@@ -109,7 +86,7 @@ test "a group is drawn only while its carrier is, and follows it while it's hidd
 }
 
 test "moving a tied one unties it, even to where it already is" {
-  var screen = black_screen()
+  var screen = black_screen(8, 1)
   (a, b, c) = chain(edit screen)
   expect writes(edit screen, (edit s) => s.move(b, at(1))) == []
   expect screen.tie_of(b) is none and screen.tie_of(c) == Tie { carrier: b, offset: at(1) }
@@ -120,7 +97,7 @@ test "moving a tied one unties it, even to where it already is" {
 }
 
 test "a tie to its own group or to an unknown id fails, and changes nothing" {
-  var screen = black_screen(), other = black_screen(number: 1)
+  var screen = black_screen(8, 1), other = Screen.new(Bitmap.filled(8, 1, 0), number: 1)
   (a, b, c) = chain(edit screen)
   removed = screen.add(dot(white), at(7))
   screen.remove(removed)
@@ -141,7 +118,7 @@ test "a tie to its own group or to an unknown id fails, and changes nothing" {
 }
 
 test "tying to a hidden carrier hides a group, and tying it again brings it back" {
-  var screen = black_screen()
+  var screen = black_screen(8, 1)
   (a, b, _) = chain(edit screen)
   hidden = screen.add(dot(blue), at(5))
   screen.hide(hidden)
@@ -153,7 +130,7 @@ test "tying to a hidden carrier hides a group, and tying it again brings it back
 }
 
 test "a new shape changes just that one, and keeps its ties" {
-  var screen = black_screen()
+  var screen = black_screen(8, 1)
   (a, b, _) = chain(edit screen)
   expect writes(edit screen, (edit s) => s.set_shape(b, Shape.from_art("o", at(-4)))) == [1, 5]
   screen.move(a, at(1))
@@ -161,7 +138,7 @@ test "a new shape changes just that one, and keeps its ties" {
 }
 
 test "removing one removes its group, and leaves its carrier" {
-  var screen = black_screen()
+  var screen = black_screen(8, 1)
   (a, b, c) = chain(edit screen)
   expect writes(edit screen, (edit s) => s.remove(b)) == [1, 2]
   expect screen.position(each(b, c)) fails UnknownPointer {}
@@ -170,7 +147,7 @@ test "removing one removes its group, and leaves its carrier" {
 
 test "a group comes back in shape from the largest position" {
   most = Int.max_value()
-  var screen = black_screen()
+  var screen = black_screen(8, 1)
   a = screen.add(dot(white), at(0))
   b = screen.add_tied(dot(red), a, at(5), :drag_image)
   c = screen.add_tied(dot(green), b, at(-3), :drag_image)
@@ -182,7 +159,7 @@ test "a group comes back in shape from the largest position" {
 }
 
 test "a chain of a thousand moves as one" {
-  var screen = black_screen()
+  var screen = black_screen(8, 1)
   a = screen.add(dot(white), at(0))
   var last = a
   for _ in 0..1000 { last = screen.add_tied(dot(red), last, at(1), :drag_image) }
@@ -191,19 +168,19 @@ test "a chain of a thousand moves as one" {
 }
 
 test "a group is mixed in full color, and leaves a display that rounds in one write" {
-  var screen = black_screen(:masked)
+  var screen = black_screen(8, 1, :masked)
   first = screen.add(dot(white, 2), at(0))
   _ = screen.add_tied(dot(white, 2), first, at(0))
-  expect screen.framebuffer().memory.pixels[0] == 0x00_0400
+  expect screen.framebuffer().pixels[0] == 0x00_0400
   screen.fill_rect(screen.rect(), 0x17_1717)
   expect screen.read_rect(screen.rect()) == Bitmap.filled(8, 1, 0x10_1410)
-  expect screen.framebuffer().memory.pixels[0] == 0x10_1810
+  expect screen.framebuffer().pixels[0] == 0x10_1810
   expect writes(edit screen, (edit s) => s.hide(first)) == [0]
-  expect screen.framebuffer().memory.pixels[0] == 0x10_1410
+  expect screen.framebuffer().pixels[0] == 0x10_1410
 }
 
 test "raising a carrier raises its group, which keeps its order" {
-  var screen = black_screen()
+  var screen = black_screen(8, 1)
   a = screen.add(dot(white), at(0))
   b = screen.add_tied(dot(red), a, at(2), :drag_image)
   _ = screen.add_tied(dot(green), a, at(2), :drag_image)
@@ -216,7 +193,7 @@ test "raising a carrier raises its group, which keeps its order" {
 }
 
 test "each member is raised just within its own layer" {
-  var screen = black_screen()
+  var screen = black_screen(8, 1)
   image = screen.add(dot(red), at(0), :drag_image)
   _ = screen.add_tied(dot(green), image, at(1))
   _ = screen.add(Shape.from_art("oo"), at(0))
