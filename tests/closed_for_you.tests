@@ -3,15 +3,15 @@ import softcursor {
   Bitmap, Framebuffer, OffScreen, Pixel, Point, Rect, Screen, Shape, UnknownPointer,
 }
 import tasks
-import ./helpers { at, rect }
+import ./helpers { at, numbered, rect }
 
 // A write waits, so it does nothing once its task is out of time.
 port Wire {
-  fetch(x: Size, count: Size) -> List<Pixel>
-  send(x: Size, pixels: [Pixel]) within 5s -> sent
+  fetch(x: Size, y: Size, count: Size) -> List<Pixel>
+  send(x: Size, y: Size, pixels: [Pixel]) within 5s -> sent
 }
 
-// It has one row of 4 pixels, and lists the x and the size of each write.
+// It's 4 pixels wide, and lists the x and the size of each write.
 shared type Glass { memory: Bitmap = Bitmap.filled(4, 1, 0), writes: List<(Int, Int)> = [] }
 
 fn Glass.shown(self) -> List<Pixel> { @memory.pixels }
@@ -19,29 +19,29 @@ fn Glass.shown(self) -> List<Pixel> { @memory.pixels }
 fn Glass.take_writes(edit self) -> List<(Int, Int)> { @writes.take() }
 
 Glass is Wire {
-  fn fetch(self, x: Size, count: Size) -> List<Pixel> { copy @memory.run(x, 0, count) }
+  fn fetch(self, x: Size, y: Size, count: Size) -> List<Pixel> { copy @memory.run(x, y, count) }
 
-  fn send(edit self, x: Size, pixels: [Pixel]) -> Wire.send {
+  fn send(edit self, x: Size, y: Size, pixels: [Pixel]) -> Wire.send {
     @writes.push((x, pixels.size))
-    @memory.write_run(x, 0, pixels)
+    @memory.write_run(x, y, pixels)
     :sent
   }
 }
 
 with Wire = Glass {}
 
-type Hardware {}
+type Hardware { rows: Size = 1 }
 
 Hardware is Framebuffer {
   fn width(self) -> Size { 4 }
 
-  fn height(self) -> Size { 1 }
+  fn height(self) -> Size { @rows }
 
-  fn read_run(self, x: Size, _y: Size, edit pixels: [Pixel]) {
-    pixels.copy_from(Wire.fetch(x, pixels.size))
+  fn read_run(self, x: Size, y: Size, edit pixels: [Pixel]) {
+    pixels.copy_from(Wire.fetch(x, y, pixels.size))
   }
 
-  fn write_run(edit self, x: Size, _y: Size, pixels: [Pixel]) { _ = Wire.send(x, pixels) }
+  fn write_run(edit self, x: Size, y: Size, pixels: [Pixel]) { _ = Wire.send(x, y, pixels) }
 }
 
 data GaveUp { code: Int }
@@ -67,6 +67,19 @@ test "what was drawn before a failure stays, and the pointers come off in one wr
 
   expect Wire.shown() == [0, 7, 7, 0]
   expect Wire.take_writes() == [(1, 1)]
+}
+
+test "an edit that fails passes its failure up, and leaves just the rows that it finished"
+    with Wire = Glass { memory: numbered(4, 3) } {
+  expect Screen.run(Hardware { rows: 3 }, (edit screen) => {
+    _ = screen.add(Shape.from_art("#\n#\n#"), at(1, 0))
+    screen.edit_rect(screen.rect(), (start, edit row) => {
+      row.fill(0)
+      if start.y == 1 { fail GaveUp { code: 7 } }
+    })
+  }) fails GaveUp { code: 7 }
+
+  expect Wire.shown() == [0, 0, 0, 0, 5, 6, 7, 8, 9, 10, 11, 12]
 }
 
 type Column = Int where -1 <= it <= 4

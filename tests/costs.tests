@@ -1,6 +1,7 @@
 // Counts what crosses the bus to a display that's reached through a port, as a real one would be.
 import softcursor { Bitmap, Framebuffer, Pixel, Point, Rect, Screen, Shape, UnknownPointer }
-import ./spy { Bus, Recorder, Spy, black_screen, pixel_count, shown, traffic }
+import ./helpers { at, bar, dot }
+import ./spy { Bus, Recorder, Spy, Traffic, black_screen, pixel_count, pixels_of, shown, traffic }
 
 with Bus = Recorder {}
 
@@ -140,4 +141,46 @@ test "nothing between a group's members is read or written" {
   _ = cost()
   screen.move(first, Point { x: 5, y: 5 })
   expect cost() == Cost { reads: 8, writes: 16 }
+}
+
+test "a lone pointer reads what it newly covers, and a group reads only what no pointer covered" {
+  var screen = black_screen(8, 1)
+  _ = screen.add(bar(8, 5), at(0), :drag_image)
+  first = screen.add(dot(7), at(0))
+  _ = traffic()
+  screen.move(first, at(2))
+  alone = traffic()
+  expect pixels_of(alone.reads) == [(2, 0)] and pixels_of(alone.writes).sorted() == [(0, 0), (2, 0)]
+
+  _ = screen.add_tied(dot(8), first, at(1))
+  _ = traffic()
+  screen.move(first, at(5))
+  group = traffic()
+  expect group.reads == [] and pixels_of(group.writes).sorted() == [(2, 0), (3, 0), (5, 0), (6, 0)]
+  expect shown(screen) == [5, 5, 5, 5, 5, 7, 8, 5]
+}
+
+test "a new shape costs nothing while its carrier is hidden, and appears with the carrier" {
+  var screen = black_screen(4, 1)
+  carrier = screen.add(dot(7), at(0))
+  carried = screen.add_tied(dot(8), carrier, at(1))
+  screen.hide(carrier)
+  _ = traffic()
+  screen.set_shape(carried, bar(2, 9))
+  expect traffic() == Traffic {}
+  expect screen.is_visible(carried) and not screen.is_visible(carrier)
+  screen.show(carrier)
+  expect shown(screen) == [7, 9, 9, 0]
+}
+
+test "hiding a second time costs nothing, and one show brings a pointer back in its place" {
+  var screen = black_screen(4, 1)
+  lower = screen.add(bar(2, 7), at(0))
+  _ = screen.add(bar(2, 8), at(1))
+  screen.hide(lower)
+  _ = traffic()
+  screen.hide(lower)
+  expect traffic() == Traffic {}
+  screen.show(lower)
+  expect pixels_of(traffic().writes) == [(0, 0)] and shown(screen) == [7, 8, 8, 0]
 }

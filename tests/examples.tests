@@ -1,6 +1,6 @@
 // Small scenes, through the package's public names. A picture is written as rows between slashes,
 // where # is black, o is white, a digit is that pixel value, and - is an inverted 1.
-import softcursor { Bitmap, OffScreen, Point, Rect, Screen, Shape, UnknownPointer }
+import softcursor { Bitmap, Ink, OffScreen, Point, Rect, Screen, Shape, UnknownPointer }
 import ./helpers { at, rect }
 
 fn screen_of(rows: Str) -> Screen<Bitmap> {
@@ -205,4 +205,34 @@ test "an edit that fails keeps just the rows that it finished" {
 
   expect shown(screen) == "#9/#4/#6"
   expect text_of(screen.close()) == "99/34/56"
+}
+
+test "no ink changes a pixel's top byte" {
+  backdrop = Bitmap.filled(3, 1, 0xab12_3456)
+  inks: List<Ink> = [:invert, :solid(0x77ff_0000), :translucent(0x77ff_0000, 128)]
+  var screen = Screen.new(backdrop)
+  _ = screen.add(Shape.new(3, 1, at(0, 0), (x, _) => inks[x]), at(0, 0))
+  expect screen.framebuffer().pixels == [0xabed_cba9, 0xabff_0000, 0xab89_1a2b]
+  expect screen.close() == backdrop
+}
+
+// Returns the text of the failure that `call` ends with.
+fn complaint<E: Shown>(call: fn() fails E) -> Text {
+  call() catch problem { return "{problem}" }
+  "no failure"
+}
+
+test "each failure says what went wrong" {
+  var screen = screen_of("12")
+  pointer = screen.add(Shape.from_art("#"), at(0, 0))
+  expect complaint(() => screen.tie(pointer, pointer, at(0, 0)))
+    == "a pointer can't be tied to itself, or to anything that it carries"
+  screen.remove(pointer)
+  expect complaint(() => screen.hide(pointer)) == "the screen has no such pointer"
+  expect complaint(() => { _ = screen.read_rect(rect(-1, 0, 2, 1)) })
+    == "the 2 by 1 pixels at (-1, 0) aren't all on the screen"
+  expect complaint(() => { _ = Bitmap.from_pixels(2, 2, [1, 2, 3]) })
+    == "3 pixels don't make a picture of 2 by 2"
+  expect complaint(() => { _ = Shape.from_art("##\n#o?") })
+    == "line 2, column 3 of the art isn't one of # o x . or a space"
 }

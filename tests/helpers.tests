@@ -13,3 +13,6 @@ pub fn numbered(width: Size, height: Size) -> Bitmap {
 pub fn dot(color: Pixel, opacity: u8 = 255) -> Shape {
   Shape.from_bitmap(Bitmap.filled(1, 1, color), opacity)
 }
+
+// It's solid, and one pixel high.
+pub fn bar(width: Size, color: Pixel) -> Shape { Shape.from_bitmap(Bitmap.filled(width, 1, color)) }

@@ -126,6 +126,35 @@ test "a hidden pointer isn't in the way" {
   expect cost() == Cost { copies: [(rect(0, 1, 4, 2), at(0, 0))] }
 }
 
+test "a copy onto the same place, or a scroll by nothing, is one command like any other" {
+  var screen = small_screen()
+  whole = Cost { copies: [(rect(0, 0, 4, 3), at(0, 0))] }
+  screen.copy_rect(screen.rect(), at(0, 0))
+  expect cost() == whole
+  screen.scroll_rect(screen.rect(), 0, 0, 0)
+  expect cost() == whole and shown(screen) == numbered(4, 3).pixels
+}
+
+test "a display that offers no copy is read and written even when nothing moves" {
+  var screen = Screen.new(Spy<0>.new(numbered(4, 3)))
+  whole = Cost { reads: 12, writes: whole_row(0) + whole_row(1) + whole_row(2) }
+  screen.copy_rect(screen.rect(), at(0, 0))
+  expect cost() == whole
+  screen.scroll_rect(screen.rect(), 0, 0, 0)
+  expect cost() == whole and shown(screen) == numbered(4, 3).pixels
+}
+
+test "the display's copy doesn't go through clear ink" {
+  var screen = small_screen()
+  _ = screen.add(Shape.new(4, 3, at(0, 0), (_, _) => :clear), at(0, 0))
+  expect cost().writes == []
+  screen.scroll_rect(screen.rect(), 0, -1, 0)
+  expect cost() == Cost { reads: 8, writes: whole_row(0) + whole_row(1) + whole_row(2) }
+  expect shown(screen) == [5, 6, 7, 8, 9, 10, 11, 12, 0, 0, 0, 0]
+  _ = screen.close()
+  expect cost() == Cost {}
+}
+
 test "a 640 by 480 screen scrolls around an arrow in four commands" {
   var screen = Screen.new(Spy<1>.new(numbered(640, 480)))
   _ = screen.add(Shape.new(32, 32, at(0, 0), (_, _) => :invert), at(300, 200))
