@@ -1,14 +1,8 @@
 #!/bin/sh
 # Releases a new program with displays that offer their own copy. The release proves some of the
 # package's claims again for each of them, and can fail where ours passes.
-set -eu
-package=$(pwd)
-work=$(mktemp -d)
-trap 'rm -rf "$work"' EXIT
-cd "$work"
-
-stet new . tool empty >/dev/null
-stet add "$package" local/softcursor >/dev/null 2>&1
+. test/support/common.sh
+enter_new_program
 
 cat >src/main.stet <<'END'
 import local/softcursor { Bitmap, Framebuffer, Pixel, Point, Rect, Screen, Shape }

@@ -1,14 +1,8 @@
 #!/bin/sh
 # Releases a new program with displays that offer a copy and don't make it themselves. The release
 # proves the trait's default copy again for each of them, and can fail where ours passes.
-set -eu
-package=$(pwd)
-work=$(mktemp -d)
-trap 'rm -rf "$work"' EXIT
-cd "$work"
-
-stet new . tool empty >/dev/null
-stet add "$package" local/softcursor >/dev/null 2>&1
+. test/support/common.sh
+enter_new_program
 
 cat >src/main.stet <<'END'
 must only panic explicitly

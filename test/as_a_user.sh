@@ -4,15 +4,8 @@
 #
 # A release proves some of the package's claims and guards again for its own display, and can fail
 # where ours passes. The two share a script since adding the package takes most of the time.
-set -eu
-package=$(pwd)
-work=$(mktemp -d)
-trap 'rm -rf "$work"' EXIT
-cd "$work"
-
-stet new . tool empty >/dev/null
-stet add "$package" local/softcursor >added.txt 2>&1
-if grep 'unproved guard' added.txt; then exit 1; fi
+. test/support/common.sh
+enter_new_program
 
 cat >src/main.stet <<'END'
 must only panic explicitly
