@@ -68,25 +68,6 @@ Panel is Framebuffer {
   offers_own_copy = true
 }
 
-// This is the wrapper in README.md.
-type Wrapper<F: Framebuffer> { inner: F }
-
-Wrapper<F: Framebuffer> is Framebuffer {
-  fn width(self) -> Size { @inner.width() }
-
-  fn height(self) -> Size { @inner.height() }
-
-  fn read_run(self, x: Size, y: Size, edit pixels: [Pixel]) { @inner.read_run(x, y, edit pixels) }
-
-  fn write_run(edit self, x: Size, y: Size, pixels: [Pixel]) { @inner.write_run(x, y, pixels) }
-
-  fn rounded_color(self, color: Pixel) -> Pixel { @inner.rounded_color(color) }
-
-  offers_own_copy = F.offers_own_copy
-
-  fn own_copy(edit self, source: Rect, corner: Point) { @inner.own_copy(source, corner) }
-}
-
 fn scroll_past_a_pointer(take frame: any Framebuffer) {
   (picture, _) = Screen.run(frame, (edit screen) => {
     screen.fill_rect(Rect { x: 0, y: 1, width: 2, height: 1 }, 0x17_1717)
@@ -106,6 +87,7 @@ fn main() {
 }
 END
 
+readme_display Wrapper >>src/main.stet
 stet release
 out/main >printed.txt
 diff - printed.txt <<'END'

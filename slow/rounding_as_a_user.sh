@@ -7,33 +7,6 @@ enter_new_program
 cat >src/main.stet <<'END'
 import local/softcursor { Bitmap, Framebuffer, Pixel, Point, Screen, Shape }
 
-// This is the 16-bit display in README.md.
-type Panel { words: List<u16> }
-
-fn pack(color: Pixel) -> u16 {
-  u16(((color >> 8) & 0xf800) | ((color >> 5) & 0x07e0) | ((color >> 3) & 0x001f))
-}
-
-fn unpack(word: u32) -> Pixel {
-  ((word & 0xf800) << 8) | ((word & 0x07e0) << 5) | ((word & 0x001f) << 3)
-}
-
-Panel is Framebuffer {
-  fn width(self) -> Size { 320 }
-
-  fn height(self) -> Size { 240 }
-
-  fn read_run(self, x: Size, y: Size, edit pixels: [Pixel]) {
-    for i in 0..pixels.size { pixels[i] = unpack(@words[y * 320 + x + i]) }
-  }
-
-  fn write_run(edit self, x: Size, y: Size, pixels: [Pixel]) {
-    for i, pixel in pixels { @words[y * 320 + x + i] = pack(pixel) }
-  }
-
-  fn rounded_color(self, color: Pixel) -> Pixel { unpack(pack(color)) }
-}
-
 // Its rounding has a loop, and a guard that isn't proved.
 type Paletted { memory: Bitmap, palette: List<Pixel> }
 
@@ -99,5 +72,6 @@ fn main() {
 }
 END
 
+readme_display Panel >>src/main.stet
 stet release
 test "$(out/main)" = "$(printf '101410 101410\n202020 202020\n101410 101410')"

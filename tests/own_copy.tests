@@ -15,25 +15,6 @@ fn cost() -> Cost {
   Cost { copies: calls.copies, reads: pixel_count(calls.reads), writes: pixels_of(calls.writes) }
 }
 
-// This is the wrapper in README.md.
-type Wrapper<F: Framebuffer> { inner: F }
-
-Wrapper<F: Framebuffer> is Framebuffer {
-  fn width(self) -> Size { @inner.width() }
-
-  fn height(self) -> Size { @inner.height() }
-
-  fn read_run(self, x: Size, y: Size, edit pixels: [Pixel]) { @inner.read_run(x, y, edit pixels) }
-
-  fn write_run(edit self, x: Size, y: Size, pixels: [Pixel]) { @inner.write_run(x, y, pixels) }
-
-  fn rounded_color(self, color: Pixel) -> Pixel { @inner.rounded_color(color) }
-
-  offers_own_copy = F.offers_own_copy
-
-  fn own_copy(edit self, source: Rect, corner: Point) { @inner.own_copy(source, corner) }
-}
-
 fn small_screen() -> Screen<Spy<1>> { Screen.new(Spy<1>.new(numbered(4, 3))) }
 
 fn whole_row(y: Int) -> List<(Int, Int)> { [(0, y), (1, y), (2, y), (3, y)] }
@@ -185,19 +166,4 @@ test "scattered pointers cost a few commands each" {
   expect cost().copies.size <= 1 + 40 * holes_each * 5
   expect shown(screen) == plain.framebuffer().pixels
   expect screen.close().pixels == plain.close().pixels
-}
-
-test "the README's wrapper passes on rounding" {
-  panel = Spy<0>.new(Bitmap.filled(2, 1, 0), :masked)
-  var screen = Screen.new(Wrapper { inner: panel })
-  _ = screen.add(Shape.from_art("o"), at(0, 0))
-  screen.fill_rect(screen.rect(), 0x17_1717)
-  expect screen.read_rect(screen.rect()).pixels == [0x10_1410, 0x10_1410]
-}
-
-test "the README's wrapper passes on the copy" {
-  var screen = Screen.new(Wrapper { inner: Spy<1>.new(numbered(4, 3)) })
-  screen.scroll_rect(screen.rect(), 0, -1, 0)
-  expect cost() == Cost { copies: [(rect(0, 1, 4, 2), at(0, 0))], writes: whole_row(2) }
-  expect screen.close().inner.pixels == [5, 6, 7, 8, 9, 10, 11, 12, 0, 0, 0, 0]
 }
