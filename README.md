@@ -330,7 +330,7 @@ draws on it.
 - After every call, the display shows the picture with each drawn pointer on top, in order, and
   then rounded once. A shape's hotspot lands on its position, whichever edges it hangs off.
 - Hiding every pointer, or closing the screen, leaves exactly the picture. After any series of
-  fills, draws, copies and scrolls, that's what a screen with no pointers holds (proved.stet).
+  fills, draws, copies and scrolls, that's what a screen with no pointers holds (proofs/session_laws.stet).
 - `Screen.run` leaves exactly the picture too, when it closes its Screen. The compiler checks that
   it does that whether your code returns or fails.
 - A read returns the picture. Each row that `edit_rect` gives your closure is the picture too, and

@@ -1,19 +1,19 @@
 // A framebuffer with pointers floating over it. This module takes the application's calls, looks up
 // their ids and clips their rectangles, and leaves the pixels to a Surface.
-import ./carry { has_hidden_carrier, place, placement_of }
+import ./group_placement { has_hidden_carrier, place, placement_of }
 import ./framebuffer { Bitmap, Framebuffer, Pixel }
 import ./geometry { Area, Point, Rect, Transfer, plan_copy }
-import ./pieces { any_has, nothing_lands_early, pieces_of_copy }
+import ./copy_plan { any_has, nothing_lands_early, pieces_of_copy }
 import ./shape { Shape }
 import ./sprite { Sprite, area_has_no_more_pixels, misses_change_nothing, stacked }
-import ./stack {
+import ./proofs/pointer_stack {
   Floating, alone_is_one_item, drag_images_are_lowest, filters_agree, floating,
   insertion_keeps_order, one_more_in_stack, is_in_order, is_raised, lift_raises, restack_raises,
   only_one_changes, outside, same_stack, stack_of,
 }
 import ./surface { Layer, Surface, others }
 import ./ties { Link, Placement, Ties, groups_follow_ties, is_in_group, nearest_int }
-import ./together {
+import ./proofs/group_rules {
   holds_together, is_given, links_are_kept, new_numbers_are_free, one_more_holds, removal_holds,
   reordering_holds, reshaping_holds, retying_leaves_the_rest,
 }

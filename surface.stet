@@ -1,11 +1,11 @@
 // Keeps a framebuffer and the patches beneath its pointers in step.
-part several, closing
+part surface/groups, surface/closing
 
 import ./display { Display }
 import ./framebuffer { Framebuffer, Pixel }
 import ./geometry { Area, Transfer, nowhere }
 import ./patch { Gaps, Patch }
-import ./picture { Picture, Stroke }
+import ./proofs/picture { Picture, Stroke }
 import ./repair { Change, Repairer }
 import ./sprite {
   Sprite, area_fits_in_memory, bare_where_missed, misses_all, misses_change_nothing, same_without,

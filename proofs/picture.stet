@@ -1,6 +1,6 @@
 // What the screen would hold if no pointer had ever been shown. It exists only in proofs.
-import ./framebuffer { Bitmap, Pixel }
-import ./geometry { Transfer }
+import ../framebuffer { Bitmap, Pixel }
+import ../geometry { Transfer }
 
 // It's what the framebuffer held at first, with each run that the application has drawn since, in
 // the colors that the display rounds it to, and each copy that the display has made by itself.

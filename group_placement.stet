@@ -4,7 +4,7 @@ import ./geometry { Area }
 import ./sprite { Sprite }
 import ./surface { Pointer, Surface, area_of, labels_of, sprites_of }
 import ./ties { Placement, Ties, is_in_group }
-import ./together { are_distinct, group_follows, holds_together, is_ready, one_follows }
+import ./proofs/group_rules { are_distinct, group_follows, holds_together, is_ready, one_follows }
 
 pub fn placement_of(sprite: Sprite) -> Placement {
   Placement { position: sprite.position, is_drawn: sprite.is_visible }

@@ -1,15 +1,15 @@
 // The pointers as the application sees them. A Screen's claims use this, and it exists only in
 // proofs.
-import ./carry { placement_of }
-import ./geometry { Point }
-import ./shape { Shape }
-import ./surface {
+import ../group_placement { placement_of }
+import ../geometry { Point }
+import ../shape { Shape }
+import ../surface {
   Layer, Pointer, has_drag_images, is_lifted, labels_of, members, others, sprites_of,
 }
-import ./ties {
+import ../ties {
   Link, Number, Placement, Ties, alone_unless_carrier, groups_follow_ties, is_in_group,
 }
-import ./together { are_distinct }
+import ./group_rules { are_distinct }
 
 // All that the application has said about a pointer. `is_visible` is its own setting.
 pub spec data Floating { number: Int, layer: Layer, shape: Shape, anchor: Anchor, is_visible: Bool }

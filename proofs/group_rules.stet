@@ -1,9 +1,9 @@
 // What it means for groups to hold together, and why each kind of change keeps them so. It exists
 // only in proofs. None of it is generic, so a user's release doesn't prove it for each display.
-import ./carry { placement_of }
-import ./sprite { Sprite }
-import ./surface { Label, Pointer, labels_of, others, sprites_of }
-import ./ties { Link, Number, Placement, Ties, groups_follow_ties, is_in_group }
+import ../group_placement { placement_of }
+import ../sprite { Sprite }
+import ../surface { Label, Pointer, labels_of, others, sprites_of }
+import ../ties { Link, Number, Placement, Ties, groups_follow_ties, is_in_group }
 
 // The placement of the pointer that has a number, or none if no pointer has it.
 pub spec fn placement_in(labels: [Label], sprites: [Sprite], number: Int) -> Placement? {
