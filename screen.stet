@@ -1,6 +1,9 @@
 // A framebuffer with pointers floating over it. This module takes the application's calls, looks up
 // their ids and clips their rectangles, and leaves the pixels to a Surface.
+part proofs/screen_terms, proofs/screen_laws
+
 import ./group_placement { has_hidden_carrier, place, placement_of }
+import ./failures { CircularTie, OffScreen, UnknownPointer }
 import ./framebuffer { Bitmap, Framebuffer, Pixel }
 import ./geometry { Area, Point, Rect, Transfer, plan_copy }
 import ./copy_plan { any_has, nothing_lands_early, pieces_of_copy }
@@ -26,31 +29,6 @@ pub PointerId is Equal
 // A tied pointer is at its carrier's position plus the offset.
 pub data Tie { carrier: PointerId, offset: Point }
 
-// The pointer has been removed, or its id is from a Screen with another number.
-pub data UnknownPointer {}
-
-UnknownPointer is Shown {
-  fn text(self) -> Text { "the screen has no such pointer" }
-}
-
-// A pointer can't be tied to itself, or to anything that it carries.
-pub data CircularTie {}
-
-CircularTie is Shown {
-  fn text(self) -> Text {
-    "a pointer can't be tied to itself, or to anything that it carries"
-  }
-}
-
-// A read asked for pixels that the screen doesn't have.
-pub data OffScreen { rect: Rect }
-
-OffScreen is Shown {
-  fn text(self) -> Text {
-    "the {@rect.width} by {@rect.height} pixels at ({@rect.x}, {@rect.y}) aren't all on the screen"
-  }
-}
-
 // It's unique because a copy would go on drawing to the same display with its own stale patches.
 pub unique type Screen<F: Framebuffer> {
   surface: Surface<F>,
@@ -73,127 +51,6 @@ pub unique type Screen<F: Framebuffer> {
   claim every pub method except [fill_rect, draw_bitmap, edit_rect, copy_rect, scroll_rect] {
     @surface.is_repaired_from((old self).surface)
   }
-
-// The pointers, from the bottom up.
-internal spec fn Screen.stack(self) -> [Floating] { stack_of(@surface.pointers, @ties) }
-
-// Where the pointer at this place in the stack really is on the screen.
-internal spec fn Screen.position_at(self, at: Int) -> Point? {
-  @surface.sprites().get(at)?.position
-}
-
-internal spec fn Screen.place_of(self, id: PointerId) -> Int? {
-  if id.screen_number != @number { return none }
-  @surface.pointers.find_where(pointer => pointer.number == id.number)
-}
-
-internal spec fn Screen.is_in_group(self, root: PointerId, number: Int) -> Bool {
-  is_in_group(@ties.links, root.number, number)
-}
-
-// True if every pointer outside a group is just as it was `before` on the display.
-internal spec fn Screen.has_kept_others(self, before: Screen<F>, root: PointerId) -> Bool {
-  @surface.labels() == before.surface.labels() and every i, label in @surface.labels() {
-    @is_in_group(root, label.0) or @surface.sprites()[i] == before.surface.sprites()[i]
-  }
-}
-
-// True if `floating` has been put into `before`, above all the others in its layer.
-internal spec fn Screen.has_on_top(self, floating: Floating, before: [Floating]) -> Bool {
-  any at in 0..@stack().size {
-    @stack()[at] == floating
-      and @stack().without(at) == before
-      and every above in @stack()[at + 1..] { above.layer != floating.layer }
-  }
-}
-
-// True if the framebuffer is proved to give back what was written, rounded exactly as it says.
-internal spec fn Screen.is_exact(self) -> Bool { @surface.display.is_exact() }
-
-internal spec fn Screen.rounded(self, color: Pixel) -> Pixel { @surface.display.rounded(color) }
-
-internal spec fn Screen.has(self, x: Int, y: Int) -> Bool { @bounds.has(x, y) }
-
-// The color that a pixel would have if no pointer had ever been shown.
-internal spec fn Screen.picture_at(self, x: Int, y: Int) -> Pixel { @surface.picture.at(x, y) }
-
-internal spec fn Screen.writes_to(self, x: Int, y: Int) -> Int { @surface.display.writes_to(x, y) }
-
-// It has the same display and pointers as `before`.
-internal spec fn Screen.is_like(self, before: Screen<F>) -> Bool {
-  @surface.display.is_like(before.surface.display)
-    and @ids_issued == before.ids_issued
-    and @ties == before.ties
-    and @surface.sprites() == before.surface.sprites()
-    and @surface.labels() == before.surface.labels()
-}
-
-// Since `before`, this pixel has been drawn in `color`, rounded, and written once. If that's none,
-// it has been left alone, so no pointer was redrawn there.
-internal spec fn Screen.drew(self, before: Screen<F>, x: Int, y: Int, color: Pixel?) -> Bool {
-  @writes_to(x, y) == before.writes_to(x, y) + Int(color is not none)
-    and (not @is_exact()
-      or @picture_at(x, y)
-        == if color is some(given) { before.rounded(given) } else { before.picture_at(x, y) })
-}
-
-// Each sprite is what the application asked for. One that's tied is at its carrier's position plus
-// its offset, or as near as an Int gets, and is drawn just if it's shown and its carrier is drawn.
-internal proof fn groups_hold_together<F: Framebuffer>(screen: Screen<F>) {
-  spec sprites = screen.surface.sprites()
-  claim every i, pointer in screen.stack() {
-    match pointer.anchor {
-      :at(position) =>
-        sprites[i].position == position and sprites[i].is_visible == pointer.is_visible
-      :tied(carrier, offset) => any j in 0..sprites.size {
-        screen.stack()[j].number == carrier
-          and sprites[i].position.x == nearest_int(sprites[j].position.x + offset.x)
-          and sprites[i].position.y == nearest_int(sprites[j].position.y + offset.y)
-          and sprites[i].is_visible == (pointer.is_visible and sprites[j].is_visible)
-      }
-    }
-  }
-
-  labels = screen.surface.labels()
-  prove every i, label in labels {
-    if screen.ties.link_of(label.0) is some(link) {
-      any j in 0..labels.size {
-        labels[j].0 == link.carrier
-          and placement_of(sprites[i]) == link.follow(placement_of(sprites[j]))
-      }
-    }
-  }
-}
-
-// With every pointer hidden, the display holds exactly the picture.
-internal proof fn hiding_leaves_the_picture<F: Framebuffer>(screen: Screen<F>) {
-  claim if screen.framebuffer().known_rounded_pixels() is some(known)
-      and screen.stack().all(pointer => not pointer.is_visible) {
-    every x: Int, y: Int {
-      known.at(x, y) == if screen.has(x, y) { screen.picture_at(x, y) } else { 0 }
-    }
-  }
-
-  sprites = screen.surface.sprites()
-  groups_hold_together(screen)
-  if screen.stack().all(pointer => not pointer.is_visible) {
-    prove every x: Int, y: Int {
-      stacked(sprites, x, y, screen.picture_at(x, y)) == screen.picture_at(x, y)
-    } by {
-      misses_change_nothing(sprites, 0, sprites.size, x, y, screen.picture_at(x, y))
-    }
-  }
-}
-
-// Besides its shape, a pointer has room for at most four times that shape's pixels, and for none
-// while it isn't drawn.
-internal proof fn memory_follows_the_shape<F: Framebuffer>(screen: Screen<F>) {
-  claim every i, pointer in screen.surface.pointers {
-    pointer.room() <= 4 * pointer.sprite.most_pixels()
-  } by {
-    area_has_no_more_pixels(screen.surface.sprites()[i], screen.bounds)
-  }
-}
 
 // Whatever the framebuffer holds becomes the application's picture. If you have several Screens,
 // give each its own `number`, and they'll refuse each other's ids.
@@ -221,14 +78,6 @@ pub fn Screen.rect(self) -> Rect {
 
 // Returns what the display shows, pointers and all.
 pub fn Screen.framebuffer(self) -> read F { @surface.display.frame }
-
-// True if a framebuffer holds exactly the picture.
-internal spec fn Screen.is_picture_on(self, frame: F) -> Bool {
-  frame.known_rounded_pixels() is some(known) and every x: Int, y: Int {
-    @has(x, y) == (0 <= x < known.width and 0 <= y < known.height)
-      and (not @has(x, y) or known.at(x, y) == @picture_at(x, y))
-  }
-}
 
 // Takes every pointer off, and gives the framebuffer back.
 pub fn Screen.close(take self) -> F {
@@ -906,14 +755,6 @@ pub fn Screen.scroll_rect(edit self, rect: Rect, dx: Int, dy: Int, background: P
     }
 
     @fill_area(gap, background)
-  }
-}
-
-// Since `before`, the picture's pixels have been copied, and nothing else has been written.
-spec fn Screen.has_copied(self, before: Screen<F>, transfer: Transfer) -> Bool {
-  @is_like(before) and every x: Int, y: Int {
-    spec color = before.picture_at(x - transfer.dx(), y - transfer.dy())
-    @drew(before, x, y, if transfer.to.has(x, y) { color } else { none })
   }
 }
 

@@ -7,6 +7,7 @@ pub module
 // slow/release_as_a_user.sh finds any that doesn't.
 must only panic explicitly
 
+import ./failures
 import ./framebuffer
 import ./geometry
 import ./ink
@@ -18,9 +19,9 @@ pub type Screen<F: Framebuffer> = screen.Screen<F>
 pub type PointerId = screen.PointerId
 pub type Layer = surface.Layer
 pub type Tie = screen.Tie
-pub type UnknownPointer = screen.UnknownPointer
-pub type CircularTie = screen.CircularTie
-pub type OffScreen = screen.OffScreen
+pub type UnknownPointer = failures.UnknownPointer
+pub type CircularTie = failures.CircularTie
+pub type OffScreen = failures.OffScreen
 
 pub type Shape = shape.Shape
 pub type Ink = ink.Ink
