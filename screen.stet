@@ -1,5 +1,6 @@
 // A framebuffer with pointers floating over it. This module takes the application's calls, looks up
 // their ids and clips their rectangles, and leaves the pixels to a Surface.
+part screen/drawing, screen/copying
 part proofs/screen_terms, proofs/screen_laws
 
 import ./group_placement { has_hidden_carrier, place, placement_of }
@@ -550,279 +551,4 @@ fn Screen.end_of(self, layer: Layer) -> Size {
     :drag_image => @surface.pointers.count(pointer => pointer.layer == :drag_image)
     :pointer => @surface.pointers.size
   }
-}
-
-// Returns part of the application's picture, with no pointers in it. The display isn't touched.
-// An empty rectangle, wherever it is, gives a bitmap of 0 by 0.
-pub fn Screen.read_rect(self, rect: Rect) -> Bitmap fails OffScreen {
-  spec is_empty = rect.width <= 0 or rect.height <= 0
-  claim succeeds
-    == (is_empty
-      or (@has(rect.x, rect.y) and @has(rect.x + rect.width - 1, rect.y + rect.height - 1)))
-  claim if succeeds {
-    (result.width, result.height) == if is_empty { (0, 0) } else { (rect.width, rect.height) }
-  }
-
-  claim if succeeds and @is_exact() {
-    every x: Int, y: Int {
-      if rect.has(x, y) { result.at(x - rect.x, y - rect.y) == @picture_at(x, y) }
-    }
-  }
-
-  if rect.width <= 0 or rect.height <= 0 { return Bitmap.filled(0, 0, 0) }
-  area = @bounds.clip(rect)
-  if area.width() != rect.width or area.height() != rect.height { fail OffScreen { rect } }
-
-  // If the display is in memory, this part of it can't be too large for a Bitmap.
-  prove if @framebuffer().known_rounded_pixels() is not none { area.fits_in_memory() } by {
-    // It's no wider and no taller than the display.
-    mul_monotonic(area.width(), @bounds.right, area.height())
-    mul_monotonic(area.height(), @bounds.bottom, @bounds.right)
-  }
-
-  var picture = Bitmap.filled(area.width(), area.height(), 0)
-  in_the_way = @surface.pointers_touching(area)
-  for y in area.top..area.bottom {
-    invariant if @is_exact() {
-      every x: Int, row: Int {
-        if area.has(x, row) and row < y {
-          picture.at(x - area.left, row - area.top) == @picture_at(x, row)
-        }
-      }
-    }
-
-    @surface.read_clean(in_the_way, area.left, y, edit picture.run(0, y - area.top, area.width()))
-  }
-
-  picture
-}
-
-// Fills the part of a rectangle that's on the screen.
-pub fn Screen.fill_rect(edit self, rect: Rect, color: Pixel) {
-  claim @is_like(old self)
-  claim every x: Int, y: Int {
-    @drew(old self, x, y, if @has(x, y) and rect.has(x, y) { color } else { none })
-  }
-
-  @fill_area(@bounds.clip(rect), color)
-}
-
-fn Screen.fill_area(edit self, area: Area, color: Pixel) {
-  proved require area.is_empty() or @bounds.holds(area)
-  claim @is_like(old self)
-  claim every x: Int, y: Int {
-    @drew(old self, x, y, if area.has(x, y) { color } else { none })
-  }
-
-  if area.is_empty() { return }
-  in_the_way = @surface.pointers_touching(area)
-  edit row = resized(edit @row, area.width())
-  row.fill(color)
-  for y in area.top..area.bottom {
-    // Drawing leaves the pointers and their ties alone.
-    invariant @is_like(old self)
-    invariant every x: Int, line: Int {
-      @drew(old self, x, line, if area.has(x, line) and line < y { color } else { none })
-    }
-
-    @surface.write_clean(in_the_way, area.left, y, row)
-  }
-}
-
-// Draws a picture with its top left corner at `corner`, leaving out what's off the screen.
-pub fn Screen.draw_bitmap(edit self, picture: Bitmap, corner: Point) {
-  spec rect = Rect { x: corner.x, y: corner.y, width: picture.width, height: picture.height }
-  claim @is_like(old self)
-  claim every x: Int, y: Int {
-    @drew(
-      old self,
-      x,
-      y,
-      if @has(x, y) and rect.has(x, y) { picture.at(x - corner.x, y - corner.y) } else { none },
-    )
-  }
-
-  area =
-    @bounds.clip(Rect { x: corner.x, y: corner.y, width: picture.width, height: picture.height })
-  in_the_way = @surface.pointers_touching(area)
-  for y in area.top..area.bottom {
-    invariant @is_like(old self)
-    invariant every x: Int, line: Int {
-      @drew(
-        old self,
-        x,
-        line,
-        if area.has(x, line) and line < y {
-          picture.at(x - corner.x, line - corner.y)
-        } else {
-          none
-        },
-      )
-    }
-
-    row = picture.run(area.left - corner.x, y - corner.y, area.width())
-    @surface.write_clean(in_the_way, area.left, y, row)
-  }
-}
-
-// For drawing that depends on what's there, such as smooth text. It lets `change` edit each row of
-// the part of `rect` that's on the screen, from the top down, and tells it where the row starts.
-// If `change` fails, the rows above stay drawn and the rest are left as they were.
-pub fn Screen.edit_rect<F: Framebuffer, E>(
-  edit self,
-  rect: Rect,
-  change: fn(Point, edit [Pixel]) fails E,
-) fails E {
-  claim @is_like(old self)
-  claim every x: Int, y: Int {
-    spec is_inside = @has(x, y) and rect.has(x, y)
-    (is_inside and @drew(old self, x, y, @picture_at(x, y)))
-      or ((fails or not is_inside) and @drew(old self, x, y, none))
-  }
-
-  area = @bounds.clip(rect)
-  in_the_way = @surface.pointers_touching(area)
-  edit row = resized(edit @row, area.width())
-  for y in area.top..area.bottom {
-    invariant @is_like(old self)
-    invariant every x: Int, line: Int {
-      @drew(
-        old self,
-        x,
-        line,
-        if area.has(x, line) and line < y { @picture_at(x, line) } else { none },
-      )
-    }
-
-    @surface.read_clean(in_the_way, area.left, y, edit row)
-    lend_row(@surface, Point { x: area.left, y }, edit row, change)
-    @surface.write_clean(in_the_way, area.left, y, row)
-  }
-}
-
-// Calls an edit's closure, which has to be given the picture from `start` on, and no pointer.
-fn lend_row<F: Framebuffer, E>(
-  surface: Surface<F>,
-  start: Point,
-  edit row: [Pixel],
-  change: fn(Point, edit [Pixel]) fails E,
-) fails E {
-  proved require not surface.display.is_exact()
-    or every i in 0..row.size { row[i] == surface.picture.at(start.x + i, start.y) }
-
-  change(start, edit row)
-}
-
-// Copies a rectangle so that its top left corner lands on `corner`. The two places may overlap.
-// A pixel whose source is off the screen is left as it is.
-pub fn Screen.copy_rect(edit self, source: Rect, corner: Point) {
-  claim @is_like(old self)
-  claim every x: Int, y: Int {
-    spec from_x = x - corner.x + source.x
-    spec from_y = y - corner.y + source.y
-    spec is_copied = @has(x, y) and @has(from_x, from_y) and source.has(from_x, from_y)
-    @drew(old self, x, y, if is_copied { (old self).picture_at(from_x, from_y) } else { none })
-  }
-
-  dx = i128(corner.x) - source.x
-  dy = i128(corner.y) - source.y
-  @copy_area(plan_copy(@bounds.clip(source), dx, dy, @bounds))
-}
-
-// Slides what's inside a rectangle dx pixels right and dy down, and fills the gap that it leaves.
-// Nothing outside the rectangle changes.
-pub fn Screen.scroll_rect(edit self, rect: Rect, dx: Int, dy: Int, background: Pixel) {
-  claim @is_like(old self)
-  claim every x: Int, y: Int {
-    spec is_moved = @has(x - dx, y - dy) and rect.has(x - dx, y - dy)
-    spec color = if is_moved { (old self).picture_at(x - dx, y - dy) } else { background }
-    @drew(old self, x, y, if @has(x, y) and rect.has(x, y) { color } else { none })
-  }
-
-  area = @bounds.clip(rect)
-  transfer = plan_copy(area, dx, dy, area)
-  @copy_area(transfer)
-  spec copied = self
-  gaps = area.without(transfer.to)
-  for done, gap in gaps {
-    invariant every x: Int, y: Int {
-      @drew(
-        copied,
-        x,
-        y,
-        if gaps[..done].count(each => each.has(x, y)) > 0 { background } else { none },
-      )
-    }
-
-    @fill_area(gap, background)
-  }
-}
-
-fn Screen.copy_area(edit self, transfer: Transfer) {
-  proved require @bounds.holds(transfer.from), @bounds.holds(transfer.to)
-  claim @has_copied(old self, transfer)
-
-  if F.offers_own_copy { @copy_in_pieces(transfer) } else { @copy_by_rows(transfer) }
-}
-
-// Hands the display all that no pointer is in the way of. Its copy would wipe a pointer at the
-// destination and smear one at the source, and to repair that afterward would flicker.
-fn Screen.copy_in_pieces(edit self, transfer: Transfer) {
-  proved require F.offers_own_copy
-  proved require @bounds.holds(transfer.from), @bounds.holds(transfer.to)
-  claim @has_copied(old self, transfer)
-
-  dx = transfer.dx()
-  dy = transfer.dy()
-  pieces =
-    pieces_of_copy(transfer.to, dx, dy, @surface.pointers.map(pointer => pointer.sprite.area))
-  for done, piece in pieces {
-    invariant @is_like(old self)
-    invariant every x: Int, y: Int {
-      spec is_done = any_has(pieces[..done], x, y)
-      @drew(old self, x, y, if is_done { (old self).picture_at(x - dx, y - dy) } else { none })
-    }
-
-    part = plan_copy(transfer.from, dx, dy, piece.area)
-
-    // These steps spare each user's release a long search.
-    prove part.to == piece.area and part.dx() == dx and part.dy() == dy
-    proof nothing_lands_early(pieces, done, transfer.to, dx, dy)
-    if piece.is_covered { @copy_by_rows(part) } else { @surface.copy_uncovered(part) }
-  }
-}
-
-fn Screen.copy_by_rows(edit self, transfer: Transfer) {
-  spec dx = transfer.dx()
-  spec dy = transfer.dy()
-  proved require @bounds.holds(transfer.from), @bounds.holds(transfer.to)
-  claim @has_copied(old self, transfer)
-
-  Transfer { from, to } = transfer
-  over_source = @surface.pointers_touching(from)
-  over_destination = @surface.pointers_touching(to)
-  edit row = resized(edit @row, to.width())
-  for step in 0..to.height() {
-    invariant @is_like(old self)
-    invariant every x: Int, line: Int {
-      spec is_done = if dy > 0 { line >= to.bottom - step } else { line < to.top + step }
-      @drew(
-        old self,
-        x,
-        line,
-        if to.has(x, line) and is_done { (old self).picture_at(x - dx, line - dy) } else { none },
-      )
-    }
-
-    // A copy downward starts at the bottom, so that each row is read before it's overwritten.
-    y = if to.top > from.top { to.height() - 1 - step } else { step }
-    @surface.read_clean(over_source, from.left, from.top + y, edit row)
-    @surface.write_clean(over_destination, to.left, to.top + y, row)
-  }
-}
-
-// Reuses a list's memory for `size` pixels, which the caller then has to set.
-fn resized(edit row: List<Pixel>, size: Size) -> edit [Pixel] {
-  row.grow_to(size, 0)
-  row[..size]
 }
