@@ -4,7 +4,11 @@ import ./geometry { Area }
 import ./sprite { Sprite }
 import ./surface { Pointer, Surface, area_of, labels_of, sprites_of }
 import ./ties { Placement, Ties, is_in_group }
-import ./proofs/group_rules { are_distinct, group_follows, holds_together, is_ready, one_follows }
+import ./proofs/group_rules {
+  are_distinct, group_follows, holds_together, is_given, is_ready, one_follows,
+  retying_leaves_the_rest,
+}
+import ./proofs/pointer_stack { entry_of, only_one_changes, stack_of }
 
 pub fn placement_of(sprite: Sprite) -> Placement {
   Placement { position: sprite.position, is_drawn: sprite.is_visible }
@@ -21,14 +25,22 @@ pub fn has_hidden_carrier(pointers: [Pointer], ties: Ties, number: Int) -> Bool 
   pointers.any(pointer => pointer.number == link.carrier and not pointer.sprite.is_visible)
 }
 
-// Gives a pointer a placement, and takes along all that it carries. If it's tied, that has to be
-// the placement that its carrier gives it.
-pub fn place<F: Framebuffer>(edit surface: Surface<F>, ties: Ties, index: Size, to: Placement) {
+// Gives a pointer a placement, and takes along all that it carries. Its own link may have changed
+// since `old_ties`. If it's tied, the placement has to be the one that its carrier gives it.
+pub fn place_group<F: Framebuffer>(
+  edit surface: Surface<F>,
+  index: Size,
+  to: Placement,
+  ties: Ties,
+  old_ties: ProofOnly<Ties>,
+) {
   require index < surface.pointers.size
   spec start = old surface
   spec root = start.labels()[index].0
-  proved require is_ready(surface.labels(), surface.sprites(), ties, root, to),
-    are_distinct(surface.labels())
+  proved require are_distinct(start.labels()),
+    holds_together(start.labels(), start.sprites(), old_ties)
+  proved require ties.has_set(old_ties, root, ties.link_of(root)),
+    is_given(start.labels(), start.sprites(), ties.link_of(root), to)
   proved require every sprite in surface.sprites() { sprite.is_placed_on(surface.display.bounds) }
   claim surface.is_repaired_from(start) and surface.labels() == start.labels()
   claim holds_together(surface.labels(), surface.sprites(), ties)
@@ -39,6 +51,10 @@ pub fn place<F: Framebuffer>(edit surface: Surface<F>, ties: Ties, index: Size, 
       and (is_in_group(ties.links, root, start.labels()[i].0) or sprite == start.sprites()[i])
   }
 
+  claim stack_of(surface.pointers, ties) == stack_of(start.pointers, old_ties)
+    .with_item_at(index, entry_of(surface.pointers[index], ties))
+
+  proof retying_leaves_the_rest(start.labels(), start.sprites(), old_ties, ties, root, to)
   pointer = surface.pointers[index]
   if to == placement_of(pointer.sprite) { return }
   bounds = surface.display.bounds
@@ -59,6 +75,8 @@ pub fn place<F: Framebuffer>(edit surface: Surface<F>, ties: Ties, index: Size, 
     surface.replace_sprite(index, sprite)
     proof one_follows(start.labels(), start.sprites(), surface.sprites(), ties, index)
   }
+
+  proof only_one_changes(start.pointers, old_ties, surface.pointers, ties, index)
 }
 
 // Returns a new sprite for each pointer that has a placement, and none for the others.

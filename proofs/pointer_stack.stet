@@ -21,7 +21,7 @@ pub spec fn stack_of(pointers: [Pointer], ties: Ties) -> [Floating] {
   pointers.map(pointer => entry_of(pointer, ties))
 }
 
-spec fn entry_of(pointer: Pointer, ties: Ties) -> Floating {
+pub spec fn entry_of(pointer: Pointer, ties: Ties) -> Floating {
   sprite = pointer.sprite
   floating(
     pointer.number,

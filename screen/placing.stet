@@ -15,23 +15,7 @@ pub fn Screen.move(edit self, id: PointerId, position: Point) fails UnknownPoint
   index = @index_of(id)
   is_drawn = @setting(index)
   @ties.untie(id.number)
-  to = Placement { position, is_drawn }
-  proof retying_leaves_the_rest(
-    @surface.labels(),
-    @surface.sprites(),
-    old @ties,
-    @ties,
-    id.number,
-    to,
-  )
-  place(edit @surface, @ties, index, to)
-  proof only_one_changes(
-    (old self).surface.pointers,
-    (old self).ties,
-    @surface.pointers,
-    @ties,
-    index,
-  )
+  place_group(edit @surface, index, Placement { position, is_drawn }, @ties, proof_only(old @ties))
 }
 
 // Returns where a pointer is on the screen, whether or not it's tied.
@@ -72,23 +56,7 @@ pub fn Screen.tie(edit self, id: PointerId, carrier: PointerId, offset: Point)
   from = placement_of(@surface.pointers[@index_of(carrier)].sprite)
   link = Link { number: id.number, carrier: carrier.number, offset, is_shown: @setting(index) }
   if not @ties.tie(link) { fail CircularTie {} }
-  to = link.follow(from)
-  proof retying_leaves_the_rest(
-    @surface.labels(),
-    @surface.sprites(),
-    old @ties,
-    @ties,
-    id.number,
-    to,
-  )
-  place(edit @surface, @ties, index, to)
-  proof only_one_changes(
-    (old self).surface.pointers,
-    (old self).ties,
-    @surface.pointers,
-    @ties,
-    index,
-  )
+  place_group(edit @surface, index, link.follow(from), @ties, proof_only(old @ties))
 }
 
 // Frees a pointer from its carrier, if it has one. It stays where it is, and keeps what it carries.
@@ -161,23 +129,7 @@ fn Screen.set_visible(edit self, id: PointerId, is_visible: Bool) {
   is_drawn = is_visible and not has_hidden_carrier(@surface.pointers, @ties, id.number)
   proof links_are_kept(@surface.labels(), @surface.sprites(), @ties, id.number)
   @ties.set_shown(id.number, is_visible)
-  to = Placement { position, is_drawn }
-  proof retying_leaves_the_rest(
-    @surface.labels(),
-    @surface.sprites(),
-    old @ties,
-    @ties,
-    id.number,
-    to,
-  )
-  place(edit @surface, @ties, index, to)
-  proof only_one_changes(
-    (old self).surface.pointers,
-    (old self).ties,
-    @surface.pointers,
-    @ties,
-    index,
-  )
+  place_group(edit @surface, index, Placement { position, is_drawn }, @ties, proof_only(old @ties))
 }
 
 // Returns a pointer's own setting. It's drawn only if its carrier is too.
