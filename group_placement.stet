@@ -11,18 +11,18 @@ import ./proofs/group_rules {
 import ./proofs/pointer_stack { entry_of, only_one_changes, stack_of }
 
 pub fn placement_of(sprite: Sprite) -> Placement {
-  Placement { position: sprite.position, is_drawn: sprite.is_visible }
+  Placement { position: sprite.position, is_drawn: sprite.is_drawn }
 }
 
 // True if the pointer is tied to one that isn't drawn.
-pub fn has_hidden_carrier(pointers: [Pointer], ties: Ties, number: Int) -> Bool {
+pub fn has_undrawn_carrier(pointers: [Pointer], ties: Ties, number: Int) -> Bool {
   claim result
     == (ties.link_of(number) is some(link) and any i in 0..pointers.size {
-      labels_of(pointers)[i].0 == link.carrier and not sprites_of(pointers)[i].is_visible
+      labels_of(pointers)[i].0 == link.carrier and not sprites_of(pointers)[i].is_drawn
     })
 
   link = ties.link_of(number) else return false
-  pointers.any(pointer => pointer.number == link.carrier and not pointer.sprite.is_visible)
+  pointers.any(pointer => pointer.number == link.carrier and not pointer.sprite.is_drawn)
 }
 
 // Gives a pointer a placement, and takes along all that it carries. Its own link may have changed

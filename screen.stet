@@ -4,7 +4,7 @@
 part screen/pointers, screen/placing, screen/drawing, screen/copying, screen/closing
 part proofs/screen_terms, proofs/screen_laws
 
-import ./group_placement { has_hidden_carrier, place_group, placement_of }
+import ./group_placement { has_undrawn_carrier, place_group, placement_of }
 import ./failures { CircularTie, OffScreen, UnknownPointer }
 import ./framebuffer { Bitmap, Framebuffer, Pixel }
 import ./geometry { Area, Point, Rect, Transfer, plan_copy }

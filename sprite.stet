@@ -4,12 +4,12 @@ import ./geometry { Area, Point, nowhere }
 import ./ink { painted }
 import ./shape { Shape }
 
-// `area` is the part of the screen that it covers, which is empty while it's hidden. The skipped
+// `area` is the part of the screen that it covers, which is empty unless it's drawn. The skipped
 // columns and rows of the shape are those that hang off the screen's left and top.
 pub type Sprite {
   pub readonly shape: Shape,
   pub readonly position: Point,
-  pub readonly is_visible: Bool,
+  pub readonly is_drawn: Bool,
   pub readonly area: Area = nowhere,
   skipped_columns: Size = 0,
   skipped_rows: Size = 0,
@@ -21,35 +21,35 @@ pub type Sprite {
     or (@skipped_columns == @area.left - @position.x + @shape.hotspot.x
       and @skipped_rows == @area.top - @position.y + @shape.hotspot.y)
 
-pub fn Sprite.new(take shape: Shape, position: Point, is_visible: Bool, screen: Area) -> Sprite {
+pub fn Sprite.new(take shape: Shape, position: Point, is_drawn: Bool, screen: Area) -> Sprite {
   claim result.position == position and identical(result.shape, old shape)
-  claim result.is_visible == is_visible
+  claim result.is_drawn == is_drawn
   claim result.is_placed_on(screen) and screen.holds(result.area)
 
   left = i128(position.x) - shape.hotspot.x
   top = i128(position.y) - shape.hotspot.y
   area = screen.within(left, top, left + shape.width(), top + shape.height())
-  if not is_visible or area.is_empty() { return Sprite { shape, position, is_visible } }
+  if not is_drawn or area.is_empty() { return Sprite { shape, position, is_drawn } }
   Sprite {
     shape,
     position,
-    is_visible,
+    is_drawn,
     area,
     skipped_columns: Int(area.left - left),
     skipped_rows: Int(area.top - top),
   }
 }
 
-pub fn Sprite.hidden(self) -> Sprite {
+pub fn Sprite.undrawn(self) -> Sprite {
   claim result.area == nowhere
 
-  Sprite { shape: @shape, position: @position, is_visible: false }
+  Sprite { shape: @shape, position: @position, is_drawn: false }
 }
 
-// Its area is exactly the part of its rectangle that's on the screen, or none if it's hidden.
+// Its area is exactly the part of its rectangle that's on the screen, or none if it isn't drawn.
 pub spec fn Sprite.is_placed_on(self, screen: Area) -> Bool {
   every x: Int, y: Int {
-    @area.has(x, y) == (@is_visible and screen.has(x, y) and @covers(x, y))
+    @area.has(x, y) == (@is_drawn and screen.has(x, y) and @covers(x, y))
   }
 }
 
@@ -67,7 +67,7 @@ pub proof fn area_fits_in_memory(sprite: Sprite) {
 
 // The most pixels that it may have on the screen.
 pub spec fn Sprite.most_pixels(self) -> Int {
-  if @is_visible { @shape.width() * @shape.height() } else { 0 }
+  if @is_drawn { @shape.width() * @shape.height() } else { 0 }
 }
 
 pub proof fn area_has_no_more_pixels(sprite: Sprite, screen: Area) {

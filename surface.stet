@@ -117,7 +117,7 @@ pub fn Surface.insert(edit self, index: Size, number: Int, layer: Layer, take sp
   @pointers.insert(index, Pointer {
     number,
     layer,
-    sprite: sprite.hidden(),
+    sprite: sprite.undrawn(),
     beneath: Patch.empty(),
     spare: Patch.empty(),
   })
@@ -133,7 +133,7 @@ pub fn Surface.remove(edit self, index: Size) {
   claim @is_repaired_from(start)
   claim @sprites() == start.sprites().without(index) and @labels() == start.labels().without(index)
 
-  @replace_sprite(index, @pointers[index].sprite.hidden())
+  @replace_sprite(index, @pointers[index].sprite.undrawn())
   spec sprites = @sprites()
   proof same_without(sprites, index)
   _ = @pointers.remove(index)
@@ -381,8 +381,8 @@ pub fn Surface.write_clean(edit self, in_the_way: InTheWay, x: Size, y: Size, pi
     and @labels() == start.labels()
     and @display.is_like(start.display)
   claim every column: Int, row: Int {
-    spec is_drawn = row == y and x <= column < x + pixels.size
-    @display.writes_to(column, row) == start.display.writes_to(column, row) + Int(is_drawn)
+    spec is_in_run = row == y and x <= column < x + pixels.size
+    @display.writes_to(column, row) == start.display.writes_to(column, row) + Int(is_in_run)
   }
 
   claim if @display.is_exact() {

@@ -7,19 +7,19 @@ pub type Number = Int where Int.min_value() <= it <= Int.max_value()
 // Where a pointer is on the screen, and whether it's drawn there.
 pub data Placement { position: Point, is_drawn: Bool }
 
-// Ties a pointer to its carrier. `is_shown` is its own setting, which has to be kept here because
-// it isn't drawn while its carrier is hidden.
-pub data Link { number: Int, carrier: Int, offset: Point, is_shown: Bool }
+// Ties a pointer to its carrier. Its own setting, `is_visible`, has to be kept here, because its
+// sprite says only whether it's drawn.
+pub data Link { number: Int, carrier: Int, offset: Point, is_visible: Bool }
 
 // Returns the placement that a tied pointer gets from its carrier's.
 pub fn Link.follow(self, carrier: Placement) -> Placement {
   claim result.position.x == nearest_int(carrier.position.x + @offset.x)
   claim result.position.y == nearest_int(carrier.position.y + @offset.y)
-  claim result.is_drawn == (@is_shown and carrier.is_drawn)
+  claim result.is_drawn == (@is_visible and carrier.is_drawn)
 
   x = carrier.position.x.saturating_add(@offset.x)
   y = carrier.position.y.saturating_add(@offset.y)
-  Placement { position: Point { x, y }, is_drawn: @is_shown and carrier.is_drawn }
+  Placement { position: Point { x, y }, is_drawn: @is_visible and carrier.is_drawn }
 }
 
 pub spec fn nearest_int(sum: Int) -> Int { min(max(sum, Int.min_value()), Int.max_value()) }
@@ -209,10 +209,10 @@ pub fn Ties.untie_all(edit self, numbers: Set<Int>) {
 }
 
 // Changes a tied pointer's own setting.
-pub fn Ties.set_shown(edit self, number: Int, is_shown: Bool) {
+pub fn Ties.set_visible(edit self, number: Int, is_visible: Bool) {
   claim @has_set(old self, number, (old self).link_of(number)
-    .map(link => Link { ..link, is_shown }))
+    .map(link => Link { ..link, is_visible }))
 
   at = @links.find_where(link => link.number == number) else return
-  @links[at].is_shown = is_shown
+  @links[at].is_visible = is_visible
 }

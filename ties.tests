@@ -1,5 +1,5 @@
 fn link(number: Int, carrier: Int, x: Int = 0) -> Link {
-  Link { number, carrier, offset: Point { x, y: -x }, is_shown: true }
+  Link { number, carrier, offset: Point { x, y: -x }, is_visible: true }
 }
 
 fn drawn_at(x: Int, y: Int) -> Placement { Placement { position: Point { x, y }, is_drawn: true } }
@@ -25,7 +25,7 @@ test "a tie to a member of its own group is refused" {
 test "a hidden one hides what it carries, which still follows it" {
   var ties = Ties.new()
   expect ties.tie(link(3, 2, 10)) and ties.tie(link(2, 1, 1))
-  ties.set_shown(2, false)
+  ties.set_visible(2, false)
   expect ties.placements(1, drawn_at(5, 5))[3] == Placement { ..drawn_at(16, -6), is_drawn: false }
 }
 

@@ -45,7 +45,7 @@ pub spec fn floating(
       layer,
       shape,
       anchor: :tied(tie.carrier, tie.offset),
-      is_visible: tie.is_shown,
+      is_visible: tie.is_visible,
     }
     none => Floating {
       number,

@@ -2,18 +2,18 @@
 part of screen
 
 // Each sprite is what the application asked for. One that's tied is at its carrier's position plus
-// its offset, or as near as an Int gets, and is drawn just if it's shown and its carrier is drawn.
+// its offset, or as near as an Int gets, and is drawn just if it's visible and its carrier is
+// drawn.
 internal proof fn groups_hold_together<F: Framebuffer>(screen: Screen<F>) {
   spec sprites = screen.surface.sprites()
   claim every i, pointer in screen.stack() {
     match pointer.anchor {
-      :at(position) =>
-        sprites[i].position == position and sprites[i].is_visible == pointer.is_visible
+      :at(position) => sprites[i].position == position and sprites[i].is_drawn == pointer.is_visible
       :tied(carrier, offset) => any j in 0..sprites.size {
         screen.stack()[j].number == carrier
           and sprites[i].position.x == nearest_int(sprites[j].position.x + offset.x)
           and sprites[i].position.y == nearest_int(sprites[j].position.y + offset.y)
-          and sprites[i].is_visible == (pointer.is_visible and sprites[j].is_visible)
+          and sprites[i].is_drawn == (pointer.is_visible and sprites[j].is_drawn)
       }
     }
   }

@@ -13,7 +13,7 @@ pub fn Screen.move(edit self, id: PointerId, position: Point) fails UnknownPoint
   }
 
   index = @index_of(id)
-  is_drawn = @setting(index)
+  is_drawn = @is_visible_at(index)
   @ties.untie(id.number)
   place_group(edit @surface, index, Placement { position, is_drawn }, @ties, proof_only(old @ties))
 }
@@ -54,7 +54,13 @@ pub fn Screen.tie(edit self, id: PointerId, carrier: PointerId, offset: Point)
 
   index = @index_of(id)
   from = placement_of(@surface.pointers[@index_of(carrier)].sprite)
-  link = Link { number: id.number, carrier: carrier.number, offset, is_shown: @setting(index) }
+  link = Link {
+    number: id.number,
+    carrier: carrier.number,
+    offset,
+    is_visible: @is_visible_at(index),
+  }
+
   if not @ties.tie(link) { fail CircularTie {} }
   place_group(edit @surface, index, link.follow(from), @ties, proof_only(old @ties))
 }
@@ -126,9 +132,9 @@ fn Screen.set_visible(edit self, id: PointerId, is_visible: Bool) {
 
   index = @index_of(id)
   position = @surface.pointers[index].sprite.position
-  is_drawn = is_visible and not has_hidden_carrier(@surface.pointers, @ties, id.number)
+  is_drawn = is_visible and not has_undrawn_carrier(@surface.pointers, @ties, id.number)
   proof links_are_kept(@surface.labels(), @surface.sprites(), @ties, id.number)
-  @ties.set_shown(id.number, is_visible)
+  @ties.set_visible(id.number, is_visible)
   place_group(edit @surface, index, Placement { position, is_drawn }, @ties, proof_only(old @ties))
 }
 
@@ -140,13 +146,14 @@ pub fn Screen.is_visible(self, id: PointerId) -> Bool fails UnknownPointer {
     fails
   }
 
-  @setting(@index_of(id))
+  @is_visible_at(@index_of(id))
 }
 
-fn Screen.setting(self, index: Size) -> Bool {
+// One that isn't tied is drawn just while it's visible, so its sprite has the answer.
+fn Screen.is_visible_at(self, index: Size) -> Bool {
   require index < @surface.pointers.size
   claim result == @stack()[index].is_visible
 
   pointer = @surface.pointers[index]
-  @ties.link_of(pointer.number)?.is_shown else pointer.sprite.is_visible
+  @ties.link_of(pointer.number)?.is_visible else pointer.sprite.is_drawn
 }

@@ -52,7 +52,7 @@ pub fn Screen.add_tied(
   }
 
   from = placement_of(@surface.pointers[@index_of(carrier)].sprite)
-  link = Link { number: @ids_issued, carrier: carrier.number, offset, is_shown: true }
+  link = Link { number: @ids_issued, carrier: carrier.number, offset, is_visible: true }
   @insert(shape, layer, link.follow(from), link)
 }
 
@@ -156,7 +156,7 @@ pub fn Screen.set_shape(edit self, id: PointerId, take shape: Shape) fails Unkno
 
   index = @index_of(id)
   sprite = @surface.pointers[index].sprite
-  reshaped = Sprite.new(shape, sprite.position, sprite.is_visible, @bounds)
+  reshaped = Sprite.new(shape, sprite.position, sprite.is_drawn, @bounds)
   @surface.replace_sprite(index, reshaped)
   proof reshaping_holds(@surface.labels(), (old self).surface.sprites(), @surface.sprites(), @ties)
 }

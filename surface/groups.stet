@@ -235,15 +235,15 @@ pub fn Surface.remove_all(edit self, numbers: Set<Int>) {
   claim @sprites() == sprites_of(others(start.pointers, numbers))
   claim @labels() == labels_of(others(start.pointers, numbers))
 
-  @replace_sprites(hidden_sprites(@pointers, numbers))
-  spec hidden = @pointers
+  @replace_sprites(undrawn_sprites(@pointers, numbers))
+  spec undrawn = @pointers
   proof {
-    same_without_members(hidden, numbers)
-    others_agree(hidden, start.pointers, numbers)
+    same_without_members(undrawn, numbers)
+    others_agree(undrawn, start.pointers, numbers)
   }
 
   @pointers.retain(pointer => not numbers.has(pointer.number))
-  prove @pointers == others(hidden, numbers)
+  prove @pointers == others(undrawn, numbers)
 }
 
 // The pointers that have one of the numbers.
@@ -284,7 +284,7 @@ proof fn others_agree(a: [Pointer], b: [Pointer], numbers: Set<Int>) {
   if a.size > 0 { others_agree(a[..a.size - 1], b[..b.size - 1], numbers) }
 }
 
-fn hidden_sprites(pointers: [Pointer], numbers: Set<Int>) -> List<Sprite?> {
+fn undrawn_sprites(pointers: [Pointer], numbers: Set<Int>) -> List<Sprite?> {
   claim result.size == pointers.size
   claim every i, pointer in pointers {
     if result[i] is some(sprite) {
@@ -295,7 +295,7 @@ fn hidden_sprites(pointers: [Pointer], numbers: Set<Int>) -> List<Sprite?> {
   }
 
   pointers.map(pointer => if numbers.has(pointer.number) {
-    some(pointer.sprite.hidden())
+    some(pointer.sprite.undrawn())
   } else {
     none
   })
