@@ -15,14 +15,14 @@ pub fn placement_of(sprite: Sprite) -> Placement {
 }
 
 // True if the pointer is tied to one that isn't drawn.
-pub fn has_undrawn_carrier(pointers: [Pointer], ties: Ties, number: Int) -> Bool {
+pub fn has_undrawn_carrier(pointers: [Pointer], ties: Ties, serial: Int) -> Bool {
   claim result
-    == (ties.link_of(number) is some(link) and any i in 0..pointers.size {
-      labels_of(pointers)[i].0 == link.carrier and not sprites_of(pointers)[i].is_drawn
+    == (ties.link_of(serial) is some(link) and any i in 0..pointers.size {
+      labels_of(pointers)[i].serial == link.carrier and not sprites_of(pointers)[i].is_drawn
     })
 
-  link = ties.link_of(number) else return false
-  pointers.any(pointer => pointer.number == link.carrier and not pointer.sprite.is_drawn)
+  link = ties.link_of(serial) else return false
+  pointers.any(pointer => pointer.serial == link.carrier and not pointer.sprite.is_drawn)
 }
 
 // Gives a pointer a placement, and takes along all that it carries. Its own link may have changed
@@ -36,7 +36,7 @@ pub fn place_group<F: Framebuffer>(
 ) {
   require index < surface.pointers.size
   spec start = old surface
-  spec root = start.labels()[index].0
+  spec root = start.labels()[index].serial
   proved require are_distinct(start.labels()),
     holds_together(start.labels(), start.sprites(), old_ties)
   proved require ties.has_set(old_ties, root, ties.link_of(root)),
@@ -48,7 +48,7 @@ pub fn place_group<F: Framebuffer>(
   claim every i, sprite in surface.sprites() {
     sprite.is_placed_on(surface.display.bounds)
       and sprite.shape == start.sprites()[i].shape
-      and (is_in_group(ties.links, root, start.labels()[i].0) or sprite == start.sprites()[i])
+      and (is_in_group(ties.links, root, start.labels()[i].serial) or sprite == start.sprites()[i])
   }
 
   claim stack_of(surface.pointers, ties) == stack_of(start.pointers, old_ties)
@@ -58,8 +58,8 @@ pub fn place_group<F: Framebuffer>(
   pointer = surface.pointers[index]
   if to == placement_of(pointer.sprite) { return }
   bounds = surface.display.bounds
-  if ties.is_carrier(pointer.number) {
-    placements = ties.placements(pointer.number, to)
+  if ties.is_carrier(pointer.serial) {
+    placements = ties.placements(pointer.serial, to)
     surface.replace_sprites(placed_sprites(surface.pointers, placements, bounds))
     proof group_follows(
       start.labels(),
@@ -89,18 +89,18 @@ fn placed_sprites(
   claim every i, given in result {
     bounds.holds(area_of(given))
       and if given is some(sprite) {
-        placements.get(pointers[i].number) == placement_of(sprite)
+        placements.get(pointers[i].serial) == placement_of(sprite)
           and sprite.shape == pointers[i].sprite.shape
           and sprite.is_placed_on(bounds)
       } else {
-        not placements.has(pointers[i].number)
+        not placements.has(pointers[i].serial)
       }
   }
 
   var sprites = List<Sprite?>()
   for pointer in pointers {
     sprites.push(
-      placements.get(pointer.number)
+      placements.get(pointer.serial)
         .map(to => Sprite.new(pointer.sprite.shape, to.position, to.is_drawn, bounds))
     )
   }

@@ -16,15 +16,16 @@ import ./proofs/pointer_stack {
   insertion_keeps_order, one_more_in_stack, is_in_order, is_raised, lift_raises, restack_raises,
   only_one_changes, outside, same_stack, stack_of,
 }
-import ./surface { Layer, Surface, others }
+import ./surface { Layer, Surface, labels_of, others }
 import ./ties { Link, Placement, Ties, groups_follow_ties, is_in_group, nearest_int }
 import ./proofs/group_rules {
-  holds_together, is_given, links_are_kept, new_numbers_are_free, one_more_holds, removal_holds,
+  holds_together, is_given, links_are_kept, new_serials_are_free, one_more_holds, removal_holds,
   reordering_holds, reshaping_holds, retying_leaves_the_rest,
 }
 
-// Names a pointer or a drag image on the Screen that made it. A Screen never reuses one.
-pub type PointerId { screen_number: Int, number: Int }
+// Names a pointer or a drag image on the Screen that made it. A Screen gives its pointers the
+// serials 0, 1, 2 and so on, and never reuses one.
+pub type PointerId { screen_number: Int, serial: Int }
 
 pub PointerId is Equal
 
@@ -86,5 +87,5 @@ fn Screen.index_of(self, id: PointerId) -> Size {
   claim if succeeds { result < @surface.pointers.size }
 
   if id.screen_number != @number { fail UnknownPointer {} }
-  @surface.pointers.find_where(pointer => pointer.number == id.number) else fail UnknownPointer {}
+  @surface.pointers.find_where(pointer => pointer.serial == id.serial) else fail UnknownPointer {}
 }

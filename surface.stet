@@ -11,15 +11,15 @@ import ./sprite {
   Sprite, area_fits_in_memory, bare_where_missed, misses_all, misses_change_nothing, same_without,
   stacked,
 }
-import ./ties { Number }
 
 // Every pointer floats above every drag image.
 pub type Layer = drag_image | pointer
 
-pub type Label = (Number, Layer)
+// All of a Pointer that never changes.
+pub data Label { serial: Int, layer: Layer }
 
 pub type Pointer {
-  pub readonly number: Int,
+  pub readonly serial: Int,
   pub readonly layer: Layer,
   pub readonly sprite: Sprite,
   beneath: Patch,
@@ -65,7 +65,7 @@ pub type Surface<F: Framebuffer> {
 pub spec fn sprites_of(pointers: [Pointer]) -> [Sprite] { pointers.map(pointer => pointer.sprite) }
 
 pub spec fn labels_of(pointers: [Pointer]) -> [Label] {
-  pointers.map(pointer => (pointer.number, pointer.layer))
+  pointers.map(pointer => Label { serial: pointer.serial, layer: pointer.layer })
 }
 
 spec fn is_clean(patch: Patch, picture: Picture) -> Bool {
@@ -106,16 +106,16 @@ pub fn Surface.new(take frame: F) -> Surface<F> {
   Surface { display, picture, repairer }
 }
 
-pub fn Surface.insert(edit self, index: Size, number: Int, layer: Layer, take sprite: Sprite) {
+pub fn Surface.insert(edit self, index: Size, serial: Int, layer: Layer, take sprite: Sprite) {
   require index <= @pointers.size
   proved require @display.bounds.holds(sprite.area)
   spec start = old self
   claim @is_repaired_from(start)
   claim @sprites() == start.sprites()[..index] + [sprite] + start.sprites()[index..]
-  claim @labels() == start.labels()[..index] + [(number, layer)] + start.labels()[index..]
+  claim @labels() == start.labels()[..index] + [Label { serial, layer }] + start.labels()[index..]
 
   @pointers.insert(index, Pointer {
-    number,
+    serial,
     layer,
     sprite: sprite.undrawn(),
     beneath: Patch.empty(),
@@ -526,7 +526,7 @@ spec fn InTheWay.next(self, done: Int, end: Int) -> Int { @indexes.get(done) els
 
 // It's as it was `before`, except that its patch has its part of a run.
 spec fn Pointer.has_saved(self, before: Pointer, x: Int, y: Int, pixels: [Pixel]) -> Bool {
-  @number == before.number
+  @serial == before.serial
     and @layer == before.layer
     and @sprite == before.sprite
     and @beneath.area == before.beneath.area

@@ -9,8 +9,8 @@ fn sprite_at(surface: Surface<Bitmap>, art: Str, x: Int) -> Sprite {
 // The picture is 1 to 6. From the bottom up, it has black at 0 and 1, white at 1 and black at 5.
 fn three_pointers() -> Surface<Bitmap> {
   var surface = Surface.new(Bitmap.from_pixels(6, 1, [1, 2, 3, 4, 5, 6]))
-  for number, (art, x) in [("##", 0), ("o", 1), ("#", 5)] {
-    surface.insert(number, number, :pointer, sprite_at(surface, art, x))
+  for serial, (art, x) in [("##", 0), ("o", 1), ("#", 5)] {
+    surface.insert(serial, serial, :pointer, sprite_at(surface, art, x))
   }
 
   surface

@@ -1,5 +1,5 @@
-fn link(number: Int, carrier: Int, x: Int = 0) -> Link {
-  Link { number, carrier, offset: Point { x, y: -x }, is_visible: true }
+fn link(serial: Int, carrier: Int, x: Int = 0) -> Link {
+  Link { serial, carrier, offset: Point { x, y: -x }, is_visible: true }
 }
 
 fn drawn_at(x: Int, y: Int) -> Placement { Placement { position: Point { x, y }, is_drawn: true } }

@@ -3,26 +3,26 @@
 import ../group_placement { placement_of }
 import ../sprite { Sprite }
 import ../surface { Label, Pointer, labels_of, others, sprites_of }
-import ../ties { Link, Number, Placement, Ties, groups_follow_ties, is_in_group }
+import ../ties { Link, Serial, Placement, Ties, groups_follow_ties, is_in_group }
 
-// The placement of the pointer that has a number, or none if no pointer has it.
-pub spec fn placement_in(labels: [Label], sprites: [Sprite], number: Int) -> Placement? {
+// The placement of the pointer that has a serial, or none if no pointer has it.
+pub spec fn placement_in(labels: [Label], sprites: [Sprite], serial: Int) -> Placement? {
   opaque
-  at = try labels.find_where(label => label.0 == number)
+  at = try labels.find_where(label => label.serial == serial)
   placement_of(try sprites.get(at))
 }
 
 // True if the pointer isn't tied, or else it and its carrier are both there, and it has the
 // placement that its carrier gives it.
-spec fn follows_its_tie(labels: [Label], sprites: [Sprite], ties: Ties, number: Int) -> Bool {
-  link = ties.link_of(number) else return true
+spec fn follows_its_tie(labels: [Label], sprites: [Sprite], ties: Ties, serial: Int) -> Bool {
+  link = ties.link_of(serial) else return true
   placement_in(labels, sprites, link.carrier) is some(carrier)
-    and placement_in(labels, sprites, number) == link.follow(carrier)
+    and placement_in(labels, sprites, serial) == link.follow(carrier)
 }
 
 pub spec fn holds_together(labels: [Label], sprites: [Sprite], ties: Ties) -> Bool {
   opaque
-  every number: Int { follows_its_tie(labels, sprites, ties, number) }
+  every serial: Int { follows_its_tie(labels, sprites, ties, serial) }
 }
 
 // True if only `root` may be out of place, and its tie, if it has one, gives it the placement `to`.
@@ -34,8 +34,8 @@ pub spec fn is_ready(
   to: Placement,
 ) -> Bool {
   opaque
-  (every number: Int {
-    number == root or follows_its_tie(labels, sprites, ties, number)
+  (every serial: Int {
+    serial == root or follows_its_tie(labels, sprites, ties, serial)
   })
     and if ties.link_of(root) is some(link) {
       placement_in(labels, sprites, link.carrier) is some(carrier) and to == link.follow(carrier)
@@ -46,51 +46,51 @@ pub spec fn is_ready(
 
 pub spec fn are_distinct(labels: [Label]) -> Bool {
   every j, upper in labels {
-    every i in 0..j { labels[i].0 != upper.0 }
+    every i in 0..j { labels[i].serial != upper.serial }
   }
 }
 
-pub proof fn numbers_find_sprites(labels: [Label], sprites: [Sprite]) {
+pub proof fn serials_find_sprites(labels: [Label], sprites: [Sprite]) {
   require labels.size == sprites.size, are_distinct(labels)
   claim every i, label in labels {
-    placement_in(labels, sprites, label.0) == placement_of(sprites[i])
+    placement_in(labels, sprites, label.serial) == placement_of(sprites[i])
   }
 
-  claim every number: Int {
-    placement_in(labels, sprites, number) is none
-      or any i in 0..labels.size { labels[i].0 == number }
+  claim every serial: Int {
+    placement_in(labels, sprites, serial) is none
+      or any i in 0..labels.size { labels[i].serial == serial }
   }
 }
 
 // Both ends of a link are there, and the one that's tied has the placement that it gives.
-pub proof fn links_are_kept(labels: [Label], sprites: [Sprite], ties: Ties, number: Number) {
+pub proof fn links_are_kept(labels: [Label], sprites: [Sprite], ties: Ties, serial: Serial) {
   require labels.size == sprites.size, are_distinct(labels), holds_together(labels, sprites, ties)
-  claim if ties.link_of(number) is some(link) {
+  claim if ties.link_of(serial) is some(link) {
     any i in 0..labels.size {
-      labels[i].0 == number and any j in 0..labels.size {
-        labels[j].0 == link.carrier
+      labels[i].serial == serial and any j in 0..labels.size {
+        labels[j].serial == link.carrier
           and placement_of(sprites[i]) == link.follow(placement_of(sprites[j]))
       }
     }
   }
 
-  numbers_find_sprites(labels, sprites)
+  serials_find_sprites(labels, sprites)
 }
 
-pub proof fn new_numbers_are_free(labels: [Label], sprites: [Sprite], ties: Ties, number: Number) {
+pub proof fn new_serials_are_free(labels: [Label], sprites: [Sprite], ties: Ties, serial: Serial) {
   require labels.size == sprites.size, are_distinct(labels), holds_together(labels, sprites, ties)
-  require every label in labels { label.0 != number }
-  claim ties.link_of(number) is none and not ties.is_carrier(number)
+  require every label in labels { label.serial != serial }
+  claim ties.link_of(serial) is none and not ties.is_carrier(serial)
 
-  numbers_find_sprites(labels, sprites)
-  prove every link in ties.links { follows_its_tie(labels, sprites, ties, link.number) }
+  serials_find_sprites(labels, sprites)
+  prove every link in ties.links { follows_its_tie(labels, sprites, ties, link.serial) }
 }
 
 // True if there's no link, or else its carrier is there and it gives the placement `to`.
 pub spec fn is_given(labels: [Label], sprites: [Sprite], link: Link?, to: Placement) -> Bool {
   tie = link else return true
   any j in 0..min(labels.size, sprites.size) {
-    labels[j].0 == tie.carrier and to == tie.follow(placement_of(sprites[j]))
+    labels[j].serial == tie.carrier and to == tie.follow(placement_of(sprites[j]))
   }
 }
 
@@ -100,7 +100,7 @@ pub proof fn retying_leaves_the_rest(
   sprites: [Sprite],
   before: Ties,
   ties: Ties,
-  root: Number,
+  root: Serial,
   to: Placement,
 ) {
   require labels.size == sprites.size, are_distinct(labels), holds_together(labels, sprites, before)
@@ -108,7 +108,7 @@ pub proof fn retying_leaves_the_rest(
     is_given(labels, sprites, ties.link_of(root), to)
   claim is_ready(labels, sprites, ties, root, to)
 
-  numbers_find_sprites(labels, sprites)
+  serials_find_sprites(labels, sprites)
 }
 
 // One pointer may be placed by itself if it carries nothing, or stays as it is.
@@ -124,7 +124,7 @@ pub proof fn one_follows(
     after.size == before.size,
     are_distinct(labels)
 
-  spec root = labels[index].0
+  spec root = labels[index].serial
   spec to = placement_of(after[index])
 
   require is_ready(labels, before, ties, root, to),
@@ -134,13 +134,13 @@ pub proof fn one_follows(
   claim holds_together(labels, after, ties) and is_in_group(ties.links, root, root)
 
   groups_follow_ties(ties, root)
-  numbers_find_sprites(labels, before)
-  numbers_find_sprites(labels, after)
+  serials_find_sprites(labels, before)
+  serials_find_sprites(labels, after)
 
   // Only the root has moved.
-  prove every number: Int {
-    placement_in(labels, after, number)
-      == if number == root { to } else { placement_in(labels, before, number) }
+  prove every serial: Int {
+    placement_in(labels, after, serial)
+      == if serial == root { to } else { placement_in(labels, before, serial) }
   }
 }
 
@@ -149,28 +149,28 @@ pub proof fn group_follows(
   before: [Sprite],
   after: [Sprite],
   ties: Ties,
-  root: Number,
+  root: Serial,
   to: Placement,
   placements: Map<Int, Placement>,
 ) {
   require labels.size == before.size, after.size == before.size, are_distinct(labels)
-  require is_ready(labels, before, ties, root, to), labels.any(label => label.0 == root)
+  require is_ready(labels, before, ties, root, to), labels.any(label => label.serial == root)
   require ties.are_placements(placements, root, to)
   require every i, label in labels {
-    placement_of(after[i]) == (placements.get(label.0) else placement_of(before[i]))
+    placement_of(after[i]) == (placements.get(label.serial) else placement_of(before[i]))
   }
 
   claim holds_together(labels, after, ties)
 
   groups_follow_ties(ties, root)
-  numbers_find_sprites(labels, before)
-  numbers_find_sprites(labels, after)
+  serials_find_sprites(labels, before)
+  serials_find_sprites(labels, after)
 
   // Each member has its new placement, and the rest have their old ones.
-  prove every number: Int {
-    placement_in(labels, after, number)
-      == if placement_in(labels, before, number) is some(was) {
-        placements.get(number) else was
+  prove every serial: Int {
+    placement_in(labels, after, serial)
+      == if placement_in(labels, before, serial) is some(was) {
+        placements.get(serial) else was
       } else {
         none
       }
@@ -185,12 +185,12 @@ pub proof fn reshaping_holds(labels: [Label], before: [Sprite], after: [Sprite],
   require every i in 0..before.size { placement_of(after[i]) == placement_of(before[i]) }
   claim holds_together(labels, after, ties)
 
-  numbers_find_sprites(labels, before)
-  numbers_find_sprites(labels, after)
+  serials_find_sprites(labels, before)
+  serials_find_sprites(labels, after)
 
   // Nothing has moved.
-  prove every number: Int {
-    placement_in(labels, after, number) == placement_in(labels, before, number)
+  prove every serial: Int {
+    placement_in(labels, after, serial) == placement_in(labels, before, serial)
   }
 }
 
@@ -204,7 +204,7 @@ pub proof fn one_more_holds(
 ) {
   require 0 <= index < labels.size, labels.size == sprites.size, are_distinct(labels)
 
-  spec extra = labels[index].0
+  spec extra = labels[index].serial
   spec fewer_labels = labels.without(index)
   spec fewer_sprites = sprites.without(index)
 
@@ -219,17 +219,17 @@ pub proof fn one_more_holds(
     holds_together(labels, sprites, ties)
   }
 
-  numbers_find_sprites(labels, sprites)
-  numbers_find_sprites(fewer_labels, fewer_sprites)
-  prove every number: Int {
-    placement_in(fewer_labels, fewer_sprites, number)
-      == if number == extra { none } else { placement_in(labels, sprites, number) }
+  serials_find_sprites(labels, sprites)
+  serials_find_sprites(fewer_labels, fewer_sprites)
+  prove every serial: Int {
+    placement_in(fewer_labels, fewer_sprites, serial)
+      == if serial == extra { none } else { placement_in(labels, sprites, serial) }
   }
 
-  prove every number: Int {
-    number == extra
-      or follows_its_tie(labels, sprites, ties, number)
-        == follows_its_tie(fewer_labels, fewer_sprites, fewer_ties, number)
+  prove every serial: Int {
+    serial == extra
+      or follows_its_tie(labels, sprites, ties, serial)
+        == follows_its_tie(fewer_labels, fewer_sprites, fewer_ties, serial)
   }
 }
 
@@ -237,26 +237,26 @@ pub proof fn removal_holds(
   pointers: [Pointer],
   before: Ties,
   ties: Ties,
-  root: Number,
+  root: Serial,
   group: Set<Int>,
 ) {
   require are_distinct(labels_of(pointers)),
     holds_together(labels_of(pointers), sprites_of(pointers), before)
-  require every number: Int {
-    group.has(number) == is_in_group(before.links, root, number)
-      and ties.link_of(number) == if group.has(number) { none } else { before.link_of(number) }
+  require every serial: Int {
+    group.has(serial) == is_in_group(before.links, root, serial)
+      and ties.link_of(serial) == if group.has(serial) { none } else { before.link_of(serial) }
   }
 
   spec rest = others(pointers, group)
   claim holds_together(labels_of(rest), sprites_of(rest), ties)
 
   groups_follow_ties(before, root)
-  numbers_find_sprites(labels_of(pointers), sprites_of(pointers))
-  numbers_find_sprites(labels_of(rest), sprites_of(rest))
-  prove every number: Int {
-    group.has(number)
-      or placement_in(labels_of(rest), sprites_of(rest), number)
-        == placement_in(labels_of(pointers), sprites_of(pointers), number)
+  serials_find_sprites(labels_of(pointers), sprites_of(pointers))
+  serials_find_sprites(labels_of(rest), sprites_of(rest))
+  prove every serial: Int {
+    group.has(serial)
+      or placement_in(labels_of(rest), sprites_of(rest), serial)
+        == placement_in(labels_of(pointers), sprites_of(pointers), serial)
   }
 }
 
@@ -265,11 +265,11 @@ pub proof fn reordering_holds(before: [Pointer], after: [Pointer], ties: Ties) {
   require holds_together(labels_of(before), sprites_of(before), ties)
   claim are_distinct(labels_of(after)) and holds_together(labels_of(after), sprites_of(after), ties)
 
-  permutation_distinct(after, before, pointer => pointer.number)
-  numbers_find_sprites(labels_of(before), sprites_of(before))
-  numbers_find_sprites(labels_of(after), sprites_of(after))
-  prove every number: Int {
-    placement_in(labels_of(after), sprites_of(after), number)
-      == placement_in(labels_of(before), sprites_of(before), number)
+  permutation_distinct(after, before, pointer => pointer.serial)
+  serials_find_sprites(labels_of(before), sprites_of(before))
+  serials_find_sprites(labels_of(after), sprites_of(after))
+  prove every serial: Int {
+    placement_in(labels_of(after), sprites_of(after), serial)
+      == placement_in(labels_of(before), sprites_of(before), serial)
   }
 }

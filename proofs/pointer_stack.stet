@@ -7,14 +7,14 @@ import ../surface {
   Layer, Pointer, has_drag_images, is_lifted, labels_of, members, others, sprites_of,
 }
 import ../ties {
-  Link, Number, Placement, Ties, alone_unless_carrier, groups_follow_ties, is_in_group,
+  Link, Serial, Placement, Ties, alone_unless_carrier, groups_follow_ties, is_in_group,
 }
 import ./group_rules { are_distinct }
 
 // All that the application has said about a pointer. `is_visible` is its own setting.
-pub spec data Floating { number: Int, layer: Layer, shape: Shape, anchor: Anchor, is_visible: Bool }
+pub spec data Floating { serial: Int, layer: Layer, shape: Shape, anchor: Anchor, is_visible: Bool }
 
-// A pointer has a position of its own, or else a carrier's number and an offset.
+// A pointer has a position of its own, or else a carrier's serial and an offset.
 pub spec type Anchor = at(Point) | tied(Int, Point)
 
 pub spec fn stack_of(pointers: [Pointer], ties: Ties) -> [Floating] {
@@ -24,16 +24,16 @@ pub spec fn stack_of(pointers: [Pointer], ties: Ties) -> [Floating] {
 pub spec fn entry_of(pointer: Pointer, ties: Ties) -> Floating {
   sprite = pointer.sprite
   floating(
-    pointer.number,
+    pointer.serial,
     pointer.layer,
     sprite.shape,
     placement_of(sprite),
-    ties.link_of(pointer.number),
+    ties.link_of(pointer.serial),
   )
 }
 
 pub spec fn floating(
-  number: Int,
+  serial: Int,
   layer: Layer,
   shape: Shape,
   placement: Placement,
@@ -41,14 +41,14 @@ pub spec fn floating(
 ) -> Floating {
   match link {
     some(tie) => Floating {
-      number,
+      serial,
       layer,
       shape,
       anchor: :tied(tie.carrier, tie.offset),
       is_visible: tie.is_visible,
     }
     none => Floating {
-      number,
+      serial,
       layer,
       shape,
       anchor: :at(placement.position),
@@ -60,9 +60,9 @@ pub spec fn floating(
 // No two pointers have the same id, and no drag image is above a pointer.
 pub spec fn is_in_order(pointers: [Pointer], ids_issued: Int) -> Bool {
   every j, upper in pointers {
-    upper.number < ids_issued and every i in 0..j {
+    upper.serial < ids_issued and every i in 0..j {
       spec lower = pointers[i]
-      lower.number != upper.number and (lower.layer == :drag_image or upper.layer == :pointer)
+      lower.serial != upper.serial and (lower.layer == :drag_image or upper.layer == :pointer)
     }
   }
 }
@@ -74,8 +74,8 @@ pub spec fn is_raised(before: [Floating], ties: Ties, root: Int, after: [Floatin
     and outside(after, ties, root) == outside(before, ties, root)
     and every j, upper in after {
       every i in 0..j {
-        if after[i].layer == upper.layer and is_in_group(ties.links, root, after[i].number) {
-          is_in_group(ties.links, root, upper.number)
+        if after[i].layer == upper.layer and is_in_group(ties.links, root, after[i].serial) {
+          is_in_group(ties.links, root, upper.serial)
         }
       }
     }
@@ -83,12 +83,12 @@ pub spec fn is_raised(before: [Floating], ties: Ties, root: Int, after: [Floatin
 
 // The part of a stack that's in a group.
 pub spec fn inside(stack: [Floating], ties: Ties, root: Int) -> [Floating] {
-  stack.filter(each => is_in_group(ties.links, root, each.number))
+  stack.filter(each => is_in_group(ties.links, root, each.serial))
 }
 
 // The rest of it.
 pub spec fn outside(stack: [Floating], ties: Ties, root: Int) -> [Floating] {
-  stack.filter(each => not is_in_group(ties.links, root, each.number))
+  stack.filter(each => not is_in_group(ties.links, root, each.serial))
 }
 
 pub proof fn drag_images_are_lowest(pointers: [Pointer], ids_issued: Int) {
@@ -104,15 +104,15 @@ pub proof fn insertion_keeps_order(
   before: [Pointer],
   after: [Pointer],
   index: Int,
-  number: Number,
+  serial: Serial,
 ) {
-  require 0 <= index < after.size, is_in_order(before, number)
-  require labels_of(after).without(index) == labels_of(before), after[index].number == number
+  require 0 <= index < after.size, is_in_order(before, serial)
+  require labels_of(after).without(index) == labels_of(before), after[index].serial == serial
   require every i, pointer in before {
     (i < index) == (after[index].layer == :pointer or pointer.layer == :drag_image)
   }
 
-  claim is_in_order(after, number + 1) and are_distinct(labels_of(after))
+  claim is_in_order(after, serial + 1) and are_distinct(labels_of(after))
   claim every above in after[index + 1..] { above.layer != after[index].layer }
 
   prove every i in 0..after.size {
@@ -129,7 +129,7 @@ pub proof fn one_more_in_stack(
 ) {
   require 0 <= index < more.size,
     are_distinct(labels_of(more)),
-    fewer_ties.has_set(ties, more[index].number, none)
+    fewer_ties.has_set(ties, more[index].serial, none)
   require labels_of(more).without(index) == labels_of(fewer),
     sprites_of(more).without(index) == sprites_of(fewer)
   claim stack_of(more, ties).without(index) == stack_of(fewer, fewer_ties)
@@ -140,7 +140,7 @@ pub proof fn one_more_in_stack(
 pub proof fn same_stack(a: [Pointer], a_ties: Ties, b: [Pointer], b_ties: Ties) {
   require labels_of(a) == labels_of(b), sprites_of(a) == sprites_of(b)
   require every pointer in b {
-    a_ties.link_of(pointer.number) == b_ties.link_of(pointer.number)
+    a_ties.link_of(pointer.serial) == b_ties.link_of(pointer.serial)
   }
 
   claim stack_of(a, a_ties) == stack_of(b, b_ties)
@@ -158,40 +158,41 @@ pub proof fn only_one_changes(
     labels_of(after) == labels_of(before),
     are_distinct(labels_of(before))
 
-  spec root = before[index].number
+  spec root = before[index].serial
 
   require ties.has_set(old_ties, root, ties.link_of(root))
   require every i, sprite in sprites_of(after) {
     sprite.shape == sprites_of(before)[i].shape
-      and (is_in_group(ties.links, root, labels_of(before)[i].0) or sprite == sprites_of(before)[i])
+      and (is_in_group(ties.links, root, labels_of(before)[i].serial)
+        or sprite == sprites_of(before)[i])
   }
 
   claim stack_of(after, ties)
     == stack_of(before, old_ties).with_item_at(index, entry_of(after[index], ties))
-  claim after[index].number == root and after[index].layer == before[index].layer
+  claim after[index].serial == root and after[index].layer == before[index].layer
 
   groups_follow_ties(ties, root)
 }
 
 // Leaving out the group of one that carries nothing leaves out just that one.
 pub proof fn alone_is_one_item(pointers: [Pointer], ties: Ties, at: Int) {
-  require 0 <= at < pointers.size, not ties.is_carrier(pointers[at].number)
+  require 0 <= at < pointers.size, not ties.is_carrier(pointers[at].serial)
   require are_distinct(labels_of(pointers))
 
   spec stack = stack_of(pointers, ties)
-  spec root = pointers[at].number
+  spec root = pointers[at].serial
   claim outside(stack, ties, root) == stack.without(at)
 
   alone_unless_carrier(ties, root)
   prove every i, each in stack {
-    labels_of(pointers)[i].0 == each.number
-      and is_in_group(ties.links, root, each.number) == (i == at)
+    labels_of(pointers)[i].serial == each.serial
+      and is_in_group(ties.links, root, each.serial) == (i == at)
   }
 }
 
 // It's the same to pick a group out of the stack as out of the pointers.
-pub proof fn filters_agree(pointers: [Pointer], ties: Ties, root: Number, group: Set<Int>) {
-  require every number: Int { group.has(number) == is_in_group(ties.links, root, number) }
+pub proof fn filters_agree(pointers: [Pointer], ties: Ties, root: Serial, group: Set<Int>) {
+  require every serial: Int { group.has(serial) == is_in_group(ties.links, root, serial) }
   claim stack_of(members(pointers, group), ties) == inside(stack_of(pointers, ties), ties, root)
   claim stack_of(others(pointers, group), ties) == outside(stack_of(pointers, ties), ties, root)
 
@@ -233,16 +234,16 @@ pub proof fn lift_raises(
   before: [Pointer],
   after: [Pointer],
   ties: Ties,
-  root: Number,
+  root: Serial,
   group: Set<Int>,
   ids_issued: Int,
 ) {
   require is_in_order(before, ids_issued), is_lifted(before, group, after)
-  require every number: Int { group.has(number) == is_in_group(ties.links, root, number) }
+  require every serial: Int { group.has(serial) == is_in_group(ties.links, root, serial) }
   claim is_in_order(after, ids_issued)
   claim is_raised(stack_of(before, ties), ties, root, stack_of(after, ties))
 
-  permutation_distinct(after, before, pointer => pointer.number)
+  permutation_distinct(after, before, pointer => pointer.serial)
   filters_agree(before, ties, root, group)
   filters_agree(after, ties, root, group)
 }

@@ -10,7 +10,7 @@ internal proof fn groups_hold_together<F: Framebuffer>(screen: Screen<F>) {
     match pointer.anchor {
       :at(position) => sprites[i].position == position and sprites[i].is_drawn == pointer.is_visible
       :tied(carrier, offset) => any j in 0..sprites.size {
-        screen.stack()[j].number == carrier
+        screen.stack()[j].serial == carrier
           and sprites[i].position.x == nearest_int(sprites[j].position.x + offset.x)
           and sprites[i].position.y == nearest_int(sprites[j].position.y + offset.y)
           and sprites[i].is_drawn == (pointer.is_visible and sprites[j].is_drawn)
@@ -20,9 +20,9 @@ internal proof fn groups_hold_together<F: Framebuffer>(screen: Screen<F>) {
 
   labels = screen.surface.labels()
   prove every i, label in labels {
-    if screen.ties.link_of(label.0) is some(link) {
+    if screen.ties.link_of(label.serial) is some(link) {
       any j in 0..labels.size {
-        labels[j].0 == link.carrier
+        labels[j].serial == link.carrier
           and placement_of(sprites[i]) == link.follow(placement_of(sprites[j]))
       }
     }

@@ -11,17 +11,17 @@ internal spec fn Screen.position_at(self, at: Int) -> Point? {
 
 internal spec fn Screen.place_of(self, id: PointerId) -> Int? {
   if id.screen_number != @number { return none }
-  @surface.pointers.find_where(pointer => pointer.number == id.number)
+  @surface.pointers.find_where(pointer => pointer.serial == id.serial)
 }
 
-internal spec fn Screen.is_in_group(self, root: PointerId, number: Int) -> Bool {
-  is_in_group(@ties.links, root.number, number)
+internal spec fn Screen.is_in_group(self, root: PointerId, serial: Int) -> Bool {
+  is_in_group(@ties.links, root.serial, serial)
 }
 
 // True if every pointer outside a group is just as it was `before` on the display.
 internal spec fn Screen.has_kept_others(self, before: Screen<F>, root: PointerId) -> Bool {
   @surface.labels() == before.surface.labels() and every i, label in @surface.labels() {
-    @is_in_group(root, label.0) or @surface.sprites()[i] == before.surface.sprites()[i]
+    @is_in_group(root, label.serial) or @surface.sprites()[i] == before.surface.sprites()[i]
   }
 }
 

@@ -14,7 +14,7 @@ pub fn Screen.move(edit self, id: PointerId, position: Point) fails UnknownPoint
 
   index = @index_of(id)
   is_drawn = @is_visible_at(index)
-  @ties.untie(id.number)
+  @ties.untie(id.serial)
   place_group(edit @surface, index, Placement { position, is_drawn }, @ties, proof_only(old @ties))
 }
 
@@ -37,13 +37,13 @@ pub fn Screen.tie(edit self, id: PointerId, carrier: PointerId, offset: Point)
     fails UnknownPointer | CircularTie {
   spec before = (old self).stack()
   claim if (old self).place_of(id) is some(at) and (old self).place_of(carrier) is not none {
-    if (old self).is_in_group(id, carrier.number) {
+    if (old self).is_in_group(id, carrier.serial) {
       fails CircularTie
     } else {
       succeeds
         and @stack() == before.with_item_at(at, Floating {
           ..before[at],
-          anchor: :tied(carrier.number, offset),
+          anchor: :tied(carrier.serial, offset),
         })
     }
   } else {
@@ -55,8 +55,8 @@ pub fn Screen.tie(edit self, id: PointerId, carrier: PointerId, offset: Point)
   index = @index_of(id)
   from = placement_of(@surface.pointers[@index_of(carrier)].sprite)
   link = Link {
-    number: id.number,
-    carrier: carrier.number,
+    serial: id.serial,
+    carrier: carrier.serial,
     offset,
     is_visible: @is_visible_at(index),
   }
@@ -84,7 +84,7 @@ pub fn Screen.tie_of(self, id: PointerId) -> Tie? fails UnknownPointer {
   claim if @place_of(id) is some(at) {
     succeeds and match result {
       some(tie) => tie.carrier.screen_number == @number
-        and @stack()[at].anchor == :tied(tie.carrier.number, tie.offset)
+        and @stack()[at].anchor == :tied(tie.carrier.serial, tie.offset)
       none => @stack()[at].anchor is :at(_)
     }
   } else {
@@ -92,8 +92,8 @@ pub fn Screen.tie_of(self, id: PointerId) -> Tie? fails UnknownPointer {
   }
 
   _ = @index_of(id)
-  link = try @ties.link_of(id.number)
-  Tie { carrier: PointerId { screen_number: @number, number: link.carrier }, offset: link.offset }
+  link = try @ties.link_of(id.serial)
+  Tie { carrier: PointerId { screen_number: @number, serial: link.carrier }, offset: link.offset }
 }
 
 pub fn Screen.hide(edit self, id: PointerId) fails UnknownPointer {
@@ -132,9 +132,9 @@ fn Screen.set_visible(edit self, id: PointerId, is_visible: Bool) {
 
   index = @index_of(id)
   position = @surface.pointers[index].sprite.position
-  is_drawn = is_visible and not has_undrawn_carrier(@surface.pointers, @ties, id.number)
-  proof links_are_kept(@surface.labels(), @surface.sprites(), @ties, id.number)
-  @ties.set_visible(id.number, is_visible)
+  is_drawn = is_visible and not has_undrawn_carrier(@surface.pointers, @ties, id.serial)
+  proof links_are_kept(@surface.labels(), @surface.sprites(), @ties, id.serial)
+  @ties.set_visible(id.serial, is_visible)
   place_group(edit @surface, index, Placement { position, is_drawn }, @ties, proof_only(old @ties))
 }
 
@@ -155,5 +155,5 @@ fn Screen.is_visible_at(self, index: Size) -> Bool {
   claim result == @stack()[index].is_visible
 
   pointer = @surface.pointers[index]
-  @ties.link_of(pointer.number)?.is_visible else pointer.sprite.is_drawn
+  @ties.link_of(pointer.serial)?.is_visible else pointer.sprite.is_drawn
 }

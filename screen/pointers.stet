@@ -9,9 +9,9 @@ pub fn Screen.add(
   layer: Layer = :pointer,
 ) -> PointerId {
   claim result.screen_number == @number
-  claim result.number == old @ids_issued and @ids_issued == result.number + 1
+  claim result.serial == old @ids_issued and @ids_issued == result.serial + 1
   claim @has_on_top(
-    Floating { number: result.number, layer, shape, anchor: :at(position), is_visible: true },
+    Floating { serial: result.serial, layer, shape, anchor: :at(position), is_visible: true },
     (old self).stack(),
   )
 
@@ -34,17 +34,17 @@ pub fn Screen.add_tied(
 
   claim if succeeds {
     result.screen_number == @number
-      and result.number == old @ids_issued
-      and @ids_issued == result.number + 1
+      and result.serial == old @ids_issued
+      and @ids_issued == result.serial + 1
   }
 
   claim if succeeds {
     @has_on_top(
       Floating {
-        number: result.number,
+        serial: result.serial,
         layer,
         shape,
-        anchor: :tied(carrier.number, offset),
+        anchor: :tied(carrier.serial, offset),
         is_visible: true,
       },
       (old self).stack(),
@@ -52,7 +52,7 @@ pub fn Screen.add_tied(
   }
 
   from = placement_of(@surface.pointers[@index_of(carrier)].sprite)
-  link = Link { number: @ids_issued, carrier: carrier.number, offset, is_visible: true }
+  link = Link { serial: @ids_issued, carrier: carrier.serial, offset, is_visible: true }
   @insert(shape, layer, link.follow(from), link)
 }
 
@@ -66,29 +66,29 @@ fn Screen.insert(
 ) -> PointerId {
   spec start = old self
   proved require if link is some(tie) {
-    tie.number == @ids_issued and is_given(@surface.labels(), @surface.sprites(), link, to)
+    tie.serial == @ids_issued and is_given(@surface.labels(), @surface.sprites(), link, to)
   }
 
   claim @surface.is_repaired_from(start.surface)
   claim result.screen_number == @number
-  claim result.number == start.ids_issued and @ids_issued == result.number + 1
-  claim @has_on_top(floating(result.number, layer, shape, to, link), start.stack())
+  claim result.serial == start.ids_issued and @ids_issued == result.serial + 1
+  claim @has_on_top(floating(result.serial, layer, shape, to, link), start.stack())
 
-  number = @ids_issued
-  proof new_numbers_are_free(@surface.labels(), @surface.sprites(), @ties, number)
+  serial = @ids_issued
+  proof new_serials_are_free(@surface.labels(), @surface.sprites(), @ties, serial)
   index = @end_of(layer)
-  @ids_issued = number.checked_add(1) else ids_ran_out()
-  @surface.insert(index, number, layer, Sprite.new(shape, to.position, to.is_drawn, @bounds))
+  @ids_issued = serial.checked_add(1) else ids_ran_out()
+  @surface.insert(index, serial, layer, Sprite.new(shape, to.position, to.is_drawn, @bounds))
   if link is some(tie) { @ties.add(tie) }
   prove @surface.labels().without(index) == start.surface.labels()
     and @surface.sprites().without(index) == start.surface.sprites()
   proof {
-    insertion_keeps_order(start.surface.pointers, @surface.pointers, index, number)
+    insertion_keeps_order(start.surface.pointers, @surface.pointers, index, serial)
     one_more_holds(@surface.labels(), @surface.sprites(), @ties, start.ties, index)
     one_more_in_stack(start.surface.pointers, start.ties, @surface.pointers, @ties, index)
   }
 
-  PointerId { screen_number: @number, number }
+  PointerId { screen_number: @number, serial }
 }
 
 internal fn ids_ran_out() -> never { panic("the screen has used all of its ids") }
@@ -97,27 +97,27 @@ internal fn ids_ran_out() -> never { panic("the screen has used all of its ids")
 pub fn Screen.remove(edit self, id: PointerId) fails UnknownPointer {
   spec before = (old self).stack()
   claim match (old self).place_of(id) {
-    some(_) => succeeds and @stack() == outside(before, old @ties, id.number)
+    some(_) => succeeds and @stack() == outside(before, old @ties, id.serial)
     none => fails and identical(self, old self)
   }
 
   claim @place_of(id) is none
 
   index = @index_of(id)
-  proof groups_follow_ties(@ties, id.number)
-  if @ties.is_carrier(id.number) { return @remove_group(id) }
+  proof groups_follow_ties(@ties, id.serial)
+  if @ties.is_carrier(id.serial) { return @remove_group(id) }
   @remove_alone(index)
   proof alone_is_one_item((old self).surface.pointers, old @ties, index)
 }
 
 fn Screen.remove_alone(edit self, index: Size) {
   require index < @surface.pointers.size
-  proved require not @ties.is_carrier(@surface.pointers[index].number)
+  proved require not @ties.is_carrier(@surface.pointers[index].serial)
   spec start = old self
   claim @surface.is_repaired_from(start.surface)
   claim @stack() == start.stack().without(index)
 
-  @ties.untie(@surface.pointers[index].number)
+  @ties.untie(@surface.pointers[index].serial)
   @surface.remove(index)
   proof {
     one_more_holds(start.surface.labels(), start.surface.sprites(), start.ties, @ties, index)
@@ -128,20 +128,20 @@ fn Screen.remove_alone(edit self, index: Size) {
 fn Screen.remove_group(edit self, root: PointerId) {
   spec start = old self
   claim @surface.is_repaired_from(start.surface)
-  claim @stack() == outside(start.stack(), start.ties, root.number)
+  claim @stack() == outside(start.stack(), start.ties, root.serial)
 
-  group = @ties.group(root.number)
+  group = @ties.group(root.serial)
   spec rest = others(start.surface.pointers, group)
   prove is_in_order(rest, @ids_issued)
   @surface.remove_all(group)
   @ties.untie_all(group)
   prove every i, pointer in @surface.pointers {
-    @surface.labels()[i] == (rest[i].number, rest[i].layer) and pointer.sprite == rest[i].sprite
+    @surface.labels()[i] == labels_of(rest)[i] and pointer.sprite == rest[i].sprite
   }
 
   proof {
-    removal_holds(start.surface.pointers, start.ties, @ties, root.number, group)
-    filters_agree(start.surface.pointers, start.ties, root.number, group)
+    removal_holds(start.surface.pointers, start.ties, @ties, root.serial, group)
+    filters_agree(start.surface.pointers, start.ties, root.serial, group)
     same_stack(@surface.pointers, @ties, rest, start.ties)
   }
 }
@@ -167,8 +167,8 @@ pub fn Screen.raise(edit self, id: PointerId) fails UnknownPointer {
   spec before = (old self).stack()
   claim match (old self).place_of(id) {
     some(at) => succeeds
-      and if @ties.is_carrier(id.number) {
-        is_raised(before, @ties, id.number, @stack())
+      and if @ties.is_carrier(id.serial) {
+        is_raised(before, @ties, id.serial, @stack())
       } else {
         @has_on_top(before[at], before.without(at))
       }
@@ -178,7 +178,7 @@ pub fn Screen.raise(edit self, id: PointerId) fails UnknownPointer {
   claim @ties == old @ties and is_permutation(@surface.pointers, old @surface.pointers)
 
   index = @index_of(id)
-  if @ties.is_carrier(id.number) { return @raise_group(id) }
+  if @ties.is_carrier(id.serial) { return @raise_group(id) }
   @raise_alone(index)
 }
 
@@ -203,13 +203,13 @@ fn Screen.raise_alone(edit self, index: Size) {
 fn Screen.raise_group(edit self, root: PointerId) {
   spec start = old self
   claim @surface.is_repaired_from(start.surface)
-  claim is_raised(start.stack(), @ties, root.number, @stack())
+  claim is_raised(start.stack(), @ties, root.serial, @stack())
   claim is_permutation(@surface.pointers, start.surface.pointers)
 
-  group = @ties.group(root.number)
+  group = @ties.group(root.serial)
   @surface.raise_all(group, @end_of(:drag_image))
   proof {
-    lift_raises(start.surface.pointers, @surface.pointers, @ties, root.number, group, @ids_issued)
+    lift_raises(start.surface.pointers, @surface.pointers, @ties, root.serial, group, @ids_issued)
     reordering_holds(start.surface.pointers, @surface.pointers, @ties)
   }
 }

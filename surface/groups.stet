@@ -228,94 +228,94 @@ spec fn is_clean_outside(patch: Patch, picture: Picture, pieces: [Area]) -> Bool
   }
 }
 
-// Removes the pointers that have some numbers, and takes them off the display together.
-pub fn Surface.remove_all(edit self, numbers: Set<Int>) {
+// Removes the pointers that have some serials, and takes them off the display together.
+pub fn Surface.remove_all(edit self, serials: Set<Int>) {
   spec start = old self
   claim @is_repaired_from(start)
-  claim @sprites() == sprites_of(others(start.pointers, numbers))
-  claim @labels() == labels_of(others(start.pointers, numbers))
+  claim @sprites() == sprites_of(others(start.pointers, serials))
+  claim @labels() == labels_of(others(start.pointers, serials))
 
-  @replace_sprites(undrawn_sprites(@pointers, numbers))
+  @replace_sprites(undrawn_sprites(@pointers, serials))
   spec undrawn = @pointers
   proof {
-    same_without_members(undrawn, numbers)
-    others_agree(undrawn, start.pointers, numbers)
+    same_without_members(undrawn, serials)
+    others_agree(undrawn, start.pointers, serials)
   }
 
-  @pointers.retain(pointer => not numbers.has(pointer.number))
-  prove @pointers == others(undrawn, numbers)
+  @pointers.retain(pointer => not serials.has(pointer.serial))
+  prove @pointers == others(undrawn, serials)
 }
 
-// The pointers that have one of the numbers.
-pub spec fn members(pointers: [Pointer], numbers: Set<Int>) -> [Pointer] {
-  pointers.filter(pointer => numbers.has(pointer.number))
+// The pointers that have one of the serials.
+pub spec fn members(pointers: [Pointer], serials: Set<Int>) -> [Pointer] {
+  pointers.filter(pointer => serials.has(pointer.serial))
 }
 
 // The pointers that don't.
-pub spec fn others(pointers: [Pointer], numbers: Set<Int>) -> [Pointer] {
-  pointers.filter(pointer => not numbers.has(pointer.number))
+pub spec fn others(pointers: [Pointer], serials: Set<Int>) -> [Pointer] {
+  pointers.filter(pointer => not serials.has(pointer.serial))
 }
 
 // Where none of some pointers is, the stack looks the same without them.
-proof fn same_without_members(pointers: [Pointer], numbers: Set<Int>) {
+proof fn same_without_members(pointers: [Pointer], serials: Set<Int>) {
   claim every x: Int, y: Int, beneath: Pixel {
     if every pointer in pointers {
-      not numbers.has(pointer.number) or not pointer.sprite.area.has(x, y)
+      not serials.has(pointer.serial) or not pointer.sprite.area.has(x, y)
     } {
       stacked(sprites_of(pointers), x, y, beneath)
-        == stacked(sprites_of(others(pointers, numbers)), x, y, beneath)
+        == stacked(sprites_of(others(pointers, serials)), x, y, beneath)
     }
   }
 
-  if pointers.size > 0 { same_without_members(pointers[..pointers.size - 1], numbers) }
+  if pointers.size > 0 { same_without_members(pointers[..pointers.size - 1], serials) }
 }
 
-proof fn others_agree(a: [Pointer], b: [Pointer], numbers: Set<Int>) {
+proof fn others_agree(a: [Pointer], b: [Pointer], serials: Set<Int>) {
   require a.size == b.size
   require every i in 0..a.size {
-    a[i].number == b[i].number
+    a[i].serial == b[i].serial
       and a[i].layer == b[i].layer
-      and (numbers.has(a[i].number) or a[i].sprite == b[i].sprite)
+      and (serials.has(a[i].serial) or a[i].sprite == b[i].sprite)
   }
 
-  claim sprites_of(others(a, numbers)) == sprites_of(others(b, numbers))
-  claim labels_of(others(a, numbers)) == labels_of(others(b, numbers))
+  claim sprites_of(others(a, serials)) == sprites_of(others(b, serials))
+  claim labels_of(others(a, serials)) == labels_of(others(b, serials))
 
-  if a.size > 0 { others_agree(a[..a.size - 1], b[..b.size - 1], numbers) }
+  if a.size > 0 { others_agree(a[..a.size - 1], b[..b.size - 1], serials) }
 }
 
-fn undrawn_sprites(pointers: [Pointer], numbers: Set<Int>) -> List<Sprite?> {
+fn undrawn_sprites(pointers: [Pointer], serials: Set<Int>) -> List<Sprite?> {
   claim result.size == pointers.size
   claim every i, pointer in pointers {
     if result[i] is some(sprite) {
-      numbers.has(pointer.number) and sprite.area == nowhere
+      serials.has(pointer.serial) and sprite.area == nowhere
     } else {
-      not numbers.has(pointer.number)
+      not serials.has(pointer.serial)
     }
   }
 
-  pointers.map(pointer => if numbers.has(pointer.number) {
+  pointers.map(pointer => if serials.has(pointer.serial) {
     some(pointer.sprite.undrawn())
   } else {
     none
   })
 }
 
-// Brings the pointers that have some numbers to the top of their layers, in the order they're in.
-pub fn Surface.raise_all(edit self, numbers: Set<Int>, drag_images: Size) {
+// Brings the pointers that have some serials to the top of their layers, in the order they're in.
+pub fn Surface.raise_all(edit self, serials: Set<Int>, drag_images: Size) {
   proved require has_drag_images(@pointers, drag_images)
   spec start = old self
-  claim @is_repaired_from(start) and is_lifted(start.pointers, numbers, @pointers)
+  claim @is_repaired_from(start) and is_lifted(start.pointers, serials, @pointers)
 
   before = @pointers.map(pointer => pointer.sprite)
-  lift(edit @pointers, numbers, drag_images)
+  lift(edit @pointers, serials, drag_images)
   change = Change { before, after: @pointers.map(pointer => pointer.sprite) }
   proof {
-    same_without_members(start.pointers, numbers)
-    same_without_members(@pointers, numbers)
+    same_without_members(start.pointers, serials)
+    same_without_members(@pointers, serials)
   }
 
-  repair_patches(edit @display, edit @repairer, patches_of(@pointers, numbers), change, @picture)
+  repair_patches(edit @display, edit @repairer, patches_of(@pointers, serials), change, @picture)
 }
 
 // True if the lowest `count` are drag images, and the rest are pointers.
@@ -324,69 +324,69 @@ pub spec fn has_drag_images(pointers: [Pointer], count: Int) -> Bool {
     and every i, pointer in pointers { (i < count) == (pointer.layer == :drag_image) }
 }
 
-// True if `after` has the same pointers as `before`, and those with one of the numbers are at the
+// True if `after` has the same pointers as `before`, and those with one of the serials are at the
 // top of their layers. They keep their order among themselves, and so do the others.
-pub spec fn is_lifted(before: [Pointer], numbers: Set<Int>, after: [Pointer]) -> Bool {
+pub spec fn is_lifted(before: [Pointer], serials: Set<Int>, after: [Pointer]) -> Bool {
   is_permutation(after, before)
-    and members(after, numbers) == members(before, numbers)
-    and others(after, numbers) == others(before, numbers)
+    and members(after, serials) == members(before, serials)
+    and others(after, serials) == others(before, serials)
     and every j, upper in after {
-      every i in 0..j { tier(after[i], numbers) <= tier(upper, numbers) }
+      every i in 0..j { tier(after[i], serials) <= tier(upper, serials) }
     }
 }
 
 spec fn tier(pointer: Pointer, raised: Set<Int>) -> Int {
-  2 * Int(pointer.layer == :pointer) + Int(raised.has(pointer.number))
+  2 * Int(pointer.layer == :pointer) + Int(raised.has(pointer.serial))
 }
 
-fn lift(edit pointers: List<Pointer>, numbers: Set<Int>, drag_images: Size) {
+fn lift(edit pointers: List<Pointer>, serials: Set<Int>, drag_images: Size) {
   proved require has_drag_images(pointers, drag_images)
-  claim is_lifted(old pointers, numbers, pointers)
+  claim is_lifted(old pointers, serials, pointers)
 
   var upper = pointers.split_off(drag_images)
-  lift_in_layer(edit pointers, numbers)
-  lift_in_layer(edit upper, numbers)
+  lift_in_layer(edit pointers, serials)
+  lift_in_layer(edit upper, serials)
   pointers.append(upper)
 }
 
-fn lift_in_layer(edit layer: List<Pointer>, numbers: Set<Int>) {
+fn lift_in_layer(edit layer: List<Pointer>, serials: Set<Int>) {
   claim is_permutation(layer, old layer)
-  claim members(layer, numbers) == members(old layer, numbers)
-  claim others(layer, numbers) == others(old layer, numbers)
+  claim members(layer, serials) == members(old layer, serials)
+  claim others(layer, serials) == others(old layer, serials)
   claim every j, upper in layer {
     every i in 0..j {
-      numbers.has(upper.number) or not numbers.has(layer[i].number)
+      serials.has(upper.serial) or not serials.has(layer[i].serial)
     }
   }
 
   all = replace(edit layer, [])
   var lifted = List<Pointer>()
   for done, pointer in take all {
-    invariant layer == others((old layer)[..done], numbers)
-      and lifted == members((old layer)[..done], numbers)
+    invariant layer == others((old layer)[..done], serials)
+      and lifted == members((old layer)[..done], serials)
 
-    if numbers.has(pointer.number) { lifted.push(pointer) } else { layer.push(pointer) }
+    if serials.has(pointer.serial) { lifted.push(pointer) } else { layer.push(pointer) }
   }
 
   proof permutation_partition(
     old layer,
-    pointer => not numbers.has(pointer.number),
-    pointer => numbers.has(pointer.number),
+    pointer => not serials.has(pointer.serial),
+    pointer => serials.has(pointer.serial),
   )
-  prove members(layer, numbers).is_empty() and others(lifted, numbers).is_empty()
-  prove others(layer, numbers) == layer and members(lifted, numbers) == lifted
+  prove members(layer, serials).is_empty() and others(lifted, serials).is_empty()
+  prove others(layer, serials) == layer and members(lifted, serials) == lifted
   layer.append(lifted)
 }
 
-fn patches_of(pointers: [Pointer], numbers: Set<Int>) -> List<read Patch> {
+fn patches_of(pointers: [Pointer], serials: Set<Int>) -> List<read Patch> {
   claim every patch in result { pointers.any(pointer => pointer.beneath == patch) }
   claim every pointer in pointers {
-    not numbers.has(pointer.number) or result.has(pointer.beneath)
+    not serials.has(pointer.serial) or result.has(pointer.beneath)
   }
 
   var patches = List<read Patch>()
   for pointer in pointers {
-    if numbers.has(pointer.number) { patches.push(pointer.beneath) }
+    if serials.has(pointer.serial) { patches.push(pointer.beneath) }
   }
 
   patches
