@@ -3,7 +3,7 @@
 
 must not panic
 
-import ./geometry { Area, Offset, plan_copy }
+import ./geometry { Area, Shift, plan_copy }
 
 // A part of a copy's destination. If it's covered, each of its pixels is beneath a pointer or comes
 // from beneath one. If it isn't, none does.
@@ -52,7 +52,7 @@ pub spec fn is_in_the_way(pointers: [Area], x: Int, y: Int, dx: Int, dy: Int) ->
 
 // Cuts up a copy that moves dx pixels right and dy down, and lands on `to`. The pieces are in an
 // order in which none lands on the source of a later one.
-pub fn pieces_of_copy(to: Area, dx: Offset, dy: Offset, pointers: [Area]) -> List<Piece> {
+pub fn pieces_of_copy(to: Area, dx: Shift, dy: Shift, pointers: [Area]) -> List<Piece> {
   claim is_plan_for(result, to, dx, dy)
   claim every piece in result {
     every x: Int, y: Int {
@@ -82,7 +82,7 @@ pub fn pieces_of_copy(to: Area, dx: Offset, dy: Offset, pointers: [Area]) -> Lis
 }
 
 // Marks what's inside a hole as covered, and cuts the pieces that are only partly inside it.
-fn cover(edit pieces: List<Piece>, to: Area, hole: Area, dx: Offset, dy: Offset) {
+fn cover(edit pieces: List<Piece>, to: Area, hole: Area, dx: Shift, dy: Shift) {
   proved require is_plan_for(pieces, to, dx, dy)
   claim is_plan_for(pieces, to, dx, dy)
   claim every piece in pieces { (old pieces).any(whole => piece.is_cut_from(whole, hole)) }
@@ -111,7 +111,7 @@ spec fn Piece.is_cut_from(self, whole: Piece, hole: Area) -> Bool {
 
 // Returns the part of an area that's in a hole, and the parts around it. Those that the copy moves
 // toward come first, so that each is copied away before another lands on its source.
-fn around(area: Area, hole: Area, dx: Offset, dy: Offset) -> List<Piece> {
+fn around(area: Area, hole: Area, dx: Shift, dy: Shift) -> List<Piece> {
   claim is_plan_for(result, area, dx, dy)
   claim every piece in result { piece.is_cut_from(Piece { area, is_covered: false }, hole) }
 

@@ -184,8 +184,8 @@ pub fn Area.without_all(self, holes: [Area]) -> List<Area> {
   pieces
 }
 
-// The distance between two Ints.
-pub type Offset = i128 where -(1 << 64) <= it <= 1 << 64
+// How far a copy moves. It's the distance between two Ints, so it may not fit in one.
+pub type Shift = i128 where -(1 << 64) <= it <= 1 << 64
 
 // The source and the destination of a copy, which have the same size.
 pub data Transfer { from: Area, to: Area }
@@ -202,7 +202,7 @@ pub spec fn Transfer.is_by(self, dx: Int, dy: Int) -> Bool {
 }
 
 // Plans a copy of `source` to dx pixels right and dy down, leaving out what lands outside `limit`.
-pub fn plan_copy(source: Area, dx: Offset, dy: Offset, limit: Area) -> Transfer {
+pub fn plan_copy(source: Area, dx: Shift, dy: Shift, limit: Area) -> Transfer {
   claim every x: Int, y: Int {
     result.to.has(x, y) == (limit.has(x, y) and source.has(x - dx, y - dy))
   }

@@ -100,24 +100,26 @@ pub fn Patch.copy_overlap(edit self, other: Patch) {
 
 // The pieces of an area whose pixels haven't been found yet. Its rule is a `where` and not a claim,
 // since a user's release needs it for a guard in generic code.
-pub data Gaps { area: Area, pieces: List<Area> }
+pub data Unfilled { area: Area, pieces: List<Area> }
   where pieces.all(piece => piece.is_within(area) and not piece.is_empty())
 
-pub spec fn Gaps.has(self, x: Int, y: Int) -> Bool { @pieces.count(piece => piece.has(x, y)) > 0 }
+pub spec fn Unfilled.has(self, x: Int, y: Int) -> Bool {
+  @pieces.count(piece => piece.has(x, y)) > 0
+}
 
-// Takes what another patch has of this one's gaps, and cuts that out of them.
-pub fn Patch.fill_from(edit self, other: Patch, edit gaps: Gaps) {
-  claim @area == old @area and gaps.area == old gaps.area
+// Takes what another patch has of this one's unfilled pieces, and cuts that out of them.
+pub fn Patch.fill_from(edit self, other: Patch, edit unfilled: Unfilled) {
+  claim @area == old @area and unfilled.area == old unfilled.area
   claim every x: Int, y: Int {
-    if @area.has(x, y) and not gaps.has(x, y) {
+    if @area.has(x, y) and not unfilled.has(x, y) {
       (other.area.has(x, y) and @at(x, y) == other.at(x, y))
-        or (not (old gaps).has(x, y) and @at(x, y) == (old self).at(x, y))
+        or (not (old unfilled).has(x, y) and @at(x, y) == (old self).at(x, y))
     }
   }
 
-  if not gaps.pieces.any(piece => piece.touches(other.area)) { return }
+  if not unfilled.pieces.any(piece => piece.touches(other.area)) { return }
   @copy_overlap(other)
 
   // allow(slow-guard): the test goes once through the list that has just been made.
-  gaps.pieces = cut_from_each(gaps.pieces, other.area)
+  unfilled.pieces = cut_from_each(unfilled.pieces, other.area)
 }

@@ -4,7 +4,7 @@ part surface/groups, surface/closing
 import ./display { Display }
 import ./framebuffer { Framebuffer, Pixel }
 import ./geometry { Area, Transfer, nowhere }
-import ./patch { Gaps, Patch }
+import ./patch { Unfilled, Patch }
 import ./proofs/picture { Picture, Stroke }
 import ./repair { Change, Repairer }
 import ./sprite {

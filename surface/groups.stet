@@ -199,22 +199,22 @@ fn Surface.gather_patch(self, edit patch: Patch, area: Area, known: [Patch]) {
 
   patch.reset(area)
   if area.is_empty() { return }
-  var gaps = Gaps { area, pieces: [area] }
+  var unfilled = Unfilled { area, pieces: [area] }
   for pointer in @pointers {
-    // All but the gaps has the picture.
-    invariant if @display.is_exact() { is_clean_outside(patch, @picture, gaps.pieces) }
+    // All but the unfilled pieces has the picture.
+    invariant if @display.is_exact() { is_clean_outside(patch, @picture, unfilled.pieces) }
 
-    patch.fill_from(pointer.beneath, edit gaps)
+    patch.fill_from(pointer.beneath, edit unfilled)
   }
 
   for other in known {
-    invariant if @display.is_exact() { is_clean_outside(patch, @picture, gaps.pieces) }
+    invariant if @display.is_exact() { is_clean_outside(patch, @picture, unfilled.pieces) }
 
-    patch.fill_from(other, edit gaps)
+    patch.fill_from(other, edit unfilled)
   }
 
-  for done, piece in gaps.pieces {
-    invariant if @display.is_exact() { is_clean_outside(patch, @picture, gaps.pieces[done..]) }
+  for done, piece in unfilled.pieces {
+    invariant if @display.is_exact() { is_clean_outside(patch, @picture, unfilled.pieces[done..]) }
 
     @read_into(edit patch, piece)
   }
