@@ -1,0 +1,169 @@
+// The calls of a Surface that change one pointer.
+part of surface
+
+pub fn Surface.insert(edit self, index: Size, serial: Int, layer: Layer, take sprite: Sprite) {
+  require index <= @pointers.size
+  proved require @display.bounds.holds(sprite.area)
+  spec start = old self
+  claim @is_repaired_from(start)
+  claim @sprites() == start.sprites()[..index] + [sprite] + start.sprites()[index..]
+  claim @labels() == start.labels()[..index] + [Label { serial, layer }] + start.labels()[index..]
+
+  @pointers.insert(index, Pointer {
+    serial,
+    layer,
+    sprite: sprite.undrawn(),
+    beneath: Patch.empty(),
+    spare: Patch.empty(),
+  })
+
+  prove sprites_of(@pointers).without(index) == start.sprites()
+  proof same_without(sprites_of(@pointers), index)
+  @replace_sprite(index, sprite)
+}
+
+pub fn Surface.remove(edit self, index: Size) {
+  require index < @pointers.size
+  spec start = old self
+  claim @is_repaired_from(start)
+  claim @sprites() == start.sprites().without(index) and @labels() == start.labels().without(index)
+
+  @replace_sprite(index, @pointers[index].sprite.undrawn())
+  spec sprites = @sprites()
+  proof same_without(sprites, index)
+  _ = @pointers.remove(index)
+  prove sprites_of(@pointers) == sprites.without(index)
+}
+
+// Goes straight from the old look to the new one, so the pointer is never missing in between.
+pub fn Surface.replace_sprite(edit self, index: Size, take sprite: Sprite) {
+  require index < @pointers.size
+  proved require @display.bounds.holds(sprite.area)
+  spec start = old self
+  claim @is_repaired_from(start)
+  claim @sprites() == start.sprites().with_item_at(index, sprite) and @labels() == start.labels()
+
+  from = @pointers[index].sprite.area
+  to = sprite.area
+  var patch = replace(edit @pointers[index].spare, Patch.empty())
+  prove sprites_of(@pointers) == start.sprites()
+  proof area_fits_in_memory(sprite)
+  @fill_patch(edit patch, to, @pointers[index].beneath)
+
+  before = sprites_touching(@pointers, from, to)
+  @pointers[index].sprite = sprite
+  change = Change { before, after: sprites_touching(@pointers, from, to) }
+  spec sprites = sprites_of(@pointers)
+  prove sprites == start.sprites().with_item_at(index, old sprite)
+  prove sprites.without(index) == start.sprites().without(index)
+  proof {
+    same_without(sprites, index)
+    same_without(start.sprites(), index)
+  }
+
+  @repairer.repair(edit @display, to, patch, change)
+  @repairer.repair_all(edit @display, from.without(to), @pointers[index].beneath, change)
+  prove if @display.is_exact() {
+    every x: Int, y: Int {
+      @display.got(
+        start.display,
+        x,
+        y,
+        Change { before: start.sprites(), after: sprites }.new_color(
+          start.display,
+          x,
+          y,
+          @picture.at(x, y),
+        ),
+      )
+    }
+  }
+
+  @pointers[index].change_patch(patch)
+  prove sprites_of(@pointers) == sprites
+}
+
+// Fills a patch with the picture in an area. Only what `known` lacks is read from the framebuffer.
+fn Surface.fill_patch(self, edit patch: Patch, area: Area, known: Patch) {
+  proved require @display.bounds.holds(area), area.fits_in_memory()
+  proved require not @display.is_exact() or is_clean(known, @picture)
+  claim patch.area == area
+  claim if @display.is_exact() { is_clean(patch, @picture) }
+
+  patch.reset(area)
+  patch.copy_overlap(known)
+  pieces = area.without(known.area)
+  for done, piece in pieces {
+    invariant if @display.is_exact() {
+      every x: Int, y: Int {
+        if area.has(x, y) and pieces[done..].count(left => left.has(x, y)) == 0 {
+          patch.at(x, y) == @picture.at(x, y)
+        }
+      }
+    }
+
+    if not piece.is_empty() { @read_into(edit patch, piece) }
+  }
+}
+
+// Moves a pointer to another place in the order.
+pub fn Surface.restack(edit self, from_index: Size, to_index: Size) {
+  require from_index < @pointers.size, to_index < @pointers.size
+  spec start = old self
+  claim @is_repaired_from(start)
+  claim @pointers.size == start.pointers.size and @pointers[to_index] == start.pointers[from_index]
+  claim @pointers.without(to_index) == start.pointers.without(from_index)
+  claim is_permutation(@pointers, start.pointers)
+
+  area = @pointers[from_index].sprite.area
+  before = sprites_touching(@pointers, area, area)
+  pointer = @pointers.remove(from_index)
+  @pointers.insert(to_index, pointer)
+  change = Change { before, after: sprites_touching(@pointers, area, area) }
+  spec sprites = sprites_of(@pointers)
+  prove sprites.without(to_index) == start.sprites().without(from_index)
+  proof {
+    same_without(sprites, to_index)
+    same_without(start.sprites(), from_index)
+  }
+
+  @repairer.repair(edit @display, area, @pointers[to_index].beneath, change)
+  prove if @display.is_exact() {
+    every x: Int, y: Int {
+      @display.got(
+        start.display,
+        x,
+        y,
+        Change { before: start.sprites(), after: sprites }.new_color(
+          start.display,
+          x,
+          y,
+          @picture.at(x, y),
+        ),
+      )
+    }
+  }
+}
+
+// Leaves out the sprites that make no difference inside either area.
+fn sprites_touching(pointers: [Pointer], a: Area, b: Area) -> List<Sprite> {
+  claim every x: Int, y: Int, beneath: Pixel {
+    if a.has(x, y) or b.has(x, y) {
+      stacked(result, x, y, beneath) == stacked(sprites_of(pointers), x, y, beneath)
+    }
+  }
+
+  var sprites = List<Sprite>()
+  for done, pointer in pointers {
+    invariant every x: Int, y: Int, beneath: Pixel {
+      if a.has(x, y) or b.has(x, y) {
+        stacked(sprites, x, y, beneath) == stacked(sprites_of(pointers)[..done], x, y, beneath)
+      }
+    }
+
+    area = pointer.sprite.area
+    if area.touches(a) or area.touches(b) { sprites.push(pointer.sprite) }
+  }
+
+  sprites
+}
