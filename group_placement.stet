@@ -60,7 +60,7 @@ pub fn place_group<F: Framebuffer>(
   bounds = surface.display.bounds
   if ties.is_carrier(pointer.serial) {
     placements = ties.placements(pointer.serial, to)
-    surface.replace_sprites(placed_sprites(surface.pointers, placements, bounds))
+    surface.replace_group(placed_sprites(surface.pointers, placements, bounds))
     proof group_follows(
       start.labels(),
       start.sprites(),
@@ -72,7 +72,7 @@ pub fn place_group<F: Framebuffer>(
     )
   } else {
     sprite = Sprite.new(pointer.sprite.shape, to.position, to.is_drawn, bounds)
-    surface.replace_sprite(index, sprite)
+    surface.replace_one(index, sprite)
     proof one_follows(start.labels(), start.sprites(), surface.sprites(), ties, index)
   }
 

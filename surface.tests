@@ -18,9 +18,9 @@ fn three_pointers() -> Surface<Bitmap> {
 
 test "several pointers move together, and save the picture at their new places" {
   var surface = three_pointers()
-  surface.replace_sprites([sprite_at(surface, "##", 1), sprite_at(surface, "o", 2), none])
+  surface.replace_group([sprite_at(surface, "##", 1), sprite_at(surface, "o", 2), none])
   expect surface.display.frame.pixels == [1, 0, 0xff_ffff, 4, 5, 0]
-  surface.replace_sprites([sprite_at(surface, "##", 4), none, sprite_at(surface, "#", 0)])
+  surface.replace_group([sprite_at(surface, "##", 4), none, sprite_at(surface, "#", 0)])
   expect surface.display.frame.pixels == [0, 2, 0xff_ffff, 4, 0, 0]
   expect surface.close().frame.pixels == [1, 2, 3, 4, 5, 6]
 }

@@ -106,11 +106,11 @@ pub fn Screen.remove(edit self, id: PointerId) fails UnknownPointer {
   index = @index_of(id)
   proof groups_follow_ties(@ties, id.serial)
   if @ties.is_carrier(id.serial) { return @remove_group(id) }
-  @remove_alone(index)
+  @remove_one(index)
   proof alone_is_one_item((old self).surface.pointers, old @ties, index)
 }
 
-fn Screen.remove_alone(edit self, index: Size) {
+fn Screen.remove_one(edit self, index: Size) {
   require index < @surface.pointers.size
   proved require not @ties.is_carrier(@surface.pointers[index].serial)
   spec start = old self
@@ -118,7 +118,7 @@ fn Screen.remove_alone(edit self, index: Size) {
   claim @stack() == start.stack().without(index)
 
   @ties.untie(@surface.pointers[index].serial)
-  @surface.remove(index)
+  @surface.remove_one(index)
   proof {
     one_more_holds(start.surface.labels(), start.surface.sprites(), start.ties, @ties, index)
     one_more_in_stack(@surface.pointers, @ties, start.surface.pointers, start.ties, index)
@@ -133,7 +133,7 @@ fn Screen.remove_group(edit self, root: PointerId) {
   group = @ties.group(root.serial)
   spec rest = others(start.surface.pointers, group)
   prove is_in_order(rest, @ids_issued)
-  @surface.remove_all(group)
+  @surface.remove_group(group)
   @ties.untie_all(group)
   prove every i, pointer in @surface.pointers {
     @surface.labels()[i] == labels_of(rest)[i] and pointer.sprite == rest[i].sprite
@@ -157,7 +157,7 @@ pub fn Screen.set_shape(edit self, id: PointerId, take shape: Shape) fails Unkno
   index = @index_of(id)
   sprite = @surface.pointers[index].sprite
   reshaped = Sprite.new(shape, sprite.position, sprite.is_drawn, @bounds)
-  @surface.replace_sprite(index, reshaped)
+  @surface.replace_one(index, reshaped)
   proof reshaping_holds(@surface.labels(), (old self).surface.sprites(), @surface.sprites(), @ties)
 }
 
@@ -179,10 +179,10 @@ pub fn Screen.raise(edit self, id: PointerId) fails UnknownPointer {
 
   index = @index_of(id)
   if @ties.is_carrier(id.serial) { return @raise_group(id) }
-  @raise_alone(index)
+  @raise_one(index)
 }
 
-fn Screen.raise_alone(edit self, index: Size) {
+fn Screen.raise_one(edit self, index: Size) {
   require index < @surface.pointers.size
   spec start = old self
   spec before = start.stack()
@@ -207,7 +207,7 @@ fn Screen.raise_group(edit self, root: PointerId) {
   claim is_permutation(@surface.pointers, start.surface.pointers)
 
   group = @ties.group(root.serial)
-  @surface.raise_all(group, @end_of(:drag_image))
+  @surface.raise_group(group, @end_of(:drag_image))
   proof {
     lift_raises(start.surface.pointers, @surface.pointers, @ties, root.serial, group, @ids_issued)
     reordering_holds(start.surface.pointers, @surface.pointers, @ties)

@@ -1,9 +1,10 @@
-// The calls of a Surface that change several pointers in one repair.
+// The calls of a Surface that change a group of pointers in one repair. one_pointer.stet says why
+// one pointer doesn't use them.
 part of surface
 
 // Gives new sprites to several pointers, and goes straight from the old look to the new one.
 // There's an item for each pointer, which is none if that one stays as it is.
-pub fn Surface.replace_sprites(edit self, sprites: [Sprite?]) {
+pub fn Surface.replace_group(edit self, sprites: [Sprite?]) {
   proved require sprites.size == @pointers.size
   proved require every given in sprites { @display.bounds.holds(area_of(given)) }
   spec start = old self
@@ -24,7 +25,7 @@ pub fn Surface.replace_sprites(edit self, sprites: [Sprite?]) {
     var patch = Patch.empty()
     if given is some(sprite) {
       patch = take_spare(edit @pointers, index)
-      @gather_patch(edit patch, sprite.area, arriving)
+      @fill_from_every_patch(edit patch, sprite.area, arriving)
     }
 
     arriving.push(patch)
@@ -191,7 +192,7 @@ fn repair_patches<F: Framebuffer>(
 
 // Fills a patch with the picture in an area. Only what no pointer has saved, and `known` lacks too,
 // is read from the framebuffer.
-fn Surface.gather_patch(self, edit patch: Patch, area: Area, known: [Patch]) {
+fn Surface.fill_from_every_patch(self, edit patch: Patch, area: Area, known: [Patch]) {
   proved require @display.bounds.holds(area), area.fits_in_memory()
   proved require not @display.is_exact() or every other in known { is_clean(other, @picture) }
   claim patch.area == area
@@ -229,13 +230,13 @@ spec fn is_clean_outside(patch: Patch, picture: Picture, pieces: [Area]) -> Bool
 }
 
 // Removes the pointers that have some serials, and takes them off the display together.
-pub fn Surface.remove_all(edit self, serials: Set<Int>) {
+pub fn Surface.remove_group(edit self, serials: Set<Int>) {
   spec start = old self
   claim @is_repaired_from(start)
   claim @sprites() == sprites_of(others(start.pointers, serials))
   claim @labels() == labels_of(others(start.pointers, serials))
 
-  @replace_sprites(undrawn_sprites(@pointers, serials))
+  @replace_group(undrawn_sprites(@pointers, serials))
   spec undrawn = @pointers
   proof {
     same_without_members(undrawn, serials)
@@ -302,7 +303,7 @@ fn undrawn_sprites(pointers: [Pointer], serials: Set<Int>) -> List<Sprite?> {
 }
 
 // Brings the pointers that have some serials to the top of their layers, in the order they're in.
-pub fn Surface.raise_all(edit self, serials: Set<Int>, drag_images: Size) {
+pub fn Surface.raise_group(edit self, serials: Set<Int>, drag_images: Size) {
   proved require has_drag_images(@pointers, drag_images)
   spec start = old self
   claim @is_repaired_from(start) and is_lifted(start.pointers, serials, @pointers)

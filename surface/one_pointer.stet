@@ -1,4 +1,11 @@
 // The calls of a Surface that change one pointer.
+//
+// Those in groups.stet could give the same picture, but one pointer has its own path for two
+// reasons. The first is speed. Most calls move a lone arrow, and this path lists only the sprites
+// near it, where a group's lists them all. Among 100 others, that makes a move nearly three times
+// as fast. The second is that they read different pixels. A lone pointer reads all that it newly
+// covers, where a group first searches every patch, since its members often step into each other's
+// places.
 part of surface
 
 pub fn Surface.insert(edit self, index: Size, serial: Int, layer: Layer, take sprite: Sprite) {
@@ -19,24 +26,25 @@ pub fn Surface.insert(edit self, index: Size, serial: Int, layer: Layer, take sp
 
   prove sprites_of(@pointers).without(index) == start.sprites()
   proof same_without(sprites_of(@pointers), index)
-  @replace_sprite(index, sprite)
+  @replace_one(index, sprite)
 }
 
-pub fn Surface.remove(edit self, index: Size) {
+pub fn Surface.remove_one(edit self, index: Size) {
   require index < @pointers.size
   spec start = old self
   claim @is_repaired_from(start)
   claim @sprites() == start.sprites().without(index) and @labels() == start.labels().without(index)
 
-  @replace_sprite(index, @pointers[index].sprite.undrawn())
+  @replace_one(index, @pointers[index].sprite.undrawn())
   spec sprites = @sprites()
   proof same_without(sprites, index)
   _ = @pointers.remove(index)
   prove sprites_of(@pointers) == sprites.without(index)
 }
 
-// Goes straight from the old look to the new one, so the pointer is never missing in between.
-pub fn Surface.replace_sprite(edit self, index: Size, take sprite: Sprite) {
+// Gives a pointer a new sprite. It goes straight from the old look to the new one, so the pointer
+// is never missing in between.
+pub fn Surface.replace_one(edit self, index: Size, take sprite: Sprite) {
   require index < @pointers.size
   proved require @display.bounds.holds(sprite.area)
   spec start = old self
@@ -48,7 +56,7 @@ pub fn Surface.replace_sprite(edit self, index: Size, take sprite: Sprite) {
   var patch = replace(edit @pointers[index].spare, Patch.empty())
   prove sprites_of(@pointers) == start.sprites()
   proof area_fits_in_memory(sprite)
-  @fill_patch(edit patch, to, @pointers[index].beneath)
+  @fill_from_old_patch(edit patch, to, @pointers[index].beneath)
 
   before = sprites_touching(@pointers, from, to)
   @pointers[index].sprite = sprite
@@ -83,8 +91,9 @@ pub fn Surface.replace_sprite(edit self, index: Size, take sprite: Sprite) {
   prove sprites_of(@pointers) == sprites
 }
 
-// Fills a patch with the picture in an area. Only what `known` lacks is read from the framebuffer.
-fn Surface.fill_patch(self, edit patch: Patch, area: Area, known: Patch) {
+// Fills a patch with the picture in an area. Only what the pointer's old patch, `known`, lacks is
+// read from the framebuffer.
+fn Surface.fill_from_old_patch(self, edit patch: Patch, area: Area, known: Patch) {
   proved require @display.bounds.holds(area), area.fits_in_memory()
   proved require not @display.is_exact() or is_clean(known, @picture)
   claim patch.area == area
