@@ -33,7 +33,10 @@ pub fn Change.near(self, area: Area) -> Change {
     }
   }
 
-  Change { before: touching(@before, area), after: touching(@after, area) }
+  Change {
+    before: touching(@before, [area], sprite => sprite),
+    after: touching(@after, [area], sprite => sprite),
+  }
 }
 
 // Holds two rows of working space, each a whole number of blocks.

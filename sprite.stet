@@ -137,23 +137,30 @@ pub proof fn same_without(sprites: [Sprite], index: Int) {
   }
 }
 
-// Leaves out the sprites that make no difference inside an area.
-pub fn touching(sprites: [Sprite], area: Area) -> List<Sprite> {
+// Returns the sprites of some items, without those that make no difference inside any of the areas.
+// It takes any items so that a caller needn't copy every pointer's sprite into a list first.
+pub fn touching<T, n>(
+  items: [T],
+  areas: [Area; n],
+  sprite_of: pure fn(T) -> read Sprite,
+) -> List<Sprite> {
+  spec sprites = items.map(item => sprite_of(item))
   claim every x: Int, y: Int, beneath: Pixel {
-    if area.has(x, y) {
+    if areas.any(area => area.has(x, y)) {
       stacked(result, x, y, beneath) == stacked(sprites, x, y, beneath)
     }
   }
 
   var kept = List<Sprite>()
-  for done, sprite in sprites {
+  for done, item in items {
     invariant every x: Int, y: Int, beneath: Pixel {
-      if area.has(x, y) {
+      if areas.any(area => area.has(x, y)) {
         stacked(kept, x, y, beneath) == stacked(sprites[..done], x, y, beneath)
       }
     }
 
-    if sprite.area.touches(area) { kept.push(sprite) }
+    sprite = sprite_of(item)
+    if areas.any(area => sprite.area.touches(area)) { kept.push(sprite) }
   }
 
   kept

@@ -10,7 +10,7 @@ import ./proofs/picture { Picture, Stroke }
 import ./repair { Change, Repairer }
 import ./sprite {
   Sprite, area_fits_in_memory, bare_where_missed, misses_all, misses_change_nothing, same_without,
-  stacked,
+  stacked, touching,
 }
 
 // Every pointer floats above every drag image.

@@ -58,9 +58,9 @@ pub fn Surface.replace_one(edit self, index: Size, take sprite: Sprite) {
   proof area_fits_in_memory(sprite)
   @fill_from_old_patch(edit patch, to, @pointers[index].beneath)
 
-  before = sprites_touching(@pointers, from, to)
+  before = touching(@pointers, [from, to], pointer => pointer.sprite)
   @pointers[index].sprite = sprite
-  change = Change { before, after: sprites_touching(@pointers, from, to) }
+  change = Change { before, after: touching(@pointers, [from, to], pointer => pointer.sprite) }
   spec sprites = sprites_of(@pointers)
   prove sprites == start.sprites().with_item_at(index, old sprite)
   prove sprites.without(index) == start.sprites().without(index)
@@ -125,10 +125,10 @@ pub fn Surface.restack(edit self, from_index: Size, to_index: Size) {
   claim is_permutation(@pointers, start.pointers)
 
   area = @pointers[from_index].sprite.area
-  before = sprites_touching(@pointers, area, area)
-  pointer = @pointers.remove(from_index)
-  @pointers.insert(to_index, pointer)
-  change = Change { before, after: sprites_touching(@pointers, area, area) }
+  before = touching(@pointers, [area], pointer => pointer.sprite)
+  moved = @pointers.remove(from_index)
+  @pointers.insert(to_index, moved)
+  change = Change { before, after: touching(@pointers, [area], pointer => pointer.sprite) }
   spec sprites = sprites_of(@pointers)
   prove sprites.without(to_index) == start.sprites().without(from_index)
   proof {
@@ -152,27 +152,4 @@ pub fn Surface.restack(edit self, from_index: Size, to_index: Size) {
       )
     }
   }
-}
-
-// Leaves out the sprites that make no difference inside either area.
-fn sprites_touching(pointers: [Pointer], a: Area, b: Area) -> List<Sprite> {
-  claim every x: Int, y: Int, beneath: Pixel {
-    if a.has(x, y) or b.has(x, y) {
-      stacked(result, x, y, beneath) == stacked(sprites_of(pointers), x, y, beneath)
-    }
-  }
-
-  var sprites = List<Sprite>()
-  for done, pointer in pointers {
-    invariant every x: Int, y: Int, beneath: Pixel {
-      if a.has(x, y) or b.has(x, y) {
-        stacked(sprites, x, y, beneath) == stacked(sprites_of(pointers)[..done], x, y, beneath)
-      }
-    }
-
-    area = pointer.sprite.area
-    if area.touches(a) or area.touches(b) { sprites.push(pointer.sprite) }
-  }
-
-  sprites
 }
