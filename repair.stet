@@ -4,6 +4,7 @@ import ./display { Display }
 import ./framebuffer { Framebuffer, Pixel }
 import ./geometry { Area }
 import ./patch { Patch }
+import ./proofs/picture { Picture }
 import ./sprite { Sprite, paint_all, stacked, touching }
 
 const block_size = 64  // This many pixels are compared at once.
@@ -22,6 +23,18 @@ pub spec fn Change.new_color<F: Framebuffer>(
 ) -> Pixel? {
   after = display.rounded(stacked(@after, x, y, beneath))
   if after != display.rounded(stacked(@before, x, y, beneath)) { after } else { none }
+}
+
+// Since `before`, each pixel that the change gives a new color has been written once, and no other.
+pub spec fn Change.is_made<F: Framebuffer>(
+  self,
+  display: Display<F>,
+  before: Display<F>,
+  picture: Picture,
+) -> Bool {
+  not display.is_exact() or every x: Int, y: Int {
+    display.got(before, x, y, @new_color(before, x, y, picture.at(x, y)))
+  }
 }
 
 // Leaves out the sprites that make no difference inside an area.

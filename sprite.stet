@@ -137,6 +137,19 @@ pub proof fn same_without(sprites: [Sprite], index: Int) {
   }
 }
 
+// When one sprite is changed or moved in the order, the stack looks the same outside its areas.
+pub proof fn same_elsewhere(before: [Sprite], from: Int, after: [Sprite], to: Int) {
+  require 0 <= from < before.size, 0 <= to < after.size, after.without(to) == before.without(from)
+  claim every x: Int, y: Int, beneath: Pixel {
+    if not before[from].area.has(x, y) and not after[to].area.has(x, y) {
+      stacked(after, x, y, beneath) == stacked(before, x, y, beneath)
+    }
+  }
+
+  same_without(before, from)
+  same_without(after, to)
+}
+
 // Returns the sprites of some items, without those that make no difference inside any of the areas.
 // It takes any items so that a caller needn't copy every pointer's sprite into a list first.
 pub fn touching<T, n>(

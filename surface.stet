@@ -9,8 +9,8 @@ import ./patch { Unfilled, Patch }
 import ./proofs/picture { Picture, Stroke }
 import ./repair { Change, Repairer }
 import ./sprite {
-  Sprite, area_fits_in_memory, bare_where_missed, misses_all, misses_change_nothing, same_without,
-  stacked, touching,
+  Sprite, area_fits_in_memory, bare_where_missed, misses_all, misses_change_nothing, same_elsewhere,
+  same_without, stacked, touching,
 }
 
 // Every pointer floats above every drag image.

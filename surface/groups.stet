@@ -155,11 +155,7 @@ fn repair_patches<F: Framebuffer>(
   }
 
   claim display.is_like(old display) and repairer.fits(display.bounds)
-  claim if display.is_exact() {
-    every x: Int, y: Int {
-      display.got(old display, x, y, change.new_color(old display, x, y, picture.at(x, y)))
-    }
-  }
+  claim change.is_made(display, old display, picture)
 
   var done = List<Area>()
   for count, patch in patches {

@@ -62,30 +62,12 @@ pub fn Surface.replace_one(edit self, index: Size, take sprite: Sprite) {
   @pointers[index].sprite = sprite
   change = Change { before, after: touching(@pointers, [from, to], pointer => pointer.sprite) }
   spec sprites = sprites_of(@pointers)
+  spec whole_change = Change { before: start.sprites(), after: sprites }
   prove sprites == start.sprites().with_item_at(index, old sprite)
-  prove sprites.without(index) == start.sprites().without(index)
-  proof {
-    same_without(sprites, index)
-    same_without(start.sprites(), index)
-  }
-
+  proof same_elsewhere(start.sprites(), index, sprites, index)
   @repairer.repair(edit @display, to, patch, change)
   @repairer.repair_all(edit @display, from.without(to), @pointers[index].beneath, change)
-  prove if @display.is_exact() {
-    every x: Int, y: Int {
-      @display.got(
-        start.display,
-        x,
-        y,
-        Change { before: start.sprites(), after: sprites }.new_color(
-          start.display,
-          x,
-          y,
-          @picture.at(x, y),
-        ),
-      )
-    }
-  }
+  prove whole_change.is_made(@display, start.display, @picture)
 
   @pointers[index].change_patch(patch)
   prove sprites_of(@pointers) == sprites
@@ -130,26 +112,8 @@ pub fn Surface.restack(edit self, from_index: Size, to_index: Size) {
   @pointers.insert(to_index, moved)
   change = Change { before, after: touching(@pointers, [area], pointer => pointer.sprite) }
   spec sprites = sprites_of(@pointers)
-  prove sprites.without(to_index) == start.sprites().without(from_index)
-  proof {
-    same_without(sprites, to_index)
-    same_without(start.sprites(), from_index)
-  }
-
+  spec whole_change = Change { before: start.sprites(), after: sprites }
+  proof same_elsewhere(start.sprites(), from_index, sprites, to_index)
   @repairer.repair(edit @display, area, @pointers[to_index].beneath, change)
-  prove if @display.is_exact() {
-    every x: Int, y: Int {
-      @display.got(
-        start.display,
-        x,
-        y,
-        Change { before: start.sprites(), after: sprites }.new_color(
-          start.display,
-          x,
-          y,
-          @picture.at(x, y),
-        ),
-      )
-    }
-  }
+  prove whole_change.is_made(@display, start.display, @picture)
 }
