@@ -52,8 +52,9 @@ pub fn Change.near(self, area: Area) -> Change {
   }
 }
 
-// Holds two rows of working space, each a whole number of blocks.
-pub type Repairer { shown: List<Pixel>, wanted: List<Pixel> }
+// Holds two rows of working space, each a whole number of blocks. They start with a run as the
+// display shows it now, and as it should show it.
+pub type Repairer { pub readonly shown: List<Pixel>, pub readonly wanted: List<Pixel> }
   where shown.size == wanted.size and shown.size % block_size == 0
 
 pub spec fn Repairer.width(self) -> Int { @shown.size }
@@ -111,8 +112,7 @@ pub fn Repairer.repair<F: Framebuffer>(
     }
 
     @paint_rows(clean, change, area.left, y, area.width())
-    @round_rows(display, area.width())
-    @write_differences(edit display, area.left, y, area.width())
+    @write_rows(edit display, area.left, y, area.width())
   }
 }
 
@@ -125,51 +125,45 @@ fn Repairer.paint_rows(edit self, clean: Patch, change: Change, x: Size, y: Size
       and @wanted[i] == stacked(change.after, x + i, y, clean.at(x + i, y))
   }
 
-  edit shown = @shown[..count]
-  edit wanted = @wanted[..count]
   picture = clean.run(x, y, count)
-  shown.copy_from(picture)
-  wanted.copy_from(picture)
-  paint_all(change.before, x, y, edit shown)
-  paint_all(change.after, x, y, edit wanted)
+  @load_rows(picture, picture)
+  paint_all(change.before, x, y, edit @shown[..count])
+  paint_all(change.after, x, y, edit @wanted[..count])
 }
 
-// Writes the pixels of a run of the picture that differ from `shown`, which is the display's whole
-// row before rounding.
-pub fn Repairer.uncover<F: Framebuffer>(
+// Copies two runs to the start of the working rows.
+pub fn Repairer.load_rows(edit self, shown: [Pixel], wanted: [Pixel]) {
+  proved require shown.size == wanted.size, shown.size <= @width()
+  claim @width() == (old self).width()
+  claim every i in 0..shown.size { @shown[i] == shown[i] and @wanted[i] == wanted[i] }
+
+  @shown[..shown.size].copy_from(shown)
+  @wanted[..wanted.size].copy_from(wanted)
+}
+
+// Writes the working rows' run at (x, y), wherever the two differ once they're rounded.
+pub fn Repairer.write_rows<F: Framebuffer>(
   edit self,
   edit display: Display<F>,
-  shown: [Pixel],
-  clean: Patch,
   x: Size,
   y: Size,
   count: Size,
 ) {
-  proved require display.bounds.has_run(x, y, count), clean.area.has_run(x, y, count)
-  proved require @fits(display.bounds), x + count <= shown.size
   spec start = old display
+  proved require count <= @width(), display.bounds.has_run(x, y, count)
   claim display.is_like(start) and @width() == (old self).width()
   claim every column: Int, row: Int {
-    spec color = start.rounded(clean.at(column, y))
-    spec is_due = row == y and x <= column < x + count and color != start.rounded(shown[column])
-    display.got(start, column, row, if is_due { color } else { none })
+    if row == y and x <= column < x + count {
+      spec color = start.rounded((old @wanted)[column - x])
+      spec is_due = color != start.rounded((old @shown)[column - x])
+      display.got(start, column, row, if is_due { color } else { none })
+    } else {
+      display.got(start, column, row, none)
+    }
   }
 
-  @load_rows(shown, clean, x, y, count)
   @round_rows(display, count)
   @write_differences(edit display, x, y, count)
-}
-
-// Fills the working rows with a run of the display's row, and the same run of the picture.
-fn Repairer.load_rows(edit self, shown: [Pixel], clean: Patch, x: Size, y: Size, count: Size) {
-  proved require count <= @width(), clean.area.has_run(x, y, count), x + count <= shown.size
-  claim @width() == (old self).width()
-  claim every i in 0..count {
-    @shown[i] == shown[x + i] and @wanted[i] == clean.at(x + i, y)
-  }
-
-  @shown[..count].copy_from(shown[x..x + count])
-  @wanted[..count].copy_from(clean.run(x, y, count))
 }
 
 // Rounds the start of both working rows, so that they differ only where the display would show it.

@@ -12,7 +12,7 @@ pub fn Surface.close(take self) -> Display<F> {
   var surface = take self
   pointers = take surface.pointers
   var display = take surface.display, repairer = take surface.repairer
-  var shown = take surface.painted_row
+  var painted = take surface.painted_row
   patches = patches_from_the_left(pointers)
   bounds = display.bounds
   edges = edges_of(patches)
@@ -33,14 +33,14 @@ pub fn Surface.close(take self) -> Display<F> {
       count_spans(spans, x, y) == Int(band.has_row(y) and is_covered(pointers, x, y))
     }
 
-    shown.grow_to(bounds.right, 0)
+    painted.grow_to(bounds.right, 0)
     uncover_band(
       edit display,
       edit repairer,
       pointers,
       band,
       spans,
-      edit shown[..bounds.right],
+      edit painted[..bounds.right],
       surface.picture,
     )
   }
@@ -169,19 +169,19 @@ spec fn are_clean(spans: [Span], picture: Picture) -> Bool {
   every span in spans { is_clean(span.patch, picture) }
 }
 
-// Takes the pointers off a band's spans. `shown` is working space for one of the screen's rows.
+// Takes the pointers off a band's spans. `painted` is working space for one of the screen's rows.
 fn uncover_band<F: Framebuffer>(
   edit display: Display<F>,
   edit repairer: Repairer,
   pointers: [Pointer],
   band: Area,
   spans: [Span],
-  edit shown: [Pixel],
+  edit painted: [Pixel],
   picture: ProofOnly<Picture>,
 ) {
   spec start = old display
   proved require repairer.fits(display.bounds), display.bounds.holds(band)
-  proved require band.left == 0, band.right == display.bounds.right, shown.size == band.right
+  proved require band.left == 0, band.right == display.bounds.right, painted.size == band.right
   proved require every span in spans { span.is_in_band(band) }
   proved require every x: Int, y: Int { count_spans(spans, x, y) <= Int(band.has(x, y)) }
   proved require not display.is_exact() or are_clean(spans, picture)
@@ -193,8 +193,8 @@ fn uncover_band<F: Framebuffer>(
     invariant display.is_like(start) and repairer.fits(display.bounds)
     invariant has_uncovered_rows(display, start, pointers, spans, y, picture)
 
-    paint_spans(pointers, in_the_way, spans, y, edit shown, picture)
-    uncover_spans(edit display, edit repairer, spans, y, shown, picture)
+    paint_spans(pointers, in_the_way, spans, y, edit painted, picture)
+    uncover_spans(edit display, edit repairer, spans, y, painted, picture)
   }
 }
 
@@ -232,62 +232,77 @@ fn paint_spans(
   in_the_way: InTheWay,
   spans: [Span],
   y: Size,
-  edit shown: [Pixel],
+  edit painted: [Pixel],
   picture: ProofOnly<Picture>,
 ) {
-  proved require in_the_way.is_for(sprites_of(pointers)), in_the_way.area.has_run(0, y, shown.size)
-  proved require every span in spans { span.is_in_row(y, shown.size) }
+  proved require in_the_way.is_for(sprites_of(pointers)),
+    in_the_way.area.has_run(0, y, painted.size)
+  proved require every span in spans { span.is_in_row(y, painted.size) }
   claim if are_clean(spans, picture) {
-    every x in 0..shown.size {
+    every x in 0..painted.size {
       count_spans(spans, x, y) == 0
-        or shown[x] == stacked(sprites_of(pointers), x, y, picture.at(x, y))
+        or painted[x] == stacked(sprites_of(pointers), x, y, picture.at(x, y))
     }
   }
 
   for done, span in spans {
     invariant if are_clean(spans, picture) {
-      every x in 0..shown.size {
-        count_spans(spans[..done], x, y) == 0 or shown[x] == picture.at(x, y)
+      every x in 0..painted.size {
+        count_spans(spans[..done], x, y) == 0 or painted[x] == picture.at(x, y)
       }
     }
 
     Area { left, right, .. } = span.area
-    shown[left..right].copy_from(span.patch.run(left, y, right - left))
+    painted[left..right].copy_from(span.patch.run(left, y, right - left))
   }
 
-  paint_over(pointers, in_the_way, 0, y, edit shown)
+  paint_over(pointers, in_the_way, 0, y, edit painted)
 }
 
-// Writes the picture over the spans' part of row `y`, wherever it differs from what's shown.
+// Writes the picture over the spans' part of row `y`, wherever it differs from the painted row.
 fn uncover_spans<F: Framebuffer>(
   edit display: Display<F>,
   edit repairer: Repairer,
   spans: [Span],
   y: Size,
-  shown: [Pixel],
+  painted: [Pixel],
   picture: ProofOnly<Picture>,
 ) {
   spec start = old display
   proved require repairer.fits(display.bounds),
-    shown.size == display.bounds.right,
+    painted.size == display.bounds.right,
     y < display.bounds.bottom
-  proved require every span in spans { span.is_in_row(y, shown.size) }
+  proved require every span in spans { span.is_in_row(y, painted.size) }
   proved require not display.is_exact() or are_clean(spans, picture)
   proved require every x: Int { count_spans(spans, x, y) <= 1 }
   claim display.is_like(start) and repairer.fits(display.bounds)
-  claim has_uncovered(display, start, spans, y, shown, picture)
+  claim has_uncovered(display, start, spans, y, painted, picture)
 
   for done, span in spans {
     // The rounding stays the same. A user's release would need a long search to find that out.
     invariant display.is_like(start) and repairer.fits(display.bounds)
-    invariant has_uncovered(display, start, spans[..done], y, shown, picture)
+    invariant has_uncovered(display, start, spans[..done], y, painted, picture)
 
     prove every x: Int {
       not span.area.has(x, y) or count_spans(spans[..done], x, y) == 0
     }
 
-    repairer.uncover(edit display, shown, span.patch, span.area.left, y, span.area.width())
+    span.load_into(edit repairer, y, painted)
+    repairer.write_rows(edit display, span.area.left, y, span.area.width())
   }
+}
+
+// Gives a Repairer the span's part of a painted row, and the picture that's wanted in its place.
+fn Span.load_into(self, edit repairer: Repairer, y: Size, painted: [Pixel]) {
+  proved require @is_in_row(y, painted.size), painted.size <= repairer.width()
+  claim repairer.width() == (old repairer).width()
+  claim every i in 0..@area.width() {
+    repairer.shown[i] == painted[@area.left + i]
+      and repairer.wanted[i] == @patch.at(@area.left + i, y)
+  }
+
+  Area { left, right, .. } = @area
+  repairer.load_rows(painted[left..right], @patch.run(left, y, right - left))
 }
 
 spec fn has_uncovered<F: Framebuffer>(
@@ -295,15 +310,15 @@ spec fn has_uncovered<F: Framebuffer>(
   before: Display<F>,
   spans: [Span],
   y: Int,
-  shown: [Pixel],
+  painted: [Pixel],
   picture: Picture,
 ) -> Bool {
   not display.is_exact() or every x: Int, row: Int {
     spec color = before.rounded(picture.at(x, y))
     spec is_due = row == y
-      and 0 <= x < shown.size
+      and 0 <= x < painted.size
       and count_spans(spans, x, y) > 0
-      and color != before.rounded(shown[x])
+      and color != before.rounded(painted[x])
     display.got(before, x, row, if is_due { color } else { none })
   }
 }
