@@ -76,7 +76,7 @@ fn Screen.copy_in_pieces(edit self, transfer: Transfer) {
     // These steps spare each user's release a long search.
     prove part.to == piece.area and part.dx() == dx and part.dy() == dy
     proof nothing_lands_early(pieces, done, transfer.to, dx, dy)
-    if piece.is_covered { @copy_by_rows(part) } else { @surface.copy_uncovered(part) }
+    if piece.is_covered { @copy_by_rows(part) } else { @surface.copy_by_display(part) }
   }
 }
 

@@ -20,7 +20,7 @@ pub fn Surface.close(take self) -> Display<F> {
   for done, bottom in edges {
     invariant top == if done == 0 { 0 } else { edges[done - 1] }
     invariant display.is_like(start.display) and repairer.fits(bounds)
-    invariant is_uncovered_above(display, start, top)
+    invariant is_screen_restored_above(display, start, top)
 
     if bottom <= top { continue }
     band = Area { left: 0, top, right: bounds.right, bottom }
@@ -34,7 +34,7 @@ pub fn Surface.close(take self) -> Display<F> {
     }
 
     painted.grow_to(bounds.right, 0)
-    uncover_band(
+    restore_band(
       edit display,
       edit repairer,
       pointers,
@@ -61,7 +61,7 @@ spec fn is_covered(pointers: [Pointer], x: Int, y: Int) -> Bool {
 }
 
 // Above row `end`, each pixel that a pointer had changed has been written back once, and no other.
-spec fn is_uncovered_above<F: Framebuffer>(
+spec fn is_screen_restored_above<F: Framebuffer>(
   display: Display<F>,
   start: Surface<F>,
   end: Int,
@@ -170,7 +170,7 @@ spec fn are_clean(spans: [Span], picture: Picture) -> Bool {
 }
 
 // Takes the pointers off a band's spans. `painted` is working space for one of the screen's rows.
-fn uncover_band<F: Framebuffer>(
+fn restore_band<F: Framebuffer>(
   edit display: Display<F>,
   edit repairer: Repairer,
   pointers: [Pointer],
@@ -186,20 +186,20 @@ fn uncover_band<F: Framebuffer>(
   proved require every x: Int, y: Int { count_spans(spans, x, y) <= Int(band.has(x, y)) }
   proved require not display.is_exact() or are_clean(spans, picture)
   claim display.is_like(start) and repairer.fits(display.bounds)
-  claim has_uncovered_rows(display, start, pointers, spans, band.bottom, picture)
+  claim is_band_restored_above(display, start, pointers, spans, band.bottom, picture)
 
   in_the_way = InTheWay.of(pointers, band)
   for y in band.top..band.bottom {
     invariant display.is_like(start) and repairer.fits(display.bounds)
-    invariant has_uncovered_rows(display, start, pointers, spans, y, picture)
+    invariant is_band_restored_above(display, start, pointers, spans, y, picture)
 
     paint_spans(pointers, in_the_way, spans, y, edit painted, picture)
-    uncover_spans(edit display, edit repairer, spans, y, painted, picture)
+    restore_row(edit display, edit repairer, spans, y, painted, picture)
   }
 }
 
 // Since `before`, the spans above row `end` have been written wherever the pointers showed.
-spec fn has_uncovered_rows<F: Framebuffer>(
+spec fn is_band_restored_above<F: Framebuffer>(
   display: Display<F>,
   before: Display<F>,
   pointers: [Pointer],
@@ -260,7 +260,7 @@ fn paint_spans(
 }
 
 // Writes the picture over the spans' part of row `y`, wherever it differs from the painted row.
-fn uncover_spans<F: Framebuffer>(
+fn restore_row<F: Framebuffer>(
   edit display: Display<F>,
   edit repairer: Repairer,
   spans: [Span],
@@ -276,12 +276,12 @@ fn uncover_spans<F: Framebuffer>(
   proved require not display.is_exact() or are_clean(spans, picture)
   proved require every x: Int { count_spans(spans, x, y) <= 1 }
   claim display.is_like(start) and repairer.fits(display.bounds)
-  claim has_uncovered(display, start, spans, y, painted, picture)
+  claim is_row_restored(display, start, spans, y, painted, picture)
 
   for done, span in spans {
     // The rounding stays the same. A user's release would need a long search to find that out.
     invariant display.is_like(start) and repairer.fits(display.bounds)
-    invariant has_uncovered(display, start, spans[..done], y, painted, picture)
+    invariant is_row_restored(display, start, spans[..done], y, painted, picture)
 
     prove every x: Int {
       not span.area.has(x, y) or count_spans(spans[..done], x, y) == 0
@@ -305,7 +305,9 @@ fn Span.load_into(self, edit repairer: Repairer, y: Size, painted: [Pixel]) {
   repairer.load_rows(painted[left..right], @patch.run(left, y, right - left))
 }
 
-spec fn has_uncovered<F: Framebuffer>(
+// Since `before`, the spans' part of row `y` has been written wherever `painted` wasn't the
+// picture.
+spec fn is_row_restored<F: Framebuffer>(
   display: Display<F>,
   before: Display<F>,
   spans: [Span],

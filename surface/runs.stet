@@ -165,7 +165,7 @@ pub fn Surface.write_clean(edit self, in_the_way: InTheWay, x: Size, y: Size, pi
 }
 
 // Has the display copy a part of the picture that no pointer is over, at either end.
-pub fn Surface.copy_uncovered(edit self, transfer: Transfer) {
+pub fn Surface.copy_by_display(edit self, transfer: Transfer) {
   proved require F.offers_own_copy, not transfer.to.is_empty()
   proved require @display.bounds.holds(transfer.from), @display.bounds.holds(transfer.to)
   proved require misses_all(@sprites(), transfer.from), misses_all(@sprites(), transfer.to)
