@@ -4,23 +4,21 @@
 // work a pointer at a time would mean cutting each one around all of the others.
 part of surface
 
+// It takes the Surface because it breaks its rules: the pointers stay in the list, but leave the
+// display.
 pub fn Surface.close(take self) -> Display<F> {
   claim result.has_just_changes_since(@display)
   claim if result.is_exact() { shows(result, @picture, []) }
 
   spec start = self
-  var surface = take self
-  pointers = take surface.pointers
-  var display = take surface.display, repairer = take surface.repairer
-  var painted = take surface.painted_row
-  patches = patches_from_the_left(pointers)
-  bounds = display.bounds
+  patches = patches_from_the_left(@pointers)
+  bounds = @display.bounds
   edges = edges_of(patches)
   var top: Size = 0
   for done, bottom in edges {
     invariant top == if done == 0 { 0 } else { edges[done - 1] }
-    invariant display.is_like(start.display) and repairer.fits(bounds)
-    invariant is_screen_restored_above(display, start, top)
+    invariant @display.is_like(start.display) and @repairer.fits(bounds)
+    invariant is_screen_restored_above(@display, start, top)
 
     if bottom <= top { continue }
     band = Area { left: 0, top, right: bounds.right, bottom }
@@ -30,30 +28,30 @@ pub fn Surface.close(take self) -> Display<F> {
 
     // This step spares each user's release a long search.
     prove every x: Int, y: Int {
-      count_spans(spans, x, y) == Int(band.has_row(y) and is_covered(pointers, x, y))
+      count_spans(spans, x, y) == Int(band.has_row(y) and is_covered(@pointers, x, y))
     }
 
-    painted.grow_to(bounds.right, 0)
+    @painted_row.grow_to(bounds.right, 0)
     restore_band(
-      edit display,
-      edit repairer,
-      pointers,
+      edit @display,
+      edit @repairer,
+      @pointers,
       band,
       spans,
-      edit painted[..bounds.right],
-      surface.picture,
+      edit @painted_row[..bounds.right],
+      @picture,
     )
   }
 
   prove every x: Int, y: Int {
-    if not is_covered(pointers, x, y) {
-      stacked(sprites_of(pointers), x, y, start.picture.at(x, y)) == start.picture.at(x, y)
+    if not is_covered(@pointers, x, y) {
+      stacked(sprites_of(@pointers), x, y, start.picture.at(x, y)) == start.picture.at(x, y)
     }
   } by {
-    misses_change_nothing(sprites_of(pointers), 0, pointers.size, x, y, start.picture.at(x, y))
+    misses_change_nothing(sprites_of(@pointers), 0, @pointers.size, x, y, start.picture.at(x, y))
   }
 
-  display
+  take @display
 }
 
 spec fn is_covered(pointers: [Pointer], x: Int, y: Int) -> Bool {
