@@ -33,7 +33,7 @@ pub spec fn Area.holds(self, inner: Area) -> Bool {
 }
 
 // True if a list can have an item for each of its pixels.
-pub spec fn Area.fits_in_memory(self) -> Bool { @width() * @height() <= 1 << 48 }
+pub spec fn Area.fits_in_memory(self) -> Bool { @width() * @height() <= Size.max_items() }
 
 pub fn Area.width(self) -> Size { @right - @left }
 

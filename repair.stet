@@ -313,9 +313,10 @@ fn Repairer.write_differences<F: Framebuffer>(
   }
 }
 
-// Returns a part of the wanted row and its column on the screen, where the row starts at `x`.
+// Returns a part of the wanted row and its column on the screen, where the row starts at `x`. It's
+// a function of its own to keep the index and the sum out of generic code, as softcursor.stet asks.
 fn Repairer.wanted_run(self, x: Size, start: Size, end: Int) -> (Size, [Pixel]) {
-  proved require start <= end <= @width(), x + start <= 1 << 56
+  proved require start <= end <= @width(), x + start <= Size.largest()
 
   (x + start, @wanted[start..end])
 }

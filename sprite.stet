@@ -58,18 +58,15 @@ pub spec fn Sprite.covers(self, x: Int, y: Int) -> Bool {
     and 0 <= y - @position.y + @shape.hotspot.y < @shape.height()
 }
 
-// The area has no more pixels than the shape does.
-pub proof fn area_fits_in_memory(sprite: Sprite) {
-  claim sprite.area.fits_in_memory()
-
-  if sprite.area.is_empty() { return }
-}
+// The area is no larger than the shape, whose pixels are in a list. So a patch can hold it.
+pub proof fn area_fits_in_memory(sprite: Sprite) { claim sprite.area.fits_in_memory() }
 
 // The most pixels that it may have on the screen.
 pub spec fn Sprite.most_pixels(self) -> Int {
   if @is_drawn { @shape.width() * @shape.height() } else { 0 }
 }
 
+// The area has no more pixels than the shape does, and none unless it's drawn.
 pub proof fn area_has_no_more_pixels(sprite: Sprite, screen: Area) {
   require sprite.is_placed_on(screen)
   claim sprite.area.width() * sprite.area.height() <= sprite.most_pixels()

@@ -224,10 +224,6 @@ pub proof fn restack_raises(
   claim every i in 0..after.size {
     after[i] == before[if i == top { index } else if index <= i < top { i + 1 } else { i }]
   }
-
-  prove every i in 0..after.size {
-    after[i] == before[if i == top { index } else if index <= i < top { i + 1 } else { i }]
-  }
 }
 
 pub proof fn lift_raises(

@@ -1,8 +1,8 @@
 // The calls that read the picture, and draw on it beneath the pointers.
 part of screen
 
-// Returns part of the application's picture, with no pointers in it. The display isn't touched.
-// An empty rectangle, wherever it is, gives a bitmap of 0 by 0.
+// Returns part of the application's picture, with no pointers in it. It reads the whole rectangle
+// from the display, and writes nothing. An empty one, wherever it is, gives a bitmap of 0 by 0.
 pub fn Screen.read_rect(self, rect: Rect) -> Bitmap fails OffScreen {
   spec is_empty = rect.width <= 0 or rect.height <= 0
   claim succeeds
