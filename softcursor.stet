@@ -1,4 +1,22 @@
 // Floats pointers and drag images over a framebuffer that has no hardware cursor.
+//
+// This file has the public names. Read the rest in this order, from the calls down to the pixels.
+//
+//   screen, screen/        The public calls, and the rules that they keep.
+//   failures               The ways in which those calls fail.
+//   ties, group_placement  Which pointers carry which, and where that puts them.
+//   copy_plan              How a copy is cut up to go around the pointers.
+//   surface, surface/      The pointers, kept in step with the display.
+//   patch, sprite          The picture that's saved beneath a pointer, and its shape at its place.
+//   repair                 Which pixels a change to a pointer has to write.
+//   display, framebuffer   The only way to the user's display, and what that has to provide.
+//   shape, ink, geometry   The values that all of those use.
+//
+// Nothing in proofs/ or proved.stet runs. They have the claims' terms, the lemmas and the laws.
+//
+// Each of these words has one meaning. A Screen has a number, and a pointer has a serial. A pointer
+// is visible if its own setting says so, and it's drawn if it also has no undrawn carrier.
+// The picture is what the display would hold if no pointer had ever been shown.
 
 pub module
 
