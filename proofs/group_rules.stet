@@ -73,8 +73,6 @@ pub proof fn links_are_kept(labels: [Label], sprites: [Sprite], ties: Ties, seri
       }
     }
   }
-
-  serials_find_sprites(labels, sprites)
 }
 
 pub proof fn new_serials_are_free(labels: [Label], sprites: [Sprite], ties: Ties, serial: Serial) {
@@ -82,7 +80,6 @@ pub proof fn new_serials_are_free(labels: [Label], sprites: [Sprite], ties: Ties
   require every label in labels { label.serial != serial }
   claim ties.link_of(serial) is none and not ties.is_carrier(serial)
 
-  serials_find_sprites(labels, sprites)
   prove every link in ties.links { follows_its_tie(labels, sprites, ties, link.serial) }
 }
 
@@ -107,8 +104,6 @@ pub proof fn retying_leaves_the_rest(
   require ties.has_set(before, root, ties.link_of(root)),
     is_given(labels, sprites, ties.link_of(root), to)
   claim is_ready(labels, sprites, ties, root, to)
-
-  serials_find_sprites(labels, sprites)
 }
 
 // One pointer may be placed by itself if it carries nothing, or stays as it is.
@@ -132,10 +127,6 @@ pub proof fn one_follows(
   require to == placement_of(before[index]) or not ties.is_carrier(root)
 
   claim holds_together(labels, after, ties) and is_in_group(ties.links, root, root)
-
-  groups_follow_ties(ties, root)
-  serials_find_sprites(labels, before)
-  serials_find_sprites(labels, after)
 
   // Only the root has moved.
   prove every serial: Int {
@@ -163,8 +154,6 @@ pub proof fn group_follows(
   claim holds_together(labels, after, ties)
 
   groups_follow_ties(ties, root)
-  serials_find_sprites(labels, before)
-  serials_find_sprites(labels, after)
 
   // Each member has its new placement, and the rest have their old ones.
   prove every serial: Int {
@@ -184,9 +173,6 @@ pub proof fn reshaping_holds(labels: [Label], before: [Sprite], after: [Sprite],
     holds_together(labels, before, ties)
   require every i in 0..before.size { placement_of(after[i]) == placement_of(before[i]) }
   claim holds_together(labels, after, ties)
-
-  serials_find_sprites(labels, before)
-  serials_find_sprites(labels, after)
 
   // Nothing has moved.
   prove every serial: Int {
@@ -219,17 +205,9 @@ pub proof fn one_more_holds(
     holds_together(labels, sprites, ties)
   }
 
-  serials_find_sprites(labels, sprites)
-  serials_find_sprites(fewer_labels, fewer_sprites)
   prove every serial: Int {
     placement_in(fewer_labels, fewer_sprites, serial)
       == if serial == extra { none } else { placement_in(labels, sprites, serial) }
-  }
-
-  prove every serial: Int {
-    serial == extra
-      or follows_its_tie(labels, sprites, ties, serial)
-        == follows_its_tie(fewer_labels, fewer_sprites, fewer_ties, serial)
   }
 }
 

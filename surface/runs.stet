@@ -26,8 +26,6 @@ fn InTheWay.of(pointers: [Pointer], area: Area) -> InTheWay {
 
   var indexes = List<Size>()
   for index, pointer in pointers {
-    invariant every listed in indexes { listed < index }
-
     if pointer.sprite.area.touches(area) { indexes.push(index) }
   }
 
