@@ -5,7 +5,7 @@
 enter_new_program
 
 cat >src/main.stet <<'END'
-import local/softcursor { Bitmap, Framebuffer, Pixel, Point, Screen, Shape }
+import local/softcursor { Bitmap, Framebuffer, Pixel, Point, Rect, Screen, Shape }
 
 // Its rounding has a loop, and a guard that isn't proved.
 type Paletted { memory: Bitmap, palette: List<Pixel> }
