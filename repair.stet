@@ -47,8 +47,8 @@ pub fn Change.near(self, area: Area) -> Change {
   }
 
   Change {
-    before: touching(@before, [area], sprite => sprite),
-    after: touching(@after, [area], sprite => sprite),
+    before: touching(@before, sprite => sprite, area),
+    after: touching(@after, sprite => sprite, area),
   }
 }
 
@@ -125,13 +125,18 @@ fn Repairer.paint_rows(edit self, clean: Patch, change: Change, x: Size, y: Size
       and @wanted[i] == stacked(change.after, x + i, y, clean.at(x + i, y))
   }
 
+  // To call load_rows here would make a small move a few percent slower.
+  edit shown = @shown[..count]
+  edit wanted = @wanted[..count]
   picture = clean.run(x, y, count)
-  @load_rows(picture, picture)
-  paint_all(change.before, x, y, edit @shown[..count])
-  paint_all(change.after, x, y, edit @wanted[..count])
+  shown.copy_from(picture)
+  wanted.copy_from(picture)
+  paint_all(change.before, x, y, edit shown)
+  paint_all(change.after, x, y, edit wanted)
 }
 
-// Copies two runs to the start of the working rows.
+// Fills the working rows with two runs that are already painted. Closing uses this in place of
+// paint_rows, which would go through every sprite again for each run of a row.
 pub fn Repairer.load_rows(edit self, shown: [Pixel], wanted: [Pixel]) {
   proved require shown.size == wanted.size, shown.size <= @width()
   claim @width() == (old self).width()
@@ -141,8 +146,9 @@ pub fn Repairer.load_rows(edit self, shown: [Pixel], wanted: [Pixel]) {
   @wanted[..wanted.size].copy_from(wanted)
 }
 
-// Writes the working rows' run at (x, y), wherever the two differ once they're rounded.
-pub fn Repairer.write_rows<F: Framebuffer>(
+// Writes the working rows' run at (x, y), wherever the two differ once they're rounded. It's
+// inline because many runs are only a few pixels long.
+pub inline fn Repairer.write_rows<F: Framebuffer>(
   edit self,
   edit display: Display<F>,
   x: Size,

@@ -147,16 +147,18 @@ pub proof fn same_elsewhere(before: [Sprite], from: Int, after: [Sprite], to: In
   same_without(after, to)
 }
 
-// Returns the sprites of some items, without those that make no difference inside any of the areas.
-// It takes any items so that a caller needn't copy every pointer's sprite into a list first.
-pub fn touching<T, n>(
+// Returns the sprites of some items, without those that make no difference inside `a` or `b`.
+// It takes any items so that a caller needn't copy every pointer's sprite into a list first. It's
+// inline so that the test of `b` costs nothing where that's left out.
+pub inline fn touching<T>(
   items: [T],
-  areas: [Area; n],
   sprite_of: pure fn(T) -> read Sprite,
+  a: Area,
+  b: Area = nowhere,
 ) -> List<Sprite> {
   spec sprites = items.map(item => sprite_of(item))
   claim every x: Int, y: Int, beneath: Pixel {
-    if areas.any(area => area.has(x, y)) {
+    if a.has(x, y) or b.has(x, y) {
       stacked(result, x, y, beneath) == stacked(sprites, x, y, beneath)
     }
   }
@@ -164,13 +166,13 @@ pub fn touching<T, n>(
   var kept = List<Sprite>()
   for done, item in items {
     invariant every x: Int, y: Int, beneath: Pixel {
-      if areas.any(area => area.has(x, y)) {
+      if a.has(x, y) or b.has(x, y) {
         stacked(kept, x, y, beneath) == stacked(sprites[..done], x, y, beneath)
       }
     }
 
     sprite = sprite_of(item)
-    if areas.any(area => sprite.area.touches(area)) { kept.push(sprite) }
+    if sprite.area.touches(a) or sprite.area.touches(b) { kept.push(sprite) }
   }
 
   kept

@@ -58,9 +58,9 @@ pub fn Surface.replace_one(edit self, index: Size, take sprite: Sprite) {
   proof area_fits_in_memory(sprite)
   @fill_from_old_patch(edit patch, to, @pointers[index].beneath)
 
-  before = touching(@pointers, [from, to], pointer => pointer.sprite)
+  before = touching(@pointers, pointer => pointer.sprite, from, to)
   @pointers[index].sprite = sprite
-  change = Change { before, after: touching(@pointers, [from, to], pointer => pointer.sprite) }
+  change = Change { before, after: touching(@pointers, pointer => pointer.sprite, from, to) }
   spec sprites = sprites_of(@pointers)
   spec whole_change = Change { before: start.sprites(), after: sprites }
   prove sprites == start.sprites().with_item_at(index, old sprite)
@@ -107,10 +107,10 @@ pub fn Surface.restack(edit self, from_index: Size, to_index: Size) {
   claim is_permutation(@pointers, start.pointers)
 
   area = @pointers[from_index].sprite.area
-  before = touching(@pointers, [area], pointer => pointer.sprite)
+  before = touching(@pointers, pointer => pointer.sprite, area)
   moved = @pointers.remove(from_index)
   @pointers.insert(to_index, moved)
-  change = Change { before, after: touching(@pointers, [area], pointer => pointer.sprite) }
+  change = Change { before, after: touching(@pointers, pointer => pointer.sprite, area) }
   spec sprites = sprites_of(@pointers)
   spec whole_change = Change { before: start.sprites(), after: sprites }
   proof same_elsewhere(start.sprites(), from_index, sprites, to_index)
