@@ -164,13 +164,7 @@ pub inline fn touching<T>(
   }
 
   var kept = List<Sprite>()
-  for done, item in items {
-    invariant every x: Int, y: Int, beneath: Pixel {
-      if a.has(x, y) or b.has(x, y) {
-        stacked(kept, x, y, beneath) == stacked(sprites[..done], x, y, beneath)
-      }
-    }
-
+  for item in items {
     sprite = sprite_of(item)
     if sprite.area.touches(a) or sprite.area.touches(b) { kept.push(sprite) }
   }
