@@ -1,14 +1,14 @@
 // Keeps the pointers on a Surface where their ties put them.
 import ./framebuffer { Framebuffer }
 import ./geometry { Area }
-import ./sprite { Sprite }
-import ./surface { Pointer, Surface, area_of, labels_of, sprites_of }
-import ./ties { Placement, Ties, is_in_group }
 import ./proofs/group_rules {
   are_distinct, group_follows, holds_together, is_given, is_ready, one_follows,
   retying_leaves_the_rest,
 }
 import ./proofs/pointer_stack { entry_of, only_one_changes, stack_of }
+import ./sprite { Sprite }
+import ./surface { Pointer, Surface, area_of, labels_of, sprites_of }
+import ./ties { Placement, Ties, is_in_group }
 
 pub fn placement_of(sprite: Sprite) -> Placement {
   Placement { position: sprite.position, is_drawn: sprite.is_drawn }

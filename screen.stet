@@ -4,24 +4,24 @@
 part screen/pointers, screen/placing, screen/drawing, screen/copying, screen/closing
 part proofs/screen_terms, proofs/screen_laws
 
-import ./group_placement { has_undrawn_carrier, place_group, placement_of }
+import ./copy_plan { any_has, nothing_lands_early, pieces_of_copy }
 import ./failures { CircularTie, OffScreen, UnknownPointer }
 import ./framebuffer { Bitmap, Framebuffer, Pixel }
 import ./geometry { Area, Point, Rect, Transfer, plan_copy }
-import ./copy_plan { any_has, nothing_lands_early, pieces_of_copy }
-import ./shape { Shape }
-import ./sprite { Sprite, area_has_no_more_pixels, misses_change_nothing, stacked }
+import ./group_placement { has_undrawn_carrier, place_group, placement_of }
+import ./proofs/group_rules {
+  holds_together, is_given, links_are_kept, new_serials_are_free, one_more_holds, removal_holds,
+  reordering_holds, reshaping_holds, retying_leaves_the_rest,
+}
 import ./proofs/pointer_stack {
   Floating, alone_is_one_item, drag_images_are_lowest, filters_agree, floating,
   insertion_keeps_order, one_more_in_stack, is_in_order, is_raised, lift_raises, restack_raises,
   only_one_changes, outside, same_stack, stack_of,
 }
+import ./shape { Shape }
+import ./sprite { Sprite, area_has_no_more_pixels, misses_change_nothing, stacked }
 import ./surface { Layer, Surface, labels_of, others }
 import ./ties { Link, Placement, Ties, groups_follow_ties, is_in_group, nearest_int }
-import ./proofs/group_rules {
-  holds_together, is_given, links_are_kept, new_serials_are_free, one_more_holds, removal_holds,
-  reordering_holds, reshaping_holds, retying_leaves_the_rest,
-}
 
 // Names a pointer or a drag image on the Screen that made it. A Screen gives its pointers the
 // serials 0, 1, 2 and so on, and never reuses one.

@@ -1,7 +1,7 @@
 // The pointers as the application sees them. A Screen's claims use this, and it exists only in
 // proofs.
-import ../group_placement { placement_of }
 import ../geometry { Point }
+import ../group_placement { placement_of }
 import ../shape { Shape }
 import ../surface {
   Layer, Pointer, has_drag_images, is_lifted, labels_of, members, others, sprites_of,

@@ -4,8 +4,8 @@
 // work a pointer at a time would mean cutting each one around all of the others.
 part of surface
 
-// It takes the Surface because it breaks its rules: the pointers stay in the list, but leave the
-// display.
+// The pointers leave the display but stay in the list. That breaks a Surface's rules, so this uses
+// the Surface up.
 pub fn Surface.close(take self) -> Display<F> {
   claim result.has_just_changes_since(@display)
   claim if result.is_exact() { shows(result, @picture, []) }
